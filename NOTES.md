@@ -1,0 +1,16 @@
+# Notes
+
+## Open questions
+- **Is a missing accent a slip when it makes another word?** We say no: "ou" for "où" is a different word if the vocabulary has "ou".
+- **What is an answer that is neither a word nor close to the expected one?** The spec has four verdicts, so it is a different word too.
+- **What is the allowed edit distance?** By default, none for words of 1 or 2 letters, one edit for 3 to 7, and two from 8. The caller can change that.
+- **Does a wrong accent use up an edit?** We say no, so that a learner whose keyboard has no accents can still make a typo.
+- **Are ß and œ accented letters?** We read them as ss and oe with an accent, so "coeur" for "cœur" is an accent slip, and each counts as two letters. æ is one letter of its own, as in Danish.
+
+## Rules that must always hold
+1. Every vocabulary word within the allowed edit distance is found, and no other.
+2. An answer that spells another real word is never excused, as a typo or as an accent slip.
+3. An accented letter counts as one letter, however many bytes or code points it takes.
+4. The right answer is always marked correct, and nothing else is.
+5. A slip within the allowed distance is forgiven, unless it is closer to another word.
+6. A blank answer is never forgiven.

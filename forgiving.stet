@@ -1,0 +1,3 @@
+// Tells a language learner's small typo from a different real word.
+
+pub module
