@@ -1,0 +1,80 @@
+// Reads text as a row of bare letters, with the accents kept to one side.
+
+import unicode
+
+// Whether a capital is the same letter as its lower case.
+pub type Case = ignored | significant
+
+// `position` is the number of letters up to and including the one that carries the mark.
+pub data Accent { position: Size, mark: Char }
+
+// Two texts are the same word exactly when their Spellings are equal.
+pub data Spelling { letters: List<Char> = [], accents: List<Accent> = [] }
+
+// Invisible characters and whitespace at either end are dropped, and any other run of whitespace
+// is one space.
+pub fn spell(text: Str, case: Case) -> Spelling {
+  var spelling = Spelling {}, is_after_space = false
+  for c in unicode.nfd(text).chars {
+    if c.is_space() {
+      is_after_space = not spelling.letters.is_empty()
+    } else if not unicode.is_default_ignorable(c) {
+      if is_after_space { spelling.letters.push(' ') }
+      is_after_space = false
+      spelling.add(c, case)
+    }
+  }
+
+  spelling
+}
+
+// Adds one character of decomposed text.
+fn Spelling.add(edit self, c: Char, case: Case) {
+  if is_accent(c) {
+    @add_accent(c)
+    return
+  }
+
+  letter = if case is :ignored { unicode.fold_char(c) } else { c }
+  if bare_letters(letter) is some(bare) {
+    for part in bare.chars { @letters.push(part) }
+    @add_accent(letter)  // It has no combining mark, so the letter stands for its own accent.
+  } else {
+    // Phones type a curly apostrophe where keyboards type a straight one.
+    @letters.push(if letter is '‘' | '’' | 'ʼ' { '\'' } else { letter })
+  }
+}
+
+fn Spelling.add_accent(edit self, mark: Char) {
+  @accents.push(Accent { position: @letters.size, mark })
+}
+
+// Not every combining mark is an accent. The vowel signs of Hindi or Thai are letters.
+fn is_accent(c: Char) -> Bool {
+  if unicode.category(c) is not :nonspacing_mark { return false }
+  is_nukta = c is '\u{93c}' | '\u{9bc}' | '\u{a3c}' | '\u{abc}' | '\u{b3c}' | '\u{cbc}'
+  is_thai_or_lao_tone = c is '\u{e48}'..='\u{e4b}' | '\u{ec8}'..='\u{ecb}'
+  is_nukta
+    or is_thai_or_lao_tone
+    or unicode.script(c) is :inherited | :cyrillic | :hebrew | :arabic | :syriac
+}
+
+// What a learner types for a special letter that Unicode doesn't decompose.
+table bare_letters(letter: Char) -> Str? {
+  'đ'  => "d"
+  'Đ'  => "D"
+  'ħ'  => "h"
+  'Ħ'  => "H"
+  'ı'  => "i"
+  'ł'  => "l"
+  'Ł'  => "L"
+  'ø'  => "o"
+  'Ø'  => "O"
+  'ŧ'  => "t"
+  'Ŧ'  => "T"
+  'œ'  => "oe"
+  'Œ'  => "OE"
+  'ß'  => "ss"
+  'ẞ'  => "SS"
+  else => none
+}

@@ -1,0 +1,51 @@
+import unicode
+
+fn bare(text: Str) -> Text {
+  var out = ""
+  for letter in spell(text, :ignored).letters { out.push_char(letter) }
+  out
+}
+
+fn is_same(a: Str, b: Str) -> Bool { spell(a, :ignored) == spell(b, :ignored) }
+
+test bare {
+  ""                      => ""
+  "Élève"                 => "eleve"
+  "Łódź"                  => "lodz"
+  "Straße"                => "strasse"
+  "CŒUR"                  => "coeur"
+  "lærer"                 => "lærer"
+  "ёлка"                  => "елка"
+  "שָׁלוֹם"                  => "שלום"
+  "कुल"                    => "कुल"
+  " \ttrès \u{a0} bien\n" => "tres bien"
+}
+
+test is_same {
+  "café", "cafe\u{301}"            => true
+  "ệ", "e\u{302}\u{323}"           => true
+  "ΟΔΌΣ", "οδός"                   => true
+  "l’eau", "l'eau"                 => true
+  "\u{feff}poi\u{ad}son", "poison" => true
+  "café", "cafe"                   => false
+  "café", "cafè"                   => false
+  "côte", "cotê"                   => false
+  "Maße", "Masse"                  => false
+  "søn", "son"                     => false
+}
+
+test "an accented letter is one letter, composed or not" {
+  letter = each("é", "ñ", "ệ", "ǖ", "ø", "ǿ", "İ", "ᾄ", "й", "が", "ọ\u{300}", "\u{95b}", "ก่", "بَ")
+  text = each(unicode.nfc(letter), unicode.nfd(letter))
+  spelling = spell(text, each(Case.all))
+  expect spelling.letters.size == 1 and not spelling.accents.is_empty()
+}
+
+test "a capital is another letter when case is significant" {
+  expect spell("Éa", :significant).letters == ['E', 'a']
+}
+
+test "the normal form of a text makes no difference" (text: Text, case: Case) {
+  expect spell(unicode.nfc(text), case) == spell(text, case)
+  expect spell(unicode.nfd(text), case) == spell(text, case)
+}
