@@ -1,0 +1,57 @@
+// Slow, obvious versions to test against. They call nothing in the package.
+
+// The textbook matrix for the optimal string alignment distance.
+pub fn distance(a: [Char], b: [Char]) -> Int {
+  var rows = List.filled_by(a.size + 1, i => List.filled_by(b.size + 1, j => i + j))
+  for i in 1..=a.size {
+    for j in 1..=b.size {
+      replaced = rows[i - 1][j - 1] + Int(a[i - 1] != b[j - 1])
+      var best = min(replaced, min(rows[i - 1][j], rows[i][j - 1]) + 1)
+      if i > 1 and j > 1 and a[i - 1] == b[j - 2] and a[i - 2] == b[j - 1] {
+        best = min(best, rows[i - 2][j - 2] + 1)
+      }
+
+      rows[i][j] = best
+    }
+  }
+
+  rows[a.size][b.size]
+}
+
+// Returns every word of up to `max_size` letters, shortest first, starting with the empty one.
+pub fn all_words(alphabet: Str, max_size: Int) -> List<Text> {
+  var words: List<Text> = [""], next = 0
+  while words[next].char_count() < max_size {
+    for letter in alphabet.chars { words.push("{words[next]}{letter}") }
+    next += 1
+  }
+
+  words
+}
+
+// With so few letters, generated words are often close to each other.
+pub table Letter | char: Char {
+  a              | 'a'
+  b              | 'b'
+  zhe            | 'ж'
+  gothic         | '𐌰'
+}
+
+pub type Slip = add(u8, Letter) | drop(u8) | replace(u8, Letter) | swap(u8)
+
+pub fn mistype(word: [Letter], slips: [Slip]) -> List<Letter> {
+  var typed = copy word
+  for slip in slips {
+    size = typed.size
+    match slip {
+      :add(at, letter) => typed.insert(Int(at) % (size + 1), letter)
+      :drop(at) => if size > 0 { typed.remove(Int(at) % size) }
+      :replace(at, letter) => if size > 0 { typed[Int(at) % size] = letter }
+      :swap(at) => if size > 1 { typed.swap(Int(at) % (size - 1), Int(at) % (size - 1) + 1) }
+    }
+  }
+
+  typed
+}
+
+pub fn chars(word: [Letter]) -> List<Char> { word.map(letter => letter.char) }
