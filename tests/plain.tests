@@ -32,6 +32,7 @@ pub fn all_words(alphabet: Str, max_size: Int) -> List<Text> {
 // With so few letters, generated words are often close to each other.
 pub table Letter | char: Char {
   a              | 'a'
+  a_acute        | 'á'
   b              | 'b'
   zhe            | 'ж'
   gothic         | '𐌰'
@@ -55,3 +56,21 @@ pub fn mistype(word: [Letter], slips: [Slip]) -> List<Letter> {
 }
 
 pub fn chars(word: [Letter]) -> List<Char> { word.map(letter => letter.char) }
+
+pub fn text(word: [Letter]) -> Text { word.map(letter => "{letter.char}").join("") }
+
+// The model's only accented letter is á.
+pub fn edits(a: Str, b: Str) -> Int {
+  distance(a.replace("á", "a").char_list(), b.replace("á", "a").char_list())
+}
+
+// Measures every word, with no index.
+pub fn near(words: [Str], typed: Str, limit: Int) -> List<(Text, Int)> {
+  var found = List<(Text, Int)>()
+  for word in words {
+    count = edits(word, typed)
+    if not word.is_empty() and count <= limit { found.push_unique((word, count)) }
+  }
+
+  found.sorted_by(((_, count)) => count)
+}
