@@ -15,6 +15,24 @@ pub type Edits = distance.Edits
 
 pub type TooLarge = form_table.TooLarge
 
+pub type Verdict =
+  | correct         // The expected word.
+  | accent_slip     // The expected word's letters, with an accent missing, added or wrong.
+  | typo            // Within the allowed edits of the expected word, and no closer to any other.
+  | different_word  // Another real word, something closer to one, or too far off to forgive.
+
+// How many letters the expected word needs for one edit, or two, to be forgiven. The ranges keep a
+// word from being edited away altogether.
+pub data Tolerance { one_edit_from: Int = 3, two_edits_from: Int = 8, max_edits: Edits = 2 }
+  where one_edit_from >= 2 and two_edits_from >= 3
+
+fn Tolerance.allowed_edits(self, letter_count: Size) -> Edits {
+  claim result <= @max_edits and (result == 0 or result < letter_count)
+
+  if letter_count >= @two_edits_from { return @max_edits }
+  if letter_count >= @one_edit_from { min(1, @max_edits) } else { 0 }
+}
+
 // `word` is written as it was in the vocabulary.
 pub data Match { word: Str, edits: Edits }
 
@@ -37,6 +55,19 @@ pub fn Vocabulary.word_count(self) -> Int { @words.count() }
 // The size of the table of hashes, which doesn't include the words themselves.
 pub fn Vocabulary.table_bytes(self) -> Int { @forms.byte_count() }
 
+// Marks `answer` against `expected`, which needn't be in the vocabulary.
+pub fn Vocabulary.check(
+  self,
+  expected: Str,
+  answer: Str,
+  tolerance: Tolerance = Tolerance {},
+) -> Verdict {
+  claim (result is :correct) == (spell(answer, @case) == spell(expected, @case))
+  claim if @has(answer) { result is :correct | :different_word }
+
+  @judge(spell(expected, @case), spell(answer, @case), tolerance)
+}
+
 // Returns true if `typed` spells one of the words, accents included.
 pub fn Vocabulary.has(self, typed: Str) -> Bool { @has_spelling(spell(typed, @case)) }
 
@@ -47,6 +78,34 @@ pub fn Vocabulary.near(self, typed: Str, limit: Edits = 2) -> List<Match> {
   found.sort()
   found.dedup()
   found.map(((edits, id)) => Match { word: @words.text(id), edits })
+}
+
+fn Vocabulary.judge(self, expected: Spelling, typed: Spelling, tolerance: Tolerance) -> Verdict {
+  claim (result is :correct) == (typed == expected)
+  claim if result is :accent_slip { typed.letters == expected.letters }
+  claim if tolerance.max_edits == 0 { result is not :typo }
+
+  // Neither a real word nor a blank is ever excused.
+  claim if @has_spelling(typed) { result is :correct | :different_word }
+  claim if typed.letters.is_empty() and not expected.letters.is_empty() {
+    result is :different_word
+  }
+
+  if typed == expected { return :correct }
+  limit = tolerance.allowed_edits(expected.letters.size)
+  edits = edits_between(typed.letters, expected.letters, limit) else return :different_word
+  if @has_spelling(typed) { return :different_word }
+  if edits == 0 { return :accent_slip }
+
+  // If another word is only as close as the expected one, the learner gets the benefit of the
+  // doubt.
+  if @has_word_within(typed.letters, edits - 1) { :different_word } else { :typo }
+}
+
+fn Vocabulary.has_word_within(self, typed: [Char], limit: Edits) -> Bool {
+  var is_found = false
+  @each_within(typed, limit, (_, _) => is_found = true)
+  is_found
 }
 
 fn Vocabulary.has_spelling(self, typed: Spelling) -> Bool {

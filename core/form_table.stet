@@ -25,7 +25,7 @@ type IdBits = Int where 0 <= it <= 30
 const entries_per_bucket = 4
 
 // Bucket b is `entries[starts[b]..starts[b + 1]]`, so there are no empty slots.
-pub type FormTable { id_bits: IdBits, starts: List<u32>, entries: List<u32> }
+pub type FormTable { id_bits: IdBits, starts: List<u32>, entries: List<u32> } where starts.size >= 2
 
 // This is a counting sort. Hashing the forms again in each pass is cheaper than keeping the hashes.
 pub fn FormTable.new(words: Words) -> FormTable fails TooLarge {

@@ -74,3 +74,12 @@ pub fn near(words: [Str], typed: Str, limit: Int) -> List<(Text, Int)> {
 
   found.sorted_by(((_, count)) => count)
 }
+
+// Returns the name of the verdict.
+pub fn verdict(words: [Str], expected: Str, answer: Str, allowed: Int) -> Str {
+  if answer == expected { return "correct" }
+  count = edits(expected, answer)
+  if words.has(answer) or count > allowed { return "different_word" }
+  if words.any(word => edits(word, answer) < count) { return "different_word" }
+  if count == 0 { "accent_slip" } else { "typo" }
+}

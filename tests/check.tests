@@ -1,0 +1,84 @@
+import forgiving { Tolerance, Verdict, Vocabulary }
+import random
+import ./plain
+
+fn in_french(expected: Str, answer: Str) -> Verdict {
+  words = "poisson poison ou où mère père élève cœur maison raison attention intention eau il"
+  Vocabulary.new(words.words().list()).check(expected, answer)
+}
+
+test in_french {
+  "élève", "élève"                 => :correct
+  "élève", " E\u{301}le\u{300}ve " => :correct
+  "élève", "eleve"                 => :accent_slip
+  "élève", "èléve"                 => :accent_slip
+  "maison", "maîson"               => :accent_slip
+  "cœur", "coeur"                  => :accent_slip
+  "élève", "élve"                  => :typo
+  "élève", "elev"                  => :typo
+  "poisson", "poissno"             => :typo
+  "eau", "eua"                     => :typo
+  "attention", "atentoin"          => :typo
+  "maison", "naison"               => :typo  // This is as close to "raison".
+  "très bien", "tresbien"          => :typo  // This phrase isn't in the vocabulary.
+  "poisson", "poison"              => :different_word
+  "poisson", "POISON "             => :different_word
+  "où", "ou"                       => :different_word
+  "mère", "pere"                   => :different_word  // This is "père" without its accent.
+  "attention", "ntention"          => :different_word  // This is closer to "intention".
+  "poisson", "piossno"             => :different_word
+  "il", "ik"                       => :different_word
+  "maison", "xyzzy"                => :different_word
+  "eau", " "                       => :different_word
+}
+
+test "the allowance goes by letters, and not by bytes" {
+  empty = Vocabulary.new([])
+  expect empty.check("ça", "çs") == :different_word
+  expect empty.check("спасибо", "спосиба") == :different_word
+  expect empty.check("спасибо", "спасиба") == :typo
+  expect empty.check("карандаш", "корондаш") == :typo
+}
+
+test "a lesson can choose its tolerance" {
+  french = Vocabulary.new(["maison"])
+  expect french.check("maison", "amisno", Tolerance { two_edits_from: 6 }) == :typo
+  expect french.check("maison", "maisno", Tolerance { one_edit_from: 7 }) == :different_word
+  expect french.check("maison", "maisno", Tolerance { max_edits: 0 }) == :different_word
+  expect french.check("maison", "maîson", Tolerance { max_edits: 0 }) == :accent_slip
+  expect french.check("attention", "atentoin", Tolerance { max_edits: 1 }) == :different_word
+}
+
+test "case can tell two words apart" {
+  german = Vocabulary.new(["Essen", "essen", "Haus"], :significant)
+  expect german.check("Essen", "essen") == :different_word
+  expect german.check("Haus", "haus") == :typo
+}
+
+const lenient = Tolerance { one_edit_from: 2, two_edits_from: 3 }
+
+test "no word of a crowded vocabulary is excused as another" {
+  texts = plain.all_words("aáb", 4)
+  vocabulary = Vocabulary.new(texts.map(text => text[..]))
+  for expected in texts {
+    for answer in texts {
+      verdict = vocabulary.check(expected, answer, lenient)
+      expect verdict == if answer == expected { :correct } else { :different_word }
+    }
+  }
+}
+
+test "check agrees with the plain version" (seed: u32) {
+  var rng = random.new(seed)
+  texts = plain.all_words("aábc", 4)
+  count = rng.between(1, 20)
+  words = rng.sample(texts[1..].map(text => text[..]), count)
+  vocabulary = Vocabulary.new(words)
+  for expected in [words[0], texts[rng.below(texts.size)][..]] {
+    allowed = (expected.char_count() - 1).clamp(0, 2)
+    for answer in texts {
+      verdict = vocabulary.check(expected, answer, lenient)
+      expect verdict.name == plain.verdict(words, expected, answer, allowed)
+    }
+  }
+}
