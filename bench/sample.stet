@@ -1,0 +1,39 @@
+// Makes up vocabularies and learners' answers.
+
+import random { Rng }
+
+const onsets: List<Text> = "b c ch d f g j l m n p pr qu r s t tr v".words().map(part => "{part}")
+const rhymes: List<Text> = "a e i o u a e i é è ou an on er â".words().map(part => "{part}")
+const endings: List<Text> = ["", "s", "nt", "rons", "rez"]
+
+// Words come in families that share a stem, as they do in a real language. A few are repeats.
+pub fn words(edit rng: Rng, count: Size) -> List<Text> {
+  var all = List<Text>()
+  while all.size < count {
+    var stem = ""
+    for _ in 0..rng.between(2, 5) {
+      stem.add(onsets[rng.below(onsets.size)])
+      stem.add(rhymes[rng.below(rhymes.size)])
+    }
+
+    for ending in endings.first_items(count - all.size) { all.push(stem + ending) }
+  }
+
+  all
+}
+
+pub fn mistype(edit rng: Rng, word: Str, slips: Size) -> Text {
+  var chars = word.char_list()
+  for _ in 0..slips {
+    at = rng.below(chars.size + 1)
+    letter = Char(u8('a' + rng.below(26)))
+    match rng.below(4) {
+      0 if at < chars.size => chars[at] = letter
+      1 if at < chars.size => _ = chars.remove(at)
+      2 if at + 1 < chars.size => chars.swap(at, at + 1)
+      else => chars.insert(at, letter)
+    }
+  }
+
+  chars.map(c => "{c}").join("")
+}
