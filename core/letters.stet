@@ -14,6 +14,49 @@ pub data Spelling { letters: List<Char> = [], accents: List<Accent> = [] }
 // Invisible characters and whitespace at either end are dropped, and any other run of whitespace
 // is one space.
 pub fn spell(text: Str, case: Case) -> Spelling {
+  tested claim result == spell_by_rules(text, case)
+
+  spell_by_table(text, case) else spell_by_rules(text, case)
+}
+
+// A character that is one letter with at most one accent.
+data Simple { letter: Char, folded: Char, mark: Char? }
+
+// This reaches the end of Cyrillic, and is worked out from the rules when the package is built.
+const simple_chars: List<Simple?> = List.filled_by(0x530, code => simple_char(code))
+
+fn simple_char(code: Int) -> Simple? {
+  text = "{try Char.of(u32(code))}"
+  spelling = spell_by_rules(text, :significant)
+  folded = spell_by_rules(text, :ignored)
+  if spelling.letters.size != 1 or spelling.accents.size > 1 { return none }
+  if folded.accents != spelling.accents { return none }
+  Simple {
+    letter: spelling.letters[0],
+    folded: folded.letters[0],
+    mark: spelling.accents.first()?.mark,
+  }
+}
+
+// The fast path. Returns none unless the text is simple characters with single spaces between them.
+fn spell_by_table(text: Str, case: Case) -> Spelling? {
+  var spelling = Spelling {}
+  spelling.letters.reserve(text.size)
+  for c in text.chars {
+    if c == ' ' {
+      if (try spelling.letters.last()) == ' ' { return none }
+      spelling.letters.push(' ')
+    } else {
+      simple = try (try simple_chars.get(Int(c)))
+      spelling.letters.push(if case is :ignored { simple.folded } else { simple.letter })
+      if simple.mark is some(mark) { spelling.add_accent(mark) }
+    }
+  }
+
+  if text.ends_with(" ") { none } else { spelling }
+}
+
+fn spell_by_rules(text: Str, case: Case) -> Spelling {
   var spelling = Spelling {}, is_after_space = false
   for c in unicode.nfd(text).chars {
     if c.is_space() {

@@ -49,3 +49,17 @@ test "the normal form of a text makes no difference" (text: Text, case: Case) {
   expect spell(unicode.nfc(text), case) == spell(text, case)
   expect spell(unicode.nfd(text), case) == spell(text, case)
 }
+
+test "the fast path agrees with the rules for each character in its table" {
+  case = each(Case.all)
+  for code in 0..=simple_chars.size {
+    c = Char.of(u32(code)) else panic("the table ends before the surrogates")
+    for text in ["{c}", "é{c}", "{c}\u{323}", " {c}", "{c} ", "{c} É", "a {c} b", "a  {c}"] {
+      expect spell(text, case) == spell_by_rules(text, case)
+    }
+  }
+}
+
+test "ordinary words take the fast path" {
+  expect spell_by_table(each("Très bien", "aujourd'hui", "Ёлка", "οδός"), :ignored) is not none
+}
