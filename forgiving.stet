@@ -73,11 +73,16 @@ pub fn Vocabulary.has(self, typed: Str) -> Bool { @has_spelling(spell(typed, @ca
 
 // Returns every word within `limit` edits of `typed`, closest first, and then in vocabulary order.
 pub fn Vocabulary.near(self, typed: Str, limit: Edits = 2) -> List<Match> {
-  var found = List<(Edits, u32)>()
-  @each_within(spell(typed, @case).letters, limit, (id, edits) => found.push((edits, id)))
-  found.sort()
-  found.dedup()
-  found.map(((edits, id)) => Match { word: @words.text(id), edits })
+  spelling = spell(typed, @case)
+  ids = @forms.candidates(spelling.letters, limit)
+  @words.prefetch_letters(ids)
+  var matches = ids.filter_map(id => {
+    edits = try edits_between(spelling.letters, @words.letters(id), limit)
+    Match { word: @words.text(id), edits }
+  })
+
+  matches.sort_by_int(found => found.edits)
+  matches
 }
 
 fn Vocabulary.judge(self, expected: Spelling, typed: Spelling, tolerance: Tolerance) -> Verdict {
@@ -103,23 +108,11 @@ fn Vocabulary.judge(self, expected: Spelling, typed: Spelling, tolerance: Tolera
 }
 
 fn Vocabulary.has_word_within(self, typed: [Char], limit: Edits) -> Bool {
-  var is_found = false
-  @each_within(typed, limit, (_, _) => is_found = true)
-  is_found
+  @forms.candidates(typed, limit)
+    .any(id => edits_between(typed, @words.letters(id), limit) is not none)
 }
 
 fn Vocabulary.has_spelling(self, typed: Spelling) -> Bool {
-  var is_found = false
-  @each_within(typed.letters, 0, (id, _) => {
-    if @words.accents(id) == typed.accents { is_found = true }
-  })
-
-  is_found
-}
-
-// Visits the id and distance of each word within `limit` edits, perhaps more than once.
-fn Vocabulary.each_within(self, typed: [Char], limit: Edits, visit: fn(u32, Edits)) {
-  @forms.each_candidate(typed, limit, id => {
-    if edits_between(typed, @words.letters(id), limit) is some(edits) { visit(id, edits) }
-  })
+  @forms.candidates(typed.letters, 0)
+    .any(id => @words.letters(id) == typed.letters and @words.accents(id) == typed.accents)
 }

@@ -6,6 +6,7 @@
 //
 // Two forms that collide only cost a wasted candidate, since the caller checks each one.
 
+import sorted/numbers
 import ./distance { Edits }
 import ./forms
 import ./words { Words }
@@ -49,18 +50,35 @@ pub fn FormTable.new(words: Words) -> FormTable fails TooLarge {
   FormTable { id_bits, starts, entries }
 }
 
-// Visits the id of each word that shares a form with `typed`, when each loses at most `limit`
-// letters. An id may come more than once, and a few other ids may come too.
-pub fn FormTable.each_candidate(self, typed: [Char], limit: Edits, visit: fn(u32)) {
+// Returns the id of each word that shares a form with `typed`, when each loses at most `limit`
+// letters, and perhaps a few others. They're in order, with no repeats.
+pub fn FormTable.candidates(self, typed: [Char], limit: Edits) -> List<u32> {
+  // Each probe misses the cache twice. Going through them in stages lets those misses overlap.
+  var hashes = [u64(0); forms.max_hashes], count = 0
   forms.each_hash(typed, limit, (hash, _) => {
-    bucket = bucket_of(hash, @starts.size - 1)
-    for entry in @entries[@starts[bucket]..@starts[bucket + 1]] {
-      if is_match(entry, hash, limit, @id_bits) { visit(id_of(entry, @id_bits)) }
-    }
+    @starts.prefetch(@bucket(hash))
+    hashes[count] = hash
+    count += 1
   })
+
+  for hash in hashes[..count] { @entries.prefetch(@starts[@bucket(hash)]) }
+
+  var ids = List<u32>()
+  for hash in hashes[..count] {
+    bucket = @bucket(hash)
+    for entry in @entries[@starts[bucket]..@starts[bucket + 1]] {
+      if is_match(entry, hash, limit, @id_bits) { ids.push(id_of(entry, @id_bits)) }
+    }
+  }
+
+  numbers.sort_u32s(edit ids)
+  ids.dedup()
+  ids
 }
 
 pub fn FormTable.byte_count(self) -> Int { 4 * (@starts.size + @entries.size) }
+
+fn FormTable.bucket(self, hash: u64) -> Int { bucket_of(hash, @starts.size - 1) }
 
 inline fn each_form(words: Words, visit: fn(u64, Edits, Size)) {
   for id in 0..words.count() {

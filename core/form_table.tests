@@ -7,22 +7,20 @@ fn table_of(texts: [Text]) -> FormTable {
   FormTable.new(words)
 }
 
-fn FormTable.candidates(self, typed: Str, limit: Edits) -> List<Int> {
-  var ids = Set<Int>()
-  @each_candidate(typed.char_list(), limit, id => { ids.add(id) })
-  ids.keys().sorted()
+fn FormTable.ids(self, typed: Str, limit: Edits) -> List<u32> {
+  @candidates(typed.char_list(), limit)
 }
 
 test "the candidates are the words that share a form" {
   filed = table_of(["maison", "raison", "mais", "chien"])
-  expect filed.candidates("maison", 0) == [0]
-  expect filed.candidates("maison", 1) == [0, 1]
-  expect filed.candidates("maison", 2) == [0, 1, 2]
-  expect filed.candidates("voiture", 2) == []
+  expect filed.ids("maison", 0) == [0]
+  expect filed.ids("maison", 1) == [0, 1]
+  expect filed.ids("maison", 2) == [0, 1, 2]
+  expect filed.ids("voiture", 2) == []
 }
 
 test "an empty table has no candidates" {
-  expect table_of([]).candidates(each("", "a", "maison"), 2) == []
+  expect table_of([]).ids(each("", "a", "maison"), 2) == []
 }
 
 test "every short word within the limit is a candidate" {
@@ -30,9 +28,9 @@ test "every short word within the limit is a candidate" {
   filed = table_of(texts)
   limit = each(0..=2)
   for typed in texts {
-    ids = filed.candidates(typed, limit)
+    ids = filed.ids(typed, limit)
     for id, text in texts {
-      expect ids.has(id) or plain.distance(typed.char_list(), text.char_list()) > limit
+      expect ids.has(u32(id)) or plain.distance(typed.char_list(), text.char_list()) > limit
     }
   }
 }

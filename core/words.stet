@@ -36,3 +36,8 @@ pub fn Words.letters(self, id: Int) -> [Char] {
 pub fn Words.accents(self, id: Int) -> [Accent] {
   @all_accents[@offsets[id].accents..@offsets[id + 1].accents]
 }
+
+// Starts to load these words' letters into the cache.
+pub fn Words.prefetch_letters(self, ids: [u32]) {
+  for id in ids { @all_letters.prefetch(@offsets[id].letters) }
+}
