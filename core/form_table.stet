@@ -31,20 +31,30 @@ pub type FormTable { id_bits: IdBits, starts: List<u32>, entries: List<u32> } wh
 // This is a counting sort. Hashing the forms again in each pass is cheaper than keeping the hashes.
 pub fn FormTable.new(words: Words) -> FormTable fails TooLarge {
   var form_count = 0
-  each_form(words, (_, _, _) => form_count += 1)
+  for id in 0..words.count() {
+    forms.each_hash(words.letters(id), 2, (_, _) => form_count += 1)
+  }
+
   id_bits = id_bits_for(words.count(), form_count)
   bucket_count = form_count / entries_per_bucket + 1
 
   var starts = List.filled(bucket_count + 1, u32(0))
-  each_form(words, (hash, _, _) => starts[bucket_of(hash, bucket_count)] += 1)
+  each_batch(words, bucket_count, id_bits, batch => {
+    for (bucket, _) in batch { starts.prefetch(bucket) }
+    for (bucket, _) in batch { starts[bucket] += 1 }
+  })
+
   for bucket in 1..starts.size { starts[bucket] += starts[bucket - 1] }
 
   // Each offset is now the end of its bucket, and moves back to the start as the bucket fills.
   var entries = List.filled(form_count, u32(0))
-  each_form(words, (hash, removed, id) => {
-    edit start = starts[bucket_of(hash, bucket_count)]
-    start -= 1
-    entries[start] = pack(hash, removed, id, id_bits)
+  each_batch(words, bucket_count, id_bits, batch => {
+    for (bucket, _) in batch { starts.prefetch(bucket) }
+    for (bucket, _) in batch { entries.prefetch(Int(starts[bucket]) - 1) }
+    for (bucket, entry) in batch {
+      starts[bucket] -= 1
+      entries[starts[bucket]] = entry
+    }
   })
 
   FormTable { id_bits, starts, entries }
@@ -80,9 +90,16 @@ pub fn FormTable.byte_count(self) -> Int { 4 * (@starts.size + @entries.size) }
 
 fn FormTable.bucket(self, hash: u64) -> Int { bucket_of(hash, @starts.size - 1) }
 
-inline fn each_form(words: Words, visit: fn(u64, Edits, Size)) {
+// Visits each word's entries together, with their buckets, so that their cache misses can overlap.
+fn each_batch(words: Words, bucket_count: Size, id_bits: IdBits, visit: fn([(Int, u32)])) {
+  var batch = List<(Int, u32)>()
   for id in 0..words.count() {
-    forms.each_hash(words.letters(id), 2, (hash, removed) => visit(hash, removed, id))
+    batch.clear()
+    forms.each_hash(words.letters(id), 2, (hash, removed) => {
+      batch.push((bucket_of(hash, bucket_count), pack(hash, removed, id, id_bits)))
+    })
+
+    visit(batch)
   }
 }
 
