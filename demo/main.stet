@@ -1,0 +1,32 @@
+// Marks a few answers from a French lesson.
+
+import forgiving { Vocabulary }
+
+fn feedback(french: Vocabulary, expected: Str, answer: Str) -> Text {
+  match french.check(expected, answer) {
+    :correct => "Correct!"
+    :accent_slip => "Right, but mind the accents: {expected}."
+    :typo => "Right, but you have a typo: {expected}."
+    :different_word => match french.near(answer, 0).first_where(found => found.word != expected) {
+      some(other) => "No, that's {other.word}. The answer is {expected}."
+      none => "No, the answer is {expected}."
+    }
+  }
+}
+
+fn main() {
+  french = Vocabulary.new(["poisson", "poison", "élève", "mère", "père", "ou", "où"])
+  lesson = [
+    ("poisson", "Poisson"),
+    ("poisson", "poissno"),
+    ("poisson", "poison"),
+    ("élève", "eleve"),
+    ("où", "ou"),
+    ("mère", "pere"),
+    ("mère", "mother"),
+  ]
+
+  for (expected, answer) in lesson {
+    Console.print("{answer}: {feedback(french, expected, answer)}")
+  }
+}
