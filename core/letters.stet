@@ -26,7 +26,9 @@ data Simple { letter: Char, folded: Char, mark: Char? }
 const simple_chars: List<Simple?> = List.filled_by(0x530, code => simple_char(code))
 
 fn simple_char(code: Int) -> Simple? {
-  text = "{try Char.of(u32(code))}"
+  c = try Char.of(u32(code))
+  if is_accent(c) { return none }
+  text = "{c}"
   spelling = spell_by_rules(text, :significant)
   folded = spell_by_rules(text, :ignored)
   if spelling.letters.size != 1 or spelling.accents.size > 1 { return none }
@@ -73,7 +75,8 @@ fn spell_by_rules(text: Str, case: Case) -> Spelling {
 
 // Adds one character of decomposed text.
 fn Spelling.add(edit self, c: Char, case: Case) {
-  if is_accent(c) {
+  // A mark with no letter before it is a letter, since a lesson may ask for just that mark.
+  if is_accent(c) and not @letters.is_empty() {
     @add_accent(c)
     return
   }

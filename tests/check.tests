@@ -55,6 +55,12 @@ test "case can tell two words apart" {
   expect german.check("Haus", "haus") == :typo
 }
 
+test "a blank isn't forgiven when the expected answer is a lone mark" {
+  mark = each("\u{301}", "\u{e48}")
+  expect Vocabulary.new([mark]).has(mark)
+  expect Vocabulary.new([]).check(mark, "") == :different_word
+}
+
 const lenient = Tolerance { one_edit_from: 2, two_edits_from: 3 }
 
 test "no word of a crowded vocabulary is excused as another" {
