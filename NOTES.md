@@ -14,3 +14,12 @@
 4. The right answer is always marked correct, and nothing else is.
 5. A slip within the allowed distance is forgiven, unless it is closer to another word.
 6. A blank answer is never forgiven.
+
+## Other rules
+- Whitespace at either end and invisible characters, such as a soft hyphen, are ignored. Any other run of whitespace is one space, which counts as a letter, as punctuation does.
+- A curly apostrophe is the same as a straight one.
+- The strokes of ø, ł, đ, ħ and ŧ are accents, and so are Hebrew and Arabic points, Japanese voicing marks, nuktas, and Thai and Lao tone marks. A mark that begins a word is a letter.
+- The vowel signs and viramas of Indic scripts and Thai are letters, and so is each jamo of a Korean syllable.
+- Turkish ı and İ are i and I with an accent. Case pairs I with i, so "İyi" for "iyi" is an accent slip.
+- When case is significant, a wrong capital is one edit.
+- Blank and repeated vocabulary words are left out, and `near` returns the first way that a word was written.
