@@ -1,0 +1,64 @@
+// Times a lesson service: it builds one vocabulary, marks many answers, and looks for the words
+// near each answer that is a different word. The words are made up, or come from a file.
+
+import forgiving { Verdict, Vocabulary }
+import io
+import random
+import ./language
+
+// Answers are made a batch at a time, so that the peak of memory is mostly the package's.
+const batch_size = 20_000
+
+fn main() -> u8 {
+  [source, answers] = Env.args() else return usage()
+  answer_count = answers.to_int() else return usage()
+  var rng = random.new(1)
+  text = if source.to_int() is some(number) and Size.of(number) is some(count) {
+    language.word_list(edit rng, count).join("\n")
+  } else {
+    io.read_text("{source}")
+  }
+
+  words = text.lines()
+  if words.is_empty() { return usage() }
+
+  start = Clock.monotonic()
+  vocabulary = Vocabulary.new(words)
+  building = Clock.monotonic() - start
+
+  var checking = 0s, searching = 0s, verdict_counts = [0; 4], match_count = 0, digest = u64(0)
+  for done in 0..answer_count by batch_size {
+    batch = List.filled_by(min(batch_size, answer_count - done), _ => {
+      language.exercise(edit rng, words)
+    })
+
+    before = Clock.monotonic()
+    verdicts = batch.map(one => vocabulary.check(one.expected, one.answer))
+    between = Clock.monotonic()
+    for at, verdict in verdicts {
+      verdict_counts[Int(verdict)] += 1
+      if verdict is :different_word {
+        for found in vocabulary.near(batch[at].answer) {
+          match_count += 1
+          digest = digest *% 31 +% u64(found.word.size * 3 + found.edits)
+        }
+      }
+    }
+
+    checking += between - before
+    searching += Clock.monotonic() - between
+  }
+
+  for verdict in Verdict.all {
+    Console.print("{verdict.name}: {verdict_counts[Int(verdict)]}")
+  }
+
+  Console.print("{match_count} near words, with the digest {digest.hex(16)}")
+  Log.line("{vocabulary.word_count()} words, in a table of {vocabulary.table_bytes()} bytes")
+  Log.line("build {building.ms()} ms, check {checking.ms()} ms, near {searching.ms()} ms")
+  0
+}
+
+fn usage() -> u8 {
+  io.report(2, "usage: lessons (WORD_COUNT | WORD_FILE) ANSWER_COUNT")
+}
