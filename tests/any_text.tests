@@ -1,0 +1,108 @@
+// Compares the package with a plain version that has no index and no shortcut, on every kind of
+// text.
+
+import forgiving { Case, Tolerance, Verdict, Vocabulary }
+import random { Rng }
+import /bench/language
+import /core/letters { Spelling, spell }
+import ./plain
+
+data Listed { text: Text, spelling: Spelling }
+
+fn plain_list(texts: [Text], case: Case) -> List<Listed> {
+  var seen = Set<Spelling>()
+  texts
+    .map(text => Listed { text, spelling: spell(text, case) })
+    .filter(word => not word.spelling.letters.is_empty() and seen.add(word.spelling))
+}
+
+// Anything over two edits counts as three.
+fn plain_edits(a: Spelling, b: Spelling) -> Int {
+  if (a.letters.size - b.letters.size).abs() > 2 { return 3 }
+  min(plain.distance(a.letters, b.letters), 3)
+}
+
+fn plain_verdict(words: [Listed], expected: Spelling, typed: Spelling) -> Verdict {
+  if typed == expected { return :correct }
+  edits = plain_edits(typed, expected)
+  if edits > (expected.letters.size - 1).clamp(0, 2) { return :different_word }
+  if words.any(word => word.spelling == typed or plain_edits(word.spelling, typed) < edits) {
+    return :different_word
+  }
+
+  if edits == 0 { :accent_slip } else { :typo }
+}
+
+const lenient = Tolerance { one_edit_from: 2, two_edits_from: 3 }
+
+fn expect_plain_answers(texts: [Text], case: Case, exercises: [language.Exercise]) {
+  vocabulary = Vocabulary.new(texts.map(text => text[..]), case)
+  words = plain_list(texts, case)
+  expect vocabulary.word_count() == words.size
+  for exercise in exercises {
+    typed = spell(exercise.answer, case)
+    expect vocabulary.has(exercise.answer) == words.any(word => word.spelling == typed)
+    expect vocabulary.check(exercise.expected, exercise.answer, lenient)
+      == plain_verdict(words, spell(exercise.expected, case), typed)
+
+    scanned = words
+      .map(word => (word.text[..], plain_edits(word.spelling, typed)))
+      .sorted_by(((_, edits)) => edits)
+    for limit in 0..=2 {
+      expect vocabulary.near(exercise.answer, limit).map(found => (found.word, Int(found.edits)))
+        == scanned.filter(((_, edits)) => edits <= limit)
+    }
+  }
+}
+
+// Each alphabet is its keys, with a bar between them.
+const alphabets: List<Text> = [
+  "a|b",
+  "a|b|c|é|è|e|E|s|ß|œ|o| ",
+  "к|о|т|ё|е|Ё|й|и|σ|ς|Σ",
+  "a|e|é|\u{301}|\u{323}|ệ|\u{ad}|’|'| |\t|\u{a0}|\u{0}",
+  "a|b|語|言|한|𐌰|ש|\u{5b8}|ə|\u{0}",
+]
+
+fn mistyped(edit rng: Rng, word: [Str], keys: [Str], slips: Size) -> List<Str> {
+  var typed = copy word
+  for _ in 0..slips {
+    at = rng.below(typed.size + 1)
+    key = keys[rng.below(keys.size)]
+    match rng.below(4) {
+      0 if at < typed.size => typed[at] = key
+      1 if at < typed.size => _ = typed.remove(at)
+      2 if at + 1 < typed.size => typed.swap(at, at + 1)
+      else => typed.insert(at, key)
+    }
+  }
+
+  typed
+}
+
+test "variants of a word get the plain answers, in any script and at any length" (seed: u32) {
+  var rng = random.new(seed)
+  keys = alphabets[rng.below(alphabets.size)].split('|').list()
+  size = if rng.chance(0.9) { rng.below(20) } else { rng.between(58, 66) }
+  word = List.filled_by(size, _ => keys[rng.below(keys.size)])
+  padding = if rng.chance(0.1) { " ".repeat(rng.between(230, 260)) } else { "" }
+  variants = List.filled_by(16, at => mistyped(edit rng, word, keys, at % 3).join("") + padding)
+  exercises =
+    variants.map(answer => language.Exercise { expected: variants[rng.below(16)], answer })
+  expect_plain_answers(
+    variants[6..],
+    if rng.chance(0.7) { :ignored } else { :significant },
+    exercises,
+  )
+}
+
+test "a lesson in a made-up language gets the plain answers" {
+  var rng = random.new(3)
+  texts = language.word_list(edit rng, 600)
+  words = texts.map(text => text[..])
+  expect_plain_answers(
+    texts,
+    :ignored,
+    List.filled_by(300, _ => language.exercise(edit rng, words)),
+  )
+}
