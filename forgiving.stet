@@ -5,6 +5,7 @@ pub module
 import ./core/distance { edits_between }
 import ./core/form_table { FormTable }
 import ./core/letters { Spelling, spell }
+import ./core/reading { Reading }
 import ./core/words { Words }
 
 // `:ignored` or `:significant`.
@@ -62,10 +63,10 @@ pub fn Vocabulary.check(
   answer: Str,
   tolerance: Tolerance = Tolerance {},
 ) -> Verdict {
-  claim (result is :correct) == (spell(answer, @case) == spell(expected, @case))
-  claim if @has(answer) { result is :correct | :different_word }
+  tested claim (result is :correct) == (spell(answer, @case) == spell(expected, @case))
+  tested claim if @has(answer) { result is :correct | :different_word }
 
-  @judge(spell(expected, @case), spell(answer, @case), tolerance)
+  if answer == expected { :correct } else { @judge(expected, answer, tolerance) }
 }
 
 // Returns true if `typed` spells one of the words, accents included.
@@ -85,26 +86,30 @@ pub fn Vocabulary.near(self, typed: Str, limit: Edits = 2) -> List<Match> {
   matches
 }
 
-fn Vocabulary.judge(self, expected: Spelling, typed: Spelling, tolerance: Tolerance) -> Verdict {
-  claim (result is :correct) == (typed == expected)
-  claim if result is :accent_slip { typed.letters == expected.letters }
-  claim if tolerance.max_edits == 0 { result is not :typo }
+simd fn Vocabulary.judge(self, expected: Str, answer: Str, tolerance: Tolerance) -> Verdict {
+  tested claim if result is :accent_slip {
+    spell(answer, @case).letters == spell(expected, @case).letters
+  }
 
-  // Neither a real word nor a blank is ever excused.
-  claim if @has_spelling(typed) { result is :correct | :different_word }
-  claim if typed.letters.is_empty() and not expected.letters.is_empty() {
+  tested claim if tolerance.max_edits == 0 { result is not :typo }
+
+  // A blank is never excused.
+  tested claim if spell(answer, @case).letters.is_empty()
+      and not spell(expected, @case).letters.is_empty() {
     result is :different_word
   }
 
-  if typed == expected { return :correct }
-  limit = tolerance.allowed_edits(expected.letters.size)
-  edits = edits_between(typed.letters, expected.letters, limit) else return :different_word
-  if @has_spelling(typed) { return :different_word }
-  if edits == 0 { return :accent_slip }
+  typed = Reading.new(answer, @case)
+  wanted = Reading.new(expected, @case)
+  edits = typed.edits_to(wanted, tolerance.allowed_edits(wanted.size)) else return :different_word
+  if edits == 0 {
+    if typed == wanted { return :correct }
+    return if @has(answer) { :different_word } else { :accent_slip }
+  }
 
-  // If another word is only as close as the expected one, the learner gets the benefit of the
-  // doubt.
-  if @has_word_within(typed.letters, edits - 1) { :different_word } else { :typo }
+  // A real word is no edits from itself, so this rules those out too. If another word is only as
+  // close as the expected one, the learner gets the benefit of the doubt.
+  if @has_word_within(typed.letters(), edits - 1) { :different_word } else { :typo }
 }
 
 fn Vocabulary.has_word_within(self, typed: [Char], limit: Edits) -> Bool {

@@ -6,7 +6,7 @@
 pub type Edits = Int where 0 <= it <= 2
 
 // Returns none if it takes more than `limit` edits.
-pub fn edits_between(a: [Char], b: [Char], limit: Edits) -> Edits? {
+pub fn edits_between<Letter: Equal + Plain>(a: [Letter], b: [Letter], limit: Edits) -> Edits? {
   claim if result is some(edits) { edits <= limit and (a.size - b.size).abs() <= limit }
   claim (result == 0) == (a == b)
   claim never allocates
@@ -20,19 +20,19 @@ pub fn edits_between(a: [Char], b: [Char], limit: Edits) -> Edits? {
 }
 
 // Strips what the two have in common at both ends, which never changes their distance.
-inline fn differing_parts(a: [Char], b: [Char]) -> ([Char], [Char]) {
+inline fn differing_parts<Letter: Equal + Plain>(a: [Letter], b: [Letter]) -> ([Letter], [Letter]) {
   head = a.common_prefix(b).size
   tail = a[head..].common_suffix(b[head..]).size
   (a[head..a.size - tail], b[head..b.size - tail])
 }
 
 // The arguments come from `differing_parts`, so the edit has to cover all of both.
-fn is_one_edit(a: [Char], b: [Char]) -> Bool {
+fn is_one_edit<Letter: Equal + Plain>(a: [Letter], b: [Letter]) -> Bool {
   (a.size <= 1 and b.size <= 1) or (a.size == 2 and b.size == 2 and starts_with_swap(a, b))
 }
 
 // The arguments come from `differing_parts`, so one of the edits has to be at the start.
-fn is_two_edits(a: [Char], b: [Char]) -> Bool {
+fn is_two_edits<Letter: Equal + Plain>(a: [Letter], b: [Letter]) -> Bool {
   if a.is_empty() or b.is_empty() { return a.size + b.size == 2 }
   is_within_one(a[1..], b[1..])
     or is_within_one(a[1..], b)
@@ -40,12 +40,12 @@ fn is_two_edits(a: [Char], b: [Char]) -> Bool {
     or (starts_with_swap(a, b) and is_within_one(a[2..], b[2..]))
 }
 
-fn is_within_one(a: [Char], b: [Char]) -> Bool {
+fn is_within_one<Letter: Equal + Plain>(a: [Letter], b: [Letter]) -> Bool {
   if (a.size - b.size).abs() > 1 { return false }
   (left, right) = differing_parts(a, b)
   is_one_edit(left, right)
 }
 
-fn starts_with_swap(a: [Char], b: [Char]) -> Bool {
+fn starts_with_swap<Letter: Equal + Plain>(a: [Letter], b: [Letter]) -> Bool {
   a.size >= 2 and b.size >= 2 and a[0] == b[1] and a[1] == b[0]
 }

@@ -96,7 +96,7 @@ fn Spelling.add_accent(edit self, mark: Char) {
 }
 
 // Not every combining mark is an accent. The vowel signs of Hindi or Thai are letters.
-fn is_accent(c: Char) -> Bool {
+pub fn is_accent(c: Char) -> Bool {
   if unicode.category(c) is not :nonspacing_mark { return false }
   is_nukta = c is '\u{93c}' | '\u{9bc}' | '\u{a3c}' | '\u{abc}' | '\u{b3c}' | '\u{cbc}'
   is_thai_or_lao_tone = c is '\u{e48}'..='\u{e4b}' | '\u{ec8}'..='\u{ecb}'
