@@ -2,10 +2,11 @@
 
 pub module
 
-import ./core/distance { edits_between }
+import ./core/distance
 import ./core/form_table { FormTable }
-import ./core/letters { Spelling, spell }
+import ./core/letters { spell }
 import ./core/reading { Reading }
+import ./core/word_table { Key, WordTable }
 import ./core/words { Words }
 
 // `:ignored` or `:significant`.
@@ -34,27 +35,31 @@ fn Tolerance.allowed_edits(self, letter_count: Size) -> Edits {
   if letter_count >= @one_edit_from { min(1, @max_edits) } else { 0 }
 }
 
-// `word` is written as it was in the vocabulary.
-pub data Match { word: Str, edits: Edits }
+// `Match { word: Str, edits: Edits }`, where `word` is written as it was in the vocabulary.
+pub type Match = words.Match
 
 // The real words of a language, indexed for spelling. It never changes once it's built.
-pub type Vocabulary { case: Case, words: Words, forms: FormTable }
+pub type Vocabulary { case: Case, words: Words, whole: WordTable, forms: FormTable }
 
 // Blank words are left out, and so is a word that repeats an earlier one.
-pub fn Vocabulary.new(texts: [Str], case: Case = :ignored) -> Vocabulary fails TooLarge {
-  var kept = Words.new(), seen = Set<Spelling>()
+pub simd fn Vocabulary.new(texts: [Str], case: Case = :ignored) -> Vocabulary fails TooLarge {
+  var kept = Words.new(texts.size, texts.sum(text => text.size)), whole = WordTable.new(texts.size)
   for text in texts {
-    spelling = spell(text, case)
-    if not spelling.letters.is_empty() and seen.add(spelling) { kept.push(text, spelling) }
+    reading = Reading.new(text, case)
+    key = reading.key()
+    if reading.size > 0 and not whole.any_spelled(key, id => spells(kept.text(id), case, reading)) {
+      whole.add(key, u32.of(kept.count()) else fail TooLarge {})
+      kept.push(text, reading)
+    }
   }
 
-  Vocabulary { case, forms: FormTable.new(kept), words: kept }
+  Vocabulary { case, whole, forms: FormTable.new(kept), words: kept }
 }
 
 pub fn Vocabulary.word_count(self) -> Int { @words.count() }
 
-// The size of the table of hashes, which doesn't include the words themselves.
-pub fn Vocabulary.table_bytes(self) -> Int { @forms.byte_count() }
+// The size of the tables of hashes, which doesn't include the words themselves.
+pub fn Vocabulary.table_bytes(self) -> Int { @forms.byte_count() + @whole.byte_count() }
 
 // Marks `answer` against `expected`, which needn't be in the vocabulary.
 pub fn Vocabulary.check(
@@ -70,20 +75,15 @@ pub fn Vocabulary.check(
 }
 
 // Returns true if `typed` spells one of the words, accents included.
-pub fn Vocabulary.has(self, typed: Str) -> Bool { @has_spelling(spell(typed, @case)) }
+pub simd fn Vocabulary.has(self, typed: Str) -> Bool {
+  reading = Reading.new(typed, @case)
+  @has_spelling(reading, reading.key())
+}
 
 // Returns every word within `limit` edits of `typed`, closest first, and then in vocabulary order.
 pub fn Vocabulary.near(self, typed: Str, limit: Edits = 2) -> List<Match> {
-  spelling = spell(typed, @case)
-  ids = @forms.candidates(spelling.letters, limit)
-  @words.prefetch_letters(ids)
-  var matches = ids.filter_map(id => {
-    edits = try edits_between(spelling.letters, @words.letters(id), limit)
-    Match { word: @words.text(id), edits }
-  })
-
-  matches.sort_by_int(found => found.edits)
-  matches
+  reading = Reading.new(typed, @case)
+  @words.matches(@candidates(reading, limit), reading, limit)
 }
 
 simd fn Vocabulary.judge(self, expected: Str, answer: Str, tolerance: Tolerance) -> Verdict {
@@ -100,24 +100,32 @@ simd fn Vocabulary.judge(self, expected: Str, answer: Str, tolerance: Tolerance)
   }
 
   typed = Reading.new(answer, @case)
+  key = typed.key()
+  @whole.prefetch(key)
+
   wanted = Reading.new(expected, @case)
   edits = typed.edits_to(wanted, tolerance.allowed_edits(wanted.size)) else return :different_word
   if edits == 0 {
     if typed == wanted { return :correct }
-    return if @has(answer) { :different_word } else { :accent_slip }
+    return if @has_spelling(typed, key) { :different_word } else { :accent_slip }
   }
 
-  // A real word is no edits from itself, so this rules those out too. If another word is only as
-  // close as the expected one, the learner gets the benefit of the doubt.
-  if @has_word_within(typed.letters(), edits - 1) { :different_word } else { :typo }
+  // If another word is only as close as the expected one, the learner gets the benefit of the
+  // doubt.
+  has_closer_word = @whole.any_lettered(key, id => @words.has_letters(id, typed))
+    or (edits == 2 and @words.any_within(@candidates(typed, 1), typed, 1))
+  if has_closer_word { :different_word } else { :typo }
 }
 
-fn Vocabulary.has_word_within(self, typed: [Char], limit: Edits) -> Bool {
-  @forms.candidates(typed, limit)
-    .any(id => edits_between(typed, @words.letters(id), limit) is not none)
+fn Vocabulary.candidates(self, typed: Reading, limit: Edits) -> List<u32> {
+  ids = @forms.candidates(typed.letters(), limit)
+  for id in ids { @words.prefetch(id) }
+  ids
 }
 
-fn Vocabulary.has_spelling(self, typed: Spelling) -> Bool {
-  @forms.candidates(typed.letters, 0)
-    .any(id => @words.letters(id) == typed.letters and @words.accents(id) == typed.accents)
+inline fn Vocabulary.has_spelling(self, typed: Reading, key: Key) -> Bool {
+  @whole.any_spelled(key, id => spells(@words.text(id), @case, typed))
 }
+
+// A word's accents aren't kept, since the tags rule out nearly every word that differs in them.
+fn spells(text: Str, case: Case, reading: Reading) -> Bool { Reading.new(text, case) == reading }

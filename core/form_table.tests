@@ -1,9 +1,9 @@
 import /tests/plain
-import ./letters
+import ./reading { Reading }
 
 fn table_of(texts: [Text]) -> FormTable {
-  var words = Words.new()
-  for text in texts { words.push(text, letters.spell(text, :ignored)) }
+  var words = Words.new(0, 0)
+  for text in texts { words.push(" {text}", Reading.new(text, :ignored)) }
   FormTable.new(words)
 }
 

@@ -7,6 +7,7 @@ import masks
 import ./diagonals { Agreement }
 import ./distance { Edits, edits_between }
 import ./letters { Accent, Case, Spelling, is_accent, spell }
+import ./word_table { Key }
 
 // A row is padded with zeros, and can be loaded from two letters early.
 const row_size = 64
@@ -53,13 +54,58 @@ pub fn Reading.of(take spelling: Spelling) -> Reading {
 
 pub fn Reading.letters(self) -> List<Char> {
   if not @is_coded() { return @spilled_letters }
-  @letter_codes().map(code => coded_letters[Int(code) - 1])
+  @letter_codes().map(letter_of)
 }
 
 fn Reading.letter_codes(self) -> [u8] { @codes[margin..margin + @size] }
 
 // Returns true if the codes say what every letter is.
 pub fn Reading.is_coded(self) -> Bool { @spilled_letters.is_empty() }
+
+// The codes of a word's first letters, padded with zeros.
+pub const head_size = 16
+pub type Head = [u8; head_size]
+
+pub inline fn Reading.head(self) -> Head { @head_from(0) }
+
+pub inline fn Reading.head_from(self, first: Int) -> Head {
+  require -margin <= first <= margin
+
+  var head = [u8(0); head_size]
+  for at in 0..head_size { head[at] = @codes[margin + first + at] }
+  head
+}
+
+// Returns true if the head says what every letter is.
+pub fn Reading.fits_head(self) -> Bool { @is_coded() and @size <= head_size }
+
+// The head has to be from a word that fits it.
+pub fn letters_of(head: Head) -> List<Char> { head[..head.find_or_end(0)].map(letter_of) }
+
+pub inline fn Reading.key(self) -> Key {
+  var key = Key { letters: hash_row(@codes, @size), accents: hash_row(@marks, @size) }
+  for letter in @spilled_letters { key.letters = mix(key.letters, u64(Int(letter))) }
+  for accent in @spilled_accents {
+    key.accents = mix(mix(key.accents, u64(accent.position)), u64(Int(accent.mark)))
+  }
+
+  key
+}
+
+// A row of zeros has the hash 0.
+inline fn hash_row(row: [u8; row_size], size: Size) -> u64 {
+  var hash = mix(mix(0, row.load_le64(margin)), row.load_le64(margin + 8))
+  if size > head_size {
+    for at in head_size..row_size by 8 { hash = mix(hash, row.load_le64(at)) }
+  }
+
+  hash
+}
+
+fn mix(hash: u64, more: u64) -> u64 {
+  odd: u64 = 0x9e37_79b9_7f4a_7c15
+  ((hash ^ more) *% odd) ^ (hash ^ more).mul_high(odd)
+}
 
 // Returns none if it takes more than `limit` edits.
 pub inline fn Reading.edits_to(self, other: Reading, limit: Edits) -> Edits? {
@@ -99,6 +145,8 @@ const codes_by_char: List<u8?> = List.filled_by(two_byte_end, number => {
 })
 
 fn code_of(letter: Char) -> u8? { try codes_by_char.get(Int(letter)) }
+
+fn letter_of(code: u8) -> Char { coded_letters[Int(code) - 1] }
 
 // Any other letter borrows a code, so equal letters still have equal codes.
 fn shared_code(letter: Char) -> u8 { u8(Int(letter) % 255 + 1) }

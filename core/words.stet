@@ -1,43 +1,205 @@
-// Keeps a vocabulary's words end to end, so that no word needs an allocation of its own.
+// Keeps a vocabulary's words, and measures a typed word against many of them at once.
+//
+// Most words fit a Record, so measuring one and finding its text takes a single cache miss. A word
+// that is too long or has a rare letter is *spilled*: its record can rule it out, but only its
+// letters, which are kept to one side, can rule it in.
 
-import ./letters { Accent, Spelling }
+import masks
+import sorted/numbers
+import ./diagonals { Agreement }
+import ./distance { Edits, edits_between }
+import ./reading { Head, Reading, head_size }
 
-data Offsets { text: Size = 0, letters: Size = 0, accents: Size = 0 }
+// `word` is written as it was in the vocabulary.
+pub data Match { word: Str, edits: Edits }
 
-// A word's id is its position. Its parts run from `offsets[id]` to `offsets[id + 1]`.
+// A place is a text's start and then a byte for its size, so places are in vocabulary order. For a
+// spilled word, it's the word's index in `spills` and then a zero byte.
+type Place = u64 where it < 1 << edits_shift
+const edits_shift = 62
+
+data Record { head: Head, place: Place }
+
+fn Record.is_spilled(self) -> Bool { @place & 0xff == 0 }
+
+data Spill { text_start: Size, text_end: Size, letters_start: Size, letters_end: Size }
+
+// A word's id is the position of its record.
 pub type Words {
+  records: List<Record> = [],
   all_text: Text = "",
-  all_letters: List<Char> = [],
-  all_accents: List<Accent> = [],
-  offsets: List<Offsets> = [Offsets {}],
-} where offsets.size >= 1
+  spills: List<Spill> = [],
+  spilled_letters: List<Char> = [],
+}
 
-pub fn Words.new() -> Words { Words {} }
+pub fn Words.new(word_capacity: Size, text_capacity: Size) -> Words {
+  var words = Words {}
+  words.records.reserve_exact(word_capacity)
+  words.all_text.reserve(text_capacity)
+  words
+}
 
-pub fn Words.push(edit self, text: Str, spelling: Spelling) {
+pub inline fn Words.push(edit self, text: Str, reading: Reading) {
+  require not text.is_empty()
+
+  place = if reading.fits_head() and text.size <= 0xff {
+    (u64(@all_text.size) << 8) | u64(text.size)
+  } else {
+    u64(@spill(text, reading.letters())) << 8
+  }
+
+  @records.push(Record { head: reading.head(), place })
   @all_text.add(text)
-  @all_letters.extend(spelling.letters)
-  @all_accents.extend(spelling.accents)
-  @offsets.push(Offsets {
-    text: @all_text.size,
-    letters: @all_letters.size,
-    accents: @all_accents.size,
+}
+
+fn Words.spill(edit self, text: Str, letters: [Char]) -> Size {
+  @spills.push(Spill {
+    text_start: @all_text.size,
+    text_end: @all_text.size + text.size,
+    letters_start: @spilled_letters.size,
+    letters_end: @spilled_letters.size + letters.size,
+  })
+
+  @spilled_letters.extend(letters)
+  @spills.size - 1
+}
+
+pub fn Words.count(self) -> Size { @records.size }
+
+pub fn Words.prefetch(self, id: u32) { @records.prefetch(id) }
+
+pub fn Words.text(self, id: u32) -> Str {
+  (start, end) = @text_range(@records[id])
+  @all_text[start..end]
+}
+
+pub inline fn Words.has_letters(self, id: u32, typed: Reading) -> Bool {
+  record = @records[id]
+  if record.head != typed.head() { return false }
+  if record.is_spilled() {
+    @letters_of_spilled(record) == typed.letters()
+  } else {
+    typed.fits_head()
+  }
+}
+
+pub fn Words.letters(self, id: Int) -> List<Char> {
+  record = @records[id]
+  if record.is_spilled() { @letters_of_spilled(record) } else { reading.letters_of(record.head) }
+}
+
+// Returns those of the words that are within `limit` edits, once each. They're closest first, and
+// then in vocabulary order.
+pub simd fn Words.matches(self, ids: [u32], typed: Reading, limit: Edits) -> List<Match> {
+  from self
+
+  var keys = List<u64>.filled(ids.size, 0), count: Size = 0, has_spill = false
+  @each_least_edits(ids, typed, (record, edits) => {
+    keys[count] = (u64(edits) << edits_shift) | record.place
+    count += Int(edits <= limit)
+    has_spill = has_spill | (record.is_spilled() & (edits <= limit))
+  })
+
+  if count == 0 { return [] }
+  if has_spill or not is_measured_exactly(typed) { return @matches_by_letters(ids, typed, limit) }
+
+  keys.truncate(count)
+  numbers.sort_u64s(edit keys)
+  keys.dedup()
+  keys.map(key => {
+    (start, end) = place_range(key & ((1 << edits_shift) - 1))
+    Match { word: @all_text[start..end], edits: Int(key >> edits_shift) }
   })
 }
 
-pub fn Words.count(self) -> Size { @offsets.size - 1 }
+pub simd fn Words.any_within(self, ids: [u32], typed: Reading, limit: Edits) -> Bool {
+  var may_have_one = false, has_spill = false
+  @each_least_edits(ids, typed, (record, edits) => {
+    may_have_one = may_have_one | (edits <= limit)
+    has_spill = has_spill | (record.is_spilled() & (edits <= limit))
+  })
 
-pub fn Words.text(self, id: Int) -> Str { @all_text[@offsets[id].text..@offsets[id + 1].text] }
-
-pub fn Words.letters(self, id: Int) -> [Char] {
-  @all_letters[@offsets[id].letters..@offsets[id + 1].letters]
+  if not may_have_one { return false }
+  (is_measured_exactly(typed) and not has_spill)
+    or not @matches_by_letters(ids, typed, limit).is_empty()
 }
 
-pub fn Words.accents(self, id: Int) -> [Accent] {
-  @all_accents[@offsets[id].accents..@offsets[id + 1].accents]
+// This is the way for any word and any answer.
+simd fn Words.matches_by_letters(self, ids: [u32], typed: Reading, limit: Edits) -> List<Match> {
+  from self
+
+  letters = typed.letters()
+  var found = List<(Edits, Size, Size)>()
+  @each_least_edits(ids, typed, (record, least) => {
+    if least <= limit and @edits_from(letters, record, limit) is some(edits) {
+      (start, end) = @text_range(record)
+      found.push((edits, start, end))
+    }
+  })
+
+  found.sort()
+  found.dedup()
+  found.map(((edits, start, end)) => Match { word: @all_text[start..end], edits })
 }
 
-// Starts to load these words' letters into the cache.
-pub fn Words.prefetch_letters(self, ids: [u32]) {
-  for id in ids { @all_letters.prefetch(@offsets[id].letters) }
+fn Words.edits_from(self, letters: [Char], record: Record, limit: Edits) -> Edits? {
+  if record.is_spilled() {
+    return edits_between(letters, @letters_of_spilled(record), limit)
+  }
+
+  edits_between(letters, reading.letters_of(record.head), limit)
+}
+
+fn is_measured_exactly(typed: Reading) -> Bool { typed.is_coded() and typed.size <= head_size - 2 }
+
+const lanes = 16
+
+// Visits each word with the edits that its head needs, or 3 for more than two. The whole word needs
+// no fewer, and needs just that many if it isn't spilled and `is_measured_exactly(typed)`.
+inline fn Words.each_least_edits(self, ids: [u32], typed: Reading, visit: fn(Record, u32)) {
+  (behind2, behind1) = (typed.head_from(-2), typed.head_from(-1))
+  (level, ahead1, ahead2) = (typed.head(), typed.head_from(1), typed.head_from(2))
+  var agreements = [[u32(0); lanes]; 5], edits = [u32(0); lanes]
+  for batch in ids.chunks(lanes) {
+    for lane, id in batch {
+      head = @records[id].head
+      agreements[0][lane] = agreement(head, behind2)
+      agreements[1][lane] = agreement(head, behind1)
+      agreements[2][lane] = agreement(head, level)
+      agreements[3][lane] = agreement(head, ahead1)
+      agreements[4][lane] = agreement(head, ahead2)
+    }
+
+    for lane in 0..lanes {
+      edits[lane] = diagonals.count_edits(Agreement {
+        behind2: agreements[0][lane] | past_head,
+        behind1: agreements[1][lane] | past_head,
+        level: agreements[2][lane] | past_head,
+        ahead1: agreements[3][lane] | past_head,
+        ahead2: agreements[4][lane] | past_head,
+      })
+    }
+
+    for lane, id in batch { visit(@records[id], edits[lane]) }
+  }
+}
+
+// Letters past the head are taken to agree.
+const past_head = u32.max_value() <<% head_size
+
+inline fn agreement(a: Head, b: Head) -> u32 { masks.bitmask_x16(at => a[at] == b[at]) }
+
+fn Words.letters_of_spilled(self, record: Record) -> [Char] {
+  spill = @spills[Int(record.place >> 8)]
+  @spilled_letters[spill.letters_start..spill.letters_end]
+}
+
+fn Words.text_range(self, record: Record) -> (Size, Size) {
+  if not record.is_spilled() { return place_range(record.place) }
+  spill = @spills[Int(record.place >> 8)]
+  (spill.text_start, spill.text_end)
+}
+
+fn place_range(place: Place) -> (Size, Size) {
+  (Int(place >> 8), Int(place >> 8) + Int(place & 0xff))
 }
