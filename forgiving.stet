@@ -53,7 +53,9 @@ pub simd fn Vocabulary.new(texts: [Str], case: Case = :ignored) -> Vocabulary fa
     }
   }
 
-  Vocabulary { case, whole, forms: FormTable.new(kept), words: kept }
+  (groups, new_ids) = kept.group()
+  whole.renumber(new_ids)
+  Vocabulary { case, whole, forms: FormTable.new(groups, kept.count()), words: kept }
 }
 
 pub fn Vocabulary.word_count(self) -> Int { @words.count() }
@@ -117,9 +119,13 @@ simd fn Vocabulary.judge(self, expected: Str, answer: Str, tolerance: Tolerance)
   if has_closer_word { :different_word } else { :typo }
 }
 
-fn Vocabulary.candidates(self, typed: Reading, limit: Edits) -> List<u32> {
-  ids = @forms.candidates(typed.letters(), limit)
-  for id in ids { @words.prefetch(id) }
+simd fn Vocabulary.candidates(self, typed: Reading, limit: Edits) -> List<u32> {
+  var ids = List<u32>(), seen = [u32.max_value(); 256]
+  ids.reserve(128)
+  @forms.each_candidate(words.opening_of(typed.head()), limit, group => {
+    if replace(edit seen[group % 256], group) != group { @words.add_group(edit ids, group) }
+  })
+
   ids
 }
 

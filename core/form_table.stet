@@ -1,15 +1,16 @@
-// The flat table that files each word's id under the hashes of its forms.
+// The flat table that files each group of words under the hashes of its forms. A group is the words
+// with one opening, and goes by the id of its first.
 //
 // It stores no form and no whole hash. The top of a hash chooses a bucket, and an entry is one u32:
 //
-//     | fingerprint: the hash's own bits | letters removed: 2 bits | word id: id_bits |
+//     | word id | fingerprint: the hash's own bits | the form's shape: 5 bits |
 //
-// Two forms that collide only cost a wasted candidate, since the caller checks each one.
+// The last two are the tag, which has the bits that the ids don't need. Two forms that collide only
+// cost a wasted candidate, since the caller checks each one.
 
-import sorted/numbers
+import masks
 import ./distance { Edits }
-import ./forms
-import ./words { Words }
+import ./forms { Opening, Shape, Shapes, shape_count }
 
 // The vocabulary doesn't fit the table's 32-bit entries and offsets.
 pub data TooLarge {}
@@ -20,114 +21,108 @@ pub TooLarge is Shown {
   }
 }
 
-type IdBits = Int where 0 <= it <= 30
+pub data Group { opening: Opening, id: u32 }
 
-// A bucket of this size usually lies in one cache line, and its offset adds a byte to each entry.
-const entries_per_bucket = 4
+type TagBits = Int where 2 <= it <= 31
+const shape_bits = 5
+
+const entries_per_bucket = 8
+
+// This many entries are tested at once, so `entries` has as many to spare at its end.
+const lanes = 16
 
 // Bucket b is `entries[starts[b]..starts[b + 1]]`, so there are no empty slots.
-pub type FormTable { id_bits: IdBits, starts: List<u32>, entries: List<u32> } where starts.size >= 2
+pub type FormTable { tag_bits: TagBits, starts: List<u32>, entries: List<u32> }
+  where starts.size >= 2
 
 // This is a counting sort. Hashing the forms again in each pass is cheaper than keeping the hashes.
-pub fn FormTable.new(words: Words) -> FormTable fails TooLarge {
-  var form_count = 0
-  for id in 0..words.count() {
-    forms.each_hash(words.letters(id), 2, (_, _) => form_count += 1)
-  }
-
-  id_bits = id_bits_for(words.count(), form_count)
+pub fn FormTable.new(groups: [Group], word_count: Size) -> FormTable fails TooLarge {
+  form_count = groups.sum(group => forms.count(group.opening))
+  tag_bits = tag_bits_for(word_count, form_count)
   bucket_count = form_count / entries_per_bucket + 1
 
   var starts = List.filled(bucket_count + 1, u32(0))
-  each_batch(words, bucket_count, id_bits, batch => {
-    for (bucket, _) in batch { starts.prefetch(bucket) }
-    for (bucket, _) in batch { starts[bucket] += 1 }
-  })
+  for group in groups {
+    forms.each_hash(group.opening, 2, (hash, _) => starts[bucket_of(hash, bucket_count)] += 1)
+  }
 
   for bucket in 1..starts.size { starts[bucket] += starts[bucket - 1] }
 
   // Each offset is now the end of its bucket, and moves back to the start as the bucket fills.
-  var entries = List.filled(form_count, u32(0))
-  each_batch(words, bucket_count, id_bits, batch => {
-    for (bucket, _) in batch { starts.prefetch(bucket) }
-    for (bucket, _) in batch { entries.prefetch(Int(starts[bucket]) - 1) }
-    for (bucket, entry) in batch {
+  var entries = List.filled(form_count + lanes, u32(0))
+  for group in groups {
+    forms.each_hash(group.opening, 2, (hash, shape) => {
+      bucket = bucket_of(hash, bucket_count)
       starts[bucket] -= 1
-      entries[starts[bucket]] = entry
-    }
-  })
+      entries[starts[bucket]] = pack(hash, shape, group.id, tag_bits)
+    })
+  }
 
-  FormTable { id_bits, starts, entries }
+  FormTable { tag_bits, starts, entries }
 }
 
-// Returns the id of each word that shares a form with `typed`, when each loses at most `limit`
-// letters, and perhaps a few others. They're in order, with no repeats.
-pub fn FormTable.candidates(self, typed: [Char], limit: Edits) -> List<u32> {
+data Probe { hash: u64 = 0, partners: Shapes = 0, start: u32 = 0, end: u32 = 0 }
+
+// Visits each group that may have a word within `limit` edits of a word with this opening, and
+// perhaps a few others. A group may come more than once.
+pub inline fn FormTable.each_candidate(self, opening: Opening, limit: Edits, visit: fn(u32)) {
   // Each probe misses the cache twice. Going through them in stages lets those misses overlap.
-  var hashes = [u64(0); forms.max_hashes], count = 0
-  forms.each_hash(typed, limit, (hash, _) => {
-    @starts.prefetch(@bucket(hash))
-    hashes[count] = hash
+  var probes = [Probe {}; shape_count], count: Size = 0
+  forms.each_hash(opening, limit, (hash, shape) => {
+    bucket = bucket_of(hash, @starts.size - 1)
+    (start, end) = (@starts[bucket], @starts[bucket + 1])
+    probes[count] = Probe { hash, partners: partners(shape, limit, @tag_bits), start, end }
     count += 1
   })
 
-  for hash in hashes[..count] { @entries.prefetch(@starts[@bucket(hash)]) }
-
-  var ids = List<u32>()
-  for hash in hashes[..count] {
-    bucket = @bucket(hash)
-    for entry in @entries[@starts[bucket]..@starts[bucket + 1]] {
-      if is_match(entry, hash, limit, @id_bits) { ids.push(id_of(entry, @id_bits)) }
-    }
+  for probe in probes[..count] {
+    @entries.prefetch(probe.start)
+    @entries.prefetch(Int(probe.start) + lanes - 1)
   }
 
-  numbers.sort_u32s(edit ids)
-  ids.dedup()
-  ids
+  for probe in probes[..count] {
+    for at in Int(probe.start)..Int(probe.end) by lanes {
+      row = @entries[at..at + lanes]
+      var hits =
+        u32(masks.bitmask_x16(lane => is_match(row[lane], probe.hash, probe.partners, @tag_bits)))
+      hits &= (u32(1) << min(probe.end - at, lanes)) - 1
+      for _ in 0..hits.count_ones() {
+        visit(id_of(row[hits.trailing_zeros()], @tag_bits))
+        hits &= hits -% 1
+      }
+    }
+  }
 }
 
 pub fn FormTable.byte_count(self) -> Int { 4 * (@starts.size + @entries.size) }
 
-fn FormTable.bucket(self, hash: u64) -> Int { bucket_of(hash, @starts.size - 1) }
-
-// Visits each word's entries together, with their buckets, so that their cache misses can overlap.
-fn each_batch(words: Words, bucket_count: Size, id_bits: IdBits, visit: fn([(Int, u32)])) {
-  var batch = List<(Int, u32)>()
-  for id in 0..words.count() {
-    batch.clear()
-    forms.each_hash(words.letters(id), 2, (hash, removed) => {
-      batch.push((bucket_of(hash, bucket_count), pack(hash, removed, id, id_bits)))
-    })
-
-    visit(batch)
-  }
-}
-
-fn id_bits_for(word_count: Size, form_count: Int) -> IdBits fails TooLarge {
-  claim fails == (word_count >= 1 << 30 or form_count >= 1 << 32)
-  claim if succeeds { word_count < 1 << result }
+fn tag_bits_for(word_count: Size, form_count: Int) -> TagBits fails TooLarge {
+  tested claim fails == (word_count >= 1 << 30 or form_count >= 1 << 32)
+  tested claim if succeeds { word_count < 1 << (32 - result) }
 
   if form_count > u32.max_value() { fail TooLarge {} }
-  IdBits.of(u64(word_count).bit_width()) else fail TooLarge {}
+  TagBits.of(32 - max(u64(word_count).bit_width(), 1)) else fail TooLarge {}
 }
 
 fn bucket_of(hash: u64, bucket_count: Size) -> Int { Int(hash.mul_high(u64(bucket_count))) }
 
-fn fingerprint(hash: u64, id_bits: IdBits) -> u32 { u32.wrap(hash) & (~u32(3) <<% id_bits) }
-
-fn pack(hash: u64, removed: Edits, id: Size, id_bits: IdBits) -> u32 {
-  require id < 1 << id_bits
-
-  // A search for this hash gets the id back, unless too many letters were removed.
-  claim id_of(result, id_bits) == id
-  claim every limit in 0..3 { is_match(result, hash, limit, id_bits) == (removed <= limit) }
-
-  fingerprint(hash, id_bits) | (u32(removed) << id_bits) | u32(id)
+// The largest vocabularies have no room for a whole shape, and have to try them all.
+fn partners(shape: Shape, limit: Edits, tag_bits: TagBits) -> Shapes {
+  if tag_bits < shape_bits { (1 << shape_count) - 1 } else { forms.partners(shape, limit) }
 }
 
-// One comparison tests both the fingerprint and the number of letters removed.
-fn is_match(entry: u32, hash: u64, limit: Edits, id_bits: IdBits) -> Bool {
-  ((entry ^ fingerprint(hash, id_bits)) >> id_bits) <= limit
+fn fingerprint(hash: u64) -> u32 { u32.wrap(hash) <<% shape_bits }
+
+fn tag_mask(tag_bits: TagBits) -> u32 { (u32(1) << tag_bits) - 1 }
+
+fn pack(hash: u64, shape: Shape, id: u32, tag_bits: TagBits) -> u32 {
+  (id << tag_bits) | ((fingerprint(hash) | u32(shape)) & tag_mask(tag_bits))
 }
 
-fn id_of(entry: u32, id_bits: IdBits) -> u32 { entry & ((u32(1) << id_bits) - 1) }
+// What's left of the tag is a shape if the fingerprints are equal, and otherwise is too large.
+inline fn is_match(entry: u32, hash: u64, partners: Shapes, tag_bits: TagBits) -> Bool {
+  shape = min((entry ^ fingerprint(hash)) & tag_mask(tag_bits), 31)
+  (partners >> shape) & 1 != 0
+}
+
+fn id_of(entry: u32, tag_bits: TagBits) -> u32 { entry >> tag_bits }

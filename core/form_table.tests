@@ -1,31 +1,39 @@
 import /tests/plain
-import ./reading { Reading }
 
-fn table_of(texts: [Text]) -> FormTable {
-  var words = Words.new(0, 0)
-  for text in texts { words.push(" {text}", Reading.new(text, :ignored)) }
-  FormTable.new(words)
+fn table_of(texts: [Text], word_count: Size) -> FormTable {
+  groups = List.filled_by(texts.size, id => Group {
+    opening: texts[id].bytes.load_le64_padded(),
+    id: u32(id),
+  })
+
+  FormTable.new(groups, word_count)
 }
 
 fn FormTable.ids(self, typed: Str, limit: Edits) -> List<u32> {
-  @candidates(typed.char_list(), limit)
+  var ids = List<u32>()
+  @each_candidate(typed.bytes.load_le64_padded(), limit, id => ids.push_unique(id))
+  ids.sorted()
 }
 
 test "the candidates are the words that share a form" {
-  filed = table_of(["maison", "raison", "mais", "chien"])
+  filed = table_of(["maison", "raison", "mais", "chien"], 4)
   expect filed.ids("maison", 0) == [0]
   expect filed.ids("maison", 1) == [0, 1]
   expect filed.ids("maison", 2) == [0, 1, 2]
   expect filed.ids("voiture", 2) == []
 }
 
-test "an empty table has no candidates" {
-  expect table_of([]).ids(each("", "a", "maison"), 2) == []
+test "a word isn't a candidate if its gaps are too many edits away" {
+  expect table_of(["maisxy"], 1).ids("abmais", 2) == []
 }
 
-test "every short word within the limit is a candidate" {
+test "an empty table has no candidates" {
+  expect table_of([], 0).ids(each("", "a", "maison"), 2) == []
+}
+
+test "every short word within the limit is a candidate, however few bits the tags have" {
   texts = plain.all_words("abc", 4)
-  filed = table_of(texts)
+  filed = table_of(texts, each(texts.size, (1 << 27) - 1, 1 << 27, (1 << 30) - 1))
   limit = each(0..=2)
   for typed in texts {
     ids = filed.ids(typed, limit)
@@ -35,11 +43,35 @@ test "every short word within the limit is a candidate" {
   }
 }
 
-test "a form takes about five bytes" {
-  form_count = 1 + 6 + 15
-  expect 4 * form_count < table_of(["maison"]).byte_count() <= 5 * form_count + 8
+fn slipped(word: Str, key: Str) -> List<Text> {
+  var all: List<Text> = [word + key]
+  for at in 0..word.size {
+    (before, letter, after) = (word[..at], word[at..at + 1], word[at + 1..])
+    all.extend([before + after, before + key + after, before + key + letter + after])
+    if not after.is_empty() { all.push(before + after[..1] + letter + after[1..]) }
+  }
+
+  all
 }
 
-expect id_bits_for((1 << 30) - 1, (1 << 32) - 1) == 30
-expect id_bits_for(1 << 30, 1 << 31) fails TooLarge {}
-expect id_bits_for(1 << 26, 1 << 32) fails TooLarge {}
+// The letters all differ, so no other pair of forms can stand in for one that was left out.
+test "a word is a candidate after every slip and every pair of slips" {
+  word = "abcdefghijk"[..each(1..=11)]
+  filed = table_of([word], 1)
+  for once in slipped(word, "x") {
+    expect filed.ids(once, 1) == [0]
+    for twice in slipped(once, "y") {
+      if plain.edits(word, twice) <= 2 { expect filed.ids(twice, 2) == [0] }
+    }
+  }
+}
+
+test "a form takes under five bytes" {
+  form_count = 10 * (1 + 6 + 15)
+  bytes = table_of(List.filled(10, "maison"), 10).byte_count() - 4 * lanes
+  expect 4 * form_count < bytes <= 5 * form_count
+}
+
+expect tag_bits_for((1 << 30) - 1, (1 << 32) - 1) == 2
+expect tag_bits_for(1 << 30, 1 << 31) fails TooLarge {}
+expect tag_bits_for(1 << 26, 1 << 32) fails TooLarge {}

@@ -1,65 +1,105 @@
 // Hashes a word's forms, which are the word with up to two letters removed, without building them.
 //
-// A form's hash is a sum: its size times one weight, plus each letter times the weight of its
-// position. Moving a gap one place to the right changes one letter of the form, so each hash comes
-// from the one before it by a single multiplication.
+// Only a form's first six letters are hashed. Equal forms still have equal hashes, so nothing is
+// missed. Those letters all come from the word's first eight, so the words of a family mostly share
+// their hashes, and no word has more than 28.
 
-import random
 import ./distance { Edits }
 
-// Only this many letters at the start of a form are hashed. Equal forms still have equal hashes,
-// so nothing is missed, and a long phrase can't fill the table with its forms.
-const hashed_letters = 14
+// The codes of a word's first eight letters, from the low byte up, padded with zeros.
+pub type Opening = u64
 
-const size_weight: u64 = 0x9e37_79b9_7f4a_7c15
-const weights: List<u64> = List.filled_by(hashed_letters, at => random.stream(1, at).next() | 1)
+const hashed_letters = 6
 
-// The most times that `each_hash` calls `visit`.
-pub const max_hashes = 1 + (hashed_letters + 1) + (hashed_letters + 1) * (hashed_letters + 2) / 2
+// A gap is where a letter was removed, as the number of the form's letters before it.
+type Gap = Int where 0 <= it <= hashed_letters
 
-// Passes `visit` the hash of each form of `word`, and how many letters that form lacks. A hash may
-// come more than once, though the repeats that doubled letters would cause are skipped.
-pub inline fn each_hash(word: [Char], max_removed: Edits, visit: fn(u64, Edits)) {
-  visit(hash(word), 0)
-  if max_removed >= 1 and word.size >= 1 {
-    slide_gap(word, 0, hash(word[1..]), form => visit(form, 1))
+// A gap after the hashed letters can't be told from none.
+const no_gap = hashed_letters
+
+data Gaps { first: Gap, second: Gap }
+
+// A shape is a place in `all_gaps`. Those with fewer gaps come first.
+pub const shape_count = 28
+pub type Shape = Int where 0 <= it < shape_count
+
+const all_gaps: List<Gaps> = list_gaps()
+
+fn list_gaps() -> List<Gaps> {
+  var all = List<Gaps>()
+  for second in reverse 0..=no_gap {
+    for first in reverse 0..=second { all.push(Gaps { first, second }) }
   }
 
-  if max_removed == 2 and word.size >= 2 {
-    // This is the form that lacks the letter at `first` and the one after it.
-    var adjacent = hash(word[2..])
-    for first in 0..=min(word.size - 2, hashed_letters) {
-      if first > 0 {
-        adjacent = with_letter_replaced(adjacent, first - 1, word[first + 1], word[first - 1])
-        if word[first] == word[first - 1] { continue }
-      }
-
-      slide_gap(word[1..], first, adjacent, form => visit(form, 2))
-    }
-  }
+  all
 }
 
-// Visits `start`, the hash of a form that lacks `word[gap]`, and then moves that gap to the right.
-inline fn slide_gap(word: [Char], gap: Size, start: u64, visit: fn(u64)) {
-  var form = start
-  visit(form)
-  for at in gap..min(word.size - 1, hashed_letters) {
-    if word[at] != word[at + 1] {
-      form = with_letter_replaced(form, at, word[at + 1], word[at])
-      visit(form)
-    }
+fn Gaps.count(self) -> Int { Int(@first != no_gap) + Int(@second != no_gap) }
+
+// Passes `visit` the hash and the shape of each form that lacks at most `max_removed` letters.
+pub inline fn each_hash(opening: Opening, max_removed: Edits, visit: fn(u64, Shape)) {
+  var shapes = shapes_of(opening) & shapes_by_removed[max_removed]
+  for _ in 0..shapes.count_ones() {
+    shape = shapes.trailing_zeros()
+    shapes &= shapes - 1
+    cut = cuts[shape]
+    form = (opening & cut.before) | ((opening >> 8) & cut.between) | ((opening >> 16) & cut.after)
+    visit(hash(form), shape)
   }
 }
 
-fn hash(form: [Char]) -> u64 {
-  var sum = u64(form.size) *% size_weight
-  for at, letter in form.first_items(hashed_letters) {
-    sum = sum +% u64(Int(letter)) *% weights[at]
-  }
+pub fn count(opening: Opening) -> Int { shapes_of(opening).count_ones() }
 
-  sum
+fn shapes_of(opening: Opening) -> Shapes { shapes_by_size[(opening.bit_width() + 7) / 8] }
+
+fn hash(form: u64) -> u64 {
+  odd: u64 = 0x9e37_79b9_7f4a_7c15
+  (form *% odd) ^ form.mul_high(odd) ^ ((form *% odd) >> 32)
 }
 
-fn with_letter_replaced(form: u64, at: Size, before: Char, after: Char) -> u64 {
-  form +% u64.wrap(Int(after) - Int(before)) *% weights[at]
+// Masks for the hashed letters before the first gap, between the two, and after the second.
+data Cut { before: u64, between: u64, after: u64 }
+
+const cuts: List<Cut> = all_gaps.map(gaps => Cut {
+  before: letter_mask(0, gaps.first),
+  between: letter_mask(gaps.first, gaps.second),
+  after: letter_mask(gaps.second, hashed_letters),
+})
+
+fn letter_mask(start: Gap, end: Gap) -> u64 { (u64(1) << (8 * end)) - (u64(1) << (8 * start)) }
+
+// A set of shapes, with a bit for each.
+pub type Shapes = u32
+
+fn shapes_where(has: fn(Gaps) -> Bool) -> Shapes {
+  var shapes: Shapes = 0
+  for shape, gaps in all_gaps { shapes |= u32(has(gaps)) << shape }
+  shapes
 }
+
+const shapes_by_removed: List<Shapes> =
+  List.filled_by(3, most => shapes_where(gaps => gaps.count() <= most))
+
+// A short word can't lose letters that it doesn't have.
+const shapes_by_size: List<Shapes> = List.filled_by(9, size => shapes_where(gaps => {
+  (gaps.first == no_gap or gaps.first < size) and (gaps.second == no_gap or gaps.second + 1 < size)
+}))
+
+// Two words that share a form can be as much as four edits apart, depending on where their gaps
+// are. This returns the shapes that a word's form may have, to be within `limit` of a typed one's.
+pub fn partners(typed: Shape, limit: Edits) -> Shapes { all_partners[limit * shape_count + typed] }
+
+const all_partners: List<Shapes> = List.filled_by(3 * shape_count, at => {
+  shapes_where(gaps => least_edits(all_gaps[at % shape_count], gaps) <= at / shape_count)
+})
+
+// Each gap is an edit, unless one edit makes a gap on each side.
+fn least_edits(typed: Gaps, word: Gaps) -> Int {
+  in_order = one_edit(typed.first, word.first) + one_edit(typed.second, word.second)
+  crossed = one_edit(typed.first, word.second) + one_edit(typed.second, word.first)
+  typed.count() + word.count() - max(in_order, crossed)
+}
+
+// A replaced letter leaves the same gap in both. After a swap, removing the first of the typed pair
+// from both leaves the word's gap one place later.
+fn one_edit(typed: Gap, word: Gap) -> Int { Int(word != no_gap and typed <= word <= typed + 1) }

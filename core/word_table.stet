@@ -37,6 +37,13 @@ pub inline fn WordTable.add(edit self, key: Key, id: u32) {
   @ids[bucket][slot] = id
 }
 
+pub fn WordTable.renumber(edit self, new_ids: [u32]) {
+  if new_ids.is_empty() { return }
+  for edit bucket in @ids {
+    for edit id in bucket { id = new_ids[id] }
+  }
+}
+
 // Asks `is_wanted` about each word with this key, and perhaps a few others, until it says yes.
 pub inline fn WordTable.any_spelled(self, key: Key, is_wanted: fn(u32) -> Bool) -> Bool {
   @search(key, 0xffff, is_wanted)

@@ -8,6 +8,8 @@ import masks
 import sorted/numbers
 import ./diagonals { Agreement }
 import ./distance { Edits, edits_between }
+import ./form_table { Group }
+import ./forms { Opening }
 import ./reading { Head, Reading, head_size }
 
 // `word` is written as it was in the vocabulary.
@@ -27,6 +29,7 @@ data Spill { text_start: Size, text_end: Size, letters_start: Size, letters_end:
 // A word's id is the position of its record.
 pub type Words {
   records: List<Record> = [],
+  group_ends: List<u8> = [],  // This has a bit for each word, which is set for the last of a group.
   all_text: Text = "",
   spills: List<Spill> = [],
   spilled_letters: List<Char> = [],
@@ -64,9 +67,46 @@ fn Words.spill(edit self, text: Str, letters: [Char]) -> Size {
   @spills.size - 1
 }
 
-pub fn Words.count(self) -> Size { @records.size }
+// Puts the words with one opening side by side. Returns the groups, and the new id for each old
+// one.
+//
+// An opening is a smaller number the fewer letters it has. So the short words, which are most of
+// what searches find, end up together and tend to stay in the cache.
+pub fn Words.group(edit self) -> (List<Group>, List<u32>) {
+  var order = List.filled_by(@records.size, id => Group {
+    opening: opening_of(@records[id].head),
+    id: u32(id),
+  })
 
-pub fn Words.prefetch(self, id: u32) { @records.prefetch(id) }
+  order.sort_by_int(word => Int.wrap(word.opening ^ (1 << 63)))
+  @records = order.map(word => @records[word.id])
+
+  @group_ends = List.filled(order.size / 8 + 8, 0)
+  var groups = List<Group>(), new_ids = List.filled(order.size, u32(0)), first = 0
+  for id, word in order {
+    new_ids[word.id] = u32(id)
+    if id == order.size - 1 or order[id + 1].opening != word.opening {
+      groups.push(Group { opening: word.opening, id: u32(first) })
+      @group_ends[id / 8] |= u8(1) << (id % 8)
+      first = id + 1
+    }
+  }
+
+  (groups, new_ids)
+}
+
+pub fn opening_of(head: Head) -> Opening { head.load_le64(0) }
+
+// Adds the id of each word in the group, and starts to load them into the cache.
+pub inline fn Words.add_group(self, edit ids: List<u32>, first: u32) {
+  for id in Int(first)..@records.size {
+    @records.prefetch(id)
+    ids.push(u32(id))
+    if (@group_ends[id / 8] >> (id % 8)) & 1 == 1 { break }
+  }
+}
+
+pub fn Words.count(self) -> Size { @records.size }
 
 pub fn Words.text(self, id: u32) -> Str {
   (start, end) = @text_range(@records[id])
@@ -81,11 +121,6 @@ pub inline fn Words.has_letters(self, id: u32, typed: Reading) -> Bool {
   } else {
     typed.fits_head()
   }
-}
-
-pub fn Words.letters(self, id: Int) -> List<Char> {
-  record = @records[id]
-  if record.is_spilled() { @letters_of_spilled(record) } else { reading.letters_of(record.head) }
 }
 
 // Returns those of the words that are within `limit` edits, once each. They're closest first, and
