@@ -6,8 +6,9 @@ import io
 import random
 import ./language
 
-// Answers are made a batch at a time, so that the peak of memory is mostly the package's.
-const batch_size = 20_000
+// Answers are made a batch at a time, to save memory. Making them empties the processor's caches,
+// so a batch is large enough for that not to matter.
+const batch_size = 200_000
 
 fn main() -> u8 {
   [source, answers] = Env.args() else return usage()
@@ -26,27 +27,25 @@ fn main() -> u8 {
   vocabulary = Vocabulary.new(words)
   building = Clock.monotonic() - start
 
-  var checking = 0s, searching = 0s, verdict_counts = [0; 4], match_count = 0, digest = u64(0)
+  var marking = 0s, verdict_counts = [0; 4], match_count = 0, digest = u64(0)
   for done in 0..answer_count by batch_size {
     batch = List.filled_by(min(batch_size, answer_count - done), _ => {
       language.exercise(edit rng, words)
     })
 
     before = Clock.monotonic()
-    verdicts = batch.map(one => vocabulary.check(one.expected, one.answer))
-    between = Clock.monotonic()
-    for at, verdict in verdicts {
+    for one in batch {
+      verdict = vocabulary.check(one.expected, one.answer)
       verdict_counts[Int(verdict)] += 1
       if verdict is :different_word {
-        for found in vocabulary.near(batch[at].answer) {
+        for found in vocabulary.near(one.answer) {
           match_count += 1
           digest = digest *% 31 +% u64(found.word.size * 3 + found.edits)
         }
       }
     }
 
-    checking += between - before
-    searching += Clock.monotonic() - between
+    marking += Clock.monotonic() - before
   }
 
   for verdict in Verdict.all {
@@ -55,7 +54,7 @@ fn main() -> u8 {
 
   Console.print("{match_count} near words, with the digest {digest.hex(16)}")
   Log.line("{vocabulary.word_count()} words, in a table of {vocabulary.table_bytes()} bytes")
-  Log.line("build {building.ms()} ms, check {checking.ms()} ms, near {searching.ms()} ms")
+  Log.line("build {building.ms()} ms, mark and search {marking.ms()} ms")
   0
 }
 
