@@ -6,6 +6,7 @@ import ./core/distance
 import ./core/form_table { FormTable }
 import ./core/letters { spell }
 import ./core/reading { Reading }
+import ./core/word_list { WordList }
 import ./core/word_table { Key, WordTable }
 import ./core/words { Words }
 
@@ -43,19 +44,19 @@ pub type Vocabulary { case: Case, words: Words, whole: WordTable, forms: FormTab
 
 // Blank words are left out, and so is a word that repeats an earlier one.
 pub simd fn Vocabulary.new(texts: [Str], case: Case = :ignored) -> Vocabulary fails TooLarge {
-  var kept = Words.new(texts.size, texts.sum(text => text.size)), whole = WordTable.new(texts.size)
+  var kept = WordList.with_room_for(texts), whole = WordTable.new(texts.size)
   for text in texts {
     reading = Reading.new(text, case)
     key = reading.key()
     if reading.size > 0 and not whole.any_spelled(key, id => spells(kept.text(id), case, reading)) {
-      whole.add(key, u32.of(kept.count()) else fail TooLarge {})
+      whole.add(key, u32.of(kept.records.size) else fail TooLarge {})
       kept.push(text, reading)
     }
   }
 
-  (groups, new_ids) = kept.group()
+  (grouped, groups, new_ids) = words.group(kept)
   whole.renumber(new_ids)
-  Vocabulary { case, whole, forms: FormTable.new(groups, kept.count()), words: kept }
+  Vocabulary { case, whole, forms: FormTable.new(groups, grouped.count()), words: grouped }
 }
 
 pub fn Vocabulary.word_count(self) -> Int { @words.count() }
@@ -130,7 +131,7 @@ simd fn Vocabulary.candidates(self, typed: Reading, limit: Edits) -> List<u32> {
 }
 
 inline fn Vocabulary.has_spelling(self, typed: Reading, key: Key) -> Bool {
-  @whole.any_spelled(key, id => spells(@words.text(id), @case, typed))
+  @whole.any_spelled(key, id => spells(@words.list.text(id), @case, typed))
 }
 
 // A word's accents aren't kept, since the tags rule out nearly every word that differs in them.

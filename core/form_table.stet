@@ -70,12 +70,13 @@ pub inline fn FormTable.each_candidate(self, opening: Opening, limit: Edits, vis
   var probes = [Probe {}; shape_count], count: Size = 0
   forms.each_hash(opening, limit, (hash, shape) => {
     bucket = bucket_of(hash, @starts.size - 1)
-    (start, end) = (@starts[bucket], @starts[bucket + 1])
-    probes[count] = Probe { hash, partners: partners(shape, limit, @tag_bits), start, end }
+    @starts.prefetch(bucket)
+    probes[count] = Probe { hash, partners: partners(shape, limit, @tag_bits), start: u32(bucket) }
     count += 1
   })
 
-  for probe in probes[..count] {
+  for edit probe in probes[..count] {
+    (probe.start, probe.end) = (@starts[probe.start], @starts[probe.start + 1])
     @entries.prefetch(probe.start)
     @entries.prefetch(Int(probe.start) + lanes - 1)
   }
