@@ -26,76 +26,133 @@ pub data Group { opening: Opening, id: u32 }
 type TagBits = Int where 2 <= it <= 31
 const shape_bits = 5
 
-const entries_per_bucket = 8
-
-// This many entries are tested at once, so `entries` has as many to spare at its end.
+// A bucket is one cache line, so most probes miss the cache just once. Its last number is how many
+// entries it has, or if they don't all fit, `lanes` plus where the rest are in `overflow`.
 const lanes = 16
+const slots = lanes - 1
+type Bucket = [u32; lanes]
 
-// Bucket b is `entries[starts[b]..starts[b + 1]]`, so there are no empty slots.
-pub type FormTable { tag_bits: TagBits, starts: List<u32>, entries: List<u32> }
-  where starts.size >= 2
+const entries_per_bucket = 10
 
-// This is a counting sort. Hashing the forms again in each pass is cheaper than keeping the hashes.
+// In `overflow`, each run of entries comes after its size. It has a row of lanes to spare at its
+// end.
+pub type FormTable { tag_bits: TagBits, buckets: List<Bucket>, overflow: List<u32> }
+  where buckets.size >= 1
+
 pub fn FormTable.new(groups: [Group], word_count: Size) -> FormTable fails TooLarge {
   form_count = groups.sum(group => forms.count(group.opening))
   tag_bits = tag_bits_for(word_count, form_count)
   bucket_count = form_count / entries_per_bucket + 1
+  var buckets = List<Bucket>.filled(bucket_count, [0; lanes])
+  left_over = fill(edit buckets, 0, bucket_count, groups, tag_bits)
 
-  var starts = List.filled(bucket_count + 1, u32(0))
-  for group in groups {
-    forms.each_hash(group.opening, 2, (hash, _) => starts[bucket_of(hash, bucket_count)] += 1)
+  var overflow = List<u32>()
+  for run in left_over.chunks_by(filing => filing.bucket) {
+    buckets[run[0].bucket][slots] = u32(lanes + overflow.size)
+    overflow.push(u32(run.size))
+    for filing in run { overflow.push(filing.entry) }
   }
 
-  for bucket in 1..starts.size { starts[bucket] += starts[bucket - 1] }
-
-  // Each offset is now the end of its bucket, and moves back to the start as the bucket fills.
-  var entries = List.filled(form_count + lanes, u32(0))
-  for group in groups {
-    forms.each_hash(group.opening, 2, (hash, shape) => {
-      bucket = bucket_of(hash, bucket_count)
-      starts[bucket] -= 1
-      entries[starts[bucket]] = pack(hash, shape, group.id, tag_bits)
-    })
-  }
-
-  FormTable { tag_bits, starts, entries }
+  overflow.grow_by(lanes, 0)
+  FormTable { tag_bits, buckets, overflow }
 }
 
-data Probe { hash: u64 = 0, partners: Shapes = 0, start: u32 = 0, end: u32 = 0 }
+data Filing { bucket: u32 = 0, entry: u32 = 0 }
+
+const groups_per_batch = 64
+
+// Files the forms that belong in `part`, which starts at bucket `first`. Returns those that didn't
+// fit, in the order of their buckets.
+simd fn fill(
+  edit part: [Bucket],
+  first: Size,
+  bucket_count: Size,
+  groups: [Group],
+  tag_bits: TagBits,
+) -> List<Filing> {
+  var left_over = List<Filing>(), batch = [Filing {}; groups_per_batch * shape_count]
+  for some_groups in groups.chunks(groups_per_batch) {
+    var count: Size = 0
+    for group in some_groups {
+      forms.each_hash(group.opening, 2, (hash, shape) => {
+        bucket = bucket_of(hash, bucket_count)
+        batch[count] = Filing { bucket: u32(bucket), entry: pack(hash, shape, group.id, tag_bits) }
+        count += Int((first <= bucket) & (bucket < first + part.size))
+      })
+    }
+
+    for at, filing in batch[..count] {
+      part.prefetch(batch[min(at + 24, count - 1)].bucket - first)
+      edit bucket = part[filing.bucket - first]
+      if bucket[slots] < slots {
+        bucket[bucket[slots]] = filing.entry
+        bucket[slots] += 1
+      } else {
+        left_over.push(filing)
+      }
+    }
+  }
+
+  left_over.sort_by_int(filing => filing.bucket)
+  left_over
+}
+
+data Probe { fingerprint: u32 = 0, partners: Shapes = 0, at: u32 = 0 }
 
 // Visits each group that may have a word within `limit` edits of a word with this opening, and
 // perhaps a few others. A group may come more than once.
 pub inline fn FormTable.each_candidate(self, opening: Opening, limit: Edits, visit: fn(u32)) {
-  // Each probe misses the cache twice. Going through them in stages lets those misses overlap.
+  // Going through the probes in stages lets their cache misses overlap.
   var probes = [Probe {}; shape_count], count: Size = 0
   forms.each_hash(opening, limit, (hash, shape) => {
-    bucket = bucket_of(hash, @starts.size - 1)
-    @starts.prefetch(bucket)
-    probes[count] = Probe { hash, partners: partners(shape, limit, @tag_bits), start: u32(bucket) }
+    at = bucket_of(hash, @buckets.size)
+    @buckets.prefetch(at)
+    probes[count] = Probe {
+      fingerprint: fingerprint(hash),
+      partners: partners(shape, limit, @tag_bits),
+      at: u32(at),
+    }
+
     count += 1
   })
 
-  for edit probe in probes[..count] {
-    (probe.start, probe.end) = (@starts[probe.start], @starts[probe.start + 1])
-    @entries.prefetch(probe.start)
-    @entries.prefetch(Int(probe.start) + lanes - 1)
+  var unfinished: Size = 0
+  for next in 0..count {
+    probe = probes[next]
+    bucket = @buckets[probe.at]
+    if bucket[slots] >= lanes {
+      at = bucket[slots] - lanes
+      @overflow.prefetch(at)
+      @overflow.prefetch(Int(at) + lanes)
+      probes[unfinished] = Probe { ..probe, at }
+      unfinished += 1
+    }
+
+    @each_match(bucket, min(bucket[slots], slots), probe, visit)
   }
 
-  for probe in probes[..count] {
-    for at in Int(probe.start)..Int(probe.end) by lanes {
-      row = @entries[at..at + lanes]
-      var hits =
-        u32(masks.bitmask_x16(lane => is_match(row[lane], probe.hash, probe.partners, @tag_bits)))
-      hits &= (u32(1) << min(probe.end - at, lanes)) - 1
-      for _ in 0..hits.count_ones() {
-        visit(id_of(row[hits.trailing_zeros()], @tag_bits))
-        hits &= hits -% 1
-      }
+  for probe in probes[..unfinished] {
+    end = Int(probe.at) + 1 + @overflow[probe.at]
+    for at in Int(probe.at) + 1..end by lanes {
+      @overflow.prefetch(min(at + 4 * lanes, end))
+      @each_match(@overflow[at..at + lanes], min(end - at, lanes), probe, visit)
     }
   }
 }
 
-pub fn FormTable.byte_count(self) -> Int { 4 * (@starts.size + @entries.size) }
+// Visits the groups that match among the row's first `count` entries.
+inline fn FormTable.each_match(self, row: [u32], count: Int, probe: Probe, visit: fn(u32)) {
+  require row.size == lanes, 0 <= count <= lanes
+
+  var hits =
+    u32(masks.bitmask_x16(lane => is_match(row[lane], probe, @tag_bits))) & ((u32(1) << count) - 1)
+  while hits != 0 {
+    visit(id_of(row[hits.trailing_zeros()], @tag_bits))
+    hits &= hits - 1
+  }
+}
+
+pub fn FormTable.byte_count(self) -> Int { 4 * (lanes * @buckets.size + @overflow.size) }
 
 fn tag_bits_for(word_count: Size, form_count: Int) -> TagBits fails TooLarge {
   tested claim fails == (word_count >= 1 << 30 or form_count >= 1 << 32)
@@ -121,9 +178,9 @@ fn pack(hash: u64, shape: Shape, id: u32, tag_bits: TagBits) -> u32 {
 }
 
 // What's left of the tag is a shape if the fingerprints are equal, and otherwise is too large.
-inline fn is_match(entry: u32, hash: u64, partners: Shapes, tag_bits: TagBits) -> Bool {
-  shape = min((entry ^ fingerprint(hash)) & tag_mask(tag_bits), 31)
-  (partners >> shape) & 1 != 0
+inline fn is_match(entry: u32, probe: Probe, tag_bits: TagBits) -> Bool {
+  shape = min((entry ^ probe.fingerprint) & tag_mask(tag_bits), 31)
+  (probe.partners >> shape) & 1 != 0
 }
 
 fn id_of(entry: u32, tag_bits: TagBits) -> u32 { entry >> tag_bits }

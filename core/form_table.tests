@@ -66,10 +66,16 @@ test "a word is a candidate after every slip and every pair of slips" {
   }
 }
 
-test "a form takes under five bytes" {
-  form_count = 10 * (1 + 6 + 15)
-  bytes = table_of(List.filled(10, "maison"), 10).byte_count() - 4 * lanes
-  expect 4 * form_count < bytes <= 5 * form_count
+test "entries that don't fit their bucket are still found" {
+  count = each(slots - 1, slots, slots + 1, slots + lanes, slots + lanes + 1, 200)
+  filed = table_of(List.filled(count, "maison"), count)
+  expect filed.ids("raison", 1) == List.filled_by(count, id => u32(id))
+}
+
+test "a form takes about seven bytes" {
+  texts = List.filled_by(500, at => u64(at + 1001).pow(6).hex(1))
+  form_count = texts.size * shape_count
+  expect 6 * form_count < table_of(texts, texts.size).byte_count() <= 7 * form_count
 }
 
 expect tag_bits_for((1 << 30) - 1, (1 << 32) - 1) == 2
