@@ -85,8 +85,7 @@ pub simd fn Vocabulary.has(self, typed: Str) -> Bool {
 
 // Returns every word within `limit` edits of `typed`, closest first, and then in vocabulary order.
 pub fn Vocabulary.near(self, typed: Str, limit: Edits = 2) -> List<Match> {
-  reading = Reading.new(typed, @case)
-  @words.matches(@candidates(reading, limit), reading, limit)
+  @within(Reading.new(typed, @case), limit)
 }
 
 simd fn Vocabulary.judge(self, expected: Str, answer: Str, tolerance: Tolerance) -> Verdict {
@@ -116,17 +115,31 @@ simd fn Vocabulary.judge(self, expected: Str, answer: Str, tolerance: Tolerance)
   // If another word is only as close as the expected one, the learner gets the benefit of the
   // doubt.
   has_closer_word = @whole.any_lettered(key, id => @words.has_letters(id, typed))
-    or (edits == 2 and @words.any_within(@candidates(typed, 1), typed, 1))
+    or (edits == 2 and not @within(typed, 1).is_empty())
   if has_closer_word { :different_word } else { :typo }
 }
 
+fn Vocabulary.within(self, typed: Reading, limit: Edits) -> List<Match> {
+  from self
+
+  if typed.size > @words.list.most_letters + limit { return [] }
+  @words.matches(@candidates(typed, limit), typed, limit)
+}
+
+// Returns the id of each word that may be within `limit` edits. A few may come twice.
 simd fn Vocabulary.candidates(self, typed: Reading, limit: Edits) -> List<u32> {
-  var ids = List<u32>(), seen = [u32.max_value(); 256]
-  ids.reserve(128)
+  var ids = List<u32>(), latest = [u32.max_value(); 256]
+  ids.reserve(256)
   @forms.each_candidate(words.opening_of(typed.head()), limit, group => {
-    if replace(edit seen[group % 256], group) != group { @words.add_group(edit ids, group) }
+    @words.prefetch(group)
+
+    // Half of them are repeats, so a branch here would often be mispredicted.
+    is_repeat = replace(edit latest[group % 256], group) == group
+    ids.push(group)
+    ids.truncate(ids.size - Int(is_repeat))
   })
 
+  @words.add_rest_of_groups(edit ids)
   ids
 }
 

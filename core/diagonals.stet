@@ -1,15 +1,15 @@
 // Counts up to two edits between two words with no branch, from masks of where their letters agree.
 //
 // Diagonal d pairs letter i of the word with letter i + d of what was typed. Both are padded with
-// zeros to 32 letters. A *reach* has a bit for each letter of the word that can be passed on a
+// zeros to 16 letters. A *reach* has a bit for each letter of the word that can be passed on a
 // diagonal with so many edits, so it's a run of low bits, and `|` takes the further of two.
 
 // Bit i is set if letter i of the word is the typed letter that is that far behind or ahead.
-pub data Agreement { behind2: u32, behind1: u32, level: u32, ahead1: u32, ahead2: u32 }
+pub data Agreement { behind2: u16, behind1: u16, level: u16, ahead1: u16, ahead2: u16 }
 
 // Returns 3 for anything over two edits. The count is exact if the masks cover the word, and
 // cover what was typed with two letters to spare. Setting more bits can only lower it.
-pub inline fn count_edits(agree: Agreement) -> u32 {
+pub inline fn count_edits(agree: Agreement) -> u16 {
   exact = slide(0, agree.level)
 
   level = slide(replace_or_swap(exact, agree.behind1, agree.ahead1), agree.level)
@@ -29,18 +29,18 @@ pub inline fn count_edits(agree: Agreement) -> u32 {
 }
 
 // Goes on for as long as the letters agree.
-inline fn slide(reach: u32, agree: u32) -> u32 {
+inline fn slide(reach: u16, agree: u16) -> u16 {
   passed = reach | agree
   passed & ~(passed +% 1)
 }
 
-inline fn pass_one(reach: u32) -> u32 { (reach <<% 1) | 1 }
+inline fn pass_one(reach: u16) -> u16 { (reach <<% 1) | 1 }
 
 // Passes the next letter, or the next two if they're swapped.
-inline fn replace_or_swap(reach: u32, behind: u32, ahead: u32) -> u32 {
+inline fn replace_or_swap(reach: u16, behind: u16, ahead: u16) -> u16 {
   pass_one(reach | ((reach +% 1) & ahead & (behind >> 1)))
 }
 
-inline fn falls_short(reach: u32) -> u32 {
+inline fn falls_short(reach: u16) -> u16 {
   if ~reach == 0 { 0 } else { 1 }
 }

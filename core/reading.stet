@@ -57,7 +57,7 @@ pub fn Reading.letters(self) -> List<Char> {
   @letter_codes().map(letter_of)
 }
 
-fn Reading.letter_codes(self) -> [u8] { @codes[margin..margin + @size] }
+pub fn Reading.letter_codes(self) -> [u8] { @codes[margin..margin + @size] }
 
 // Returns true if the codes say what every letter is.
 pub fn Reading.is_coded(self) -> Bool { @spilled_letters.is_empty() }
@@ -66,21 +66,14 @@ pub fn Reading.is_coded(self) -> Bool { @spilled_letters.is_empty() }
 pub const head_size = 16
 pub type Head = [u8; head_size]
 
-pub inline fn Reading.head(self) -> Head { @head_from(0) }
-
-pub inline fn Reading.head_from(self, first: Int) -> Head {
-  require -margin <= first <= margin
-
+pub inline fn Reading.head(self) -> Head {
   var head = [u8(0); head_size]
-  for at in 0..head_size { head[at] = @codes[margin + first + at] }
+  for at in 0..head_size { head[at] = @codes[margin + at] }
   head
 }
 
 // Returns true if the head says what every letter is.
 pub fn Reading.fits_head(self) -> Bool { @is_coded() and @size <= head_size }
-
-// The head has to be from a word that fits it.
-pub fn letters_of(head: Head) -> List<Char> { head[..head.find_or_end(0)].map(letter_of) }
 
 pub inline fn Reading.key(self) -> Key {
   var key = Key { letters: hash_row(@codes, @size), accents: hash_row(@marks, @size) }
@@ -107,24 +100,30 @@ fn mix(hash: u64, more: u64) -> u64 {
   ((hash ^ more) *% odd) ^ (hash ^ more).mul_high(odd)
 }
 
+// Returns true if `agreement_with` tells the exact edits to any word that fits its head.
+pub fn Reading.is_measured_by_head(self) -> Bool { @is_coded() and @size <= head_size - 2 }
+
+pub inline fn Reading.agreement_with(self, word: Head) -> Agreement {
+  Agreement {
+    behind2: masks.bitmask_x16(at => word[at] == @codes[margin + at - 2]),
+    behind1: masks.bitmask_x16(at => word[at] == @codes[margin + at - 1]),
+    level: masks.bitmask_x16(at => word[at] == @codes[margin + at]),
+    ahead1: masks.bitmask_x16(at => word[at] == @codes[margin + at + 1]),
+    ahead2: masks.bitmask_x16(at => word[at] == @codes[margin + at + 2]),
+  }
+}
+
 // Returns none if it takes more than `limit` edits.
 pub inline fn Reading.edits_to(self, other: Reading, limit: Edits) -> Edits? {
   if not (@is_coded() and other.is_coded()) {
     return edits_between(@letters(), other.letters(), limit)
   }
 
-  if @size > 32 - 2 or other.size > 32 {
+  if not (@is_measured_by_head() and other.size <= head_size) {
     return edits_between(@letter_codes(), other.letter_codes(), limit)
   }
 
-  edits = diagonals.count_edits(Agreement {
-    behind2: masks.bitmask_x32(at => other.codes[margin + at] == @codes[margin + at - 2]),
-    behind1: masks.bitmask_x32(at => other.codes[margin + at] == @codes[margin + at - 1]),
-    level: masks.bitmask_x32(at => other.codes[margin + at] == @codes[margin + at]),
-    ahead1: masks.bitmask_x32(at => other.codes[margin + at] == @codes[margin + at + 1]),
-    ahead2: masks.bitmask_x32(at => other.codes[margin + at] == @codes[margin + at + 2]),
-  })
-
+  edits = diagonals.count_edits(@agreement_with(other.head()))
   if edits <= limit { Int(edits) } else { none }
 }
 
@@ -146,7 +145,7 @@ const codes_by_char: List<u8?> = List.filled_by(two_byte_end, number => {
 
 fn code_of(letter: Char) -> u8? { try codes_by_char.get(Int(letter)) }
 
-fn letter_of(code: u8) -> Char { coded_letters[Int(code) - 1] }
+pub fn letter_of(code: u8) -> Char { coded_letters[Int(code) - 1] }
 
 // Any other letter borrows a code, so equal letters still have equal codes.
 fn shared_code(letter: Char) -> u8 { u8(Int(letter) % 255 + 1) }

@@ -54,7 +54,7 @@ test "every pair of short words has the textbook distance" {
 }
 
 test "so do words that fill the masks or the rows" (word: [Letter; 5], slips: [Slip; 3], size: u8) {
-  opening = "b".repeat(each(32, max_letters) - size % 8)
+  opening = "b".repeat(each(head_size, max_letters) - size % 8)
   for count in 0..=3 {
     typed = plain.mistype(word, slips[..count])
     expect_plain_distance(opening + plain.text(word), opening + plain.text(typed))

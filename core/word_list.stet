@@ -16,6 +16,8 @@ pub fn Record.end(self) -> Size { @start() + @size }
 
 pub fn Record.is_spilled(self) -> Bool { @size == 0 }
 
+pub fn Record.letter_codes(self) -> [u8] { @head[..@head.find_or_end(0)] }
+
 pub data Spill { text_start: Size, text_end: Size, letters_start: Size, letters_end: Size }
 
 // A word's id is the position of its record. The texts stay in vocabulary order.
@@ -24,6 +26,7 @@ pub data WordList {
   all_text: Text = "",
   spills: List<Spill> = [],
   spilled_letters: List<Char> = [],
+  most_letters: Size = 0,
 }
 
 pub fn WordList.with_room_for(texts: [Str]) -> WordList {
@@ -51,6 +54,7 @@ pub inline fn WordList.push(edit self, text: Str, reading: Reading) {
   }
 
   @all_text.add(text)
+  @most_letters = max(@most_letters, reading.size)
 }
 
 fn WordList.spill(edit self, text: Str, letters: [Char]) {

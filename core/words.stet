@@ -1,12 +1,11 @@
 // Keeps a vocabulary's words in groups, and measures a typed word against many of them at once.
 
-import masks
 import sorted/numbers
 import ./diagonals { Agreement }
 import ./distance { Edits, edits_between }
 import ./form_table { Group }
 import ./forms { Opening }
-import ./reading { Head, Reading, head_size }
+import ./reading { Head, Reading }
 import ./word_list { Record, WordList }
 
 // `word` is written as it was in the vocabulary.
@@ -56,14 +55,19 @@ pub fn group(take list: WordList) -> (Words, List<Group>, List<u32>) {
 
 pub fn opening_of(head: Head) -> Opening { head.load_le64(0) }
 
-// Adds the id of each word in the group, and starts to load them into the cache.
-pub inline fn Words.add_group(self, edit ids: List<u32>, first: u32) {
-  for id in Int(first)..@list.records.size {
-    @list.records.prefetch(id)
-    ids.push(u32(id))
-    if (@group_ends[id / 8] >> (id % 8)) & 1 == 1 { break }
+// Given the first word of some groups, adds their others, and starts to load those into the cache.
+pub inline fn Words.add_rest_of_groups(self, edit ids: List<u32>) {
+  for at in 0..ids.size {
+    var id = Int(ids[at])
+    while (@group_ends[id / 8] >> (id % 8)) & 1 == 0 {
+      id += 1
+      @list.records.prefetch(id)
+      ids.push(u32(id))
+    }
   }
 }
+
+pub inline fn Words.prefetch(self, id: u32) { @list.records.prefetch(id) }
 
 pub fn Words.count(self) -> Size { @list.records.size }
 
@@ -79,107 +83,104 @@ pub inline fn Words.has_letters(self, id: u32, typed: Reading) -> Bool {
 
 // Returns those of the words that are within `limit` edits, once each. They're closest first, and
 // then in vocabulary order.
-pub simd fn Words.matches(self, ids: [u32], typed: Reading, limit: Edits) -> List<Match> {
+pub fn Words.matches(self, ids: [u32], typed: Reading, limit: Edits) -> List<Match> {
   from self
 
-  var keys = List<u64>.filled(ids.size, 0), count: Size = 0, has_spill = false
-  @each_least_edits(ids, typed, (id, record, edits) => {
-    keys[count] = sort_key(edits, record, id)
-    count += Int(edits <= limit)
-    has_spill = has_spill | (record.is_spilled() & (edits <= limit))
-  })
-
-  if count == 0 { return [] }
-  if has_spill or not is_measured_exactly(typed) { return @matches_by_letters(ids, typed, limit) }
-
-  keys.truncate(count)
-  numbers.sort_u64s(edit keys)
-  keys.dedup()
-  keys.map(key => {
-    record = @list.records[Int(key & 0x3fff_ffff)]
-    if record.is_spilled() { panic("a spilled word is matched by its letters") }
-    Match { word: @list.all_text[record.start()..record.end()], edits: Int(key >> 62) }
-  })
+  var close = @measure_heads(ids, typed, limit)
+  numbers.sort_u64s(edit close)
+  close.dedup()
+  @matches_by_heads(close, typed) else @matches_by_letters(close, typed, limit)
 }
 
+// A word and the edits that its head needs, packed so that sorting puts matches in order:
+//
 //     | edits: 2 bits | where the text starts: 32 bits | id: 30 bits |
-fn sort_key(edits: u32, record: Record, id: u32) -> u64 {
-  (u64(edits) << 62) | (u64(record.start()) << 30) | id
-}
+type Measured = u64
 
-pub simd fn Words.any_within(self, ids: [u32], typed: Reading, limit: Edits) -> Bool {
-  var may_have_one = false, has_spill = false
-  @each_least_edits(ids, typed, (_, record, edits) => {
-    may_have_one = may_have_one | (edits <= limit)
-    has_spill = has_spill | (record.is_spilled() & (edits <= limit))
-  })
-
-  if not may_have_one { return false }
-  (is_measured_exactly(typed) and not has_spill)
-    or not @matches_by_letters(ids, typed, limit).is_empty()
-}
-
-// This is the way for any word and any answer.
-simd fn Words.matches_by_letters(self, ids: [u32], typed: Reading, limit: Edits) -> List<Match> {
-  from self
-
-  letters = typed.letters()
-  var found = List<(Edits, Size, Size)>()
-  @each_least_edits(ids, typed, (_, record, least) => {
-    if least <= limit and @edits_from(letters, record, limit) is some(edits) {
-      (start, end) = @list.text_range(record)
-      found.push((edits, start, end))
-    }
-  })
-
-  found.sort()
-  found.dedup()
-  found.map(((edits, start, end)) => Match { word: @list.all_text[start..end], edits })
-}
-
-fn Words.edits_from(self, letters: [Char], record: Record, limit: Edits) -> Edits? {
-  if record.is_spilled() {
-    return edits_between(letters, @list.letters_of_spilled(record), limit)
-  }
-
-  edits_between(letters, reading.letters_of(record.head), limit)
-}
-
-fn is_measured_exactly(typed: Reading) -> Bool { typed.is_coded() and typed.size <= head_size - 2 }
+fn id_of(word: Measured) -> Int { Int(word & ((1 << 30) - 1)) }
 
 const lanes = 16
 
-// Visits each word with the edits that its head needs, or 3 for more than two. The whole word needs
-// no fewer, and needs just that many if it isn't spilled and `is_measured_exactly(typed)`.
-inline fn Words.each_least_edits(self, ids: [u32], typed: Reading, visit: fn(u32, Record, u32)) {
-  (behind2, behind1) = (typed.head_from(-2), typed.head_from(-1))
-  (level, ahead1, ahead2) = (typed.head(), typed.head_from(1), typed.head_from(2))
-  var agreements = [[u32(0); lanes]; 5], edits = [u32(0); lanes]
-  for batch in ids.chunks(lanes) {
-    for lane, id in batch {
-      head = @list.records[id].head
-      agreements[0][lane] = agreement(head, behind2)
-      agreements[1][lane] = agreement(head, behind1)
-      agreements[2][lane] = agreement(head, level)
-      agreements[3][lane] = agreement(head, ahead1)
-      agreements[4][lane] = agreement(head, ahead2)
+// A batch is too long to unroll. Unrolled, its rows would be put together in registers, a lane at a
+// time, which is slower than going through memory.
+const batch_size = 5 * lanes
+
+// Keeps each word whose head is within the limit. The whole word needs at least as many edits.
+simd fn Words.measure_heads(self, ids: [u32], typed: Reading, limit: Edits) -> List<Measured> {
+  var close = List<Measured>.filled(ids.size, 0), count: Size = 0
+  var rows = [[u16(0); batch_size]; 5], edits = [u16(0); batch_size]
+  for batch in ids.chunks(batch_size) {
+    edit measured = close[count..count + batch.size]
+    for at, id in batch {
+      record = @list.records[id]
+      agree = typed.agreement_with(record.head)
+      (rows[0][at], rows[1][at], rows[2][at]) = (agree.behind2, agree.behind1, agree.level)
+      (rows[3][at], rows[4][at]) = (agree.ahead1, agree.ahead2)
+      measured[at] = (u64(record.start()) << 30) | id
     }
 
-    for lane in 0..lanes {
-      edits[lane] = diagonals.count_edits(Agreement {
-        behind2: agreements[0][lane] | past_head,
-        behind1: agreements[1][lane] | past_head,
-        level: agreements[2][lane] | past_head,
-        ahead1: agreements[3][lane] | past_head,
-        ahead2: agreements[4][lane] | past_head,
-      })
+    for first in 0..batch.size by lanes {
+      for lane in 0..lanes {
+        edits[first + lane] = diagonals.count_edits(Agreement {
+          behind2: rows[0][first + lane],
+          behind1: rows[1][first + lane],
+          level: rows[2][first + lane],
+          ahead1: rows[3][first + lane],
+          ahead2: rows[4][first + lane],
+        })
+      }
     }
 
-    for lane, id in batch { visit(id, @list.records[id], edits[lane]) }
+    var kept: Size = 0
+    for at in 0..batch.size {
+      measured[kept] = (u64(edits[at]) << 62) | measured[at]
+      kept += Int(edits[at] <= limit)
+    }
+
+    count += kept
   }
+
+  close.truncate(count)
+  close
 }
 
-// Letters past the head are taken to agree.
-const past_head = u32.max_value() <<% head_size
+// Returns none unless the heads tell the exact edits.
+fn Words.matches_by_heads(self, close: [Measured], typed: Reading) -> List<Match>? {
+  from self
 
-inline fn agreement(a: Head, b: Head) -> u32 { masks.bitmask_x16(at => a[at] == b[at]) }
+  if not typed.is_measured_by_head() { return none }
+  var matches = List<Match>()
+  matches.reserve_exact(close.size)
+  for word in close {
+    record = @list.records[id_of(word)]
+    if record.is_spilled() { return none }
+    matches.push(Match {
+      word: @list.all_text[record.start()..record.end()],
+      edits: Int(word >> 62),
+    })
+  }
+
+  matches
+}
+
+fn Words.matches_by_letters(self, close: [Measured], typed: Reading, limit: Edits) -> List<Match> {
+  from self
+
+  letters = typed.letters()
+  var found = close.filter_map(word => {
+    record = @list.records[id_of(word)]
+    edits = try if record.is_spilled() {
+      edits_between(letters, @list.letters_of_spilled(record), limit)
+    } else if typed.is_coded() {
+      edits_between(typed.letter_codes(), record.letter_codes(), limit)
+    } else {
+      edits_between(letters, record.letter_codes().map(reading.letter_of), limit)
+    }
+
+    (start, end) = @list.text_range(record)
+    (edits, start, end)
+  })
+
+  found.sort()
+  found.map(((edits, start, end)) => Match { word: @list.all_text[start..end], edits })
+}
