@@ -7,7 +7,7 @@ import ./core/form_table { FormTable }
 import ./core/letters { spell }
 import ./core/reading { Reading }
 import ./core/word_list { WordList }
-import ./core/word_table { Key, WordTable }
+import ./core/word_table { Key, WordTable, max_words }
 import ./core/words { Words }
 
 // `:ignored` or `:significant`.
@@ -44,12 +44,14 @@ pub type Vocabulary { case: Case, words: Words, whole: WordTable, forms: FormTab
 
 // Blank words are left out, and so is a word that repeats an earlier one.
 pub simd fn Vocabulary.new(texts: [Str], case: Case = :ignored) -> Vocabulary fails TooLarge {
-  var kept = WordList.with_room_for(texts), whole = WordTable.new(texts.size)
+  var kept = WordList.with_room_for(texts)
+  var whole = WordTable.new(min(texts.size, max_words))
   for text in texts {
     reading = Reading.new(text, case)
     key = reading.key()
     if reading.size > 0 and not whole.any_spelled(key, id => spells(kept.text(id), case, reading)) {
-      whole.add(key, u32.of(kept.records.size) else fail TooLarge {})
+      if kept.records.size == max_words { fail TooLarge {} }
+      whole.add(key, u32(kept.records.size))
       kept.push(text, reading)
     }
   }

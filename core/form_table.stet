@@ -32,7 +32,7 @@ const lanes = 16
 const slots = lanes - 1
 type Bucket = [u32; lanes]
 
-const entries_per_bucket = 10
+const entries_per_bucket = 12
 
 // In `overflow`, each run of entries comes after its size. It has a row of lanes to spare at its
 // end.

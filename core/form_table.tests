@@ -72,10 +72,10 @@ test "entries that don't fit their bucket are still found" {
   expect filed.ids("raison", 1) == List.filled_by(count, id => u32(id))
 }
 
-test "a form takes about seven bytes" {
+test "a form takes under six bytes" {
   texts = List.filled_by(500, at => u64(at + 1001).pow(6).hex(1))
   form_count = texts.size * shape_count
-  expect 6 * form_count < table_of(texts, texts.size).byte_count() <= 7 * form_count
+  expect 5 * form_count < table_of(texts, texts.size).byte_count() <= 6 * form_count
 }
 
 expect tag_bits_for((1 << 30) - 1, (1 << 32) - 1) == 2

@@ -1,71 +1,81 @@
 // Finds a word by its whole spelling, or by its letters alone, usually with one cache miss.
 //
-// The letters choose a bucket of 16 slots, and a full bucket runs over into the next. Each slot has
-// a tag, and tags are kept apart from ids so that a search for a non-word reads only them:
+// The letters choose a bucket, which is one cache line, and a full bucket runs over into the next.
+// An empty slot is 0, and an entry is one u32:
 //
-//     | 12 bits from the letters, never all 0 | 4 bits from the accents, 0 if there are none |
+//     | word id + 1 | bits from the letters | 3 bits from the accents, 0 if there are none |
+//
+// The last two are the tag, which has the bits that the ids don't need.
 
 import masks
 
 pub data Key { letters: u64, accents: u64 }
 
-const bucket_size = 16
+const slots = 16
 const words_per_bucket = 10
-const accent_bits: u16 = 0xf
+const accent_bits = 3
+const accent_mask: u32 = (1 << accent_bits) - 1
 
-pub type WordTable { tags: List<[u16; bucket_size]>, ids: List<[u32; bucket_size]> }
-  where tags.size == ids.size, tags.size >= 1
+pub const max_words = (1 << 30) - 1
 
-// The table doesn't grow, so it takes at most `capacity` words.
+type TagBits = Int where 2 <= it <= 31
+
+pub type WordTable { tag_bits: TagBits, buckets: List<[u32; slots]> } where buckets.size >= 1
+
+// The table doesn't grow, so its ids have to be under `capacity`.
 pub fn WordTable.new(capacity: Size) -> WordTable {
-  bucket_count = capacity / words_per_bucket + 1
+  require capacity <= max_words
+
   WordTable {
-    tags: List.filled(bucket_count, [0; bucket_size]),
-    ids: List.filled(bucket_count, [0; bucket_size]),
+    tag_bits: 32 - max(u32(capacity).bit_width(), 1),
+    buckets: List.filled(capacity / words_per_bucket + 1, [0; slots]),
   }
 }
 
 pub inline fn WordTable.add(edit self, key: Key, id: u32) {
   var bucket = @first_bucket(key)
-  for _ in 0..@tags.size {
+  for _ in 0..@buckets.size {
     if not @is_full(bucket) { break }
     bucket = @after(bucket)
   }
 
-  slot = masks.bitmask_x16(at => @tags[bucket][at] == 0).trailing_zeros()
-  @tags[bucket][slot] = tag_of(key)
-  @ids[bucket][slot] = id
+  slot = masks.bitmask_x16(at => @buckets[bucket][at] == 0).trailing_zeros()
+  @buckets[bucket][slot] = ((id + 1) << @tag_bits) | (tag_of(key) & @tag_mask())
 }
 
 pub fn WordTable.renumber(edit self, new_ids: [u32]) {
-  if new_ids.is_empty() { return }
-  for edit bucket in @ids {
-    for edit id in bucket { id = new_ids[id] }
+  (tag_bits, tag_mask) = (@tag_bits, @tag_mask())
+  for edit bucket in @buckets {
+    for edit entry in bucket {
+      if entry == 0 { break }
+      entry = ((new_ids[(entry >> tag_bits) - 1] + 1) << tag_bits) | (entry & tag_mask)
+    }
   }
 }
 
 // Asks `is_wanted` about each word with this key, and perhaps a few others, until it says yes.
 pub inline fn WordTable.any_spelled(self, key: Key, is_wanted: fn(u32) -> Bool) -> Bool {
-  @search(key, 0xffff, is_wanted)
+  @search(key, @tag_mask(), is_wanted)
 }
 
 // The same, for words with the key's letters and any accents.
 pub inline fn WordTable.any_lettered(self, key: Key, is_wanted: fn(u32) -> Bool) -> Bool {
-  @search(key, ~accent_bits, is_wanted)
+  @search(key, @tag_mask() & ~accent_mask, is_wanted)
 }
 
-pub fn WordTable.prefetch(self, key: Key) { @tags.prefetch(@first_bucket(key)) }
+pub fn WordTable.prefetch(self, key: Key) { @buckets.prefetch(@first_bucket(key)) }
 
-pub fn WordTable.byte_count(self) -> Int { (2 + 4) * bucket_size * @tags.size }
+pub fn WordTable.byte_count(self) -> Int { 4 * slots * @buckets.size }
 
-inline fn WordTable.search(self, key: Key, compared: u16, is_wanted: fn(u32) -> Bool) -> Bool {
+inline fn WordTable.search(self, key: Key, compared: u32, is_wanted: fn(u32) -> Bool) -> Bool {
   tag = tag_of(key) & compared
   var bucket = @first_bucket(key)
-  for _ in 0..@tags.size {
-    var slots = masks.bitmask_x16(at => @tags[bucket][at] & compared == tag)
-    while slots != 0 {
-      if is_wanted(@ids[bucket][slots.trailing_zeros()]) { return true }
-      slots &= slots - 1
+  for _ in 0..@buckets.size {
+    var hits = masks.bitmask_x16(at => @buckets[bucket][at] & compared == tag)
+    while hits != 0 {
+      entry = @buckets[bucket][hits.trailing_zeros()]
+      if entry != 0 and is_wanted((entry >> @tag_bits) - 1) { return true }
+      hits &= hits - 1
     }
 
     if not @is_full(bucket) { break }
@@ -75,15 +85,17 @@ inline fn WordTable.search(self, key: Key, compared: u16, is_wanted: fn(u32) -> 
   false
 }
 
-fn WordTable.first_bucket(self, key: Key) -> Int { Int(key.letters.mul_high(u64(@tags.size))) }
+fn WordTable.first_bucket(self, key: Key) -> Int { Int(key.letters.mul_high(u64(@buckets.size))) }
 
 fn WordTable.after(self, bucket: Int) -> Int {
-  if bucket == @tags.size - 1 { 0 } else { bucket + 1 }
+  if bucket == @buckets.size - 1 { 0 } else { bucket + 1 }
 }
 
-fn WordTable.is_full(self, bucket: Int) -> Bool { @tags[bucket][bucket_size - 1] != 0 }
+fn WordTable.is_full(self, bucket: Int) -> Bool { @buckets[bucket][slots - 1] != 0 }
 
-fn tag_of(key: Key) -> u16 {
-  accents = u16(key.accents.mul_high(accent_bits)) + u16(key.accents != 0)
-  max(u16.wrap(key.letters) & ~accent_bits, accent_bits + 1) | accents
+fn WordTable.tag_mask(self) -> u32 { (u32(1) << @tag_bits) - 1 }
+
+fn tag_of(key: Key) -> u32 {
+  accents = u32(key.accents.mul_high(accent_mask)) + u32(key.accents != 0)
+  (u32.wrap(key.letters) <<% accent_bits) | accents
 }

@@ -21,7 +21,7 @@ test "the last bucket runs over into the first" {
 }
 
 test "the tags tell a word with accents from one without" (key: Key) {
-  var filed = WordTable.new(1)
+  var filed = WordTable.new(8)
   filed.add(key, 7)
   expect filed.spelled(Key { ..key, accents: 0 }, 7) == (key.accents == 0)
 }
