@@ -26,29 +26,34 @@ pub data Group { opening: Opening, id: u32 }
 type TagBits = Int where 2 <= it <= 31
 const shape_bits = 5
 
-// A bucket is one cache line, so most probes miss the cache just once. Its last number is how many
-// entries it has, or if they don't all fit, `lanes` plus where the rest are in `overflow`.
+// A row is one cache line, so most probes miss the cache just once.
 const lanes = 16
-const slots = lanes - 1
-type Bucket = [u32; lanes]
+type Row = [u32; lanes]
+
+// A bucket is a row of entries, and then two numbers. The filter has a bit for the fingerprint of
+// each entry that didn't fit. The tail is how many entries there are, or if they didn't all fit,
+// `slots` plus where the rest are in `overflow`.
+const slots = 14
+const filter = 14
+const tail = 15
 
 const entries_per_bucket = 12
 
 // In `overflow`, each run of entries comes after its size. It has a row of lanes to spare at its
 // end.
-pub type FormTable { tag_bits: TagBits, buckets: List<Bucket>, overflow: List<u32> }
+pub type FormTable { tag_bits: TagBits, buckets: List<Row>, overflow: List<u32> }
   where buckets.size >= 1
 
 pub fn FormTable.new(groups: [Group], word_count: Size) -> FormTable fails TooLarge {
   form_count = groups.sum(group => forms.count(group.opening))
   tag_bits = tag_bits_for(word_count, form_count)
   bucket_count = form_count / entries_per_bucket + 1
-  var buckets = List<Bucket>.filled(bucket_count, [0; lanes])
+  var buckets = List<Row>.filled(bucket_count, [0; lanes])
   left_over = fill(edit buckets, 0, bucket_count, groups, tag_bits)
 
   var overflow = List<u32>()
   for run in left_over.chunks_by(filing => filing.bucket) {
-    buckets[run[0].bucket][slots] = u32(lanes + overflow.size)
+    buckets[run[0].bucket][tail] = u32(slots + overflow.size)
     overflow.push(u32(run.size))
     for filing in run { overflow.push(filing.entry) }
   }
@@ -64,7 +69,7 @@ const groups_per_batch = 64
 // Files the forms that belong in `part`, which starts at bucket `first`. Returns those that didn't
 // fit, in the order of their buckets.
 simd fn fill(
-  edit part: [Bucket],
+  edit part: [Row],
   first: Size,
   bucket_count: Size,
   groups: [Group],
@@ -84,10 +89,11 @@ simd fn fill(
     for at, filing in batch[..count] {
       part.prefetch(batch[min(at + 24, count - 1)].bucket - first)
       edit bucket = part[filing.bucket - first]
-      if bucket[slots] < slots {
-        bucket[bucket[slots]] = filing.entry
-        bucket[slots] += 1
+      if bucket[tail] < slots {
+        bucket[bucket[tail]] = filing.entry
+        bucket[tail] += 1
       } else {
+        bucket[filter] |= filter_bit(filing.entry, tag_bits)
         left_over.push(filing)
       }
     }
@@ -120,32 +126,36 @@ pub inline fn FormTable.each_candidate(self, opening: Opening, limit: Edits, vis
   for next in 0..count {
     probe = probes[next]
     bucket = @buckets[probe.at]
-    if bucket[slots] >= lanes {
-      at = bucket[slots] - lanes
-      @overflow.prefetch(at)
-      @overflow.prefetch(Int(at) + lanes)
-      probes[unfinished] = Probe { ..probe, at }
+    if bucket[filter] & filter_bit(probe.fingerprint, @tag_bits) != 0 {
+      @overflow.prefetch(bucket[tail] - slots)
+      probes[unfinished] = Probe { ..probe, at: bucket[tail] - slots }
       unfinished += 1
     }
 
-    @each_match(bucket, min(bucket[slots], slots), probe, visit)
+    @each_match(bucket, lanes_below(min(bucket[tail], slots)), probe, visit)
   }
 
   for probe in probes[..unfinished] {
-    end = Int(probe.at) + 1 + @overflow[probe.at]
-    for at in Int(probe.at) + 1..end by lanes {
-      @overflow.prefetch(min(at + 4 * lanes, end))
-      @each_match(@overflow[at..at + lanes], min(end - at, lanes), probe, visit)
+    last = Int(probe.at) + @overflow[probe.at]
+    for row in probe.at / lanes + 1..=last / lanes { @overflow.prefetch(row * lanes) }
+  }
+
+  for probe in probes[..unfinished] {
+    (start, end) = (Int(probe.at) + 1, Int(probe.at) + 1 + @overflow[probe.at])
+    for first in start / lanes * lanes..end by lanes {
+      in_run = lanes_below(min(end - first, lanes)) & ~lanes_below(max(start - first, 0))
+      @each_match(@overflow[first..first + lanes], in_run, probe, visit)
     }
   }
 }
 
-// Visits the groups that match among the row's first `count` entries.
-inline fn FormTable.each_match(self, row: [u32], count: Int, probe: Probe, visit: fn(u32)) {
-  require row.size == lanes, 0 <= count <= lanes
+fn lanes_below(count: Int) -> u32 { (u32(1) << count) - 1 }
 
-  var hits =
-    u32(masks.bitmask_x16(lane => is_match(row[lane], probe, @tag_bits))) & ((u32(1) << count) - 1)
+// Visits the groups that match, in those lanes of the row that have a bit in `used`.
+inline fn FormTable.each_match(self, row: [u32], used: u32, probe: Probe, visit: fn(u32)) {
+  require row.size == lanes
+
+  var hits = used & masks.bitmask_x16(lane => is_match(row[lane], probe, @tag_bits))
   while hits != 0 {
     visit(id_of(row[hits.trailing_zeros()], @tag_bits))
     hits &= hits - 1
@@ -172,6 +182,10 @@ fn partners(shape: Shape, limit: Edits, tag_bits: TagBits) -> Shapes {
 fn fingerprint(hash: u64) -> u32 { u32.wrap(hash) <<% shape_bits }
 
 fn tag_mask(tag_bits: TagBits) -> u32 { (u32(1) << tag_bits) - 1 }
+
+fn filter_bit(entry: u32, tag_bits: TagBits) -> u32 {
+  u32(1) << (((entry & tag_mask(tag_bits)) >> shape_bits) % 32)
+}
 
 fn pack(hash: u64, shape: Shape, id: u32, tag_bits: TagBits) -> u32 {
   (id << tag_bits) | ((fingerprint(hash) | u32(shape)) & tag_mask(tag_bits))
