@@ -54,7 +54,7 @@ fn shapes_of(opening: Opening) -> Shapes { shapes_by_size[(opening.bit_width() +
 
 fn hash(form: u64) -> u64 {
   odd: u64 = 0x9e37_79b9_7f4a_7c15
-  (form *% odd) ^ form.mul_high(odd) ^ ((form *% odd) >> 32)
+  (form *% odd) ^ form.mul_high(odd)
 }
 
 // Masks for the hashed letters before the first gap, between the two, and after the second.
