@@ -43,22 +43,35 @@ pub type Match = words.Match
 pub type Vocabulary { case: Case, words: Words, whole: WordTable, forms: FormTable }
 
 // Blank words are left out, and so is a word that repeats an earlier one.
-pub simd fn Vocabulary.new(texts: [Str], case: Case = :ignored) -> Vocabulary fails TooLarge {
-  var kept = WordList.with_room_for(texts)
+pub fn Vocabulary.new(texts: [Str], case: Case = :ignored) -> Vocabulary fails TooLarge {
   var whole = WordTable.new(min(texts.size, max_words))
-  for text in texts {
-    reading = Reading.new(text, case)
-    key = reading.key()
-    if reading.size > 0 and not whole.any_spelled(key, id => spells(kept.text(id), case, reading)) {
-      if kept.records.size == max_words { fail TooLarge {} }
-      whole.add(key, u32(kept.records.size))
-      kept.push(text, reading)
+  (grouped, groups, new_ids) = words.group(distinct_words(texts, case, edit whole))
+  whole.renumber(new_ids)
+  Vocabulary { case, whole, forms: FormTable.new(groups, grouped.count()), words: grouped }
+}
+
+// Also adds them to `seen`. They're read a few at a time, so that their cache misses overlap.
+simd fn distinct_words(texts: [Str], case: Case, edit seen: WordTable) -> WordList fails TooLarge {
+  var kept = WordList.with_room_for(texts), readings = List<Reading>()
+  for batch in texts.chunks(16) {
+    readings.clear()
+    for at, text in batch {
+      readings.push(Reading.new(text, case))
+      seen.prefetch(readings[at].key())
+    }
+
+    for at, reading in readings {
+      key = reading.key()
+      if reading.size > 0
+          and not seen.any_spelled(key, id => spells(kept.text(id), case, reading)) {
+        if kept.records.size == max_words { fail TooLarge {} }
+        seen.add(key, u32(kept.records.size))
+        kept.push(batch[at], reading)
+      }
     }
   }
 
-  (grouped, groups, new_ids) = words.group(kept)
-  whole.renumber(new_ids)
-  Vocabulary { case, whole, forms: FormTable.new(groups, grouped.count()), words: grouped }
+  kept
 }
 
 pub fn Vocabulary.word_count(self) -> Int { @words.count() }

@@ -9,6 +9,8 @@
 // cost a wasted candidate, since the caller checks each one.
 
 import masks
+import parallel
+import sorted/numbers
 import ./distance { Edits }
 import ./forms { Opening, Shape, Shapes, shape_count }
 
@@ -44,63 +46,104 @@ const entries_per_bucket = 12
 pub type FormTable { tag_bits: TagBits, buckets: List<Row>, overflow: List<u32> }
   where buckets.size >= 1
 
+// The table is filled in rounds, so that few entries are waiting at a time. In each, threads hash
+// batches of groups, and then file the entries in separate parts of the table.
+const groups_per_batch = 512
+const batches_per_round = 16
+const max_parts = 16
+
+// An entry in the low half, and its bucket in the high half.
+type Filing = u64
+
+fn bucket_for(filing: Filing) -> Int { Int(filing >> 32) }
+
 pub fn FormTable.new(groups: [Group], word_count: Size) -> FormTable fails TooLarge {
   form_count = groups.sum(group => forms.count(group.opening))
   tag_bits = tag_bits_for(word_count, form_count)
   bucket_count = form_count / entries_per_bucket + 1
-  var buckets = List<Row>.filled(bucket_count, [0; lanes])
-  left_over = fill(edit buckets, 0, bucket_count, groups, tag_bits)
+  part_bits = max((bucket_count / max_parts).bit_width(), 10)
+  part_count = bucket_count.ceil_div(1 << part_bits)
 
-  var overflow = List<u32>()
-  for run in left_over.chunks_by(filing => filing.bucket) {
-    buckets[run[0].bucket][tail] = u32(slots + overflow.size)
-    overflow.push(u32(run.size))
-    for filing in run { overflow.push(filing.entry) }
+  var buckets = List<Row>.filled(bucket_count, [0; lanes])
+  var left_over = List.filled(part_count, List<Filing>())
+
+  // A fresh page that is read before it's written faults twice.
+  buckets.parallel_chunks(1 << part_bits, (_, edit part) => part.fill([0; lanes]))
+
+  for round in groups.chunks(groups_per_batch * batches_per_round) {
+    batches = parallel.map(round.chunks(groups_per_batch).list(), batch => {
+      filings_by_part(batch, bucket_count, part_bits, tag_bits)
+    })
+
+    parallel.each_index(part_count, part => {
+      edit its_buckets = buckets.chunk_up_to(part, 1 << part_bits)
+      edit its_left_over = left_over[part]
+      for batch in batches {
+        file(batch[part], edit its_buckets, part << part_bits, edit its_left_over, tag_bits)
+      }
+    })
   }
 
-  overflow.grow_by(lanes, 0)
+  left_over.parallel_each((_, edit filings) => numbers.sort_u64s(edit filings))
+  overflow = make_overflow(left_over, edit buckets)
   FormTable { tag_bits, buckets, overflow }
 }
 
-data Filing { bucket: u32 = 0, entry: u32 = 0 }
+simd fn filings_by_part(
+  groups: [Group],
+  bucket_count: Size,
+  part_bits: Int,
+  tag_bits: TagBits,
+) -> List<List<Filing>> {
+  var parts = List.filled(bucket_count.ceil_div(1 << part_bits), List<Filing>())
+  expected = groups.size * shape_count / parts.size
+  for edit part in parts { part.reserve(expected) }
+  for group in groups {
+    forms.each_hash(group.opening, 2, (hash, shape) => {
+      bucket = bucket_of(hash, bucket_count)
+      parts[bucket >> part_bits].push((u64(bucket) << 32) | pack(hash, shape, group.id, tag_bits))
+    })
+  }
 
-const groups_per_batch = 64
+  parts
+}
 
-// Files the forms that belong in `part`, which starts at bucket `first`. Returns those that didn't
-// fit, in the order of their buckets.
-simd fn fill(
+// `part` starts at bucket `first`.
+fn file(
+  filings: [Filing],
   edit part: [Row],
   first: Size,
-  bucket_count: Size,
-  groups: [Group],
+  edit left_over: List<Filing>,
   tag_bits: TagBits,
-) -> List<Filing> {
-  var left_over = List<Filing>(), batch = [Filing {}; groups_per_batch * shape_count]
-  for some_groups in groups.chunks(groups_per_batch) {
-    var count: Size = 0
-    for group in some_groups {
-      forms.each_hash(group.opening, 2, (hash, shape) => {
-        bucket = bucket_of(hash, bucket_count)
-        batch[count] = Filing { bucket: u32(bucket), entry: pack(hash, shape, group.id, tag_bits) }
-        count += Int((first <= bucket) & (bucket < first + part.size))
-      })
+) {
+  for at, filing in filings {
+    part.prefetch(bucket_for(filings[min(at + 16, filings.size - 1)]) - first)
+    edit bucket = part[bucket_for(filing) - first]
+    entry = u32.wrap(filing)
+    if bucket[tail] < slots {
+      bucket[bucket[tail]] = entry
+      bucket[tail] += 1
+    } else {
+      bucket[filter] |= filter_bit(entry, tag_bits)
+      left_over.push(filing)
     }
+  }
+}
 
-    for at, filing in batch[..count] {
-      part.prefetch(batch[min(at + 24, count - 1)].bucket - first)
-      edit bucket = part[filing.bucket - first]
-      if bucket[tail] < slots {
-        bucket[bucket[tail]] = filing.entry
-        bucket[tail] += 1
-      } else {
-        bucket[filter] |= filter_bit(filing.entry, tag_bits)
-        left_over.push(filing)
-      }
+// Each list has to be sorted.
+fn make_overflow(take left_over: List<List<Filing>>, edit buckets: [Row]) -> List<u32> {
+  var overflow = List<u32>()
+  overflow.reserve_exact(left_over.sum(filings => filings.size) + buckets.size + lanes)
+  for filings in take left_over {
+    for run in filings.chunks_by(bucket_for) {
+      buckets[bucket_for(run[0])][tail] = u32(slots + overflow.size)
+      overflow.push(u32(run.size))
+      for filing in run { overflow.push(u32.wrap(filing)) }
     }
   }
 
-  left_over.sort_by_int(filing => filing.bucket)
-  left_over
+  overflow.grow_by(lanes, 0)
+  overflow
 }
 
 data Probe { fingerprint: u32 = 0, partners: Shapes = 0, at: u32 = 0 }

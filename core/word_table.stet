@@ -45,12 +45,12 @@ pub inline fn WordTable.add(edit self, key: Key, id: u32) {
 
 pub fn WordTable.renumber(edit self, new_ids: [u32]) {
   (tag_bits, tag_mask) = (@tag_bits, @tag_mask())
-  for edit bucket in @buckets {
+  @buckets.parallel_each((_, edit bucket) => {
     for edit entry in bucket {
       if entry == 0 { break }
       entry = ((new_ids[(entry >> tag_bits) - 1] + 1) << tag_bits) | (entry & tag_mask)
     }
-  }
+  })
 }
 
 // Asks `is_wanted` about each word with this key, and perhaps a few others, until it says yes.

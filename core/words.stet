@@ -1,5 +1,6 @@
 // Keeps a vocabulary's words in groups, and measures a typed word against many of them at once.
 
+import parallel
 import sorted/numbers
 import ./diagonals { Agreement }
 import ./distance { Edits, edits_between }
@@ -36,8 +37,8 @@ pub fn group(take list: WordList) -> (Words, List<Group>, List<u32>) {
     id: u32(id),
   })
 
-  order.sort_by_int(word => Int.wrap(word.opening ^ (1 << 63)))
-  records = order.map(word => list.records[word.id])
+  parallel.sort_by_int(edit order, word => Int.wrap(word.opening ^ (1 << 63)))
+  records = parallel.map(order, word => list.records[word.id])
 
   var group_ends = List.filled(order.size / 8 + 8, u8(0))
   var groups = List<Group>(), new_ids = List.filled(order.size, u32(0)), first = 0
