@@ -138,14 +138,15 @@ fn Vocabulary.within(self, typed: Reading, limit: Edits) -> List<Match> {
   from self
 
   if typed.size > @words.list.most_letters + limit { return [] }
-  @words.matches(@candidates(typed, limit), typed, limit)
+  ids = if limit == 0 { @whole.all_lettered(typed.key()) } else { @candidates(typed, limit) }
+  @words.matches(ids, typed, limit)
 }
 
 // Returns the id of each word that may be within `limit` edits. A few may come twice.
 simd fn Vocabulary.candidates(self, typed: Reading, limit: Edits) -> List<u32> {
   var ids = List<u32>(), latest = [u32.max_value(); 256]
   ids.reserve(256)
-  @forms.each_candidate(words.opening_of(typed.head()), limit, group => {
+  @forms.each_candidate(typed.opening(), limit, group => {
     @words.prefetch(group)
 
     // Half of them are repeats, so a branch here would often be mispredicted.

@@ -1,17 +1,16 @@
 import /tests/plain
 
+fn opening(word: Str) -> Opening { Opening { codes: word.bytes.load_le64_padded() } }
+
 fn table_of(texts: [Text], word_count: Size) -> FormTable {
-  groups = List.filled_by(texts.size, id => Group {
-    opening: texts[id].bytes.load_le64_padded(),
-    id: u32(id),
-  })
+  groups = List.filled_by(texts.size, id => Group { opening: opening(texts[id]), id: u32(id) })
 
   FormTable.new(groups, word_count)
 }
 
 fn FormTable.ids(self, typed: Str, limit: Edits) -> List<u32> {
   var ids = List<u32>()
-  @each_candidate(typed.bytes.load_le64_padded(), limit, id => ids.push_unique(id))
+  @each_candidate(opening(typed), limit, id => ids.push_unique(id))
   ids.sorted()
 }
 

@@ -6,8 +6,9 @@
 
 import ./distance { Edits }
 
-// The codes of a word's first eight letters, from the low byte up, padded with zeros.
-pub type Opening = u64
+// A word's first eight letters, from the low byte up, padded with zeros. A rare letter shares its
+// code, so it has a second byte, without which the forms of Chinese words would mostly collide.
+pub data Opening { codes: u64, second_bytes: u64 = 0 }
 
 const hashed_letters = 6
 
@@ -42,15 +43,15 @@ pub inline fn each_hash(opening: Opening, max_removed: Edits, visit: fn(u64, Sha
   for _ in 0..shapes.count_ones() {
     shape = shapes.trailing_zeros()
     shapes &= shapes - 1
-    cut = cuts[shape]
-    form = (opening & cut.before) | ((opening >> 8) & cut.between) | ((opening >> 16) & cut.after)
+    var form = cuts[shape].shorten(opening.codes)
+    if opening.second_bytes != 0 { form ^= hash(cuts[shape].shorten(opening.second_bytes)) }
     visit(hash(form), shape)
   }
 }
 
 pub fn count(opening: Opening) -> Int { shapes_of(opening).count_ones() }
 
-fn shapes_of(opening: Opening) -> Shapes { shapes_by_size[(opening.bit_width() + 7) / 8] }
+fn shapes_of(opening: Opening) -> Shapes { shapes_by_size[(opening.codes.bit_width() + 7) / 8] }
 
 fn hash(form: u64) -> u64 {
   odd: u64 = 0x9e37_79b9_7f4a_7c15
@@ -59,6 +60,10 @@ fn hash(form: u64) -> u64 {
 
 // Masks for the hashed letters before the first gap, between the two, and after the second.
 data Cut { before: u64, between: u64, after: u64 }
+
+fn Cut.shorten(self, bytes: u64) -> u64 {
+  (bytes & @before) | ((bytes >> 8) & @between) | ((bytes >> 16) & @after)
+}
 
 const cuts: List<Cut> = all_gaps.map(gaps => Cut {
   before: letter_mask(0, gaps.first),

@@ -1,6 +1,6 @@
 import /tests/plain { Letter }
 
-fn opening(word: [u8]) -> Opening { word.load_le64_padded() }
+fn opening(word: [u8]) -> Opening { Opening { codes: word.load_le64_padded() } }
 
 fn hashes(word: [u8], max_removed: Edits) -> List<u64> {
   var all = List<u64>()
@@ -19,7 +19,7 @@ fn expect_hashes_of_built_forms(word: [u8]) {
     }
 
     for form in forms {
-      expected.add(hash(opening(form.first_items(hashed_letters))))
+      expected.add(hash(form.first_items(hashed_letters).load_le64_padded()))
     }
 
     expect Set.of(hashes(word, removed)) == expected
@@ -40,4 +40,13 @@ test "so does a word that runs past the hashed letters" (word: [Letter; 20]) {
 
 test "a very long word has only one hash for each shape" {
   expect hashes("abc".repeat(1000), 2).size == all_gaps.size == shape_count
+}
+
+test "letters that share a code don't share their hashes" {
+  var all = Set<u64>()
+  for second_bytes in 0..=255 {
+    each_hash(Opening { codes: 7, second_bytes: u64(second_bytes) }, 0, (form, _) => all.add(form))
+  }
+
+  expect all.size == 256
 }

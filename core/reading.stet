@@ -6,6 +6,7 @@
 import masks
 import ./diagonals { Agreement }
 import ./distance { Edits, edits_between }
+import ./forms { Opening }
 import ./letters { Accent, Case, Spelling, is_accent, spell }
 import ./word_table { Key }
 
@@ -74,6 +75,20 @@ pub inline fn Reading.head(self) -> Head {
 
 // Returns true if the head says what every letter is.
 pub fn Reading.fits_head(self) -> Bool { @is_coded() and @size <= head_size }
+
+pub fn Reading.opening(self) -> Opening { opening_of(@head(), @spilled_letters) }
+
+// `letters` may be left empty if they all have codes.
+pub inline fn opening_of(head: Head, letters: [Char]) -> Opening {
+  var opening = Opening { codes: head.load_le64(0) }
+  for at, letter in letters.first_items(8) {
+    if code_of(letter) is none {
+      opening.second_bytes |= u64(Int(letter) / 255 % 255 + 1) << (8 * at)
+    }
+  }
+
+  opening
+}
 
 pub inline fn Reading.key(self) -> Key {
   var key = Key { letters: hash_row(@codes, @size), accents: hash_row(@marks, @size) }

@@ -4,6 +4,7 @@
 // that is too long or has a rare letter is *spilled*: its record can rule it out, but only its
 // letters, which are kept to one side, can rule it in.
 
+import ./forms { Opening }
 import ./reading { Head, Reading }
 
 // This is where the text is, or for a spilled word, a size of 0 and its index in `spills`. The
@@ -82,4 +83,11 @@ pub fn WordList.text_range(self, record: Record) -> (Size, Size) {
 pub fn WordList.letters_of_spilled(self, record: Record) -> [Char] {
   spill = @spills[record.start()]
   @spilled_letters[spill.letters_start..spill.letters_end]
+}
+
+pub fn WordList.opening(self, record: Record) -> Opening {
+  reading.opening_of(
+    record.head,
+    if record.is_spilled() { @letters_of_spilled(record) } else { [] },
+  )
 }

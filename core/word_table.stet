@@ -63,6 +63,17 @@ pub inline fn WordTable.any_lettered(self, key: Key, is_wanted: fn(u32) -> Bool)
   @search(key, @tag_mask() & ~accent_mask, is_wanted)
 }
 
+// Returns every word that `any_lettered` would ask about.
+pub simd fn WordTable.all_lettered(self, key: Key) -> List<u32> {
+  var ids = List<u32>()
+  _ = @any_lettered(key, id => {
+    ids.push(id)
+    false
+  })
+
+  ids
+}
+
 pub fn WordTable.prefetch(self, key: Key) { @buckets.prefetch(@first_bucket(key)) }
 
 pub fn WordTable.byte_count(self) -> Int { 4 * slots * @buckets.size }

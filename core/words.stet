@@ -5,8 +5,7 @@ import sorted/numbers
 import ./diagonals { Agreement }
 import ./distance { Edits, edits_between }
 import ./form_table { Group }
-import ./forms { Opening }
-import ./reading { Head, Reading }
+import ./reading { Reading }
 import ./word_list { Record, WordList }
 
 // `word` is written as it was in the vocabulary.
@@ -29,32 +28,27 @@ fn has_text(all_text: Str, record: Record) -> Bool {
 // Puts the words with one opening side by side. Also returns the groups, and the new id for each
 // old one.
 //
-// An opening is a smaller number the fewer letters it has. So the short words, which are most of
-// what searches find, end up together and tend to stay in the cache.
+// An opening's codes are a smaller number the fewer letters it has. So the short words, which are
+// most of what searches find, end up together and tend to stay in the cache.
 pub fn group(take list: WordList) -> (Words, List<Group>, List<u32>) {
-  var order = List.filled_by(list.records.size, id => Group {
-    opening: opening_of(list.records[id].head),
-    id: u32(id),
-  })
+  var order = List.filled_by(list.records.size, id => (list.records[id].head.load_le64(0), u32(id)))
+  parallel.sort_by_int(edit order, ((codes, _)) => Int.wrap(codes ^ (1 << 63)))
+  records = parallel.map(order, ((_, id)) => list.records[id])
+  var new_ids = List.filled(order.size, u32(0))
+  for id, (_, old_id) in order { new_ids[old_id] = u32(id) }
 
-  parallel.sort_by_int(edit order, word => Int.wrap(word.opening ^ (1 << 63)))
-  records = parallel.map(order, word => list.records[word.id])
-
-  var group_ends = List.filled(order.size / 8 + 8, u8(0))
-  var groups = List<Group>(), new_ids = List.filled(order.size, u32(0)), first = 0
-  for id, word in order {
-    new_ids[word.id] = u32(id)
-    if id == order.size - 1 or order[id + 1].opening != word.opening {
-      groups.push(Group { opening: word.opening, id: u32(first) })
-      group_ends[id / 8] |= u8(1) << (id % 8)
-      first = id + 1
+  var groups = List<Group>(), group_ends = List.filled(records.size.ceil_div(8), u8(0xff))
+  for id, record in records {
+    opening = list.opening(record)
+    if groups.last()?.opening == opening {
+      group_ends[(id - 1) / 8] &= ~(u8(1) << ((id - 1) % 8))
+    } else {
+      groups.push(Group { opening, id: u32(id) })
     }
   }
 
   (Words { list: WordList { ..list, records }, group_ends }, groups, new_ids)
 }
-
-pub fn opening_of(head: Head) -> Opening { head.load_le64(0) }
 
 // Given the first word of some groups, adds their others, and starts to load those into the cache.
 pub inline fn Words.add_rest_of_groups(self, edit ids: List<u32>) {
@@ -99,6 +93,8 @@ pub fn Words.matches(self, ids: [u32], typed: Reading, limit: Edits) -> List<Mat
 type Measured = u64
 
 fn id_of(word: Measured) -> Int { Int(word & ((1 << 30) - 1)) }
+
+fn edits_of(word: Measured) -> Edits { Int(word >> 62) }
 
 const lanes = 16
 
@@ -157,7 +153,7 @@ fn Words.matches_by_heads(self, close: [Measured], typed: Reading) -> List<Match
     if record.is_spilled() { return none }
     matches.push(Match {
       word: @list.all_text[record.start()..record.end()],
-      edits: Int(word >> 62),
+      edits: edits_of(word),
     })
   }
 
@@ -172,6 +168,8 @@ fn Words.matches_by_letters(self, close: [Measured], typed: Reading, limit: Edit
     record = @list.records[id_of(word)]
     edits = try if record.is_spilled() {
       edits_between(letters, @list.letters_of_spilled(record), limit)
+    } else if typed.is_measured_by_head() {
+      edits_of(word)
     } else if typed.is_coded() {
       edits_between(typed.letter_codes(), record.letter_codes(), limit)
     } else {
@@ -182,6 +180,6 @@ fn Words.matches_by_letters(self, close: [Measured], typed: Reading, limit: Edit
     (edits, start, end)
   })
 
-  found.sort()
+  found.sort_by_int(((edits, start, _)) => (edits << 57) + start)
   found.map(((edits, start, end)) => Match { word: @list.all_text[start..end], edits })
 }

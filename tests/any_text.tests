@@ -62,6 +62,7 @@ const alphabets: List<Text> = [
   "к|о|т|ё|е|Ё|й|и|σ|ς|Σ",
   "a|e|é|\u{301}|\u{323}|ệ|\u{ad}|’|'| |\t|\u{a0}|\u{0}",
   "a|b|語|言|한|𐌰|ש|\u{5b8}|ə|\u{0}",
+  "a|\u{4ef2}|\u{4ff1}|\u{14cf3}",  // These share a code, and the last shares its second byte too.
 ]
 
 fn mistyped(edit rng: Rng, word: [Str], keys: [Str], slips: Size) -> List<Str> {
