@@ -108,7 +108,7 @@ simd fn Vocabulary.judge(self, expected: Str, answer: Str, tolerance: Tolerance)
     spell(answer, @case).letters == spell(expected, @case).letters
   }
 
-  tested claim if tolerance.max_edits == 0 { result is not :typo }
+  claim if tolerance.max_edits == 0 { result is not :typo }
 
   // A blank is never excused.
   tested claim if spell(answer, @case).letters.is_empty()
@@ -118,7 +118,7 @@ simd fn Vocabulary.judge(self, expected: Str, answer: Str, tolerance: Tolerance)
 
   typed = Reading.new(answer, @case)
   key = typed.key()
-  @whole.prefetch(key)
+  @whole.prefetch(key)  // Reading the expected word hides part of this miss.
 
   wanted = Reading.new(expected, @case)
   edits = typed.edits_to(wanted, tolerance.allowed_edits(wanted.size)) else return :different_word
@@ -127,8 +127,8 @@ simd fn Vocabulary.judge(self, expected: Str, answer: Str, tolerance: Tolerance)
     return if @has_spelling(typed, key) { :different_word } else { :accent_slip }
   }
 
-  // If another word is only as close as the expected one, the learner gets the benefit of the
-  // doubt.
+  // A real word is no edits from itself, so the first test rules it out too. If another word is
+  // only as close as the expected one, the learner gets the benefit of the doubt.
   has_closer_word = @whole.any_lettered(key, id => @words.has_letters(id, typed))
     or (edits == 2 and not @within(typed, 1).is_empty())
   if has_closer_word { :different_word } else { :typo }
@@ -144,6 +144,7 @@ fn Vocabulary.within(self, typed: Reading, limit: Edits) -> List<Match> {
 
 // Returns the id of each word that may be within `limit` edits. A few may come twice.
 simd fn Vocabulary.candidates(self, typed: Reading, limit: Edits) -> List<u32> {
+  // `latest` has the last group that was seen with each low byte, which catches most repeats.
   var ids = List<u32>(), latest = [u32.max_value(); 256]
   ids.reserve(256)
   @forms.each_candidate(typed.opening(), limit, group => {
@@ -160,7 +161,9 @@ simd fn Vocabulary.candidates(self, typed: Reading, limit: Edits) -> List<u32> {
 }
 
 inline fn Vocabulary.has_spelling(self, typed: Reading, key: Key) -> Bool {
-  @whole.any_spelled(key, id => spells(@words.list.text(id), @case, typed))
+  @whole.any_spelled(key, id => {
+    @words.has_letters(id, typed) and spells(@words.list.text(id), @case, typed)
+  })
 }
 
 // A word's accents aren't kept, since the tags rule out nearly every word that differs in them.

@@ -51,6 +51,7 @@ pub type FormTable { tag_bits: TagBits, buckets: List<Row>, overflow: List<u32> 
 const groups_per_batch = 512
 const batches_per_round = 16
 const max_parts = 16
+const prefetch_distance = 16
 
 // An entry in the low half, and its bucket in the high half.
 type Filing = u64
@@ -79,7 +80,7 @@ pub fn FormTable.new(groups: [Group], word_count: Size) -> FormTable fails TooLa
       edit its_buckets = buckets.chunk_up_to(part, 1 << part_bits)
       edit its_left_over = left_over[part]
       for batch in batches {
-        file(batch[part], edit its_buckets, part << part_bits, edit its_left_over, tag_bits)
+        file_in(batch[part], edit its_buckets, part << part_bits, edit its_left_over, tag_bits)
       }
     })
   }
@@ -108,8 +109,8 @@ simd fn filings_by_part(
   parts
 }
 
-// `part` starts at bucket `first`.
-fn file(
+// `part` starts at bucket `first`. What doesn't fit is added to `left_over`.
+fn file_in(
   filings: [Filing],
   edit part: [Row],
   first: Size,
@@ -117,7 +118,7 @@ fn file(
   tag_bits: TagBits,
 ) {
   for at, filing in filings {
-    part.prefetch(bucket_for(filings[min(at + 16, filings.size - 1)]) - first)
+    part.prefetch(bucket_for(filings[min(at + prefetch_distance, filings.size - 1)]) - first)
     edit bucket = part[bucket_for(filing) - first]
     entry = u32.wrap(filing)
     if bucket[tail] < slots {
@@ -146,6 +147,7 @@ fn make_overflow(take left_over: List<List<Filing>>, edit buckets: [Row]) -> Lis
   overflow
 }
 
+// `at` is the form's bucket, and later its run in `overflow`.
 data Probe { fingerprint: u32 = 0, partners: Shapes = 0, at: u32 = 0 }
 
 // Visits each group that may have a word within `limit` edits of a word with this opening, and
@@ -208,8 +210,8 @@ inline fn FormTable.each_match(self, row: [u32], used: u32, probe: Probe, visit:
 pub fn FormTable.byte_count(self) -> Int { 4 * (lanes * @buckets.size + @overflow.size) }
 
 fn tag_bits_for(word_count: Size, form_count: Int) -> TagBits fails TooLarge {
-  tested claim fails == (word_count >= 1 << 30 or form_count >= 1 << 32)
-  tested claim if succeeds { word_count < 1 << (32 - result) }
+  claim fails == (word_count >= 1 << 30 or form_count >= 1 << 32)
+  claim if succeeds { word_count < 1 << (32 - result) }
 
   if form_count > u32.max_value() { fail TooLarge {} }
   TagBits.of(32 - max(u64(word_count).bit_width(), 1)) else fail TooLarge {}
@@ -231,6 +233,17 @@ fn filter_bit(entry: u32, tag_bits: TagBits) -> u32 {
 }
 
 fn pack(hash: u64, shape: Shape, id: u32, tag_bits: TagBits) -> u32 {
+  require id < 1 << (32 - tag_bits)
+
+  // A search for this hash gets the id back, if it accepts the shape.
+  claim id_of(result, tag_bits) == id
+  claim every partners: Shapes {
+    if tag_bits >= shape_bits {
+      is_match(result, Probe { fingerprint: fingerprint(hash), partners }, tag_bits)
+        == ((partners >> shape) & 1 != 0)
+    }
+  }
+
   (id << tag_bits) | ((fingerprint(hash) | u32(shape)) & tag_mask(tag_bits))
 }
 

@@ -1,10 +1,40 @@
 // Tries a vocabulary of a whole language's size, where ids are wide and fingerprints are short.
 
-import forgiving { Vocabulary }
+import forgiving { Match, Vocabulary }
 import random
+import /bench/language
 import /bench/sample
+import /core/distance { edits_between }
+import /core/letters { spell }
 
 fn main() {
+  find_mistyped_words()
+  compare_with_full_scan()
+}
+
+// This many words are filed in several rounds and parts, and overflow many buckets.
+fn compare_with_full_scan() {
+  var rng = random.new(8)
+  text = language.word_list(edit rng, 100_000).join("\n")
+  words = text.lines()
+  vocabulary = Vocabulary.new(words)
+  bare_words = words.map(word => spell(word, :ignored).letters)
+  for _ in 0..300 {
+    answer = language.exercise(edit rng, words).answer
+    typed = spell(answer, :ignored).letters
+    var scanned = List<Match>()
+    for at, bare in bare_words {
+      if edits_between(typed, bare, 2) is some(edits) {
+        scanned.push(Match { word: words[at], edits })
+      }
+    }
+
+    scanned.sort_by_int(found => found.edits)
+    if vocabulary.near(answer) != scanned { panic("near doesn't agree with a full scan") }
+  }
+}
+
+fn find_mistyped_words() {
   var rng = random.new(7)
   text = sample.words(edit rng, 200_000).join("\n")
   words = text.lines()
