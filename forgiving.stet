@@ -4,6 +4,7 @@ pub module
 
 import ./core/distance
 import ./core/form_table { FormTable }
+import ./core/forms { Opening }
 import ./core/letters { spell }
 import ./core/reading { Reading }
 import ./core/word_list { WordList }
@@ -144,10 +145,24 @@ fn Vocabulary.within(self, typed: Reading, limit: Edits) -> List<Match> {
 
 // Returns the id of each word that may be within `limit` edits. A few may come twice.
 simd fn Vocabulary.candidates(self, typed: Reading, limit: Edits) -> List<u32> {
+  var ids = @groups(typed.opening(), limit)
+  if @words.has_crowds() {
+    for at in 0..ids.size {
+      if @words.is_crowd(ids[at]) {
+        ids.append(@groups(words.opening_in_crowd(typed.head(), ids[at]), limit))
+      }
+    }
+  }
+
+  @words.add_rest_of_groups(edit ids)
+  ids
+}
+
+inline fn Vocabulary.groups(self, opening: Opening, limit: Edits) -> List<u32> {
   // `latest` has the last group that was seen with each low byte, which catches most repeats.
   var ids = List<u32>(), latest = [u32.max_value(); 256]
   ids.reserve(256)
-  @forms.each_candidate(typed.opening(), limit, group => {
+  @forms.each_candidate(opening, limit, group => {
     @words.prefetch(group)
 
     // Half of them are repeats, so a branch here would often be mispredicted.
@@ -156,7 +171,6 @@ simd fn Vocabulary.candidates(self, typed: Reading, limit: Edits) -> List<u32> {
     ids.truncate(ids.size - Int(is_repeat))
   })
 
-  @words.add_rest_of_groups(edit ids)
   ids
 }
 

@@ -5,17 +5,19 @@ import sorted/numbers
 import ./diagonals { Agreement }
 import ./distance { Edits, edits_between }
 import ./form_table { Group }
-import ./reading { Reading }
+import ./forms { Opening }
+import ./reading { Head, Reading }
 import ./word_list { Record, WordList }
 
 // `word` is written as it was in the vocabulary.
 pub data Match { word: Str, edits: Edits }
 
-// `group_ends` has a bit for each word, which is set for the last of a group.
+// `group_ends` has a bit for each word, which is set for the last of a group. `crowd_starts` has
+// one that is set for the first of a crowd, or is empty if there are none.
 //
 // Slicing a text reads it, to see that no character is cut. The `where` does that once, which saves
 // a cache miss for each match.
-pub type Words { pub readonly list: WordList, group_ends: List<u8> }
+pub type Words { pub readonly list: WordList, group_ends: List<u8>, crowd_starts: List<u8> }
   where every id in 0..list.records.size { has_text(list.all_text, list.records[id]) }
 
 fn has_text(all_text: Str, record: Record) -> Bool {
@@ -25,7 +27,13 @@ fn has_text(all_text: Str, record: Record) -> Bool {
       and all_text.is_boundary(record.end()))
 }
 
-// Puts the words with one opening side by side. Also returns the groups, and the new id for each
+// More words than this with one opening are a *crowd*, which would take too long to go through. Its
+// words are grouped by their next eight letters, and a search that finds the crowd goes on to
+// those. Dropping the first eight letters of two words never adds to their distance, so nothing is
+// missed.
+const max_group_size = 256
+
+// Puts the words with one opening side by side. Also returns what to file, and the new id for each
 // old one.
 //
 // An opening's codes are a smaller number the fewer letters it has. So the short words, which are
@@ -33,28 +41,83 @@ fn has_text(all_text: Str, record: Record) -> Bool {
 pub fn group(take list: WordList) -> (Words, List<Group>, List<u32>) {
   var order = List.filled_by(list.records.size, id => (list.records[id].head.load_le64(0), u32(id)))
   parallel.sort_by_int(edit order, ((codes, _)) => Int.wrap(codes ^ (1 << 63)))
-  records = parallel.map(order, ((_, id)) => list.records[id])
+  var records = parallel.map(order, ((_, old_id)) => list.records[old_id])
+
+  bitmap_size = records.size.ceil_div(8)
+  var groups = List<Group>()
+  var group_ends = List.filled(bitmap_size, u8(0))
+  var crowd_starts = List<u8>()
+  var crowds = List<(Size, Size)>()
+  each_run(
+    0,
+    records.size,
+    id => list.opening(records[id]),
+    (opening, first, end) => {
+      groups.push(Group { opening, id: u32(first) })
+      set_bit(edit group_ends, end - 1)
+      if end - first > max_group_size { crowds.push((first, end)) }
+    },
+  )
+
+  for (start, crowd_end) in crowds {
+    crowd_starts.grow_to(bitmap_size, 0)
+    set_bit(edit crowd_starts, start)
+    order[start..crowd_end].sort_by(((_, old_id)) => list.records[old_id].head.load_le64(8))
+    for id in start..crowd_end { records[id] = list.records[order[id].1] }
+    each_run(
+      start,
+      crowd_end,
+      id => opening_in_crowd(records[id].head, u32(start)),
+      (opening, first, end) => {
+        groups.push(Group { opening, id: u32(first) })
+        set_bit(edit group_ends, end - 1)
+      },
+    )
+  }
+
   var new_ids = List.filled(order.size, u32(0))
   for id, (_, old_id) in order { new_ids[old_id] = u32(id) }
+  (Words { list: WordList { ..list, records }, group_ends, crowd_starts }, groups, new_ids)
+}
 
-  var groups = List<Group>(), group_ends = List.filled(records.size.ceil_div(8), u8(0xff))
-  for id, record in records {
-    opening = list.opening(record)
-    if groups.last()?.opening == opening {
-      group_ends[(id - 1) / 8] &= ~(u8(1) << ((id - 1) % 8))
-    } else {
-      groups.push(Group { opening, id: u32(id) })
+// Visits each run of ids with the same opening.
+inline fn each_run(
+  start: Size,
+  end: Size,
+  opening_of: fn(Size) -> Opening,
+  visit: fn(Opening, Size, Size),
+) {
+  if start == end { return }
+  var first = start, opening = opening_of(start)
+  for id in start + 1..end {
+    next = opening_of(id)
+    if next != opening {
+      visit(opening, first, id)
+      (first, opening) = (id, next)
     }
   }
 
-  (Words { list: WordList { ..list, records }, group_ends }, groups, new_ids)
+  visit(opening, first, end)
 }
+
+// The second bytes keep different crowds apart. They're all alike, so every form has the same ones.
+pub fn opening_in_crowd(head: Head, crowd: u32) -> Opening {
+  Opening { codes: head.load_le64(8), second_bytes: u64(crowd % 255 + 1) * 0x0101_0101_0101_0101 }
+}
+
+pub fn Words.has_crowds(self) -> Bool { not @crowd_starts.is_empty() }
+
+pub fn Words.is_crowd(self, group: u32) -> Bool { has_bit(@crowd_starts, group) }
+
+fn set_bit(edit bitmap: [u8], at: Size) { bitmap[at / 8] |= u8(1) << (at % 8) }
+
+fn has_bit(bitmap: [u8], at: Size) -> Bool { (bitmap[at / 8] >> (at % 8)) & 1 == 1 }
 
 // Given the first word of some groups, adds their others, and starts to load those into the cache.
 pub inline fn Words.add_rest_of_groups(self, edit ids: List<u32>) {
   for at in 0..ids.size {
     var id = Int(ids[at])
-    while (@group_ends[id / 8] >> (id % 8)) & 1 == 0 {
+    while not has_bit(@group_ends, id) {
       id += 1
       @list.records.prefetch(id)
       ids.push(u32(id))

@@ -1,7 +1,7 @@
 // Tries a vocabulary of a whole language's size, where ids are wide and fingerprints are short.
 
 import forgiving { Match, Vocabulary }
-import random
+import random { Rng }
 import /bench/language
 import /bench/sample
 import /core/distance { edits_between }
@@ -9,17 +9,22 @@ import /core/letters { spell }
 
 fn main() {
   find_mistyped_words()
-  compare_with_full_scan()
+  var rng = random.new(8)
+
+  // This many words are filed in several rounds and parts, and overflow many buckets.
+  words = language.word_list(edit rng, 100_000)
+  compare_with_full_scan(edit rng, words.join("\n").lines())
+
+  // These make crowds, and some are too long for a record.
+  openings = ["je veux ", "je vais ", "je voudrais "]
+  phrases = List.filled_by(20_000, at => openings[at % 3] + words[at / 2])
+  compare_with_full_scan(edit rng, phrases.join("\n").lines())
 }
 
-// This many words are filed in several rounds and parts, and overflow many buckets.
-fn compare_with_full_scan() {
-  var rng = random.new(8)
-  text = language.word_list(edit rng, 100_000).join("\n")
-  words = text.lines()
+fn compare_with_full_scan(edit rng: Rng, words: [Str]) {
   vocabulary = Vocabulary.new(words)
   bare_words = words.map(word => spell(word, :ignored).letters)
-  for _ in 0..300 {
+  for _ in 0..500 {
     answer = language.exercise(edit rng, words).answer
     typed = spell(answer, :ignored).letters
     var scanned = List<Match>()

@@ -57,3 +57,17 @@ test "near agrees with a full scan on variants of a word" (word: [Letter; 20], s
     expect_plain_matches(variants, variants)
   }
 }
+
+// These are too many to be one group, so they're filed by their next eight letters.
+test "near agrees with a full scan on hundreds of words that begin alike" (
+  slips: [Slip; 2],
+  at: u8,
+) {
+  opening: List<Letter> = [:b, :zhe, :a, :b, :gothic, :a, :a, :b]
+  words = plain.all_words("abж", 5).map(ending => plain.text(opening) + ending)
+  typed = opening + [Letter.a, :zhe, :b, :b, :a, :zhe, :a][..at % 8]
+  expect_plain_matches(words, [
+    plain.text(plain.mistype(typed, slips[..1])),
+    plain.text(plain.mistype(typed, slips)),
+  ])
+}
