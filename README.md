@@ -36,34 +36,47 @@ An edit adds, drops or replaces a letter, or swaps two neighbors. Accents cost n
 ## Calls
 | Call | What it does |
 |-|-|
-| `Vocabulary.new(words, case = :ignored)` | Builds the index. With `:significant`, "Essen" and "essen" are different words. It fails with `TooLarge` at 2^30 words or 2^32 shortened forms. |
+| `Vocabulary.new(words, case = :ignored)` | Builds the index, on several cores if it's large. With `:significant`, "Essen" and "essen" are different words. It fails with `TooLarge` at 2^30 words or 2^32 shortened forms. |
 | `check(expected, answer, tolerance)` | Returns the verdict. `expected` needn't be in the vocabulary. The default is `Tolerance { one_edit_from: 3, two_edits_from: 8, max_edits: 2 }`. The first two count the expected word's letters, and have to be at least 2 and 3. |
 | `near(typed, limit = 2)` | Returns every word within 0, 1 or 2 edits, closest first. |
 | `has(typed)` | Says whether that is one of the words, accents included. |
 | `word_count()`, `table_bytes()` | Give the index's size. |
 
 ## How it works
-Words that are within two edits have a form in common, once each loses up to two letters. So each word's id is filed under the hashes of its forms (core/forms.stet), in a flat table that takes five bytes for each (core/form_table.stet). The forms are never built or stored. A search hashes the answer's forms, and measures the distance to each word that it finds (core/distance.stet).
+Words that are within two edits have a form in common, once each loses up to two letters. So words are filed under the hashes of their forms, which are never built or stored. A search hashes the answer's forms, and measures the distance to each word that it finds. Most of its time goes in cache misses, so the design is mainly about having few.
 
-To time it, run `stet build bench/main.stet -o tmp/bench`, and then `tmp/bench 100000` or `tmp/bench words.txt`. On one core of a Xeon server:
+| File in core/ | Its job |
+|-|-|
+| letters, reading | Read text as letters and accents, and then as a byte for each. |
+| forms | Hashes the first six letters of each form. Words with the same first eight letters are a group, and share at most 28 hashes. |
+| form_table | Files each group under its hashes, in buckets of one cache line. |
+| word_table | Finds a whole word. `check` only needs the forms for an answer with two slips. |
+| word_list, words | Keep each word in a record of 21 bytes, and measure 16 candidates at once. |
+| diagonals, distance | Count edits: with no branch for words of up to 14 common letters, and plainly for the rest. |
 
-| Vocabulary | Build | Table | `check` with two slips | `near` within 2 |
-|-|-|-|-|-|
-| 93,000 real words of six languages | 0.1 s | 21 MB | 0.9 µs | 12 µs |
-| 895,000 made-up words | 2.2 s | 320 MB | 1.2 µs | 20 µs |
-| 10,000 phrases that all begin alike | 0.02 s | 7 MB | 57 µs | 640 µs |
+## Speed
+These times are from a shared Xeon server with four cores, and vary by a quarter from run to run.
 
-The last row is the slow case. Only a form's length and its first 14 letters are hashed, so phrases that share both are compared one by one.
+bench/lessons.stet is a lesson service. It builds a vocabulary, marks answers of which 60% are right, and calls `near` on each that is a different word. Run `stet build bench/lessons.stet -o tmp/lessons`, and then `tmp/lessons 500000 5000000`. Building takes 0.12 s, or 0.25 s on one core, and the 5,000,000 answers take 2.3 s on one. The vocabulary takes about 55 MB, and 25 MB more while it's built.
+
+bench/main.stet times single calls, on a number of made-up words or a file of them:
+
+| Vocabulary | Build | Tables | `check` with one slip | With two | `near` within 2 |
+|-|-|-|-|-|-|
+| The lesson service's 500,000 words | 0.12 s | 38 MB | 0.17 µs | 0.7 µs | 1.6 µs |
+| 249,000 real words of 14 languages | 0.09 s | 27 MB | 0.15 µs | 0.6 µs | 3 µs |
+| 80,000 made-up Chinese words | 0.04 s | 5 MB | 0.35 µs | 0.35 µs | 2 µs |
+| 10,000 phrases with the same first 20 letters | 0.003 s | 0.06 MB | 0.2 µs | 260 µs | 490 µs |
+
+The last row is the slow case. Phrases that share their first 16 letters are compared one by one. Scripts other than Latin, Cyrillic and Greek take a slower path too, as the third row does.
 
 ## What's proved
 These hold for calls that return. That no call panics is only tested.
-- `check` says `:correct` exactly when the two texts are read as the same letters and accents. Reading them is only tested.
-- An answer that `has` recognizes is never called a typo or an accent slip. That `has` recognizes every word is only tested.
-- An answer that's read as no letters is a different word, if the expected word has any.
-- An accent slip has the expected word's letters, and nothing is a typo when `max_edits` is 0.
-- An entry of the table gives back the word id that was packed into it, for every size of vocabulary.
+- The function that judges an answer never calls it a typo when `max_edits` is 0.
+- An entry of the table of forms gives back the word id that was packed into it, for every size of vocabulary.
 
 ## What's only tested
-- Every word within the limit is found, and no other. `near` is compared with a full scan by the textbook distance, on all short words over a small alphabet and on generated long ones. test/large.stet looks for mistyped words among nearly 200,000.
-- The choice between a typo and a different word, against a plain version in tests/plain.tests.
+- `check` says `:correct` exactly when the two texts have the same letters and accents. An accent slip has the expected word's letters, and neither a blank nor a word that `has` recognizes is excused. These are `tested` claims in forgiving.stet.
+- Every word within the limit is found, and no other. `near` is compared with a full scan by the textbook distance, on all short words over a small alphabet and on generated ones of many scripts and lengths. test/large.stet compares it with a full scan of 100,000 words, and looks for mistyped words among nearly 200,000.
+- The choice between a typo and a different word, and `has`, against plain versions in tests/plain.tests and tests/any_text.tests.
 - An accented letter is one letter, on examples from several scripts in both normal forms.
