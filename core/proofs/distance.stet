@@ -1,0 +1,80 @@
+part of distance
+
+spec fn differ_at_both_ends<Letter: Equal + Exact>(a: [Letter], b: [Letter]) -> Bool {
+  a.size == 0 or b.size == 0 or (a[0] != b[0] and a[a.size - 1] != b[b.size - 1])
+}
+
+pub proof fn only_equals_need_no_edits<Letter: Equal + Exact>(a: [Letter], b: [Letter]) {
+  decreases a.size
+  claim (distance(a, b) == 0) == (a == b)
+
+  unfold distance(a, b)
+  if a.size > 0 and b.size > 0 { only_equals_need_no_edits(a[1..], b[1..]) }
+}
+
+proof fn dropping_a_letter_is_one_edit<Letter: Equal + Exact>(a: [Letter], b: [Letter]) {
+  decreases a.size + b.size
+  claim if a.size > 0 { distance(a[1..], b) <= distance(a, b) + 1 }
+  claim if b.size > 0 { distance(a, b[1..]) <= distance(a, b) + 1 }
+  claim if a.size > 0 and b.size > 0 { distance(a[1..], b[1..]) <= distance(a, b) }
+
+  unfold distance(a, b)
+  if a.size > 0 and b.size > 0 {
+    dropping_a_letter_is_one_edit(a[1..], b)
+    dropping_a_letter_is_one_edit(a, b[1..])
+    unfold distance(a[1..], b[1..])
+    prove distance(a[1..], b[1..]) <= distance(a, b)
+    unfold distance(a[1..], b)
+    unfold distance(a, b[1..])
+  }
+}
+
+proof fn shared_start_is_free<Letter: Equal + Exact>(a: [Letter], b: [Letter], count: Int) {
+  require 0 <= count <= min(a.size, b.size), every at in 0..count { a[at] == b[at] }
+  decreases count
+  claim distance(a[count..], b[count..]) == distance(a, b)
+
+  if count > 0 {
+    shared_start_is_free(a, b, count - 1)
+    dropping_a_letter_is_one_edit(a[count - 1..], b[count - 1..])
+    unfold distance(a[count - 1..], b[count - 1..])
+  }
+}
+
+proof fn shared_last_letter_is_free<Letter: Equal + Exact>(a: [Letter], b: [Letter]) {
+  require a.size > 0 and b.size > 0 and a[a.size - 1] == b[b.size - 1]
+  decreases a.size + b.size
+  claim distance(a[..a.size - 1], b[..b.size - 1]) == distance(a, b)
+
+  unfold distance(a, b)
+  unfold distance(a[..a.size - 1], b[..b.size - 1])
+  if a.size > 1 { shared_last_letter_is_free(a[1..], b) }
+  if b.size > 1 { shared_last_letter_is_free(a, b[1..]) }
+  if a.size > 1 and b.size > 1 { shared_last_letter_is_free(a[1..], b[1..]) }
+  if a.size > 2 and b.size > 2 { shared_last_letter_is_free(a[2..], b[2..]) }
+}
+
+proof fn shared_end_is_free<Letter: Equal + Exact>(a: [Letter], b: [Letter], count: Int) {
+  require 0 <= count <= min(a.size, b.size), a[a.size - count..] == b[b.size - count..]
+  decreases count
+  claim distance(a[..a.size - count], b[..b.size - count]) == distance(a, b)
+
+  if count > 0 {
+    shared_end_is_free(a, b, count - 1)
+    shared_last_letter_is_free(a[..a.size - count + 1], b[..b.size - count + 1])
+  }
+}
+
+proof fn one_edit_covers_both_ends<Letter: Equal + Exact>(a: [Letter], b: [Letter]) {
+  require differ_at_both_ends(a, b)
+  claim (distance(a, b) <= 1)
+    == ((a.size <= 1 and b.size <= 1) or (a.size == 2 == b.size and a[0] == b[1] and a[1] == b[0]))
+
+  unfold distance(a, b)
+  if a.size > 0 and b.size > 0 {
+    only_equals_need_no_edits(a[1..], b[1..])
+    only_equals_need_no_edits(a[1..], b)
+    only_equals_need_no_edits(a, b[1..])
+    if a.size > 1 and b.size > 1 { only_equals_need_no_edits(a[2..], b[2..]) }
+  }
+}
