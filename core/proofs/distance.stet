@@ -78,3 +78,68 @@ proof fn one_edit_covers_both_ends<Letter: Equal + Exact>(a: [Letter], b: [Lette
     if a.size > 1 and b.size > 1 { only_equals_need_no_edits(a[2..], b[2..]) }
   }
 }
+
+// The edits that are left once `i` letters of `a` and `j` of `b` are passed. Either may be past the
+// end, as it is in a padded row.
+pub spec fn edits_after(a: [Char], b: [Char], i: Int, j: Int) -> Int {
+  opaque
+
+  claim result >= 0
+  claim if i == 0 and j == 0 { result == distance(a, b) }
+  claim if i >= a.size and j >= b.size { result == 0 }
+
+  distance(after(a, i), after(b, j))
+}
+
+spec fn after(letters: [Char], count: Int) -> [Char] { letters[min(max(count, 0), letters.size)..] }
+
+pub spec fn is_swap_at(a: [Char], b: [Char], i: Int, j: Int) -> Bool {
+  a.get(i) == b.get(j + 1) and a.get(i + 1) == b.get(j)
+}
+
+// Passing a letter of each never adds to the edits, and saves none if they agree.
+pub proof fn pass_a_pair(a: [Char], b: [Char], i: Int, j: Int) {
+  require i >= 0 and j >= 0
+  claim edits_after(a, b, i + 1, j + 1) <= edits_after(a, b, i, j)
+  claim if a.get(i) == b.get(j) { edits_after(a, b, i + 1, j + 1) == edits_after(a, b, i, j) }
+
+  unfold edits_after(a, b, i, j)
+  unfold edits_after(a, b, i + 1, j + 1)
+  unfold distance(after(a, i), after(b, j))
+  dropping_a_letter_is_one_edit(after(a, i), after(b, j))
+}
+
+pub proof fn pass_pairs(a: [Char], b: [Char], i: Int, j: Int, count: Int) {
+  require i >= 0 and j >= 0 and count >= 0
+  decreases count
+  claim edits_after(a, b, i + count, j + count) <= edits_after(a, b, i, j)
+  claim if every at in j..j + count { b.get(at) == a.get(at + i - j) } {
+    edits_after(a, b, i + count, j + count) == edits_after(a, b, i, j)
+  }
+
+  if count > 0 {
+    pass_pairs(a, b, i, j, count - 1)
+    pass_a_pair(a, b, i + count - 1, j + count - 1)
+  }
+}
+
+// Where the next letters differ, the best way on begins with one of the four edits.
+pub proof fn pass_an_edit(a: [Char], b: [Char], i: Int, j: Int) {
+  spec replacing = edits_after(a, b, i + 1, j + 1)
+  spec best = min(
+    if is_swap_at(a, b, i, j) { edits_after(a, b, i + 2, j + 2) } else { replacing },
+    min(edits_after(a, b, i + 1, j), edits_after(a, b, i, j + 1)),
+  )
+
+  require i >= 0 and j >= 0 and a.get(i) != b.get(j)
+
+  claim edits_after(a, b, i, j) == best + 1
+
+  pass_a_pair(a, b, i + 1, j + 1)
+  unfold edits_after(a, b, i, j)
+  unfold edits_after(a, b, i + 1, j)
+  unfold edits_after(a, b, i, j + 1)
+  unfold edits_after(a, b, i + 1, j + 1)
+  unfold edits_after(a, b, i + 2, j + 2)
+  unfold distance(after(a, i), after(b, j))
+}
