@@ -2,11 +2,11 @@
 
 pub module
 
-import ./core/distance
+import ./core/distance { distance, only_equals_need_no_edits }
 import ./core/form_table { FormTable }
 import ./core/forms { Opening }
 import ./core/letters { spell }
-import ./core/reading { Reading }
+import ./core/reading { Reading, equal_as_spellings }
 import ./core/word_list { WordList }
 import ./core/word_table { Key, WordTable, max_words }
 import ./core/words { Words }
@@ -29,6 +29,13 @@ pub type Verdict =
 // word from being edited away altogether.
 pub data Tolerance { one_edit_from: Int = 3, two_edits_from: Int = 8, max_edits: Edits = 2 }
   where one_edit_from >= 2 and two_edits_from >= 3
+
+pub spec fn Tolerance.allows(self, edits: Int, letter_count: Int) -> Bool {
+  edits <= @max_edits
+    and (edits == 0
+      or letter_count >= @two_edits_from
+      or (edits == 1 and letter_count >= @one_edit_from))
+}
 
 fn Tolerance.allowed_edits(self, letter_count: Size) -> Edits {
   claim result <= @max_edits and (result == 0 or result < letter_count)
@@ -87,8 +94,20 @@ pub fn Vocabulary.check(
   answer: Str,
   tolerance: Tolerance = Tolerance {},
 ) -> Verdict {
-  tested claim (result is :correct) == (spell(answer, @case) == spell(expected, @case))
+  spec typed = spell(answer, @case)
+  spec wanted = spell(expected, @case)
+  spec edits = distance(typed.letters, wanted.letters)
+
+  // The right answer is always marked correct, and nothing else is.
+  claim (result is :correct) == (typed == wanted)
+
+  // Neither another real word nor a blank is ever excused.
   tested claim if @has(answer) { result is :correct | :different_word }
+  claim if typed.letters.is_empty() { result is :correct | :different_word }
+
+  // An accent slip has the expected word's letters, and a typo is within the allowed edits.
+  claim if result is :accent_slip { typed.letters == wanted.letters }
+  claim if result is :typo { edits >= 1 and tolerance.allows(edits, wanted.letters.size) }
 
   if answer == expected { :correct } else { @judge(expected, answer, tolerance) }
 }
@@ -105,23 +124,22 @@ pub fn Vocabulary.near(self, typed: Str, limit: Edits = 2) -> List<Match> {
 }
 
 simd fn Vocabulary.judge(self, expected: Str, answer: Str, tolerance: Tolerance) -> Verdict {
-  tested claim if result is :accent_slip {
-    spell(answer, @case).letters == spell(expected, @case).letters
-  }
+  spec answered = spell(answer, @case)
+  spec right = spell(expected, @case)
+  spec needed = distance(answered.letters, right.letters)
 
+  claim (result is :correct) == (answered == right)
+  claim if result is :accent_slip { answered.letters == right.letters and right.letters.size > 0 }
+  claim if result is :typo { needed >= 1 and tolerance.allows(needed, right.letters.size) }
   claim if tolerance.max_edits == 0 { result is not :typo }
-
-  // A blank is never excused.
-  tested claim if spell(answer, @case).letters.is_empty()
-      and not spell(expected, @case).letters.is_empty() {
-    result is :different_word
-  }
 
   typed = Reading.new(answer, @case)
   key = typed.key()
   @whole.prefetch(key)  // Reading the expected word hides part of this miss.
 
   wanted = Reading.new(expected, @case)
+  proof equal_as_spellings(typed, answered, wanted, right)
+  proof only_equals_need_no_edits(answered.letters, right.letters)
   edits = typed.edits_to(wanted, tolerance.allowed_edits(wanted.size)) else return :different_word
   if edits == 0 {
     if typed == wanted { return :correct }

@@ -2,6 +2,8 @@
 
 import unicode
 
+part proofs/letters
+
 // Whether a capital is the same letter as its lower case.
 pub type Case = ignored | significant
 
@@ -11,56 +13,100 @@ pub data Accent { position: Size, mark: Char }
 // Two texts are the same word exactly when their Spellings are equal.
 pub data Spelling { letters: List<Char> = [], accents: List<Accent> = [] }
 
+pub spec fn Spelling.is_sound(self) -> Bool { are_in_order(@accents, @letters.size) }
+
+// Each accent is on one of the letters, and they go from left to right.
+pub spec fn are_in_order(accents: [Accent], letter_count: Int) -> Bool {
+  every j, accent in accents {
+    1 <= accent.position <= letter_count
+      and every i in 0..j { accents[i].position <= accent.position }
+  }
+}
+
 // Invisible characters and whitespace at either end are dropped, and any other run of whitespace
 // is one space.
 pub fn spell(text: Str, case: Case) -> Spelling {
   tested claim result == spell_by_rules(text, case)
+  claim result.is_sound()
+  claim if is_in_table(text, text.size, case) { result.is_by_table(text, case) }
 
   spell_by_table(text, case) else spell_by_rules(text, case)
 }
 
-// A character that is one letter with at most one accent.
-data Simple { letter: Char, folded: Char, mark: Char? }
+// A character that is one letter, or two as ß is, with at most one accent, which is on the last.
+pub data Simple { first: Char, second: Char?, mark: Char? }
 
-// This reaches the end of Cyrillic, and is worked out from the rules when the package is built.
-const simple_chars: List<Simple?> = List.filled_by(0x530, code => simple_char(code))
+// These reach the end of Cyrillic, and are worked out from the rules when the package is built.
+const table_size = 0x530
+const ignoring_case: List<Simple?> = List.filled_by(table_size, at => simple_by_rules(at, :ignored))
 
-fn simple_char(code: Int) -> Simple? {
-  c = try Char.of(u32(code))
+const keeping_case: List<Simple?> =
+  List.filled_by(table_size, at => simple_by_rules(at, :significant))
+
+pub fn simple_char(number: Int, case: Case) -> Simple? {
+  try if case is :ignored { ignoring_case.get(number) } else { keeping_case.get(number) }
+}
+
+fn simple_by_rules(number: Int, case: Case) -> Simple? {
+  c = try Char.of(u32(number))
   if is_accent(c) { return none }
-  text = "{c}"
-  spelling = spell_by_rules(text, :significant)
-  folded = spell_by_rules(text, :ignored)
-  if spelling.letters.size != 1 or spelling.accents.size > 1 { return none }
-  if folded.accents != spelling.accents { return none }
+  spelling = spell_by_rules("{c}", case)
+  if spelling.letters.size > 2 or spelling.accents.size > 1 { return none }
   Simple {
-    letter: spelling.letters[0],
-    folded: folded.letters[0],
+    first: try spelling.letters.first(),
+    second: spelling.letters.get(1),
     mark: spelling.accents.first()?.mark,
   }
 }
 
-// The fast path. Returns none unless the text is simple characters with single spaces between them.
+pub fn is_ascii_space(number: Int) -> Bool { number == ' ' or '\t' <= number <= '\r' }
+
+// The fast path. Returns none unless the text is all simple characters and ASCII whitespace.
 fn spell_by_table(text: Str, case: Case) -> Spelling? {
-  var spelling = Spelling {}
-  spelling.letters.reserve(text.size)
-  for c in text.chars {
-    if c == ' ' {
-      if (try spelling.letters.last()) == ' ' { return none }
-      spelling.letters.push(' ')
-    } else {
-      simple = try (try simple_chars.get(Int(c)))
-      spelling.letters.push(if case is :ignored { simple.folded } else { simple.letter })
-      if simple.mark is some(mark) { spelling.add_accent(mark) }
-    }
+  claim if result is some(spelling) { spelling.is_sound() }
+  claim if is_in_table(text, text.size, case) {
+    result is some(spelling) and spelling.is_by_table(text, case)
   }
 
-  if text.ends_with(" ") { none } else { spelling }
+  var letters = List<Char>(), accents = List<Accent>(), is_after_space = true
+  letters.reserve(text.size)
+  spec var done = 0
+  for c in text.chars {
+    invariant 0 <= done <= text.size and _rest == text[done..]
+    invariant letters.size <= done and accents.size <= done
+    invariant are_in_order(accents, letters.size - Int(is_after_space))
+    invariant if is_in_table(text, text.size, case) {
+      letters == table_letters(text, done, case)
+        and accents == table_accents(text, done, case)
+        and is_after_space == follows_space(text, done)
+    }
+
+    proof if is_in_table(text, text.size, case) { one_more_char(text, done, case) }
+    proof ascii_is_one_letter(Int(c), case)
+    spec done += utf8_width(text[done])
+    if is_ascii_space(Int(c)) {
+      if not is_after_space { letters.push(' ') }
+    } else {
+      simple = try simple_char(Int(c), case)
+      letters.push(simple.first)
+      if simple.second is some(second) { letters.push(second) }
+      if simple.mark is some(mark) { accents.push(Accent { position: letters.size, mark }) }
+    }
+
+    is_after_space = is_ascii_space(Int(c))
+  }
+
+  if is_after_space { _ = letters.pop() }
+  Spelling { letters, accents }
 }
 
 fn spell_by_rules(text: Str, case: Case) -> Spelling {
+  claim result.is_sound()
+
   var spelling = Spelling {}, is_after_space = false
   for c in unicode.nfd(text).chars {
+    invariant spelling.is_sound()
+
     if c.is_space() {
       is_after_space = not spelling.letters.is_empty()
     } else if not unicode.is_default_ignorable(c) {
@@ -75,6 +121,8 @@ fn spell_by_rules(text: Str, case: Case) -> Spelling {
 
 // Adds one character of decomposed text.
 fn Spelling.add(edit self, c: Char, case: Case) {
+  claim if (old self).is_sound() { @is_sound() }
+
   // A mark with no letter before it is a letter, since a lesson may ask for just that mark.
   if is_accent(c) and not @letters.is_empty() {
     @add_accent(c)

@@ -52,7 +52,7 @@ test "the normal form of a text makes no difference" (text: Text, case: Case) {
 
 test "the fast path agrees with the rules for each character in its table" {
   case = each(Case.all)
-  for code in 0..=simple_chars.size {
+  for code in 0..=table_size {
     c = Char.of(u32(code)) else panic("the table ends before the surrogates")
     for text in ["{c}", "é{c}", "{c}\u{323}", " {c}", "{c} ", "{c} É", "a {c} b", "a  {c}"] {
       expect spell(text, case) == spell_by_rules(text, case)

@@ -5,37 +5,61 @@
 
 import masks
 import ./diagonals { Agreement }
-import ./distance { Edits, edits_between }
+import ./distance { Edits, distance, edits_between, renaming_keeps_distance }
 import ./forms { Opening }
-import ./letters { Accent, Case, Spelling, is_accent, spell }
+import ./letters as spelled {
+  Accent, Case, Spelling, are_in_order, is_ascii_space, simple_char, spell,
+}
 import ./word_table { Key }
+
+part proofs/reading
 
 // A row is padded with zeros, and can be loaded from two letters early.
 const row_size = 64
 const margin = 2
 const max_letters = row_size - margin - 2
+type Row = [u8; row_size]
 
 // Two texts are the same word exactly when their Readings are equal.
 pub type Reading {
   pub readonly size: Size = 0,
-  codes: [u8; row_size] = [0; row_size],
-  marks: [u8; row_size] = [0; row_size],
+  codes: Row = [0; row_size],
+  marks: Row = [0; row_size],
   spilled_letters: List<Char> = [],
   spilled_accents: List<Accent> = [],
 }
+  claim hold_letters(@size, @codes, @spilled_letters, letters_held(@size, @codes, @spilled_letters))
 
 // Everyday text is read a byte at a time from a table, and the rest goes by its Spelling.
 pub inline fn Reading.new(text: Str, case: Case) -> Reading {
+  claim result.is_of(spell(text, case))
+
   var reading = Reading {}
-  if not reading.read_by_table(text, case) { reading = Reading.of(spell(text, case)) }
+  if read_by_table(text, case, edit reading.codes, edit reading.marks) is some(size) {
+    reading.size = size
+    proof rows_read_back(size, reading.codes, [], spelled.trimmed_letters(text, case))
+  } else {
+    reading = Reading.of(spell(text, case))
+  }
+
   reading
 }
 
 pub fn Reading.of(take spelling: Spelling) -> Reading {
+  proved require spelling.is_sound()
+  claim result.is_of(spelling)
+
   Spelling { letters, accents } = take spelling
   var reading = Reading { size: letters.size }
   var is_coded = letters.size <= max_letters
   for at, letter in letters.first_items(max_letters) {
+    invariant every i in 0..row_size {
+      reading.codes[i] == if i < margin + at { code_at(letters, i - margin) } else { 0 }
+    }
+
+    invariant is_coded
+      == (letters.size <= max_letters and every i in 0..at { code_of(letters[i]) is not none })
+
     code = code_of(letter)
     reading.codes[margin + at] = code else shared_code(letter)
     if code is none { is_coded = false }
@@ -50,10 +74,13 @@ pub fn Reading.of(take spelling: Spelling) -> Reading {
     reading.spilled_accents = accents
   }
 
+  proof rows_read_back(reading.size, reading.codes, reading.spilled_letters, (old spelling).letters)
   reading
 }
 
 pub fn Reading.letters(self) -> List<Char> {
+  claim result == @bare()
+
   if not @is_coded() { return @spilled_letters }
   @letter_codes().map(letter_of)
 }
@@ -68,6 +95,8 @@ pub const head_size = 16
 pub type Head = [u8; head_size]
 
 pub inline fn Reading.head(self) -> Head {
+  claim every at in 0..head_size { result[at] == @codes[margin + at] }
+
   var head = [u8(0); head_size]
   for at in 0..head_size { head[at] = @codes[margin + at] }
   head
@@ -101,7 +130,7 @@ pub inline fn Reading.key(self) -> Key {
 }
 
 // A row of zeros has the hash 0.
-inline fn hash_row(row: [u8; row_size], size: Size) -> u64 {
+inline fn hash_row(row: Row, size: Size) -> u64 {
   var hash = mix(mix(0, row.load_le64(margin)), row.load_le64(margin + 8))
   if size > head_size {
     for at in head_size..row_size by 8 { hash = mix(hash, row.load_le64(at)) }
@@ -130,14 +159,20 @@ pub inline fn Reading.agreement_with(self, word: Head) -> Agreement {
 
 // Returns none if it takes more than `limit` edits.
 pub inline fn Reading.edits_to(self, other: Reading, limit: Edits) -> Edits? {
+  spec needed = distance(@bare(), other.bare())
+
+  claim if needed <= limit { result == needed } else { result is none }
+
   if not (@is_coded() and other.is_coded()) {
     return edits_between(@letters(), other.letters(), limit)
   }
 
   if not (@is_measured_by_head() and other.size <= head_size) {
+    proof codes_keep_distance(@bare(), other.bare(), @letter_codes(), other.letter_codes())
     return edits_between(@letter_codes(), other.letter_codes(), limit)
   }
 
+  proof head_counts_right(self, other.head(), other.bare())
   edits = diagonals.count_edits(@agreement_with(other.head()))
   if edits <= limit { Int(edits) } else { none }
 }
@@ -166,9 +201,15 @@ pub fn letter_of(code: u8) -> Char { coded_letters[Int(code) - 1] }
 fn shared_code(letter: Char) -> u8 { u8(Int(letter) % 255 + 1) }
 
 // Returns none unless each accent has a code, and a letter to itself.
-fn marks_of(accents: [Accent]) -> [u8; row_size]? {
+fn marks_of(accents: [Accent]) -> Row? {
+  proved require are_in_order(accents, max_letters)
+  claim (result is not none) == fit_a_row(accents)
+  claim if result is some(row) { is_mark_row(row, accents) }
+
   var marks = [u8(0); row_size]
-  for accent in accents {
+  for done, accent in accents {
+    invariant fit_a_row(accents[..done]) and is_mark_row(marks, accents[..done])
+
     at = margin + accent.position - 1
     if marks[at] != 0 { return none }
     marks[at] = try mark_code(accent.mark)
@@ -179,6 +220,8 @@ fn marks_of(accents: [Accent]) -> [u8; row_size]? {
 
 // The combining marks, and then the letters that stand for their own accents.
 fn mark_code(mark: Char) -> u8? {
+  claim result != 0
+
   if mark is '\u{300}'..='\u{36f}' { return u8(Int(mark) - 0x300 + 1) }
   u8(0x71 + try stroked_letters.find(mark))
 }
@@ -196,70 +239,101 @@ const give_up = Step { count: max_letters + 1 }
 const step_count = 512 + two_byte_end + 64
 type PageStart = u16 where it <= step_count - 256
 const page_after: [PageStart; 256] = page_starts()
-const ignoring_case: List<Step> = steps(:ignored)
-const keeping_case: List<Step> = steps(:significant)
+const step_tables = StepTables.new()
+
+type StepTables { ignoring_case: List<Step>, keeping_case: List<Step> }
+  claim are_steps(@ignoring_case, :ignored) and are_steps(@keeping_case, :significant)
+
+spec fn are_steps(steps: [Step], case: Case) -> Bool {
+  steps.size == step_count and every at, step in steps { step == step_at(at, case) }
+}
+
+fn StepTables.new() -> StepTables {
+  StepTables {
+    ignoring_case: List.filled_by(step_count, at => step_at(at, :ignored)),
+    keeping_case: List.filled_by(step_count, at => step_at(at, :significant)),
+  }
+}
+
+inline fn StepTables.for_case(self, case: Case) -> [Step] {
+  claim are_steps(result, case)
+
+  (if case is :ignored { @ignoring_case[..] } else { @keeping_case[..] })[..step_count]
+}
 
 fn page_starts() -> [PageStart; 256] {
-  var starts: [PageStart; 256] = [0; 256]
-  for byte in 0..0x80 {
-    if Char(u8(byte)).is_space() { starts[byte] = 256 }
-  }
+  claim every byte in 0..256 { result[byte] == page_start(u8(byte)) }
 
-  // Only a quarter of such a page can be reached, so they overlap.
-  for lead in 0..32 { starts[0xc0 + lead] = u16(512 + 64 * lead - 0x80) }
+  var starts: [PageStart; 256] = [0; 256]
+  for byte in 0..256 { starts[byte] = page_start(u8(byte)) }
   starts
 }
 
-// The table is worked out from the rules when the package is built.
-fn steps(case: Case) -> List<Step> {
-  var all = List.filled(step_count, give_up)
-  for number in 0..two_byte_end {
-    c = Char.of(u32(number)) else panic("the surrogates take three bytes")
-    if number >= 0x80 {
-      all[512 + number] = step_for(c, case)
-    } else if c.is_space() {
-      (all[number], all[256 + number]) = (Step { codes: space_code, count: 1 }, Step {})
-    } else {
-      (all[number], all[256 + number]) = (step_for(c, case), step_for(c, case))
-    }
-  }
-
-  for lead in 0xc0..0xe0 { (all[lead], all[256 + lead]) = (Step {}, Step {}) }
-  all
+fn page_start(before: u8) -> PageStart {
+  // Only a quarter of such a page can be reached, so they overlap.
+  if 0xc0 <= before < 0xe0 { return 512 + 64 * u16(before - 0xc0) - 0x80 }
+  if is_ascii_space(before) { 256 } else { 0 }
 }
 
-fn step_for(c: Char, case: Case) -> Step {
-  if is_accent(c) { return give_up }
-  alone = Reading.of(spell("{c}", case))
-  if not (1 <= alone.size <= 2 and alone.is_coded() and alone.spilled_accents.is_empty()) {
-    return give_up
+// The table is worked out from the simple characters when the package is built.
+fn step_at(at: Size, case: Case) -> Step {
+  if at >= 512 { return step_for(at - 512, case) }
+  byte = at % 256
+  if byte >= 0x80 {
+    return if 0xc0 <= byte < 0xe0 { Step {} } else { give_up }
   }
 
-  Step {
-    codes: alone.codes.load_le16(margin),
-    marks: alone.marks.load_le16(margin),
-    count: u32(alone.size),
-  }
+  if not is_ascii_space(byte) { return step_for(byte, case) }
+  if at < 256 { Step { codes: space_code, count: 1 } } else { Step {} }
 }
 
-// No branch here depends on which letters the text has. Returns false if it gave up.
-inline fn Reading.read_by_table(edit self, text: Str, case: Case) -> Bool {
-  steps = (if case is :ignored { ignoring_case[..] } else { keeping_case[..] })[..step_count]
+fn step_for(number: Int, case: Case) -> Step {
+  simple = simple_char(number, case) else return give_up
+  first: u16 = code_of(simple.first) else return give_up
+  mark: u16 = if simple.mark is some(mark) { mark_code(mark) else return give_up } else { 0 }
+  letter = simple.second else return Step { codes: first, marks: mark, count: 1 }
+  second: u16 = code_of(letter) else return give_up
+  Step { codes: first + 256 * second, marks: 256 * mark, count: 2 }
+}
+
+// Fills two empty rows and returns the number of letters, or none if it gave up. No branch here
+// depends on which letters the text has.
+inline fn read_by_table(text: Str, case: Case, edit codes: Row, edit marks: Row) -> Size? {
+  spec letters = spelled.trimmed_letters(text, case)
+  spec accents = spelled.table_accents(text, text.size, case)
+
+  proved require is_code_row(codes, []) and is_mark_row(marks, [])
+  claim if result is some(size) {
+    spelled.is_in_table(text, text.size, case)
+      and size == letters.size
+      and are_coded(letters)
+      and is_code_row(codes, letters)
+      and fit_a_row(accents)
+      and is_mark_row(marks, accents)
+  }
+
+  proof tables_are_right()
+  steps = step_tables.for_case(case)
   var size: Size = 0, page = page_after[' ']
-  for byte in text.bytes {
+  for done, byte in text.bytes {
+    invariant page == page_at(text, done) and size <= max_letters
+    invariant has_read(codes, marks, size, text, done, case)
+
+    spec (old_codes, old_marks, start) = (codes, marks, size)
     step = steps[Int(page) + byte]
     page = page_after[byte]
-    @codes.store_le16(margin + size, step.codes)
-    @marks.store_le16(margin + size, step.marks)
+    codes.store_le16(margin + size, step.codes)
+    marks.store_le16(margin + size, step.marks)
     size += step.count
-    if size > max_letters { return false }
+    if size > max_letters { return none }
+    proof step_adds_its_byte(step, text, done, case)
+    proof one_more_byte(old_codes, old_marks, codes, marks, start, step, text, done, case)
   }
 
   if size > 0 and page == page_after[' '] {
     size -= 1
-    @codes[margin + size] = 0
+    codes[margin + size] = 0
   }
 
-  @size = size
-  true
+  size
 }

@@ -28,9 +28,9 @@ test "the table agrees with the rules on any text" (text: Text, case: Case) {
 }
 
 test "everyday text is read by the table" {
-  var reading = Reading {}
+  var codes = [u8(0); row_size], marks = [u8(0); row_size]
   text = each("Très  bien ", "aujourd'hui", "Ёлка", "οδός", "Straße", "Łódź\r", "їжак")
-  expect reading.read_by_table(text, each(Case.all))
+  expect read_by_table(text, each(Case.all), edit codes, edit marks) is not none
 }
 
 test "no two letters or accents share a code" {

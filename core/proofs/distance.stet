@@ -143,3 +143,25 @@ pub proof fn pass_an_edit(a: [Char], b: [Char], i: Int, j: Int) {
   unfold edits_after(a, b, i + 2, j + 2)
   unfold distance(after(a, i), after(b, j))
 }
+
+// The distance only depends on which letters of one row are equal to which of the other.
+pub proof fn renaming_keeps_distance(a: [Char], b: [Char], new_a: [u8], new_b: [u8]) {
+  require a.size == new_a.size and b.size == new_b.size
+  require every i in 0..a.size {
+    every j in 0..b.size { (a[i] == b[j]) == (new_a[i] == new_b[j]) }
+  }
+
+  decreases a.size + b.size
+  claim distance(new_a, new_b) == distance(a, b)
+
+  unfold distance(a, b)
+  unfold distance(new_a, new_b)
+  if a.size > 0 and b.size > 0 {
+    renaming_keeps_distance(a[1..], b[1..], new_a[1..], new_b[1..])
+    renaming_keeps_distance(a[1..], b, new_a[1..], new_b)
+    renaming_keeps_distance(a, b[1..], new_a, new_b[1..])
+    if a.size > 1 and b.size > 1 {
+      renaming_keeps_distance(a[2..], b[2..], new_a[2..], new_b[2..])
+    }
+  }
+}
