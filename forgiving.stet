@@ -5,11 +5,13 @@ pub module
 import ./core/distance { distance, only_equals_need_no_edits }
 import ./core/form_table { FormTable }
 import ./core/forms { Opening }
-import ./core/letters { spell }
+import ./core/letters { Spelling, spell }
 import ./core/reading { Reading, equal_as_spellings }
-import ./core/word_list { WordList }
+import ./core/word_list { Word, WordList }
 import ./core/word_table { Key, WordTable, max_words }
 import ./core/words { Words }
+
+part proofs/forgiving
 
 // `:ignored` or `:significant`.
 pub type Case = letters.Case
@@ -48,38 +50,109 @@ fn Tolerance.allowed_edits(self, letter_count: Size) -> Edits {
 pub type Match = words.Match
 
 // The real words of a language, indexed for spelling. It never changes once it's built.
-pub type Vocabulary { case: Case, words: Words, whole: WordTable, forms: FormTable }
+pub type Vocabulary {
+  case: Case,
+  words: Words,
+  whole: WordTable,
+  forms: FormTable,
+  given: ProofOnly<Given>,
+}
+  claim are_the_words_of(@words.list.words, @given.texts, @case)
+  claim are_filed_whole(@words.list.words, @whole)
+
+// What `Vocabulary.new` was given. Only proofs keep it.
+data Given { texts: List<Text> }
+
+// One of the given texts is spelled like this, and isn't blank.
+spec fn Vocabulary.is_word(self, spelling: Spelling) -> Bool {
+  not spelling.letters.is_empty() and any text in @given.texts { spell(text, @case) == spelling }
+}
 
 // Blank words are left out, and so is a word that repeats an earlier one.
 pub fn Vocabulary.new(texts: [Str], case: Case = :ignored) -> Vocabulary fails TooLarge {
+  claim if succeeds { result.given.texts == texts and result.case == case }
+
   var whole = WordTable.new(min(texts.size, max_words))
-  (grouped, groups, new_ids) = words.group(distinct_words(texts, case, edit whole))
-  whole.renumber(new_ids)
-  Vocabulary { case, whole, forms: FormTable.new(groups, grouped.count()), words: grouped }
+  var list = distinct_words(texts, case, edit whole)
+  whole.renumber(words.sort(edit list))
+  (grouped, groups) = words.group(list)
+  forms = FormTable.new(groups, grouped.count())
+  Vocabulary { case, whole, forms, words: grouped, given: proof_only(Given { texts }) }
 }
 
 // Also adds them to `seen`. They're read a few at a time, so that their cache misses overlap.
 simd fn distinct_words(texts: [Str], case: Case, edit seen: WordTable) -> WordList fails TooLarge {
+  proved require seen.has_ids_under(0)
+  claim if succeeds {
+    are_the_words_of(result.words, texts, case) and are_filed_whole(result.words, seen)
+  }
+
   var kept = WordList.with_room_for(texts), readings = List<Reading>()
-  for batch in texts.chunks(16) {
+  var first: Size = 0
+  while first < texts.size {
+    invariant first <= texts.size and are_the_words_of(kept.words, texts[..first], case)
+    invariant are_filed_whole(kept.words, seen)
+
+    batch = texts[first..].first_items(16)
     readings.clear()
     for at, text in batch {
+      invariant readings.size == at and every i, reading in readings {
+        spell(batch[i], case) returns _ and reading.is_of(spell(batch[i], case))
+      }
+
       readings.push(Reading.new(text, case))
       seen.prefetch(readings[at].key())
     }
 
     for at, reading in readings {
-      key = reading.key()
-      if reading.size > 0
-          and not seen.any_spelled(key, id => spells(kept.text(id), case, reading)) {
-        if kept.records.size == max_words { fail TooLarge {} }
-        seen.add(key, u32(kept.records.size))
-        kept.push(batch[at], reading)
-      }
+      invariant are_the_words_of(kept.words, texts[..first + at], case)
+      invariant are_filed_whole(kept.words, seen)
+
+      keep_if_new(texts, first + at, reading, case, edit kept, edit seen)
     }
+
+    first += batch.size
   }
 
   kept
+}
+
+inline fn keep_if_new(
+  texts: [Str],
+  at: Size,
+  reading: Reading,
+  case: Case,
+  edit kept: WordList,
+  edit seen: WordTable,
+) fails TooLarge {
+  proved require at < texts.size and spell(texts[at], case) returns _
+  proved require reading.is_of(spell(texts[at], case))
+  proved require are_the_words_of(kept.words, texts[..at], case)
+    and are_filed_whole(kept.words, seen)
+  claim if succeeds { are_the_words_of(kept.words, texts[..at + 1], case) }
+  claim if succeeds { are_filed_whole(kept.words, seen) }
+
+  text = texts[at]
+  if reading.size == 0 { return }
+  key = reading.key()
+  var search = seen.spelled(key)
+  while seen.next(edit search) is some(id) {
+    invariant seen.is_searched_by(search)
+
+    if is_read_as(kept, id, case, reading) {
+      proof equal_as_spellings(
+        reading,
+        spell(text, case),
+        reading,
+        spell(kept.words[id].text, case),
+      )
+      return
+    }
+  }
+
+  if kept.records.size == max_words { fail TooLarge {} }
+  seen.add(key, u32(kept.records.size))
+  kept.push(text, reading)
 }
 
 pub fn Vocabulary.word_count(self) -> Int { @words.count() }
@@ -102,7 +175,8 @@ pub fn Vocabulary.check(
   claim (result is :correct) == (typed == wanted)
 
   // Neither another real word nor a blank is ever excused.
-  tested claim if @has(answer) { result is :correct | :different_word }
+  claim if @is_word(typed) { result is :correct | :different_word }
+  claim if @has(answer) { result is :correct | :different_word }
   claim if typed.letters.is_empty() { result is :correct | :different_word }
 
   // An accent slip has the expected word's letters, and a typo is within the allowed edits.
@@ -114,7 +188,11 @@ pub fn Vocabulary.check(
 
 // Returns true if `typed` spells one of the words, accents included.
 pub simd fn Vocabulary.has(self, typed: Str) -> Bool {
+  // It knows each word that was given to `new` and isn't blank, and no other.
+  claim result == @is_word(spell(typed, @case))
+
   reading = Reading.new(typed, @case)
+  proof words_are_the_given_ones(self, reading, spell(typed, @case))
   @has_spelling(reading, reading.key())
 }
 
@@ -132,6 +210,7 @@ simd fn Vocabulary.judge(self, expected: Str, answer: Str, tolerance: Tolerance)
   claim if result is :accent_slip { answered.letters == right.letters and right.letters.size > 0 }
   claim if result is :typo { needed >= 1 and tolerance.allows(needed, right.letters.size) }
   claim if tolerance.max_edits == 0 { result is not :typo }
+  claim if @is_word(answered) { result is :correct | :different_word }
 
   typed = Reading.new(answer, @case)
   key = typed.key()
@@ -139,6 +218,7 @@ simd fn Vocabulary.judge(self, expected: Str, answer: Str, tolerance: Tolerance)
 
   wanted = Reading.new(expected, @case)
   proof equal_as_spellings(typed, answered, wanted, right)
+  proof words_are_the_given_ones(self, typed, answered)
   proof only_equals_need_no_edits(answered.letters, right.letters)
   edits = typed.edits_to(wanted, tolerance.allowed_edits(wanted.size)) else return :different_word
   if edits == 0 {
@@ -148,8 +228,7 @@ simd fn Vocabulary.judge(self, expected: Str, answer: Str, tolerance: Tolerance)
 
   // A real word is no edits from itself, so the first test rules it out too. If another word is
   // only as close as the expected one, the learner gets the benefit of the doubt.
-  has_closer_word = @whole.any_lettered(key, id => @words.has_letters(id, typed))
-    or (edits == 2 and not @within(typed, 1).is_empty())
+  has_closer_word = @has_letters(typed, key) or (edits == 2 and not @within(typed, 1).is_empty())
   if has_closer_word { :different_word } else { :typo }
 }
 
@@ -157,7 +236,7 @@ fn Vocabulary.within(self, typed: Reading, limit: Edits) -> List<Match> {
   from self
 
   if typed.size > @words.list.most_letters + limit { return [] }
-  ids = if limit == 0 { @whole.all_lettered(typed.key()) } else { @candidates(typed, limit) }
+  ids = if limit == 0 { @lettered(typed) } else { @candidates(typed, limit) }
   @words.matches(ids, typed, limit)
 }
 
@@ -193,10 +272,62 @@ inline fn Vocabulary.groups(self, opening: Opening, limit: Edits) -> List<u32> {
 }
 
 inline fn Vocabulary.has_spelling(self, typed: Reading, key: Key) -> Bool {
-  @whole.any_spelled(key, id => {
-    @words.has_letters(id, typed) and spells(@words.list.text(id), @case, typed)
-  })
+  proved require key == typed.key()
+  claim result == any word in @words.list.words { word.reading == typed }
+
+  var search = @whole.spelled(key)
+  while @whole.next(edit search) is some(id) {
+    invariant @whole.is_searched_by(search)
+    invariant every at, word in @words.list.words {
+      if word.reading == typed { @whole.will_offer(search, at) }
+    }
+
+    if @words.has_letters(id, typed) and is_read_as(@words.list, id, @case, typed) { return true }
+  }
+
+  false
+}
+
+inline fn Vocabulary.has_letters(self, typed: Reading, key: Key) -> Bool {
+  proved require key == typed.key()
+  claim result == any word in @words.list.words { word.reading.bare() == typed.bare() }
+
+  proof same_letters_are_filed_together(self, typed)
+  var search = @whole.lettered(key)
+  while @whole.next(edit search) is some(id) {
+    invariant @whole.is_searched_by(search)
+    invariant every at, word in @words.list.words {
+      if word.reading.bare() == typed.bare() { @whole.will_offer(search, at) }
+    }
+
+    if @words.has_letters(id, typed) { return true }
+  }
+
+  false
+}
+
+// Returns the id of each word that may have the typed letters.
+simd fn Vocabulary.lettered(self, typed: Reading) -> List<u32> {
+  var ids = List<u32>(), search = @whole.lettered(typed.key())
+  while @whole.next(edit search) is some(id) {
+    invariant @whole.is_searched_by(search)
+
+    ids.push(id)
+  }
+
+  ids
 }
 
 // A word's accents aren't kept, since the tags rule out nearly every word that differs in them.
-fn spells(text: Str, case: Case, reading: Reading) -> Bool { Reading.new(text, case) == reading }
+fn is_read_as(list: WordList, id: u32, case: Case, reading: Reading) -> Bool {
+  claim id < list.words.size
+  claim if is_word_for(list.words[id], case) { result == (list.words[id].reading == reading) }
+
+  again = Reading.new(list.text(id), case)
+  spec word = list.words[id]
+  proof if is_word_for(word, case) {
+    equal_as_spellings(again, spell(word.text, case), word.reading, spell(word.text, case))
+  }
+
+  again == reading
+}

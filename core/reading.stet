@@ -32,7 +32,7 @@ pub type Reading {
 
 // Everyday text is read a byte at a time from a table, and the rest goes by its Spelling.
 pub inline fn Reading.new(text: Str, case: Case) -> Reading {
-  claim result.is_of(spell(text, case))
+  claim spell(text, case) returns _ and result.is_of(spell(text, case))
 
   var reading = Reading {}
   if read_by_table(text, case, edit reading.codes, edit reading.marks) is some(size) {
@@ -120,13 +120,25 @@ pub inline fn opening_of(head: Head, letters: [Char]) -> Opening {
 }
 
 pub inline fn Reading.key(self) -> Key {
-  var key = Key { letters: hash_row(@codes, @size), accents: hash_row(@marks, @size) }
-  for letter in @spilled_letters { key.letters = mix(key.letters, u64(Int(letter))) }
-  for accent in @spilled_accents {
-    key.accents = mix(mix(key.accents, u64(accent.position)), u64(Int(accent.mark)))
+  Key {
+    letters: hash_letters(@codes, @size, @spilled_letters),
+    accents: hash_accents(@marks, @size, @spilled_accents),
+  }
+}
+
+inline fn hash_letters(codes: Row, size: Size, spilled: [Char]) -> u64 {
+  var hash = hash_row(codes, size)
+  for letter in spilled { hash = mix(hash, u64(Int(letter))) }
+  hash
+}
+
+inline fn hash_accents(marks: Row, size: Size, spilled: [Accent]) -> u64 {
+  var hash = hash_row(marks, size)
+  for accent in spilled {
+    hash = mix(mix(hash, u64(accent.position)), u64(Int(accent.mark)))
   }
 
-  key
+  hash
 }
 
 // A row of zeros has the hash 0.

@@ -4,8 +4,12 @@
 // that is too long or has a rare letter is *spilled*: its record can rule it out, but only its
 // letters, which are kept to one side, can rule it in.
 
+import parallel
 import ./forms { Opening }
-import ./reading { Head, Reading }
+import ./reading { Head, Reading, are_coded, head_size, is_head_of }
+
+// What a record stands for. Only proofs keep these.
+pub data Word { text: Text, reading: Reading }
 
 // This is where the text is, or for a spilled word, a size of 0 and its index in `spills`. The
 // start is kept as bytes, so that a record needs no padding.
@@ -22,15 +26,57 @@ pub fn Record.letter_codes(self) -> [u8] { @head[..@head.find_or_end(0)] }
 pub data Spill { text_start: Size, text_end: Size, letters_start: Size, letters_end: Size }
 
 // A word's id is the position of its record. The texts stay in vocabulary order.
-pub data WordList {
-  records: List<Record> = [],
-  all_text: Text = "",
+pub type WordList {
+  pub readonly records: List<Record> = [],
+  pub readonly all_text: Text = "",
   spills: List<Spill> = [],
   spilled_letters: List<Char> = [],
-  most_letters: Size = 0,
+  pub readonly most_letters: Size = 0,
+  pub readonly words: ProofOnly<List<Word>> = proof_only([]),
+}
+  claim @words.size == @records.size
+  claim every id, word in @words {
+    stands_for(@records[id], word, @all_text, @spills, @spilled_letters)
+      and word.reading.size <= @most_letters
+  }
+
+spec fn stands_for(
+  record: Record,
+  word: Word,
+  all_text: Str,
+  spills: [Spill],
+  spilled: [Char],
+) -> Bool {
+  letters = word.reading.bare()
+  if not is_head_of(record.head, letters) { return false }
+  if not record.is_spilled() {
+    return are_coded(letters)
+      and letters.size <= head_size
+      and has_text_at(all_text, record.start(), record.end(), word.text)
+  }
+
+  spill = spills.get(record.start()) else return false
+  has_text_at(all_text, spill.text_start, spill.text_end, word.text)
+    and spill.letters_start <= spill.letters_end <= spilled.size
+    and spilled[spill.letters_start..spill.letters_end] == letters
+}
+
+pub spec fn has_text_at(all_text: Str, start: Size, end: Size, text: Str) -> Bool {
+  start <= end <= all_text.size
+    and all_text.is_boundary(start)
+    and all_text.is_boundary(end)
+    and all_text[start..end] == text
+}
+
+pub spec fn WordList.bare(self, id: Int) -> [Char] {
+  require 0 <= id < @words.size
+
+  @words[id].reading.bare()
 }
 
 pub fn WordList.with_room_for(texts: [Str]) -> WordList {
+  claim result.words.is_empty()
+
   var list = WordList {}
   list.records.reserve_exact(texts.size)
   list.all_text.reserve(texts.sum(text => text.size))
@@ -39,6 +85,7 @@ pub fn WordList.with_room_for(texts: [Str]) -> WordList {
 
 pub inline fn WordList.push(edit self, text: Str, reading: Reading) {
   require not text.is_empty()
+  claim @words == old @words + [Word { text, reading }]
 
   if reading.fits_head()
       and u32.of(@all_text.size) is some(start)
@@ -51,25 +98,39 @@ pub inline fn WordList.push(edit self, text: Str, reading: Reading) {
       size: 0,
     })
 
-    @spill(text, reading.letters())
+    letters = reading.letters()
+    @spills.push(Spill {
+      text_start: @all_text.size,
+      text_end: @all_text.size + text.size,
+      letters_start: @spilled_letters.size,
+      letters_end: @spilled_letters.size + letters.size,
+    })
+
+    @spilled_letters.extend(letters)
   }
 
   @all_text.add(text)
   @most_letters = max(@most_letters, reading.size)
+  @words = proof_only(@words + [Word { text, reading }])
 }
 
-fn WordList.spill(edit self, text: Str, letters: [Char]) {
-  @spills.push(Spill {
-    text_start: @all_text.size,
-    text_end: @all_text.size + text.size,
-    letters_start: @spilled_letters.size,
-    letters_end: @spilled_letters.size + letters.size,
-  })
+// A word's old id, and the number that it's sorted by.
+pub type Place = (u64, u32)
 
-  @spilled_letters.extend(letters)
+// Gives each word its position in `order` as its id.
+pub fn WordList.reorder(edit self, order: [Place]) {
+  proved require every place in order { place.1 < @words.size }
+  claim @words.size == order.size
+  claim every id, place in order { @words[id] == (old @words)[place.1] }
+
+  records = parallel.map(order, ((_, old_id)) => @records[old_id])
+  @records = records
+  @words = proof_only(order.map(place => @words[place.1]))
 }
 
 pub fn WordList.text(self, id: u32) -> Str {
+  claim id < @words.size and result == @words[id].text
+
   (start, end) = @text_range(@records[id])
   @all_text[start..end]
 }

@@ -7,7 +7,9 @@ import ./distance { Edits, edits_between }
 import ./form_table { Group }
 import ./forms { Opening }
 import ./reading { Head, Reading }
-import ./word_list { Record, WordList }
+import ./word_list { Place, Record, WordList }
+
+part proofs/words
 
 // `word` is written as it was in the vocabulary.
 pub data Match { word: Str, edits: Edits }
@@ -33,71 +35,117 @@ fn has_text(all_text: Str, record: Record) -> Bool {
 // missed.
 const max_group_size = 256
 
-// Puts the words with one opening side by side. Also returns what to file, and the new id for each
-// old one.
-//
-// An opening's codes are a smaller number the fewer letters it has. So the short words, which are
-// most of what searches find, end up together and tend to stay in the cache.
-pub fn group(take list: WordList) -> (Words, List<Group>, List<u32>) {
-  var order = List.filled_by(list.records.size, id => (list.records[id].head.load_le64(0), u32(id)))
-  parallel.sort_by_int(edit order, ((codes, _)) => Int.wrap(codes ^ (1 << 63)))
-  var records = parallel.map(order, ((_, old_id)) => list.records[old_id])
-
-  bitmap_size = records.size.ceil_div(8)
-  var groups = List<Group>()
-  var group_ends = List.filled(bitmap_size, u8(0))
-  var crowd_starts = List<u8>()
-  var crowds = List<(Size, Size)>()
-  each_run(
-    0,
-    records.size,
-    id => list.opening(records[id]),
-    (opening, first, end) => {
-      groups.push(Group { opening, id: u32(first) })
-      set_bit(edit group_ends, end - 1)
-      if end - first > max_group_size { crowds.push((first, end)) }
-    },
-  )
-
-  for (start, crowd_end) in crowds {
-    crowd_starts.grow_to(bitmap_size, 0)
-    set_bit(edit crowd_starts, start)
-    order[start..crowd_end].sort_by(((_, old_id)) => list.records[old_id].head.load_le64(8))
-    for id in start..crowd_end { records[id] = list.records[order[id].1] }
-    each_run(
-      start,
-      crowd_end,
-      id => opening_in_crowd(records[id].head, u32(start)),
-      (opening, first, end) => {
-        groups.push(Group { opening, id: u32(first) })
-        set_bit(edit group_ends, end - 1)
-      },
-    )
+// Puts the words with one opening side by side, and returns the new id for each old one.
+pub fn sort(edit list: WordList) -> List<u32> {
+  // No word is lost, and none is made up.
+  claim result.size == list.words.size == old list.words.size
+  claim every old_id, id in result {
+    id < result.size and list.words[id] == (old list.words)[old_id]
   }
 
+  claim every id in 0..result.size {
+    any new_id in result { new_id == id }
+  }
+
+  order = sorted_order(list)
+  list.reorder(order)
   var new_ids = List.filled(order.size, u32(0))
-  for id, (_, old_id) in order { new_ids[old_id] = u32(id) }
-  (Words { list: WordList { ..list, records }, group_ends, crowd_starts }, groups, new_ids)
+  for id, (_, old_id) in order {
+    invariant every place in order[..id] {
+      new_ids[place.1] < id and order[new_ids[place.1]].1 == place.1
+    }
+
+    new_ids[old_id] = u32(id)
+  }
+
+  new_ids
 }
 
-// Visits each run of ids with the same opening.
-inline fn each_run(
-  start: Size,
-  end: Size,
-  opening_of: fn(Size) -> Opening,
-  visit: fn(Opening, Size, Size),
-) {
-  if start == end { return }
-  var first = start, opening = opening_of(start)
-  for id in start + 1..end {
-    next = opening_of(id)
-    if next != opening {
-      visit(opening, first, id)
-      (first, opening) = (id, next)
+// An opening's codes are a smaller number the fewer letters it has. So the short words, which are
+// most of what searches find, end up together and tend to stay in the cache.
+fn sorted_order(list: WordList) -> List<Place> {
+  claim has_each_id(result, list.words.size)
+
+  var order = List.filled_by(list.records.size, id => (list.records[id].head.load_le64(0), u32(id)))
+  spec unsorted = order
+  prove every id in 0..order.size { has_id(order, id) } by { prove order[id].1 == id }
+  parallel.sort_by_int(edit order, ((codes, _)) => Int.wrap(codes ^ (1 << 63)))
+  proof sorting_keeps_each_id(unsorted, order, 0, order.size)
+
+  var first: Size = 0
+  while first < order.size {
+    invariant has_each_id(order, list.words.size)
+
+    end = run_end(first, order.size, at => order[at].0 == order[first].0)
+    if end - first > max_group_size {
+      spec before = order
+      order[first..end].sort_by(((_, id)) => {
+        (list.opening(list.records[id]).second_bytes, list.records[id].head.load_le64(8))
+      })
+
+      proof sorting_keeps_each_id(before, order, first, end)
     }
+
+    first = end
   }
 
-  visit(opening, first, end)
+  order
+}
+
+// Makes a group of each run of words with one opening. Also returns what to file.
+pub fn group(take list: WordList) -> (Words, List<Group>) {
+  claim result.0.list.words == list.words
+
+  count = list.records.size
+  var groups = List<Group>()
+  var group_ends = List.filled(count.ceil_div(8), u8(0))
+  var crowd_starts = List<u8>()
+  var first: Size = 0
+  while first < count {
+    opening = list.opening(list.records[first])
+    end = run_end(first, count, id => list.opening(list.records[id]) == opening)
+    groups.push(Group { opening, id: u32(first) })
+    if end - first > max_group_size {
+      crowd_starts.grow_to(group_ends.size, 0)
+      set_bit(edit crowd_starts, first)
+      group_crowd(list.records, first, end, edit groups, edit group_ends)
+    } else {
+      set_bit(edit group_ends, end - 1)
+    }
+
+    first = end
+  }
+
+  (Words { list, group_ends, crowd_starts }, groups)
+}
+
+fn group_crowd(
+  records: [Record],
+  start: Size,
+  crowd_end: Size,
+  edit groups: List<Group>,
+  edit group_ends: [u8],
+) {
+  var first = start
+  while first < crowd_end {
+    opening = opening_in_crowd(records[first].head, u32(start))
+    end = run_end(first, crowd_end, id => opening_in_crowd(records[id].head, u32(start)) == opening)
+    groups.push(Group { opening, id: u32(first) })
+    set_bit(edit group_ends, end - 1)
+    first = end
+  }
+}
+
+// Returns where the run that starts at `first` ends, which is at `limit` at the latest.
+inline fn run_end(first: Size, limit: Size, is_in_run: fn(Size) -> Bool) -> Size {
+  require first < limit
+  claim first < result <= limit and every at in first + 1..result { is_in_run(at) }
+
+  for at in first + 1..limit {
+    if not is_in_run(at) { return at }
+  }
+
+  limit
 }
 
 // The second bytes keep different crowds apart. They're all alike, so every form has the same ones.
@@ -130,7 +178,10 @@ pub inline fn Words.prefetch(self, id: u32) { @list.records.prefetch(id) }
 pub fn Words.count(self) -> Size { @list.records.size }
 
 pub inline fn Words.has_letters(self, id: u32, typed: Reading) -> Bool {
+  claim id < @count() and result == (@list.bare(id) == typed.bare())
+
   record = @list.records[id]
+  proof reading.heads_tell_letters(record.head, @list.bare(id), typed.head(), typed.bare())
   if record.head != typed.head() { return false }
   if record.is_spilled() {
     @list.letters_of_spilled(record) == typed.letters()

@@ -157,6 +157,32 @@ proof fn codes_agree(a: [Char], i: Int, b: [Char], j: Int) {
   claim if are_coded(a) and are_coded(b) and code_at(a, i) == code_at(b, j) { a.get(i) == b.get(j) }
 }
 
+pub proof fn heads_tell_letters(a: Head, of_a: [Char], b: Head, of_b: [Char]) {
+  require is_head_of(a, of_a) and is_head_of(b, of_b)
+  claim if of_a == of_b { a == b }
+  claim if a == b
+      and are_coded(of_a)
+      and are_coded(of_b)
+      and max(of_a.size, of_b.size) <= head_size {
+    of_a == of_b
+  } by {
+    prove every at in 0..head_size { of_a.get(at) == of_b.get(at) } by {
+      prove a[at] == b[at]
+      codes_agree(of_a, at, of_b, at)
+    }
+
+    prove of_a.get(min(of_a.size, of_b.size)) == of_b.get(min(of_a.size, of_b.size))
+  }
+}
+
+// Accents don't change which bucket a word is in.
+pub proof fn same_letters_hash_alike(a: Reading, b: Reading) {
+  require a.bare() == b.bare()
+  claim a.key().letters == b.key().letters
+
+  prove a.size == b.size and a.codes == b.codes and a.spilled_letters == b.spilled_letters
+}
+
 proof fn mask_is_diagonal(mask: u16, d: Int, typed: Reading, head: Head, word: [Char]) {
   require -2 <= d <= 2 and is_head_of(head, word)
   require every at in 0..16 {

@@ -1,0 +1,44 @@
+part of forgiving
+
+spec fn is_word_for(word: Word, case: Case) -> Bool {
+  spell(word.text, case) returns _
+    and word.reading.size > 0
+    and word.reading.is_of(spell(word.text, case))
+}
+
+// Each word is one of the texts, and each text that isn't blank is spelled as one of the words is.
+spec fn are_the_words_of(kept: [Word], texts: [Text], case: Case) -> Bool {
+  (every word in kept { is_word_for(word, case) and texts.has(word.text) })
+    and every text in texts {
+      spell(text, case) returns _
+        and (spell(text, case).letters.is_empty()
+          or any word in kept { spell(word.text, case) == spell(text, case) })
+    }
+}
+
+spec fn are_filed_whole(kept: [Word], whole: WordTable) -> Bool {
+  kept.size <= max_words
+    and whole.has_ids_under(kept.size)
+    and every id, word in kept { whole.has(word.reading.key(), id) }
+}
+
+proof fn words_are_the_given_ones(vocabulary: Vocabulary, typed: Reading, spelling: Spelling) {
+  require typed.is_of(spelling)
+  claim vocabulary.is_word(spelling)
+    == any word in vocabulary.words.list.words { word.reading == typed }
+
+  prove every word in vocabulary.words.list.words {
+    (word.reading == typed) == (spell(word.text, vocabulary.case) == spelling)
+  } by {
+    equal_as_spellings(word.reading, spell(word.text, vocabulary.case), typed, spelling)
+  }
+}
+
+proof fn same_letters_are_filed_together(vocabulary: Vocabulary, typed: Reading) {
+  claim every id, word in vocabulary.words.list.words {
+    if word.reading.bare() == typed.bare() { vocabulary.whole.has_lettered(typed.key(), id) }
+  } by {
+    reading.same_letters_hash_alike(word.reading, typed)
+    prove vocabulary.whole.has(word.reading.key(), id)
+  }
+}
