@@ -2,7 +2,6 @@
 
 // Clears the lowest bit that is set, and returns its position.
 pub inline fn take_lowest(edit mask: u32) -> Int {
-  proved require mask != 0
   claim 0 <= result < 32 and has_bit(old mask, result) and mask < old mask
   claim every at in 0..32 {
     has_bit(mask, at) == (has_bit(old mask, at) and at != result)
@@ -11,7 +10,7 @@ pub inline fn take_lowest(edit mask: u32) -> Int {
   claim mask.count_ones() == (old mask).count_ones() - 1
 
   lowest = mask.trailing_zeros()
-  mask &= mask -% 1
+  mask &= mask - 1
   lowest
 }
 

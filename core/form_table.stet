@@ -11,6 +11,7 @@
 import masks
 import parallel
 import sorted/numbers
+import ./bits { take_lowest }
 import ./distance { Edits }
 import ./forms { Opening, Shape, Shapes, shape_count }
 
@@ -59,7 +60,7 @@ type Filing = u64
 fn bucket_for(filing: Filing) -> Int { Int(filing >> 32) }
 
 pub fn FormTable.new(groups: [Group], word_count: Size) -> FormTable fails TooLarge {
-  form_count = groups.sum(group => forms.count(group.opening))
+  form_count = groups.sum(group => group.opening.shapes(2).count_ones())
   tag_bits = tag_bits_for(word_count, form_count)
   bucket_count = form_count / entries_per_bucket + 1
   part_bits = max((bucket_count / max_parts).bit_width(), 10)
@@ -100,10 +101,13 @@ simd fn filings_by_part(
   expected = groups.size * shape_count / parts.size
   for edit part in parts { part.reserve(expected) }
   for group in groups {
-    forms.each_hash(group.opening, 2, (hash, shape) => {
+    var shapes = group.opening.shapes(2)
+    for _ in 0..shapes.count_ones() {
+      shape = take_lowest(edit shapes)
+      hash = group.opening.form_hash(shape)
       bucket = bucket_of(hash, bucket_count)
       parts[bucket >> part_bits].push((u64(bucket) << 32) | pack(hash, shape, group.id, tag_bits))
-    })
+    }
   }
 
   parts
@@ -155,7 +159,10 @@ data Probe { fingerprint: u32 = 0, partners: Shapes = 0, at: u32 = 0 }
 pub inline fn FormTable.each_candidate(self, opening: Opening, limit: Edits, visit: fn(u32)) {
   // Going through the probes in stages lets their cache misses overlap.
   var probes = [Probe {}; shape_count], count: Size = 0
-  forms.each_hash(opening, limit, (hash, shape) => {
+  var shapes = opening.shapes(limit)
+  for _ in 0..shapes.count_ones() {
+    shape = take_lowest(edit shapes)
+    hash = opening.form_hash(shape)
     at = bucket_of(hash, @buckets.size)
     @buckets.prefetch(at)
     probes[count] = Probe {
@@ -165,7 +172,7 @@ pub inline fn FormTable.each_candidate(self, opening: Opening, limit: Edits, vis
     }
 
     count += 1
-  })
+  }
 
   var unfinished: Size = 0
   for next in 0..count {

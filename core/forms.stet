@@ -4,7 +4,9 @@
 // missed. Those letters all come from the word's first eight, so the words of a family mostly share
 // their hashes, and no word has more than 28.
 
-import ./distance { Edits }
+import ./distance { Edits, distance, edits_after, is_swap_at, pass_a_pair, pass_an_edit_of_letters }
+
+part proofs/forms
 
 // A word's first eight letters, from the low byte up, padded with zeros. A rare letter shares its
 // code, so it has a second byte, without which the forms of Chinese words would mostly collide.
@@ -37,21 +39,70 @@ fn list_gaps() -> List<Gaps> {
 
 fn Gaps.count(self) -> Int { Int(@first != no_gap) + Int(@second != no_gap) }
 
-// Passes `visit` the hash and the shape of each form that lacks at most `max_removed` letters.
-pub inline fn each_hash(opening: Opening, max_removed: Edits, visit: fn(u64, Shape)) {
-  var shapes = shapes_of(opening) & shapes_by_removed[max_removed]
-  for _ in 0..shapes.count_ones() {
-    shape = shapes.trailing_zeros()
-    shapes &= shapes - 1
-    var form = cuts[shape].shorten(opening.codes)
-    if opening.second_bytes != 0 { form ^= hash(cuts[shape].shorten(opening.second_bytes)) }
-    visit(hash(form), shape)
+// The shapes of the forms that lack at most `max_removed` letters.
+pub fn Opening.shapes(self, max_removed: Edits) -> Shapes {
+  claim result < 1 << shape_count
+
+  shapes_by_size[(@codes.bit_width() + 7) / 8] & shapes_by_removed[max_removed]
+}
+
+pub inline fn Opening.form_hash(self, shape: Shape) -> u64 {
+  var form = cuts[shape].shorten(@codes)
+  if @second_bytes != 0 { form ^= hash(cuts[shape].shorten(@second_bytes)) }
+  hash(form)
+}
+
+// A search with this opening tries a hash that the word is filed under, and accepts its shape.
+pub spec fn Opening.finds(self, word: Opening, limit: Edits) -> Bool {
+  opaque
+
+  any tried in 0..shape_count {
+    any filed in 0..shape_count { @finds_by(tried, word, filed, limit) }
   }
 }
 
-pub fn count(opening: Opening) -> Int { shapes_of(opening).count_ones() }
+pub spec fn Opening.finds_by(
+  self,
+  tried: Shape,
+  word: Opening,
+  filed: Shape,
+  limit: Edits,
+) -> Bool {
+  has_bit(@shapes(limit), tried)
+    and has_bit(word.shapes(2), filed)
+    and has_bit(partners(tried, limit), filed)
+    and @form_hash(tried) == word.form_hash(filed)
+}
 
-fn shapes_of(opening: Opening) -> Shapes { shapes_by_size[(opening.codes.bit_width() + 7) / 8] }
+// Each letter has a code other than 0, and equal letters have the same two bytes.
+pub spec fn are_openings_of(typed: Opening, word: Opening, a: [Char], b: [Char]) -> Bool {
+  has_codes_for(typed, a.size)
+    and has_codes_for(word, b.size)
+    and agree_as_letters(typed.codes, word.codes, a, b)
+    and agree_as_letters(typed.second_bytes, word.second_bytes, a, b)
+}
+
+// This is why the index misses nothing, though forms are cut short and only partners are accepted.
+pub proof fn close_words_share_a_hash(
+  typed: Opening,
+  word: Opening,
+  a: [Char],
+  b: [Char],
+  limit: Edits,
+) {
+  require are_openings_of(typed, word, a, b) and distance(a, b) <= limit
+  claim typed.finds(word, limit)
+
+  no_gaps = Gaps { first: no_gap, second: no_gap }
+  align_the_rest(a, b, no_gaps, no_gaps, 0, 0, limit)
+  prove every tried: Gaps {
+    every filed: Gaps {
+      if share_a_form(a, b, tried, filed, limit) { typed.finds(word, limit) }
+    }
+  } by {
+    equal_forms_are_found(typed, word, a, b, tried, filed, limit)
+  }
+}
 
 fn hash(form: u64) -> u64 {
   odd: u64 = 0x9e37_79b9_7f4a_7c15
@@ -65,11 +116,15 @@ fn Cut.shorten(self, bytes: u64) -> u64 {
   (bytes & @before) | ((bytes >> 8) & @between) | ((bytes >> 16) & @after)
 }
 
-const cuts: List<Cut> = all_gaps.map(gaps => Cut {
-  before: letter_mask(0, gaps.first),
-  between: letter_mask(gaps.first, gaps.second),
-  after: letter_mask(gaps.second, hashed_letters),
-})
+const cuts: List<Cut> = all_gaps.map(gaps => gaps.cut())
+
+fn Gaps.cut(self) -> Cut {
+  Cut {
+    before: letter_mask(0, @first),
+    between: letter_mask(@first, @second),
+    after: letter_mask(@second, hashed_letters),
+  }
+}
 
 fn letter_mask(start: Gap, end: Gap) -> u64 { (u64(1) << (8 * end)) - (u64(1) << (8 * start)) }
 

@@ -4,7 +4,12 @@ fn opening(word: [u8]) -> Opening { Opening { codes: word.load_le64_padded() } }
 
 fn hashes(word: [u8], max_removed: Edits) -> List<u64> {
   var all = List<u64>()
-  each_hash(opening(word), max_removed, (form, _) => all.push(form))
+  for shape in 0..shape_count {
+    if (opening(word).shapes(max_removed) >> shape) & 1 == 1 {
+      all.push(opening(word).form_hash(shape))
+    }
+  }
+
   all
 }
 
@@ -24,8 +29,6 @@ fn expect_hashes_of_built_forms(word: [u8]) {
 
     expect Set.of(hashes(word, removed)) == expected
   }
-
-  expect count(opening(word)) == hashes(word, 2).size
 }
 
 test "every short word has the hashes of its forms" {
@@ -45,7 +48,7 @@ test "a very long word has only one hash for each shape" {
 test "letters that share a code don't share their hashes" {
   var all = Set<u64>()
   for second_bytes in 0..=255 {
-    each_hash(Opening { codes: 7, second_bytes: u64(second_bytes) }, 0, (form, _) => all.add(form))
+    all.add(Opening { codes: 7, second_bytes: u64(second_bytes) }.form_hash(0))
   }
 
   expect all.size == 256

@@ -144,6 +144,23 @@ pub proof fn pass_an_edit(a: [Char], b: [Char], i: Int, j: Int) {
   unfold distance(after(a, i), after(b, j))
 }
 
+// That edit is of real letters, and not of the padding.
+pub proof fn pass_an_edit_of_letters(a: [Char], b: [Char], i: Int, j: Int) {
+  spec left = edits_after(a, b, i, j) - 1
+  spec both = if is_swap_at(a, b, i, j) { 2 } else { 1 }
+
+  require i >= 0 and j >= 0 and a.get(i) != b.get(j)
+
+  claim (i < a.size and edits_after(a, b, i + 1, j) == left)
+    or (j < b.size and edits_after(a, b, i, j + 1) == left)
+    or (i < a.size and j < b.size and edits_after(a, b, i + both, j + both) == left)
+
+  pass_an_edit(a, b, i, j)
+  unfold edits_after(a, b, i, j)
+  unfold edits_after(a, b, i + 1, j)
+  unfold edits_after(a, b, i, j + 1)
+}
+
 // The distance only depends on which letters of one row are equal to which of the other.
 pub proof fn renaming_keeps_distance(a: [Char], b: [Char], new_a: [u8], new_b: [u8]) {
   require a.size == new_a.size and b.size == new_b.size
