@@ -256,19 +256,7 @@ simd fn Vocabulary.candidates(self, typed: Reading, limit: Edits) -> List<u32> {
 }
 
 inline fn Vocabulary.groups(self, opening: Opening, limit: Edits) -> List<u32> {
-  // `latest` has the last group that was seen with each low byte, which catches most repeats.
-  var ids = List<u32>(), latest = [u32.max_value(); 256]
-  ids.reserve(256)
-  @forms.each_candidate(opening, limit, group => {
-    @words.prefetch(group)
-
-    // Half of them are repeats, so a branch here would often be mispredicted.
-    is_repeat = replace(edit latest[group % 256], group) == group
-    ids.push(group)
-    ids.truncate(ids.size - Int(is_repeat))
-  })
-
-  ids
+  @forms.candidates(opening, limit, group => @words.prefetch(group))
 }
 
 inline fn Vocabulary.has_spelling(self, typed: Reading, key: Key) -> Bool {

@@ -9,9 +9,7 @@ fn table_of(texts: [Text], word_count: Size) -> FormTable {
 }
 
 fn FormTable.ids(self, typed: Str, limit: Edits) -> List<u32> {
-  var ids = List<u32>()
-  @each_candidate(opening(typed), limit, id => ids.push_unique(id))
-  ids.sorted()
+  Set.of(@candidates(opening(typed), limit, _ => {})).keys().sorted()
 }
 
 test "the candidates are the words that share a form" {

@@ -7,6 +7,7 @@ import ./distance { Edits, edits_between }
 import ./form_table { Group }
 import ./forms { Opening }
 import ./reading { Head, Reading }
+import ./runs { run_end }
 import ./word_list { Place, Record, WordList }
 
 part proofs/words
@@ -95,6 +96,7 @@ fn sorted_order(list: WordList) -> List<Place> {
 // Makes a group of each run of words with one opening. Also returns what to file.
 pub fn group(take list: WordList) -> (Words, List<Group>) {
   claim result.0.list.words == list.words
+  claim every its in result.1 { its.id < list.words.size }
 
   count = list.records.size
   var groups = List<Group>()
@@ -134,18 +136,6 @@ fn group_crowd(
     set_bit(edit group_ends, end - 1)
     first = end
   }
-}
-
-// Returns where the run that starts at `first` ends, which is at `limit` at the latest.
-inline fn run_end(first: Size, limit: Size, is_in_run: fn(Size) -> Bool) -> Size {
-  require first < limit
-  claim first < result <= limit and every at in first + 1..result { is_in_run(at) }
-
-  for at in first + 1..limit {
-    if not is_in_run(at) { return at }
-  }
-
-  limit
 }
 
 // The second bytes keep different crowds apart. They're all alike, so every form has the same ones.
