@@ -59,6 +59,7 @@ pub type Vocabulary {
 }
   claim are_the_words_of(@words.list.words, @given.texts, @case)
   claim are_filed_whole(@words.list.words, @whole)
+  claim @forms.word_count() == @words.count() and every group in @words.groups { @forms.has(group) }
 
 // What `Vocabulary.new` was given. Only proofs keep it.
 data Given { texts: List<Text> }
@@ -242,20 +243,33 @@ fn Vocabulary.within(self, typed: Reading, limit: Edits) -> List<Match> {
 
 // Returns the id of each word that may be within `limit` edits. A few may come twice.
 simd fn Vocabulary.candidates(self, typed: Reading, limit: Edits) -> List<u32> {
+  claim @words.are_candidates(result, typed, limit)
+
   var ids = @groups(typed.opening(), limit)
+  spec outer = ids
   if @words.has_crowds() {
     for at in 0..ids.size {
+      invariant outer.is_prefix_of(ids) and @words.are_ids(ids)
+      invariant every crowd in outer[..at] {
+        if @words.starts_a_crowd(crowd) {
+          @words.are_found(words.opening_in_crowd(typed.head(), crowd), limit, ids)
+        }
+      }
+
       if @words.is_crowd(ids[at]) {
         ids.append(@groups(words.opening_in_crowd(typed.head(), ids[at]), limit))
       }
     }
   }
 
+  proof words.close_words_are_in_the_groups(@words, typed, limit, outer, ids)
   @words.add_rest_of_groups(edit ids)
   ids
 }
 
 inline fn Vocabulary.groups(self, opening: Opening, limit: Edits) -> List<u32> {
+  claim @words.are_ids(result) and @words.are_found(opening, limit, result)
+
   @forms.candidates(opening, limit, group => @words.prefetch(group))
 }
 
@@ -296,9 +310,21 @@ inline fn Vocabulary.has_letters(self, typed: Reading, key: Key) -> Bool {
 
 // Returns the id of each word that may have the typed letters.
 simd fn Vocabulary.lettered(self, typed: Reading) -> List<u32> {
+  claim @words.are_candidates(result, typed, 0)
+
+  proof same_letters_are_filed_together(self, typed)
+  prove every id in 0..@words.count() {
+    if @words.edits_to(id, typed) <= 0 { @words.list.bare(id) == typed.bare() }
+  } by {
+    only_equals_need_no_edits(typed.bare(), @words.list.bare(id))
+  }
+
   var ids = List<u32>(), search = @whole.lettered(typed.key())
   while @whole.next(edit search) is some(id) {
-    invariant @whole.is_searched_by(search)
+    invariant @whole.is_searched_by(search) and @words.are_ids(ids)
+    invariant every at in 0..@words.count() {
+      if @words.edits_to(at, typed) <= 0 { ids.has(u32(at)) or @whole.will_offer(search, at) }
+    }
 
     ids.push(id)
   }

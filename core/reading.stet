@@ -6,7 +6,7 @@
 import masks
 import ./diagonals { Agreement }
 import ./distance { Edits, distance, edits_between, renaming_keeps_distance }
-import ./forms { Opening }
+import ./forms { Opening, byte_of }
 import ./letters as spelled {
   Accent, Case, Spelling, are_in_order, is_ascii_space, simple_char, spell,
 }
@@ -105,18 +105,35 @@ pub inline fn Reading.head(self) -> Head {
 // Returns true if the head says what every letter is.
 pub fn Reading.fits_head(self) -> Bool { @is_coded() and @size <= head_size }
 
-pub fn Reading.opening(self) -> Opening { opening_of(@head(), @spilled_letters) }
+pub fn Reading.opening(self) -> Opening {
+  claim is_opening_of(result, @bare())
+
+  opening_of(@head(), @spilled_letters)
+}
 
 // `letters` may be left empty if they all have codes.
 pub inline fn opening_of(head: Head, letters: [Char]) -> Opening {
-  var opening = Opening { codes: head.load_le64(0) }
-  for at, letter in letters.first_items(8) {
-    if code_of(letter) is none {
-      opening.second_bytes |= u64(Int(letter) / 255 % 255 + 1) << (8 * at)
-    }
+  claim every at in 0..8 {
+    byte_of(result.codes, at) == head[at]
+      and byte_of(result.second_bytes, at) == second_byte_at(letters, at)
   }
 
-  opening
+  proof forms.load_keeps_bytes(head, 0)
+  var second_bytes = u64(0)
+  for at, letter in letters.first_items(8) {
+    invariant every i in 0..8 {
+      byte_of(second_bytes, i) == if i < at { second_byte_at(letters, i) } else { 0 }
+    }
+
+    proof forms.setting_a_byte(second_bytes, at, second_byte(letter))
+    second_bytes |= u64(second_byte(letter)) << (8 * at)
+  }
+
+  Opening { codes: head.load_le64(0), second_bytes }
+}
+
+fn second_byte(letter: Char) -> u8 {
+  if code_of(letter) is none { u8(Int(letter) / 255 % 255 + 1) } else { 0 }
 }
 
 pub inline fn Reading.key(self) -> Key {

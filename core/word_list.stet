@@ -146,7 +146,10 @@ pub fn WordList.letters_of_spilled(self, record: Record) -> [Char] {
   @spilled_letters[spill.letters_start..spill.letters_end]
 }
 
-pub fn WordList.opening(self, record: Record) -> Opening {
+pub fn WordList.opening(self, id: Size) -> Opening {
+  claim id < @words.size and reading.is_opening_of(result, @bare(id))
+
+  record = @records[id]
   reading.opening_of(
     record.head,
     if record.is_spilled() { @letters_of_spilled(record) } else { [] },

@@ -3,12 +3,13 @@
 import parallel
 import sorted/numbers
 import ./diagonals { Agreement }
-import ./distance { Edits, edits_between }
+import ./distance { Edits, after, distance, edits_after, edits_between, pass_pairs }
 import ./form_table { Group }
 import ./forms { Opening }
-import ./reading { Head, Reading }
+import ./reading { Head, Reading, is_head_of, is_opening_of }
 import ./runs { run_end }
 import ./word_list { Place, Record, WordList }
+import ./word_table { max_words }
 
 part proofs/words
 
@@ -20,8 +21,18 @@ pub data Match { word: Str, edits: Edits }
 //
 // Slicing a text reads it, to see that no character is cut. The `where` does that once, which saves
 // a cache miss for each match.
-pub type Words { pub readonly list: WordList, group_ends: List<u8>, crowd_starts: List<u8> }
-  where every id in 0..list.records.size { has_text(list.all_text, list.records[id]) }
+pub type Words {
+  pub readonly list: WordList,
+  group_ends: List<u8>,
+  crowd_starts: List<u8>,
+  pub readonly groups: ProofOnly<List<Group>>,
+} where every id in 0..list.records.size { has_text(list.all_text, list.records[id]) }
+  claim @list.words.size <= max_words
+  claim @crowd_starts.is_empty() or @list.words.size <= 8 * @crowd_starts.size
+  claim @list.words.is_empty() or is_marked(@group_ends, @list.words.size - 1)
+  claim every id in 0..@list.words.size {
+    is_grouped(id, @list, @groups, @group_ends, @crowd_starts)
+  }
 
 fn has_text(all_text: Str, record: Record) -> Bool {
   record.is_spilled()
@@ -81,7 +92,7 @@ fn sorted_order(list: WordList) -> List<Place> {
     if end - first > max_group_size {
       spec before = order
       order[first..end].sort_by(((_, id)) => {
-        (list.opening(list.records[id]).second_bytes, list.records[id].head.load_le64(8))
+        (list.opening(id).second_bytes, list.records[id].head.load_le64(8))
       })
 
       proof sorting_keeps_each_id(before, order, first, end)
@@ -95,47 +106,91 @@ fn sorted_order(list: WordList) -> List<Place> {
 
 // Makes a group of each run of words with one opening. Also returns what to file.
 pub fn group(take list: WordList) -> (Words, List<Group>) {
-  claim result.0.list.words == list.words
+  proved require list.words.size <= max_words
+  claim identical(result.0.list, list) and result.0.groups == result.1
   claim every its in result.1 { its.id < list.words.size }
 
   count = list.records.size
   var groups = List<Group>()
   var group_ends = List.filled(count.ceil_div(8), u8(0))
-  var crowd_starts = List<u8>()
+  var crowd_starts = List.filled(count.ceil_div(8), u8(0)), has_crowds = false
   var first: Size = 0
   while first < count {
-    opening = list.opening(list.records[first])
-    end = run_end(first, count, id => list.opening(list.records[id]) == opening)
+    invariant first <= count
+      and ends_at(group_ends, first)
+      and every its in groups { its.id < count }
+    invariant has_crowds or ends_at(crowd_starts, 0)
+    invariant every id in 0..first { is_grouped(id, list, groups, group_ends, crowd_starts) }
+
+    spec (old_groups, old_ends, old_starts) = (groups, group_ends, crowd_starts)
+    opening = list.opening(first)
+    end = opening_end(list, first, opening)
     groups.push(Group { opening, id: u32(first) })
     if end - first > max_group_size {
-      crowd_starts.grow_to(group_ends.size, 0)
+      has_crowds = true
       set_bit(edit crowd_starts, first)
-      group_crowd(list.records, first, end, edit groups, edit group_ends)
+      group_crowd(list.records, u32(first), end, edit groups, edit group_ends)
     } else {
-      set_bit(edit group_ends, end - 1)
+      end_group(edit group_ends, first, end)
+    }
+
+    prove groups[old_groups.size] == Group { opening, id: u32(first) }
+    prove every id in first..end { is_grouped(id, list, groups, group_ends, crowd_starts) }
+    prove every id in 0..first { is_grouped(id, list, groups, group_ends, crowd_starts) } by {
+      unfold is_grouped(id, list, old_groups, old_ends, old_starts)
+      unfold is_grouped(id, list, groups, group_ends, crowd_starts)
     }
 
     first = end
   }
 
-  (Words { list, group_ends, crowd_starts }, groups)
+  if not has_crowds { crowd_starts = [] }
+  (Words { list, group_ends, crowd_starts, groups: proof_only(groups) }, groups)
+}
+
+inline fn opening_end(list: WordList, first: Size, opening: Opening) -> Size {
+  claim first < result <= list.words.size
+  claim every id in first + 1..result { is_opening_of(opening, list.bare(id)) }
+
+  run_end(first, list.records.size, id => list.opening(id) == opening)
 }
 
 fn group_crowd(
   records: [Record],
-  start: Size,
+  crowd: u32,
   crowd_end: Size,
   edit groups: List<Group>,
   edit group_ends: [u8],
 ) {
-  var first = start
+  proved require crowd < crowd_end <= records.size and ends_at(group_ends, crowd)
+  claim ends_at(group_ends, crowd_end) and keeps_groups(old group_ends, group_ends, crowd)
+  claim adds_groups(old groups, groups, crowd_end)
+  claim every id in crowd..crowd_end {
+    is_in_crowd(id, records[id].head, crowd, groups, group_ends)
+  }
+
+  var first: Size = crowd
   while first < crowd_end {
-    opening = opening_in_crowd(records[first].head, u32(start))
-    end = run_end(first, crowd_end, id => opening_in_crowd(records[id].head, u32(start)) == opening)
+    invariant crowd <= first <= crowd_end and adds_groups(old groups, groups, crowd_end)
+    invariant ends_at(group_ends, first) and keeps_groups(old group_ends, group_ends, crowd)
+    invariant every id in crowd..first {
+      is_in_crowd(id, records[id].head, crowd, groups, group_ends)
+    }
+
+    opening = opening_in_crowd(records[first].head, crowd)
+    end = run_end(first, crowd_end, id => opening_in_crowd(records[id].head, crowd) == opening)
     groups.push(Group { opening, id: u32(first) })
-    set_bit(edit group_ends, end - 1)
+    end_group(edit group_ends, first, end)
     first = end
   }
+}
+
+inline fn end_group(edit group_ends: [u8], _first: Size, end: Size) {
+  proved require _first < end and ends_at(group_ends, _first)
+  claim ends_at(group_ends, end) and keeps_groups(old group_ends, group_ends, _first)
+  claim every id in _first..end { is_in_group(id, _first, group_ends) }
+
+  set_bit(edit group_ends, end - 1)
 }
 
 // The second bytes keep different crowds apart. They're all alike, so every form has the same ones.
@@ -145,21 +200,59 @@ pub fn opening_in_crowd(head: Head, crowd: u32) -> Opening {
 
 pub fn Words.has_crowds(self) -> Bool { not @crowd_starts.is_empty() }
 
-pub fn Words.is_crowd(self, group: u32) -> Bool { has_bit(@crowd_starts, group) }
+pub fn Words.is_crowd(self, group: u32) -> Bool {
+  claim result == @starts_a_crowd(group)
 
-fn set_bit(edit bitmap: [u8], at: Size) { bitmap[at / 8] |= u8(1) << (at % 8) }
+  get_bit(@crowd_starts, group)
+}
 
-fn has_bit(bitmap: [u8], at: Size) -> Bool { (bitmap[at / 8] >> (at % 8)) & 1 == 1 }
+fn set_bit(edit bitmap: [u8], at: Size) {
+  claim every other: Size {
+    is_marked(bitmap, other) == (other == at or is_marked(old bitmap, other))
+  }
+
+  bitmap[at / 8] |= u8(1) << (at % 8)
+}
+
+fn get_bit(bitmap: [u8], at: Size) -> Bool {
+  claim result == is_marked(bitmap, at)
+
+  (bitmap[at / 8] >> (at % 8)) & 1 == 1
+}
 
 // Given the first word of some groups, adds their others, and starts to load those into the cache.
 pub inline fn Words.add_rest_of_groups(self, edit ids: List<u32>) {
+  proved require @are_ids(ids)
+  claim @are_ids(ids)
+  claim every id in 0..@count() {
+    if @is_in_a_group(id, old ids) { ids.has(u32(id)) }
+  }
+
   for at in 0..ids.size {
-    var id = Int(ids[at])
-    while not has_bit(@group_ends, id) {
-      id += 1
-      @list.records.prefetch(id)
-      ids.push(u32(id))
+    invariant @are_ids(ids) and (old ids).is_prefix_of(ids)
+    invariant every id in 0..@count() {
+      if @is_in_a_group(id, (old ids)[..at]) { ids.has(u32(id)) }
     }
+
+    @add_rest_of_group(ids[at], edit ids)
+  }
+}
+
+inline fn Words.add_rest_of_group(self, group: u32, edit ids: List<u32>) {
+  proved require @are_ids(ids) and ids.has(group)
+  claim @are_ids(ids) and (old ids).is_prefix_of(ids)
+  claim every id in 0..@count() {
+    if is_in_group(id, group, @group_ends) { ids.has(u32(id)) }
+  }
+
+  var last: Size = group
+  while not get_bit(@group_ends, last) {
+    invariant group <= last < @count() and @are_ids(ids) and (old ids).is_prefix_of(ids)
+    invariant every id in group..last + 1 { ids.has(u32(id)) }
+
+    last += 1
+    @list.records.prefetch(last)
+    ids.push(u32(last))
   }
 }
 

@@ -91,7 +91,9 @@ pub spec fn edits_after(a: [Char], b: [Char], i: Int, j: Int) -> Int {
   distance(after(a, i), after(b, j))
 }
 
-spec fn after(letters: [Char], count: Int) -> [Char] { letters[min(max(count, 0), letters.size)..] }
+pub spec fn after(letters: [Char], count: Int) -> [Char] {
+  letters[min(max(count, 0), letters.size)..]
+}
 
 pub spec fn is_swap_at(a: [Char], b: [Char], i: Int, j: Int) -> Bool {
   a.get(i) == b.get(j + 1) and a.get(i + 1) == b.get(j)

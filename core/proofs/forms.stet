@@ -6,6 +6,22 @@ pub spec fn byte_of(bytes: u64, at: Int) -> u8 {
   if 0 <= at < 8 { u8.wrap(bytes >> (8 * at)) } else { 0 }
 }
 
+pub proof fn load_keeps_bytes(row: [u8; 16], start: Int) {
+  require start == 0 or start == 8
+  claim every at in 0..8 { byte_of(row.load_le64(start), at) == row[start + at] } by {
+    cases start, at
+  }
+}
+
+pub proof fn setting_a_byte(bytes: u64, at: Int, byte: u8) {
+  require 0 <= at < 8 and byte_of(bytes, at) == 0
+  claim every i in 0..8 {
+    byte_of(bytes | (u64(byte) << (8 * at)), i) == if i == at { byte } else { byte_of(bytes, i) }
+  } by {
+    cases at, i
+  }
+}
+
 pub spec fn has_codes_for(opening: Opening, letter_count: Int) -> Bool {
   every at in 0..min(letter_count, 8) { byte_of(opening.codes, at) != 0 }
 }

@@ -35,6 +35,34 @@ pub spec fn is_head_of(head: Head, letters: [Char]) -> Bool {
   every at in 0..head_size { head[at] == code_at(letters, at) }
 }
 
+pub spec fn second_byte_at(letters: [Char], at: Int) -> u8 {
+  if 0 <= at < letters.size { second_byte(letters[at]) } else { 0 }
+}
+
+pub spec fn is_opening_of(opening: Opening, letters: [Char]) -> Bool {
+  opaque
+
+  every at in 0..8 {
+    byte_of(opening.codes, at) == code_at(letters, at)
+      and byte_of(opening.second_bytes, at) == second_byte_at(letters, at)
+  }
+}
+
+pub proof fn close_word_is_found(
+  typed: Opening,
+  word: Opening,
+  a: [Char],
+  b: [Char],
+  limit: Edits,
+) {
+  require is_opening_of(typed, a) and is_opening_of(word, b) and distance(a, b) <= limit
+  claim typed.finds(word, limit)
+
+  unfold is_opening_of(typed, a)
+  unfold is_opening_of(word, b)
+  forms.close_words_share_a_hash(typed, word, a, b, limit)
+}
+
 // Each accent has a code, and a letter to itself.
 spec fn fit_a_row(accents: [Accent]) -> Bool {
   every j, accent in accents {
