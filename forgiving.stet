@@ -69,6 +69,11 @@ spec fn Vocabulary.is_word(self, spelling: Spelling) -> Bool {
   not spelling.letters.is_empty() and any text in @given.texts { spell(text, @case) == spelling }
 }
 
+spec fn Vocabulary.is_within(self, text: Str, typed: [Char], limit: Int) -> Bool {
+  word = spell(text, @case).letters
+  not word.is_empty() and distance(typed, word) <= limit
+}
+
 // Blank words are left out, and so is a word that repeats an earlier one.
 pub fn Vocabulary.new(texts: [Str], case: Case = :ignored) -> Vocabulary fails TooLarge {
   claim if succeeds { result.given.texts == texts and result.case == case }
@@ -199,6 +204,24 @@ pub simd fn Vocabulary.has(self, typed: Str) -> Bool {
 
 // Returns every word within `limit` edits of `typed`, closest first, and then in vocabulary order.
 pub fn Vocabulary.near(self, typed: Str, limit: Edits = 2) -> List<Match> {
+  spec letters = spell(typed, @case).letters
+
+  // Every word within the limit is found, though a repeated one may be written another way.
+  claim every text in @given.texts {
+    if @is_within(text, letters, limit) {
+      any found in result { spell(found.word, @case) == spell(text, @case) }
+    }
+  }
+
+  // No other is found, and each comes with its distance.
+  claim every found in result {
+    @given.texts.has(found.word)
+      and @is_within(found.word, letters, limit)
+      and found.edits == distance(letters, spell(found.word, @case).letters)
+  }
+
+  claim every at in 1..result.size { result[at - 1].edits <= result[at].edits }
+
   @within(Reading.new(typed, @case), limit)
 }
 
@@ -235,6 +258,8 @@ simd fn Vocabulary.judge(self, expected: Str, answer: Str, tolerance: Tolerance)
 
 fn Vocabulary.within(self, typed: Reading, limit: Edits) -> List<Match> {
   from self
+
+  claim @words.are_matches(result, typed, limit)
 
   if typed.size > @words.list.most_letters + limit { return [] }
   ids = if limit == 0 { @lettered(typed) } else { @candidates(typed, limit) }

@@ -82,7 +82,7 @@ pub fn Reading.letters(self) -> List<Char> {
   claim result == @bare()
 
   if not @is_coded() { return @spilled_letters }
-  @letter_codes().map(letter_of)
+  letters_of(@letter_codes())
 }
 
 pub fn Reading.letter_codes(self) -> [u8] { @codes[margin..margin + @size] }
@@ -224,7 +224,12 @@ const codes_by_char: List<u8?> = List.filled_by(two_byte_end, number => {
 
 fn code_of(letter: Char) -> u8? { try codes_by_char.get(Int(letter)) }
 
-pub fn letter_of(code: u8) -> Char { coded_letters[Int(code) - 1] }
+pub fn letters_of(codes: [u8]) -> List<Char> {
+  proved require every code in codes { is_code(code) }
+  claim result == codes.map(code => decoded(code))
+
+  codes.map(code => coded_letters[Int(code) - 1])
+}
 
 // Any other letter borrows a code, so equal letters still have equal codes.
 fn shared_code(letter: Char) -> u8 { u8(Int(letter) % 255 + 1) }

@@ -131,11 +131,14 @@ pub fn WordList.reorder(edit self, order: [Place]) {
 pub fn WordList.text(self, id: u32) -> Str {
   claim id < @words.size and result == @words[id].text
 
-  (start, end) = @text_range(@records[id])
+  (start, end) = @text_range(id)
   @all_text[start..end]
 }
 
-pub fn WordList.text_range(self, record: Record) -> (Size, Size) {
+pub fn WordList.text_range(self, id: Size) -> (Size, Size) {
+  claim id < @words.size and has_text_at(@all_text, result.0, result.1, @words[id].text)
+
+  record = @records[id]
   if not record.is_spilled() { return (record.start(), record.end()) }
   spill = @spills[record.start()]
   (spill.text_start, spill.text_end)

@@ -169,6 +169,19 @@ pub spec fn are_codes_of(codes: [u8], letters: [Char]) -> Bool {
     and every at, code in codes { code == code_at(letters, at) }
 }
 
+pub proof fn head_has_the_codes(head: Head, letters: [Char]) {
+  spec codes = head[..head.find_or_end(0)]
+
+  require is_head_of(head, letters) and are_coded(letters) and letters.size <= head_size
+
+  claim are_codes_of(codes, letters) and every code in codes { is_code(code) }
+  claim codes.map(code => decoded(code)) == letters
+
+  prove letters.size == head_size or head[letters.size] == 0
+  prove codes.size == letters.size
+  prove every at, code in codes { code == any_code(letters[at]) }
+}
+
 pub proof fn codes_keep_distance(a: [Char], b: [Char], a_codes: [u8], b_codes: [u8]) {
   require are_codes_of(a_codes, a) and are_codes_of(b_codes, b)
   claim distance(a_codes, b_codes) == distance(a, b)

@@ -193,3 +193,123 @@ pub proof fn close_words_are_in_the_groups(
     unfold is_grouped(id, kept.list, kept.groups, kept.group_ends, kept.crowd_starts)
   }
 }
+
+spec fn Words.agreement(self, id: Int, typed: Reading) -> Agreement {
+  opaque
+
+  require 0 <= id < @count()
+
+  typed.agreement_with(@list.records[id].head)
+}
+
+spec fn counted(agree: Agreement) -> Int {
+  opaque
+
+  claim 0 <= result <= 3
+
+  diagonals.count_edits(agree)
+}
+
+proof fn head_measures_its_word(kept: Words, id: Int, typed: Reading) {
+  spec by_head = counted(kept.agreement(id, typed))
+
+  require 0 <= id < kept.count()
+
+  claim by_head <= kept.edits_to(id, typed)
+  claim if typed.is_measured_by_head() and not kept.list.records[id].is_spilled() {
+    by_head == min(kept.edits_to(id, typed), 3)
+  }
+
+  unfold kept.agreement(id, typed)
+  unfold counted(kept.agreement(id, typed))
+  reading.head_counts_right(typed, kept.list.records[id].head, kept.list.bare(id))
+}
+
+// `kept` has just the words whose edits are within the limit, each with its edits.
+spec fn are_kept(
+  kept: [Measured],
+  all: [Measured],
+  edits: [u16; batch_size],
+  limit: Edits,
+) -> Bool {
+  require all.size <= batch_size
+
+  (every word in kept {
+    edits_of(word) <= limit
+      and any at, its in all { id_of(word) == id_of(its) and edits_of(word) == edits[at] }
+  })
+    and every at, its in all {
+      edits[at] > limit or any word in kept { id_of(word) == id_of(its) }
+    }
+}
+
+spec fn Words.is_measured(self, word: Measured, typed: Reading, limit: Edits) -> Bool {
+  id_of(word) < @count() and counted(@agreement(id_of(word), typed)) == edits_of(word) <= limit
+}
+
+spec fn Words.are_measured(self, close: [Measured], typed: Reading, limit: Edits) -> Bool {
+  every word in close { @is_measured(word, typed, limit) }
+}
+
+spec fn Words.has_close_heads(
+  self,
+  close: [Measured],
+  ids: [u32],
+  typed: Reading,
+  limit: Edits,
+) -> Bool {
+  every id in ids {
+    id < @count()
+      and (counted(@agreement(id, typed)) > limit or any word in close { id_of(word) == id })
+  }
+}
+
+// Their heads are all within the limit, and they include every word that is.
+spec fn Words.are_close(self, close: [Measured], typed: Reading, limit: Edits) -> Bool {
+  @are_measured(close, typed, limit) and every id in 0..@count() {
+    @edits_to(id, typed) > limit or any word in close { id_of(word) == id }
+  }
+}
+
+proof fn no_close_word_is_dropped(
+  kept: Words,
+  close: [Measured],
+  ids: [u32],
+  typed: Reading,
+  limit: Edits,
+) {
+  require kept.are_candidates(ids, typed, limit) and kept.are_measured(close, typed, limit)
+  require kept.has_close_heads(close, ids, typed, limit)
+  claim kept.are_close(close, typed, limit)
+
+  prove every id in 0..kept.count() {
+    kept.edits_to(id, typed) > limit or any word in close { id_of(word) == id }
+  } by {
+    head_measures_its_word(kept, id, typed)
+  }
+}
+
+spec fn Words.is_hit(self, id: Int, hit: Hit, typed: Reading) -> Bool {
+  opaque
+
+  require 0 <= id < @count()
+
+  hit.edits == @edits_to(id, typed)
+    and word_list.has_text_at(@list.all_text, hit.start, hit.end, @list.words[id].text)
+}
+
+pub spec fn Words.is_match(self, id: Int, text: Str, edits: Int, typed: Reading) -> Bool {
+  0 <= id < @count() and text == @list.words[id].text and edits == @edits_to(id, typed)
+}
+
+// They're the words within the limit and no others, closest first.
+pub spec fn Words.are_matches(self, matches: [Match], typed: Reading, limit: Edits) -> Bool {
+  (every found in matches {
+    found.edits <= limit and any id in 0..@count() { @is_match(id, found.word, found.edits, typed) }
+  })
+    and (every id in 0..@count() {
+      @edits_to(id, typed) > limit
+        or any found in matches { @is_match(id, found.word, found.edits, typed) }
+    })
+    and every at in 1..matches.size { matches[at - 1].edits <= matches[at].edits }
+}
