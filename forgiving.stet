@@ -74,6 +74,10 @@ spec fn Vocabulary.is_within(self, text: Str, typed: [Char], limit: Int) -> Bool
   not word.is_empty() and distance(typed, word) <= limit
 }
 
+spec fn Vocabulary.has_word_within(self, typed: [Char], limit: Int) -> Bool {
+  any text in @given.texts { @is_within(text, typed, limit) }
+}
+
 // Blank words are left out, and so is a word that repeats an earlier one.
 pub fn Vocabulary.new(texts: [Str], case: Case = :ignored) -> Vocabulary fails TooLarge {
   claim if succeeds { result.given.texts == texts and result.case == case }
@@ -189,6 +193,12 @@ pub fn Vocabulary.check(
   claim if result is :accent_slip { typed.letters == wanted.letters }
   claim if result is :typo { edits >= 1 and tolerance.allows(edits, wanted.letters.size) }
 
+  // A slip within the allowed edits is forgiven, unless it's another word or is closer to one.
+  claim if typed != wanted and tolerance.allows(edits, wanted.letters.size) {
+    (result is :accent_slip | :typo)
+      == not (@is_word(typed) or @has_word_within(typed.letters, edits - 1))
+  }
+
   if answer == expected { :correct } else { @judge(expected, answer, tolerance) }
 }
 
@@ -235,6 +245,10 @@ simd fn Vocabulary.judge(self, expected: Str, answer: Str, tolerance: Tolerance)
   claim if result is :typo { needed >= 1 and tolerance.allows(needed, right.letters.size) }
   claim if tolerance.max_edits == 0 { result is not :typo }
   claim if @is_word(answered) { result is :correct | :different_word }
+  claim if answered != right and tolerance.allows(needed, right.letters.size) {
+    (result is :different_word)
+      == (@is_word(answered) or @has_word_within(answered.letters, needed - 1))
+  }
 
   typed = Reading.new(answer, @case)
   key = typed.key()
@@ -244,6 +258,7 @@ simd fn Vocabulary.judge(self, expected: Str, answer: Str, tolerance: Tolerance)
   proof equal_as_spellings(typed, answered, wanted, right)
   proof words_are_the_given_ones(self, typed, answered)
   proof only_equals_need_no_edits(answered.letters, right.letters)
+  proof close_words_are_the_given_ones(self, typed, needed - 1)
   edits = typed.edits_to(wanted, tolerance.allowed_edits(wanted.size)) else return :different_word
   if edits == 0 {
     if typed == wanted { return :correct }
@@ -252,8 +267,15 @@ simd fn Vocabulary.judge(self, expected: Str, answer: Str, tolerance: Tolerance)
 
   // A real word is no edits from itself, so the first test rules it out too. If another word is
   // only as close as the expected one, the learner gets the benefit of the doubt.
-  has_closer_word = @has_letters(typed, key) or (edits == 2 and not @within(typed, 1).is_empty())
+  has_closer_word = @has_letters(typed, key) or (edits == 2 and @has_neighbor(typed))
   if has_closer_word { :different_word } else { :typo }
+}
+
+inline fn Vocabulary.has_neighbor(self, typed: Reading) -> Bool {
+  claim result == @has_word_within(typed.bare(), 1)
+
+  proof close_words_are_the_given_ones(self, typed, 1)
+  @within(typed, 1).first() is not none
 }
 
 fn Vocabulary.within(self, typed: Reading, limit: Edits) -> List<Match> {
@@ -338,12 +360,7 @@ simd fn Vocabulary.lettered(self, typed: Reading) -> List<u32> {
   claim @words.are_candidates(result, typed, 0)
 
   proof same_letters_are_filed_together(self, typed)
-  prove every id in 0..@words.count() {
-    if @words.edits_to(id, typed) <= 0 { @words.list.bare(id) == typed.bare() }
-  } by {
-    only_equals_need_no_edits(typed.bare(), @words.list.bare(id))
-  }
-
+  proof close_words_are_the_given_ones(self, typed, 0)
   var ids = List<u32>(), search = @whole.lettered(typed.key())
   while @whole.next(edit search) is some(id) {
     invariant @whole.is_searched_by(search) and @words.are_ids(ids)

@@ -42,3 +42,16 @@ proof fn same_letters_are_filed_together(vocabulary: Vocabulary, typed: Reading)
     prove vocabulary.whole.has(word.reading.key(), id)
   }
 }
+
+proof fn close_words_are_the_given_ones(vocabulary: Vocabulary, typed: Reading, limit: Int) {
+  spec kept = vocabulary.words
+
+  claim vocabulary.has_word_within(typed.bare(), limit)
+    == any id in 0..kept.count() { kept.edits_to(id, typed) <= limit }
+
+  claim every id in 0..kept.count() {
+    (kept.edits_to(id, typed) <= 0) == (kept.list.bare(id) == typed.bare())
+  } by {
+    only_equals_need_no_edits(typed.bare(), kept.list.bare(id))
+  }
+}
