@@ -148,6 +148,7 @@ inline fn keep_if_new(
   var search = seen.spelled(key)
   while seen.next(edit search) is some(id) {
     invariant seen.is_searched_by(search)
+    decreases seen.work_left(search)
 
     if is_read_as(kept, id, case, reading) {
       proof equal_as_spellings(
@@ -199,6 +200,9 @@ pub fn Vocabulary.check(
       == not (@is_word(typed) or @has_word_within(typed.letters, edits - 1))
   }
 
+  claim never panics
+  claim terminates
+
   if answer == expected { :correct } else { @judge(expected, answer, tolerance) }
 }
 
@@ -206,6 +210,8 @@ pub fn Vocabulary.check(
 pub simd fn Vocabulary.has(self, typed: Str) -> Bool {
   // It knows each word that was given to `new` and isn't blank, and no other.
   claim result == @is_word(spell(typed, @case))
+  claim never panics
+  claim terminates
 
   reading = Reading.new(typed, @case)
   proof words_are_the_given_ones(self, reading, spell(typed, @case))
@@ -231,6 +237,8 @@ pub fn Vocabulary.near(self, typed: Str, limit: Edits = 2) -> List<Match> {
   }
 
   claim every at in 1..result.size { result[at - 1].edits <= result[at].edits }
+  claim never panics
+  claim terminates
 
   @within(Reading.new(typed, @case), limit)
 }
@@ -331,6 +339,8 @@ inline fn Vocabulary.has_spelling(self, typed: Reading, key: Key) -> Bool {
       if word.reading == typed { @whole.will_offer(search, at) }
     }
 
+    decreases @whole.work_left(search)
+
     if @words.has_letters(id, typed) and is_read_as(@words.list, id, @case, typed) { return true }
   }
 
@@ -348,6 +358,8 @@ inline fn Vocabulary.has_letters(self, typed: Reading, key: Key) -> Bool {
     invariant every at, word in @words.list.words {
       if word.reading.bare() == typed.bare() { @whole.will_offer(search, at) }
     }
+
+    decreases @whole.work_left(search)
 
     if @words.has_letters(id, typed) { return true }
   }
@@ -367,6 +379,8 @@ simd fn Vocabulary.lettered(self, typed: Reading) -> List<u32> {
     invariant every at in 0..@words.count() {
       if @words.edits_to(at, typed) <= 0 { ids.has(u32(at)) or @whole.will_offer(search, at) }
     }
+
+    decreases @whole.work_left(search)
 
     ids.push(id)
   }

@@ -194,7 +194,7 @@ inline fn WordTable.start_search(self, key: Key, compared: u32) -> Search {
 pub inline fn WordTable.next(self, edit search: Search) -> u32? {
   proved require @is_searched_by(search)
   claim @is_searched_by(search)
-  claim if result is some(id) { @has_id(id) }
+  claim if result is some(id) { @has_id(id) and @work_left(search) < @work_left(old search) }
   claim every id in 0..max_words {
     if @will_offer(old search, id) {
       result is some(next) and (next == id or @will_offer(search, id))
@@ -207,7 +207,8 @@ pub inline fn WordTable.next(self, edit search: Search) -> u32? {
       if @will_offer(old search, id) { @will_offer(search, id) }
     }
 
-    decreases (@buckets.size - search.buckets_passed, search.hits)
+    invariant @work_left(search) <= @work_left(old search)
+    decreases @work_left(search)
 
     if search.hits != 0 {
       entry = @buckets[search.bucket][take_lowest(edit search.hits)]

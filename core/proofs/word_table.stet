@@ -61,6 +61,10 @@ pub spec fn WordTable.is_searched_by(self, search: Search) -> Bool {
     and @is_step(search.key, search.bucket, search.buckets_passed)
 }
 
+pub spec fn WordTable.work_left(self, search: Search) -> Int {
+  (@buckets.size - search.buckets_passed) * (1 << slots) + search.hits
+}
+
 pub spec fn WordTable.will_offer(self, search: Search, id: Int) -> Bool {
   opaque
 
