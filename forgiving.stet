@@ -81,6 +81,9 @@ spec fn Vocabulary.has_word_within(self, typed: [Char], limit: Int) -> Bool {
 // Blank words are left out, and so is a word that repeats an earlier one.
 pub fn Vocabulary.new(texts: [Str], case: Case = :ignored) -> Vocabulary fails TooLarge {
   claim if succeeds { result.given.texts == texts and result.case == case }
+  claim if texts.size <= 1 << 26 { succeeds }
+  claim never panics except [form_table.overflow_number]
+  claim terminates
 
   var whole = WordTable.new(min(texts.size, max_words))
   var list = distinct_words(texts, case, edit whole)
@@ -93,13 +96,23 @@ pub fn Vocabulary.new(texts: [Str], case: Case = :ignored) -> Vocabulary fails T
 // Also adds them to `seen`. They're read a few at a time, so that their cache misses overlap.
 simd fn distinct_words(texts: [Str], case: Case, edit seen: WordTable) -> WordList fails TooLarge {
   proved require seen.has_ids_under(0)
+  proved require seen.has_room(0, min(texts.size, max_words))
   claim if succeeds {
     are_the_words_of(result.words, texts, case) and are_filed_whole(result.words, seen)
   }
 
+  claim if succeeds {
+    result.words.size <= texts.size and seen.has_room(result.words.size, result.words.size)
+  }
+
+  claim if texts.size <= max_words { succeeds }
+  claim never panics
+
   var kept = WordList.with_room_for(texts), readings = List<Reading>()
   var first: Size = 0
   while first < texts.size {
+    invariant kept.words.size <= first
+      and seen.has_room(kept.words.size, min(texts.size, max_words))
     invariant first <= texts.size and are_the_words_of(kept.words, texts[..first], case)
     invariant are_filed_whole(kept.words, seen)
 
@@ -115,6 +128,8 @@ simd fn distinct_words(texts: [Str], case: Case, edit seen: WordTable) -> WordLi
     }
 
     for at, reading in readings {
+      invariant kept.words.size <= first + at
+        and seen.has_room(kept.words.size, min(texts.size, max_words))
       invariant are_the_words_of(kept.words, texts[..first + at], case)
       invariant are_filed_whole(kept.words, seen)
 
@@ -139,8 +154,13 @@ inline fn keep_if_new(
   proved require reading.is_of(spell(texts[at], case))
   proved require are_the_words_of(kept.words, texts[..at], case)
     and are_filed_whole(kept.words, seen)
+  proved require kept.words.size <= at
+    and seen.has_room(kept.words.size, min(texts.size, max_words))
   claim if succeeds { are_the_words_of(kept.words, texts[..at + 1], case) }
   claim if succeeds { are_filed_whole(kept.words, seen) }
+  claim kept.words.size <= at + 1 and seen.has_room(kept.words.size, min(texts.size, max_words))
+  claim if texts.size <= max_words { succeeds }
+  claim never panics
 
   text = texts[at]
   if reading.size == 0 { return }
@@ -390,8 +410,9 @@ simd fn Vocabulary.lettered(self, typed: Reading) -> List<u32> {
 
 // A word's accents aren't kept, since the tags rule out nearly every word that differs in them.
 fn is_read_as(list: WordList, id: u32, case: Case, reading: Reading) -> Bool {
-  claim id < list.words.size
+  proved require id < list.words.size
   claim if is_word_for(list.words[id], case) { result == (list.words[id].reading == reading) }
+  claim never panics
 
   again = Reading.new(list.text(id), case)
   spec word = list.words[id]

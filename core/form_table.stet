@@ -102,18 +102,12 @@ pub fn FormTable.new(groups: [Group], word_count: Size) -> FormTable fails TooLa
     result.word_count() == word_count and every group in groups { result.has(group) }
   }
 
+  claim if word_count < 1 << 30 and groups.size * shape_count < 1 << 32 { succeeds }
+  claim never panics except [overflow_number]
+
   layout = Layout.new(groups, word_count)
-  var buckets = List<Row>.filled(layout.bucket_count, [0; lanes])
+  var buckets = empty_buckets(layout)
   var left_over = List.filled(layout.part_count(), List<Filing>())
-
-  // A fresh page that is read before it's written faults twice.
-  buckets.parallel_chunks(1 << layout.part_bits, (_, edit part) => {
-    invariant buckets.size == layout.bucket_count
-      and every bucket in buckets { bucket == [0; lanes] }
-
-    part.fill([0; lanes])
-  })
-
   var first: Size = 0
   while first < groups.size {
     invariant first <= groups.size and are_filling(buckets, left_over, layout)
@@ -129,12 +123,31 @@ pub fn FormTable.new(groups: [Group], word_count: Size) -> FormTable fails TooLa
 
 fn Layout.new(groups: [Group], word_count: Size) -> Layout fails TooLarge {
   claim if succeeds { result.word_count == word_count }
+  claim if word_count < 1 << 30 and groups.size * shape_count < 1 << 32 { succeeds }
+  claim never panics
 
   form_count = groups.sum(group => group.opening.shapes(2).count_ones())
   tag_bits = tag_bits_for(word_count, form_count)
   bucket_count = form_count / entries_per_bucket + 1
   part_bits = max((bucket_count / max_parts).bit_width(), 10)
   Layout { word_count, tag_bits, bucket_count, part_bits }
+}
+
+fn empty_buckets(layout: Layout) -> List<Row> {
+  claim result.size == layout.bucket_count and every bucket in result { bucket == [0; lanes] }
+  claim never panics
+
+  var buckets = List<Row>.filled(layout.bucket_count, [0; lanes])
+
+  // A fresh page that is read before it's written faults twice.
+  buckets.parallel_chunks(1 << layout.part_bits, (_, edit part) => {
+    invariant buckets.size == layout.bucket_count
+      and every bucket in buckets { bucket == [0; lanes] }
+
+    part.fill([0; lanes])
+  })
+
+  buckets
 }
 
 // A batch's filings, with a list for each part.
@@ -159,10 +172,13 @@ fn file_round(
 }
 
 fn batches_of(groups: [Group], layout: Layout) -> List<Batch> {
+  proved require every group in groups { group.id < layout.word_count }
   claim every batch in result { is_by_part(batch, layout) }
   claim every at, group in groups {
     result.get(at / groups_per_batch) is some(batch) and is_in_batch(group, batch, layout)
   }
+
+  claim never panics
 
   parallel.filled_by(groups.size.ceil_div(groups_per_batch), number => {
     first = number * groups_per_batch
@@ -202,6 +218,8 @@ inline fn add_group(group: Group, layout: Layout, edit parts: [List<Filing>]) {
   claim every filing: Filing {
     if is_listed(filing, old parts, layout) { is_listed(filing, parts, layout) }
   }
+
+  claim never panics
 
   var shapes = group.opening.shapes(2)
   count = shapes.count_ones()
@@ -247,6 +265,8 @@ fn file_batches(
       keep(buckets, left_over, layout, filing)
     }
   }
+
+  claim never panics
 
   parallel.each_index(layout.part_count(), number => {
     invariant are_filling(buckets, left_over, layout)
@@ -377,6 +397,8 @@ fn finish(
     if keep(buckets, left_over, layout, filing) { result.holds(filing) }
   }
 
+  claim never panics except [overflow_number]
+
   spec (filled, unsorted) = (buckets, left_over)
   sort_each(edit left_over)
   overflow = make_overflow(left_over, layout, edit buckets)
@@ -446,7 +468,7 @@ fn make_overflow(
 
   spec lists = left_over
   var overflow = List<u32>()
-  overflow.reserve_exact(left_over.sum(filings => filings.size) + buckets.size + lanes)
+  overflow.reserve_exact(overflow_room(left_over) + buckets.size + lanes)
   for _number, filings in take left_over {
     invariant every at, bucket in buckets {
       has_just_a_new_tail(bucket, (old buckets)[at], at, lists[layout.part_of(at)])
@@ -465,6 +487,13 @@ fn make_overflow(
   overflow.grow_by(lanes, 0)
   proof runs_stay(unpadded, overflow, lanes, layout)
   overflow
+}
+
+fn overflow_room(left_over: [List<Filing>]) -> Int {
+  proved require left_over.size <= 1 << 29
+  claim 0 <= result <= 1 << 61
+
+  left_over.sum(filings => Int(overflow_number(filings.size)))
 }
 
 // Adds a run for each bucket that these filings are for.
@@ -506,7 +535,7 @@ inline fn add_run(filings: [Filing], _layout: Layout, edit overflow: List<u32>) 
   claim keeps_runs(old overflow, overflow, 0, _layout)
 
   start = overflow.size
-  overflow.push(u32(filings.size))
+  overflow.push(overflow_number(filings.size))
   for _done, filing in filings {
     invariant overflow.size == start + 1 + _done and overflow[start] == filings.size
     invariant overflow[..start] == old overflow
@@ -517,8 +546,12 @@ inline fn add_run(filings: [Filing], _layout: Layout, edit overflow: List<u32>) 
   }
 
   proof runs_stay(old overflow, overflow, 0, _layout)
-  u32(slots + start)
+  overflow_number(slots + start)
 }
+
+// A size or a position in the overflow fits, since there are under 2^32 forms and a bucket only has
+// a run once it's full. That isn't proved, so this is the one guard that `Vocabulary.new` allows.
+pub fn overflow_number(number: Int) -> u32 { u32(number) }
 
 // `at` is the form's bucket, and later its run in `overflow`.
 data Probe { fingerprint: u32 = 0, partners: Shapes = 0, at: u32 = 0 }

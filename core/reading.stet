@@ -33,6 +33,7 @@ pub type Reading {
 // Everyday text is read a byte at a time from a table, and the rest goes by its Spelling.
 pub inline fn Reading.new(text: Str, case: Case) -> Reading {
   claim spell(text, case) returns _ and result.is_of(spell(text, case))
+  claim never panics
 
   var reading = Reading {}
   if read_by_table(text, case, edit reading.codes, edit reading.marks) is some(size) {
@@ -137,6 +138,8 @@ fn second_byte(letter: Char) -> u8 {
 }
 
 pub inline fn Reading.key(self) -> Key {
+  claim never panics
+
   Key {
     letters: hash_letters(@codes, @size, @spilled_letters),
     accents: hash_accents(@marks, @size, @spilled_accents),

@@ -34,7 +34,7 @@ pub type WordList {
   pub readonly most_letters: Size = 0,
   pub readonly words: ProofOnly<List<Word>> = proof_only([]),
 }
-  claim @words.size == @records.size
+  claim @spills.size <= @words.size == @records.size
   claim every id, word in @words {
     stands_for(@records[id], word, @all_text, @spills, @spilled_letters)
       and word.reading.size <= @most_letters
@@ -76,16 +76,21 @@ pub spec fn WordList.bare(self, id: Int) -> [Char] {
 
 pub fn WordList.with_room_for(texts: [Str]) -> WordList {
   claim result.words.is_empty()
+  claim never panics
 
   var list = WordList {}
   list.records.reserve_exact(texts.size)
-  list.all_text.reserve(texts.sum(text => text.size))
+
+  // A text that's too long for a record is rare, and may only be a repeat.
+  list.all_text.reserve(texts.sum(text => min(text.size, u8.max_value())))
   list
 }
 
 pub inline fn WordList.push(edit self, text: Str, reading: Reading) {
   require not text.is_empty()
+  proved require @words.size <= u32.max_value()
   claim @words == old @words + [Word { text, reading }]
+  claim never panics
 
   if reading.fits_head()
       and u32.of(@all_text.size) is some(start)
@@ -119,9 +124,10 @@ pub type Place = (u64, u32)
 
 // Gives each word its position in `order` as its id.
 pub fn WordList.reorder(edit self, order: [Place]) {
-  proved require every place in order { place.1 < @words.size }
+  proved require order.size == @words.size and every place in order { place.1 < @words.size }
   claim @words.size == order.size
   claim every id, place in order { @words[id] == (old @words)[place.1] }
+  claim never panics
 
   records = parallel.map(order, ((_, old_id)) => @records[old_id])
   @records = records
@@ -150,7 +156,9 @@ pub fn WordList.letters_of_spilled(self, record: Record) -> [Char] {
 }
 
 pub fn WordList.opening(self, id: Size) -> Opening {
-  claim id < @words.size and reading.is_opening_of(result, @bare(id))
+  require id < @records.size
+  claim reading.is_opening_of(result, @bare(id))
+  claim never panics
 
   record = @records[id]
   reading.opening_of(

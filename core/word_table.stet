@@ -38,6 +38,12 @@ pub spec fn WordTable.has(self, key: Key, id: Int) -> Bool {
   }
 }
 
+// It has a slot for each id from `next_id` up to `capacity`, and those ids fit an entry.
+pub spec fn WordTable.has_room(self, next_id: Int, capacity: Int) -> Bool {
+  capacity < 1 << (32 - @tag_bits)
+    and @buckets.sum(bucket => free_slots(bucket)) >= capacity - next_id
+}
+
 pub spec fn WordTable.has_id(self, id: Int) -> Bool {
   any bucket in @buckets {
     any entry in bucket { entry != 0 and id_in(entry, @tag_bits) == id }
@@ -54,6 +60,8 @@ pub spec fn WordTable.has_ids_under(self, count: Int) -> Bool {
 pub fn WordTable.new(capacity: Size) -> WordTable {
   require capacity <= max_words
   claim result.has_ids_under(0)
+  claim result.has_room(0, capacity)
+  claim never panics
 
   WordTable {
     tag_bits: 32 - max(u32(capacity).bit_width(), 1),
@@ -62,6 +70,11 @@ pub fn WordTable.new(capacity: Size) -> WordTable {
 }
 
 pub inline fn WordTable.add(edit self, key: Key, id: u32) {
+  proved require @has_room(id, id + 1)
+  claim every capacity: Size {
+    if (old self).has_room(id, capacity) { @has_room(id + 1, capacity) }
+  }
+
   claim @has(key, id)
   claim every other: Key {
     every its_id in 0..max_words {
@@ -70,6 +83,7 @@ pub inline fn WordTable.add(edit self, key: Key, id: u32) {
   }
 
   claim if (old self).has_ids_under(id) { @has_ids_under(id + 1) }
+  claim never panics
 
   spec before = self
   var bucket = @first_bucket(key)
@@ -80,6 +94,7 @@ pub inline fn WordTable.add(edit self, key: Key, id: u32) {
     bucket = @after(bucket)
   }
 
+  proof some_bucket_has_room(@buckets)
   slot = first_empty_slot(@buckets[bucket])
   @buckets[bucket][slot] = pack(id, tag_of(key), @tag_bits)
   proof adding_keeps_the_rest(before, self, bucket, slot, key, id)
@@ -93,20 +108,25 @@ inline fn first_empty_slot(bucket: Bucket) -> Int {
 }
 
 inline fn pack(id: u32, tag: u32, tag_bits: TagBits) -> u32 {
+  require id + 1 < 1 << (32 - tag_bits)
   claim result != 0 and id_in(result, tag_bits) == id
   claim tag_in(result, tag_bits) == tag_in(tag, tag_bits)
+  claim never panics
 
   ((id + 1) << tag_bits) | (tag & tag_mask(tag_bits))
 }
 
 pub fn WordTable.renumber(edit self, new_ids: [u32]) {
+  proved require @has_ids_under(new_ids.size) and @has_room(new_ids.size, new_ids.size)
+  proved require every id in new_ids { id < new_ids.size }
   claim every key: Key {
     every id, new_id in new_ids {
       if (old self).has(key, id) { @has(key, new_id) }
     }
   }
 
-  claim if new_ids.all(id => id < new_ids.size) { @has_ids_under(new_ids.size) }
+  claim @has_ids_under(new_ids.size)
+  claim never panics
 
   spec before = self
   tag_bits = @tag_bits

@@ -49,6 +49,8 @@ const max_group_size = 256
 
 // Puts the words with one opening side by side, and returns the new id for each old one.
 pub fn sort(edit list: WordList) -> List<u32> {
+  proved require list.words.size <= max_words
+
   // No word is lost, and none is made up.
   claim result.size == list.words.size == old list.words.size
   claim every old_id, id in result {
@@ -58,6 +60,8 @@ pub fn sort(edit list: WordList) -> List<u32> {
   claim every id in 0..result.size {
     any new_id in result { new_id == id }
   }
+
+  claim never panics
 
   order = sorted_order(list)
   list.reorder(order)
@@ -76,7 +80,9 @@ pub fn sort(edit list: WordList) -> List<u32> {
 // An opening's codes are a smaller number the fewer letters it has. So the short words, which are
 // most of what searches find, end up together and tend to stay in the cache.
 fn sorted_order(list: WordList) -> List<Place> {
+  proved require list.words.size <= max_words
   claim has_each_id(result, list.words.size)
+  claim never panics
 
   var order = List.filled_by(list.records.size, id => (list.records[id].head.load_le64(0), u32(id)))
   spec unsorted = order
@@ -109,6 +115,8 @@ pub fn group(take list: WordList) -> (Words, List<Group>) {
   proved require list.words.size <= max_words
   claim identical(result.0.list, list) and result.0.groups == result.1
   claim every its in result.1 { its.id < list.words.size }
+  claim result.1.size <= 2 * list.words.size
+  claim never panics
 
   count = list.records.size
   var groups = List<Group>()
@@ -119,6 +127,7 @@ pub fn group(take list: WordList) -> (Words, List<Group>) {
     invariant first <= count
       and ends_at(group_ends, first)
       and every its in groups { its.id < count }
+    invariant groups.size <= 2 * first
     invariant has_crowds or ends_at(crowd_starts, 0)
     invariant every id in 0..first { is_grouped(id, list, groups, group_ends, crowd_starts) }
 
@@ -169,8 +178,11 @@ fn group_crowd(
     is_in_crowd(id, records[id].head, crowd, groups, group_ends)
   }
 
+  claim groups.size <= old groups.size + crowd_end - crowd
+
   var first: Size = crowd
   while first < crowd_end {
+    invariant groups.size <= old groups.size + first - crowd
     invariant crowd <= first <= crowd_end and adds_groups(old groups, groups, crowd_end)
     invariant ends_at(group_ends, first) and keeps_groups(old group_ends, group_ends, crowd)
     invariant every id in crowd..first {

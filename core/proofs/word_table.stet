@@ -6,6 +6,16 @@ spec fn fills_from_the_left(bucket: Bucket) -> Bool {
   }
 }
 
+spec fn free_slots(bucket: Bucket) -> Int { bucket.count(entry => entry == 0) }
+
+proof fn some_bucket_has_room(buckets: [Bucket]) {
+  require every bucket in buckets { fills_from_the_left(bucket) }
+  require buckets.sum(bucket => free_slots(bucket)) > 0
+  claim any bucket in buckets { bucket[slots - 1] == 0 }
+
+  prove every bucket in buckets { bucket[slots - 1] == 0 or free_slots(bucket) == 0 }
+}
+
 spec fn id_in(entry: u32, tag_bits: TagBits) -> Int {
   opaque
 
