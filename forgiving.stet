@@ -302,7 +302,6 @@ simd fn Vocabulary.judge(self, expected: Str, answer: Str, tolerance: Tolerance)
 inline fn Vocabulary.has_neighbor(self, typed: Reading) -> Bool {
   claim result == @has_word_within(typed.bare(), 1)
 
-  proof close_words_are_the_given_ones(self, typed, 1)
   @within(typed, 1).first() is not none
 }
 
@@ -414,11 +413,5 @@ fn is_read_as(list: WordList, id: u32, case: Case, reading: Reading) -> Bool {
   claim if is_word_for(list.words[id], case) { result == (list.words[id].reading == reading) }
   claim never panics
 
-  again = Reading.new(list.text(id), case)
-  spec word = list.words[id]
-  proof if is_word_for(word, case) {
-    equal_as_spellings(again, spell(word.text, case), word.reading, spell(word.text, case))
-  }
-
-  again == reading
+  Reading.new(list.text(id), case) == reading
 }

@@ -27,7 +27,6 @@ pub fn edits_between<Letter: Equal + Plain>(a: [Letter], b: [Letter], limit: Edi
   claim if distance(a, b) <= limit { result == distance(a, b) } else { result is none }
   claim never allocates
 
-  proof only_equals_need_no_edits(a, b)
   if (a.size - b.size).abs() > limit { return none }
   (left, right) = differing_parts(a, b)
   if left.is_empty() and right.is_empty() { return 0 }

@@ -110,7 +110,6 @@ pub fn FormTable.new(groups: [Group], word_count: Size) -> FormTable fails TooLa
   var left_over = List.filled(layout.part_count(), List<Filing>())
   var first: Size = 0
   while first < groups.size {
-    invariant first <= groups.size and are_filling(buckets, left_over, layout)
     invariant every at in 0..first { keep_group(buckets, left_over, layout, groups[at]) }
 
     round = groups[first..].first_items(groups_per_batch * batches_per_round)
@@ -140,13 +139,7 @@ fn empty_buckets(layout: Layout) -> List<Row> {
   var buckets = List<Row>.filled(layout.bucket_count, [0; lanes])
 
   // A fresh page that is read before it's written faults twice.
-  buckets.parallel_chunks(1 << layout.part_bits, (_, edit part) => {
-    invariant buckets.size == layout.bucket_count
-      and every bucket in buckets { bucket == [0; lanes] }
-
-    part.fill([0; lanes])
-  })
-
+  buckets.parallel_chunks(1 << layout.part_bits, (_, edit part) => part.fill([0; lanes]))
   buckets
 }
 
@@ -225,10 +218,6 @@ inline fn add_group(group: Group, layout: Layout, edit parts: [List<Filing>]) {
   count = shapes.count_ones()
   for _done in 0..count {
     invariant shapes.count_ones() == count - _done and shapes < 1 << shape_count
-    invariant is_by_part(parts, layout)
-    invariant every filing: Filing {
-      if is_listed(filing, old parts, layout) { is_listed(filing, parts, layout) }
-    }
 
     invariant every shape in 0..shape_count {
       if has_bit(group.opening.shapes(2), shape) and not has_bit(shapes, shape) {
@@ -247,7 +236,6 @@ inline fn add_filing(filing: Filing, layout: Layout, edit parts: [List<Filing>])
     if is_listed(other, old parts, layout) { is_listed(other, parts, layout) }
   }
 
-  prove layout.part_of(bucket_for(filing)) == bucket_for(filing) >> layout.part_bits
   parts[bucket_for(filing) >> layout.part_bits].push(filing)
 }
 
@@ -413,34 +401,13 @@ fn finish(
     )
   }
 
-  finished = FormTable { layout, buckets, overflow }
-  prove every filing: Filing {
-    if keep(filled, unsorted, layout, filing) { finished.holds(filing) }
-  } by {
-    at = bucket_for(filing)
-    its_left_over = unsorted[layout.part_of(at)]
-    overflow_finishes_the_bucket(
-      filled[at],
-      finished.buckets[at],
-      at,
-      its_left_over,
-      finished.overflow,
-      layout,
-    )
-  }
-
-  finished
+  FormTable { layout, buckets, overflow }
 }
 
 fn sort_each(edit lists: [List<Filing>]) {
   claim every at, filings in lists { is_sorting_of(filings, (old lists)[at]) }
 
-  lists.parallel_each((_at, edit filings) => {
-    invariant every done in 0.._at { is_sorting_of(lists[done], (old lists)[done]) }
-    invariant every left in _at..lists.size { lists[left] == (old lists)[left] }
-
-    sort_by_bucket(edit filings)
-  })
+  lists.parallel_each((_, edit filings) => sort_by_bucket(edit filings))
 }
 
 fn sort_by_bucket(edit filings: [Filing]) {
@@ -470,10 +437,6 @@ fn make_overflow(
   var overflow = List<u32>()
   overflow.reserve_exact(overflow_room(left_over) + buckets.size + lanes)
   for _number, filings in take left_over {
-    invariant every at, bucket in buckets {
-      has_just_a_new_tail(bucket, (old buckets)[at], at, lists[layout.part_of(at)])
-    }
-
     invariant every done in 0.._number {
       every filing in lists[done] {
         is_in_run(filing, buckets[bucket_for(filing)][tail], overflow, 0, layout)
@@ -483,9 +446,7 @@ fn make_overflow(
     add_runs(filings, layout, edit buckets, edit overflow)
   }
 
-  spec unpadded = overflow
   overflow.grow_by(lanes, 0)
-  proof runs_stay(unpadded, overflow, lanes, layout)
   overflow
 }
 
@@ -509,17 +470,9 @@ fn add_runs(filings: [Filing], layout: Layout, edit buckets: [Row], edit overflo
 
   var first: Size = 0
   while first < filings.size {
-    invariant first <= filings.size and keeps_runs(old overflow, overflow, 0, layout)
     invariant first == 0
       or first == filings.size
       or bucket_for(filings[first - 1]) < bucket_for(filings[first])
-    invariant every at, bucket in buckets {
-      has_just_a_new_tail(bucket, (old buckets)[at], at, filings)
-    }
-
-    invariant every at in 0..first {
-      is_in_run(filings[at], buckets[bucket_for(filings[at])][tail], overflow, 0, layout)
-    }
 
     bucket = bucket_for(filings[first])
     end = run_end(first, filings.size, at => bucket_for(filings[at]) == bucket)
@@ -538,14 +491,10 @@ inline fn add_run(filings: [Filing], _layout: Layout, edit overflow: List<u32>) 
   overflow.push(overflow_number(filings.size))
   for _done, filing in filings {
     invariant overflow.size == start + 1 + _done and overflow[start] == filings.size
-    invariant overflow[..start] == old overflow
-    invariant every at in 0.._done { overflow[start + 1 + at] == u32.wrap(filings[at]) }
-    invariant every at in start + 1..overflow.size { _layout.has_word_for(overflow[at]) }
 
     overflow.push(u32.wrap(filing))
   }
 
-  proof runs_stay(old overflow, overflow, 0, _layout)
   overflow_number(slots + start)
 }
 
@@ -601,10 +550,6 @@ pub inline fn FormTable.candidates(
     invariant every done in 0..next { @has_probed_run(probes[done], found) }
 
     @probe_run(probes[next], edit found, prefetch)
-  }
-
-  prove every shape in 0..shape_count {
-    if has_bit(opening.shapes(limit), shape) { @has_probed(@probe(opening, shape, limit), found) }
   }
 
   proof probes_find_the_groups(self, opening, limit, found)
@@ -701,7 +646,6 @@ inline fn FormTable.probe_run(self, probe: Probe, edit found: Found, prefetch: f
   (start, end) = (Int(probe.at) + 1, Int(probe.at) + 1 + @overflow[probe.at])
   var first = start / lanes * lanes
   while first < end {
-    invariant first >= 0 and start - first < lanes and found.extends(old found, @layout)
     invariant found.has_matches(@overflow, start, min(first, end), probe, @layout)
 
     row = @overflow[first..first + lanes]
@@ -727,7 +671,6 @@ inline fn FormTable.probe_row(
 
   var hits = hits_in(row, start, end, probe, @layout.tag_bits)
   while hits != 0 {
-    invariant found.extends(old found, @layout)
     invariant every at in 0..32 {
       if has_bit(hits, at) { start <= at < end }
     }

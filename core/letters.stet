@@ -81,7 +81,6 @@ fn spell_by_table(text: Str, case: Case) -> Spelling? {
         and is_after_space == follows_space(text, done)
     }
 
-    proof if is_in_table(text, text.size, case) { one_more_char(text, done, case) }
     proof ascii_is_one_letter(Int(c), case)
     spec done += utf8_width(text[done])
     if is_ascii_space(Int(c)) {
@@ -105,8 +104,6 @@ fn spell_by_rules(text: Str, case: Case) -> Spelling {
 
   var spelling = Spelling {}, is_after_space = false
   for c in unicode.nfd(text).chars {
-    invariant spelling.is_sound()
-
     if c.is_space() {
       is_after_space = not spelling.letters.is_empty()
     } else if not unicode.is_default_ignorable(c) {

@@ -38,7 +38,6 @@ pub inline fn Reading.new(text: Str, case: Case) -> Reading {
   var reading = Reading {}
   if read_by_table(text, case, edit reading.codes, edit reading.marks) is some(size) {
     reading.size = size
-    proof rows_read_back(size, reading.codes, [], spelled.trimmed_letters(text, case))
   } else {
     reading = Reading.of(spell(text, case))
   }
@@ -75,7 +74,6 @@ pub fn Reading.of(take spelling: Spelling) -> Reading {
     reading.spilled_accents = accents
   }
 
-  proof rows_read_back(reading.size, reading.codes, reading.spilled_letters, (old spelling).letters)
   reading
 }
 
@@ -353,8 +351,9 @@ inline fn read_by_table(text: Str, case: Case, edit codes: Row, edit marks: Row)
   steps = step_tables.for_case(case)
   var size: Size = 0, page = page_after[' ']
   for done, byte in text.bytes {
-    invariant page == page_at(text, done) and size <= max_letters
+    // The rows have what `spell` has gathered by this byte.
     invariant has_read(codes, marks, size, text, done, case)
+    invariant page == page_at(text, done) and size <= max_letters
 
     spec (old_codes, old_marks, start) = (codes, marks, size)
     step = steps[Int(page) + byte]

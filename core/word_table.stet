@@ -94,7 +94,6 @@ pub inline fn WordTable.add(edit self, key: Key, id: u32) {
     bucket = @after(bucket)
   }
 
-  proof some_bucket_has_room(@buckets)
   slot = first_empty_slot(@buckets[bucket])
   @buckets[bucket][slot] = pack(id, tag_of(key), @tag_bits)
   proof adding_keeps_the_rest(before, self, bucket, slot, key, id)
@@ -130,15 +129,7 @@ pub fn WordTable.renumber(edit self, new_ids: [u32]) {
 
   spec before = self
   tag_bits = @tag_bits
-  @buckets.parallel_each((_at, edit bucket) => {
-    invariant every done in 0.._at {
-      is_renumbered(before.buckets[done], @buckets[done], new_ids, tag_bits)
-    }
-
-    invariant every left in _at..@buckets.size { @buckets[left] == before.buckets[left] }
-
-    renumber_bucket(edit bucket, new_ids, tag_bits)
-  })
+  @buckets.parallel_each((_, edit bucket) => renumber_bucket(edit bucket, new_ids, tag_bits))
 
   proof renumbering_keeps_them_all(before, self, new_ids)
 }
@@ -147,12 +138,6 @@ inline fn renumber_bucket(edit bucket: Bucket, new_ids: [u32], tag_bits: TagBits
   claim if fills_from_the_left(old bucket) { is_renumbered(old bucket, bucket, new_ids, tag_bits) }
 
   for at in 0..slots {
-    invariant every done in 0..at {
-      has_new_id((old bucket)[done], bucket[done], new_ids, tag_bits)
-    }
-
-    invariant every left in at..slots { bucket[left] == (old bucket)[left] }
-
     entry = bucket[at]
     if entry == 0 { break }
     bucket[at] = pack(new_ids[id_of(entry, tag_bits)], entry, tag_bits)

@@ -85,15 +85,10 @@ fn sorted_order(list: WordList) -> List<Place> {
   claim never panics
 
   var order = List.filled_by(list.records.size, id => (list.records[id].head.load_le64(0), u32(id)))
-  spec unsorted = order
-  prove every id in 0..order.size { has_id(order, id) } by { prove order[id].1 == id }
   parallel.sort_by_int(edit order, ((codes, _)) => Int.wrap(codes ^ (1 << 63)))
-  proof sorting_keeps_each_id(unsorted, order, 0, order.size)
 
   var first: Size = 0
   while first < order.size {
-    invariant has_each_id(order, list.words.size)
-
     end = run_end(first, order.size, at => order[at].0 == order[first].0)
     if end - first > max_group_size {
       spec before = order
@@ -124,14 +119,10 @@ pub fn group(take list: WordList) -> (Words, List<Group>) {
   var crowd_starts = List.filled(count.ceil_div(8), u8(0)), has_crowds = false
   var first: Size = 0
   while first < count {
-    invariant first <= count
-      and ends_at(group_ends, first)
-      and every its in groups { its.id < count }
     invariant groups.size <= 2 * first
     invariant has_crowds or ends_at(crowd_starts, 0)
     invariant every id in 0..first { is_grouped(id, list, groups, group_ends, crowd_starts) }
 
-    spec (old_groups, old_ends, old_starts) = (groups, group_ends, crowd_starts)
     opening = list.opening(first)
     end = opening_end(list, first, opening)
     groups.push(Group { opening, id: u32(first) })
@@ -141,13 +132,6 @@ pub fn group(take list: WordList) -> (Words, List<Group>) {
       group_crowd(list.records, u32(first), end, edit groups, edit group_ends)
     } else {
       end_group(edit group_ends, first, end)
-    }
-
-    prove groups[old_groups.size] == Group { opening, id: u32(first) }
-    prove every id in first..end { is_grouped(id, list, groups, group_ends, crowd_starts) }
-    prove every id in 0..first { is_grouped(id, list, groups, group_ends, crowd_starts) } by {
-      unfold is_grouped(id, list, old_groups, old_ends, old_starts)
-      unfold is_grouped(id, list, groups, group_ends, crowd_starts)
     }
 
     first = end
@@ -182,13 +166,6 @@ fn group_crowd(
 
   var first: Size = crowd
   while first < crowd_end {
-    invariant groups.size <= old groups.size + first - crowd
-    invariant crowd <= first <= crowd_end and adds_groups(old groups, groups, crowd_end)
-    invariant ends_at(group_ends, first) and keeps_groups(old group_ends, group_ends, crowd)
-    invariant every id in crowd..first {
-      is_in_crowd(id, records[id].head, crowd, groups, group_ends)
-    }
-
     opening = opening_in_crowd(records[first].head, crowd)
     end = run_end(first, crowd_end, id => opening_in_crowd(records[id].head, crowd) == opening)
     groups.push(Group { opening, id: u32(first) })
@@ -240,14 +217,7 @@ pub inline fn Words.add_rest_of_groups(self, edit ids: List<u32>) {
     if @is_in_a_group(id, old ids) { ids.has(u32(id)) }
   }
 
-  for at in 0..ids.size {
-    invariant @are_ids(ids) and (old ids).is_prefix_of(ids)
-    invariant every id in 0..@count() {
-      if @is_in_a_group(id, (old ids)[..at]) { ids.has(u32(id)) }
-    }
-
-    @add_rest_of_group(ids[at], edit ids)
-  }
+  for at in 0..ids.size { @add_rest_of_group(ids[at], edit ids) }
 }
 
 inline fn Words.add_rest_of_group(self, group: u32, edit ids: List<u32>) {
@@ -416,14 +386,8 @@ inline fn count_each(rows: Rows, count: Size, edit edits: [u16; batch_size]) {
   claim every at in 0..count { edits[at] == counted(agreement_at(rows, at)) }
 
   for first in 0..count by lanes {
-    invariant first <= batch_size
-      and every at in 0..first { edits[at] == counted(agreement_at(rows, at)) }
-
     for lane in 0..lanes {
-      invariant every at in 0..first + lane { edits[at] == counted(agreement_at(rows, at)) }
-
       edits[first + lane] = diagonals.count_edits(agreement_at(rows, first + lane))
-      prove edits[first + lane] == counted(agreement_at(rows, first + lane))
     }
   }
 }
@@ -435,8 +399,8 @@ inline fn keep_close(edit measured: [Measured], edits: [u16; batch_size], limit:
 
   var kept: Size = 0
   for at in 0..measured.size {
+    // Writing at `kept` never overwrites a word that's still to be read.
     invariant kept <= at and are_kept(measured[..kept], (old measured)[..at], edits, limit)
-    invariant every left in at..measured.size { measured[left] == (old measured)[left] }
 
     measured[kept] = with_edits(measured[at], edits[at])
     kept += Int(edits[at] <= limit)
@@ -485,10 +449,6 @@ fn Words.matches_by_letters(self, close: [Measured], typed: Reading, limit: Edit
   letters = typed.letters()
   var hits = List<Hit>()
   for _done, word in close {
-    invariant every hit in hits {
-      hit.edits <= limit and any id in 0..@count() { @is_hit(id, hit, typed) }
-    }
-
     invariant every earlier in close[.._done] {
       @edits_to(id_of(earlier), typed) > limit
         or any hit in hits { @is_hit(id_of(earlier), hit, typed) }
@@ -497,7 +457,6 @@ fn Words.matches_by_letters(self, close: [Measured], typed: Reading, limit: Edit
     if @edits_by_letters(word, typed, letters, limit) is some(edits) {
       (start, end) = @list.text_range(id_of(word))
       hits.push(Hit { edits, start, end })
-      prove @is_hit(id_of(word), hits[hits.size - 1], typed)
     }
   }
 

@@ -39,7 +39,6 @@ proof fn same_letters_are_filed_together(vocabulary: Vocabulary, typed: Reading)
     if word.reading.bare() == typed.bare() { vocabulary.whole.has_lettered(typed.key(), id) }
   } by {
     reading.same_letters_hash_alike(word.reading, typed)
-    prove vocabulary.whole.has(word.reading.key(), id)
   }
 }
 

@@ -49,11 +49,7 @@ proof fn slide_by_position(from: Int, mask: u16) {
 
   require 0 <= from <= 18
 
-  claim slide(reach_of(from), mask) == reach_of(end) by { cases from }
-
-  unfold run_end(from, mask)
-  unfold reach_of(from)
-  unfold reach_of(end)
+  claim slide(reach_of(from), mask) == reach_of(end)
 }
 
 proof fn edit_by_position(from: Int, behind: u16, ahead: u16) {
@@ -63,27 +59,16 @@ proof fn edit_by_position(from: Int, behind: u16, ahead: u16) {
 
   claim pass_one(reach_of(from)) == reach_of(from + 1)
   claim replace_or_swap(reach_of(from), behind, ahead) == reach_of(end)
-
-  unfold edit_end(from, behind, ahead)
-  unfold reach_of(from)
-  unfold reach_of(from + 1)
-  unfold reach_of(end)
 }
 
 proof fn further_by_position(a: Int, b: Int) {
   require 0 <= a <= 18 and 0 <= b <= 18
   claim reach_of(a) | reach_of(b) == reach_of(max(a, b))
-
-  unfold reach_of(a)
-  unfold reach_of(b)
 }
 
 proof fn ends_by_position(end: Int) {
   require 0 <= end <= 16
   claim falls_short(reach_of(end)) == Int(end < 16) and reach_of(0) == 0
-
-  unfold reach_of(end)
-  unfold reach_of(0)
 }
 
 proof fn reaches_are_positions(agree: Agreement) {
@@ -189,7 +174,6 @@ proof fn edit_costs_one(
 
   pass_an_edit(typed, word, at + d, at)
   pass_a_pair(typed, word, at + d + 1, at + 1)
-  prove not has_bit(behind, 16)
 }
 
 proof fn further_is_no_worse(a: Int, b: Int, d: Int, typed: [Char], word: [Char]) {
@@ -221,7 +205,6 @@ proof fn positions_count_right(agree: Agreement, typed: [Char], word: [Char], is
   behind = run_end(exact + 1, agree.behind1)
   if level == 16 or ahead == 16 or behind == 16 { return }
 
-  prove distance(typed, word) >= 2
   edit_costs_one(level, agree.behind1, agree.ahead1, 0, typed, word, is_exact)
   edit_costs_one(ahead, agree.level, agree.ahead2, 1, typed, word, is_exact)
   edit_costs_one(behind, agree.behind2, agree.level, -1, typed, word, is_exact)

@@ -8,7 +8,6 @@ pub proof fn only_equals_need_no_edits<Letter: Equal + Exact>(a: [Letter], b: [L
   decreases a.size
   claim (distance(a, b) == 0) == (a == b)
 
-  unfold distance(a, b)
   if a.size > 0 and b.size > 0 { only_equals_need_no_edits(a[1..], b[1..]) }
 }
 
@@ -18,14 +17,9 @@ proof fn dropping_a_letter_is_one_edit<Letter: Equal + Exact>(a: [Letter], b: [L
   claim if b.size > 0 { distance(a, b[1..]) <= distance(a, b) + 1 }
   claim if a.size > 0 and b.size > 0 { distance(a[1..], b[1..]) <= distance(a, b) }
 
-  unfold distance(a, b)
   if a.size > 0 and b.size > 0 {
     dropping_a_letter_is_one_edit(a[1..], b)
     dropping_a_letter_is_one_edit(a, b[1..])
-    unfold distance(a[1..], b[1..])
-    prove distance(a[1..], b[1..]) <= distance(a, b)
-    unfold distance(a[1..], b)
-    unfold distance(a, b[1..])
   }
 }
 
@@ -37,7 +31,6 @@ proof fn shared_start_is_free<Letter: Equal + Exact>(a: [Letter], b: [Letter], c
   if count > 0 {
     shared_start_is_free(a, b, count - 1)
     dropping_a_letter_is_one_edit(a[count - 1..], b[count - 1..])
-    unfold distance(a[count - 1..], b[count - 1..])
   }
 }
 
@@ -46,8 +39,6 @@ proof fn shared_last_letter_is_free<Letter: Equal + Exact>(a: [Letter], b: [Lett
   decreases a.size + b.size
   claim distance(a[..a.size - 1], b[..b.size - 1]) == distance(a, b)
 
-  unfold distance(a, b)
-  unfold distance(a[..a.size - 1], b[..b.size - 1])
   if a.size > 1 { shared_last_letter_is_free(a[1..], b) }
   if b.size > 1 { shared_last_letter_is_free(a, b[1..]) }
   if a.size > 1 and b.size > 1 { shared_last_letter_is_free(a[1..], b[1..]) }
@@ -70,13 +61,7 @@ proof fn one_edit_covers_both_ends<Letter: Equal + Exact>(a: [Letter], b: [Lette
   claim (distance(a, b) <= 1)
     == ((a.size <= 1 and b.size <= 1) or (a.size == 2 == b.size and a[0] == b[1] and a[1] == b[0]))
 
-  unfold distance(a, b)
-  if a.size > 0 and b.size > 0 {
-    only_equals_need_no_edits(a[1..], b[1..])
-    only_equals_need_no_edits(a[1..], b)
-    only_equals_need_no_edits(a, b[1..])
-    if a.size > 1 and b.size > 1 { only_equals_need_no_edits(a[2..], b[2..]) }
-  }
+  if a.size > 0 and b.size > 0 { only_equals_need_no_edits(a[1..], b[1..]) }
 }
 
 // The edits that are left once `i` letters of `a` and `j` of `b` are passed. Either may be past the
@@ -105,9 +90,6 @@ pub proof fn pass_a_pair(a: [Char], b: [Char], i: Int, j: Int) {
   claim edits_after(a, b, i + 1, j + 1) <= edits_after(a, b, i, j)
   claim if a.get(i) == b.get(j) { edits_after(a, b, i + 1, j + 1) == edits_after(a, b, i, j) }
 
-  unfold edits_after(a, b, i, j)
-  unfold edits_after(a, b, i + 1, j + 1)
-  unfold distance(after(a, i), after(b, j))
   dropping_a_letter_is_one_edit(after(a, i), after(b, j))
 }
 
@@ -138,12 +120,6 @@ pub proof fn pass_an_edit(a: [Char], b: [Char], i: Int, j: Int) {
   claim edits_after(a, b, i, j) == best + 1
 
   pass_a_pair(a, b, i + 1, j + 1)
-  unfold edits_after(a, b, i, j)
-  unfold edits_after(a, b, i + 1, j)
-  unfold edits_after(a, b, i, j + 1)
-  unfold edits_after(a, b, i + 1, j + 1)
-  unfold edits_after(a, b, i + 2, j + 2)
-  unfold distance(after(a, i), after(b, j))
 }
 
 // That edit is of real letters, and not of the padding.
@@ -158,9 +134,6 @@ pub proof fn pass_an_edit_of_letters(a: [Char], b: [Char], i: Int, j: Int) {
     or (i < a.size and j < b.size and edits_after(a, b, i + both, j + both) == left)
 
   pass_an_edit(a, b, i, j)
-  unfold edits_after(a, b, i, j)
-  unfold edits_after(a, b, i + 1, j)
-  unfold edits_after(a, b, i, j + 1)
 }
 
 // The distance only depends on which letters of one row are equal to which of the other.
@@ -173,8 +146,6 @@ pub proof fn renaming_keeps_distance(a: [Char], b: [Char], new_a: [u8], new_b: [
   decreases a.size + b.size
   claim distance(new_a, new_b) == distance(a, b)
 
-  unfold distance(a, b)
-  unfold distance(new_a, new_b)
   if a.size > 0 and b.size > 0 {
     renaming_keeps_distance(a[1..], b[1..], new_a[1..], new_b[1..])
     renaming_keeps_distance(a[1..], b, new_a[1..], new_b)

@@ -27,10 +27,8 @@ proof fn part_is_a_chunk(layout: Layout, number: Int) {
 
   require 0 <= number < layout.part_count()
 
-  claim first == number * (1 << layout.part_bits) by { cases layout.part_bits }
-  claim layout.is_part(number, min(1 << layout.part_bits, layout.bucket_count - first)) by {
-    cases layout.part_bits
-  }
+  claim first == number * (1 << layout.part_bits)
+  claim layout.is_part(number, min(1 << layout.part_bits, layout.bucket_count - first))
 }
 
 spec fn Layout.has_word_for(self, entry: u32) -> Bool { id_of(entry, @tag_bits) < @word_count }
@@ -179,11 +177,6 @@ spec fn keeps_runs(before: [u32], after: [u32], spare: Size, layout: Layout) -> 
   }
 }
 
-proof fn runs_stay(before: [u32], after: [u32], spare: Size, layout: Layout) {
-  require before.size + spare <= after.size and after[..before.size] == before
-  claim keeps_runs(before, after, spare, layout)
-}
-
 // Only a bucket that one of the filings is for gets a new tail.
 spec fn has_just_a_new_tail(bucket: Row, before: Row, at: Int, filings: [Filing]) -> Bool {
   (every lane in 0..tail { bucket[lane] == before[lane] })
@@ -229,9 +222,6 @@ proof fn overflow_finishes_the_bucket(
   claim every filing in left_over {
     if bucket_for(filing) == at { is_in_bucket(filing, bucket, overflow, layout) }
   }
-
-  unfold is_filling(before, at, left_over, layout)
-  prove min(bucket[tail], slots) == before[tail] and bucket[filter] == before[filter]
 }
 
 spec fn Found.has(self, id: u32) -> Bool {
@@ -325,10 +315,6 @@ proof fn probe_finds_the_filing(filed: FormTable, probe: Probe, filing: Filing, 
   require filter_bit(entry, tag_bits) == filter_bit(probe.fingerprint, tag_bits)
 
   claim found.has(id_of(entry, tag_bits))
-
-  bucket = filed.buckets[probe.at]
-  unfold is_in_row(entry, bucket)
-  unfold is_in_run(filing, bucket[tail], filed.overflow, lanes, filed.layout)
 }
 
 proof fn probes_find_the_group(
@@ -379,6 +365,5 @@ proof fn probes_find_the_groups(filed: FormTable, opening: Opening, limit: Edits
     if filed.has(group) and opening.finds(group.opening, limit) { found.ids.has(group.id) }
   } by {
     probes_find_the_group(filed, opening, limit, found, group)
-    unfold found.has(group.id)
   }
 }

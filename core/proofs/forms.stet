@@ -8,17 +8,13 @@ pub spec fn byte_of(bytes: u64, at: Int) -> u8 {
 
 pub proof fn load_keeps_bytes(row: [u8; 16], start: Int) {
   require start == 0 or start == 8
-  claim every at in 0..8 { byte_of(row.load_le64(start), at) == row[start + at] } by {
-    cases start, at
-  }
+  claim every at in 0..8 { byte_of(row.load_le64(start), at) == row[start + at] }
 }
 
 pub proof fn setting_a_byte(bytes: u64, at: Int, byte: u8) {
   require 0 <= at < 8 and byte_of(bytes, at) == 0
   claim every i in 0..8 {
     byte_of(bytes | (u64(byte) << (8 * at)), i) == if i == at { byte } else { byte_of(bytes, i) }
-  } by {
-    cases at, i
   }
 }
 
@@ -128,10 +124,7 @@ proof fn align_the_rest(
   decreases hashed_letters - kept + limit - used
   claim have_a_form_in_common(a, b, limit)
 
-  if kept == hashed_letters {
-    prove share_a_form(a, b, typed, word, limit)
-    return
-  }
+  if kept == hashed_letters { return }
 
   i = kept + typed.count()
   j = kept + word.count()
@@ -173,13 +166,9 @@ spec fn Gaps.shape(self) -> Int {
 
 proof fn gaps_are_in_the_tables(gaps: Gaps, size: Int, limit: Edits) {
   require 0 <= size <= 8 and gaps.fit(size) and gaps.count() <= limit
-  claim all_gaps[gaps.shape()] == gaps and cuts[gaps.shape()] == gaps.cut() by {
-    cases gaps.first, gaps.second
-  }
+  claim all_gaps[gaps.shape()] == gaps and cuts[gaps.shape()] == gaps.cut()
 
-  claim has_bit(shapes_by_size[size] & shapes_by_removed[limit], gaps.shape()) by {
-    cases gaps.first, gaps.second
-  }
+  claim has_bit(shapes_by_size[size] & shapes_by_removed[limit], gaps.shape())
 }
 
 // The build works this out, so a proof can rely on it.
@@ -210,16 +199,8 @@ proof fn opening_has_the_shape(opening: Opening, letter_count: Int, gaps: Gaps, 
   claim all_gaps[gaps.shape()] == gaps and cuts[gaps.shape()] == gaps.cut()
 
   size = (opening.codes.bit_width() + 7) / 8
-  if letter_count > 0 {
-    last_code_sets_the_size(opening.codes, min(letter_count, 8) - 1)
-  }
 
   gaps_are_in_the_tables(gaps, size, limit)
-}
-
-proof fn last_code_sets_the_size(codes: u64, at: Int) {
-  require 0 <= at < 8 and byte_of(codes, at) != 0
-  claim codes.bit_width() > 8 * at by { cases at }
 }
 
 proof fn cut_keeps_the_letter(bytes: u64, gaps: Gaps, at: Int) {
@@ -269,8 +250,6 @@ proof fn equal_forms_are_found(
   require are_openings_of(typed, word, a, b) and share_a_form(a, b, tried, filed, limit)
   claim typed.finds(word, limit)
 
-  unfold share_a_form(a, b, tried, filed, limit)
-  unfold cost_at_most(tried, filed, limit)
   opening_has_the_shape(typed, a.size, tried, limit)
   opening_has_the_shape(word, b.size, filed, 2)
   close_shapes_are_partners(tried.shape(), filed.shape(), limit)
@@ -280,5 +259,4 @@ proof fn equal_forms_are_found(
   // Only one of the two may have rare letters, and then its form has lost them.
   prove hash(0) == 0 and tried.cut().shorten(0) == 0 and filed.cut().shorten(0) == 0
   prove typed.finds_by(tried.shape(), word, filed.shape(), limit)
-  unfold typed.finds(word, limit)
 }

@@ -83,24 +83,6 @@ pub spec fn Spelling.is_by_table(self, text: [u8], case: Case) -> Bool {
   @letters == trimmed_letters(text, case) and @accents == table_accents(text, text.size, case)
 }
 
-// A character in the table has one byte or two, and the first of two adds nothing.
-proof fn one_more_char(text: [u8], at: Int, case: Case) {
-  spec last = at + utf8_width(text[at]) - 1
-
-  require 0 <= at < text.size <= 1 << 48 and utf8_whole(text, at)
-  require is_in_table(text, text.size, case)
-
-  claim last < text.size and char_ending(text, last) == utf8_point(text, at)
-  claim is_ascii_space(text[last]) == is_ascii_space(char_ending(text, last))
-  claim is_ascii_space(text[last]) or simple_char(char_ending(text, last), case) is not none
-  claim table_letters(text, last, case) == table_letters(text, at, case)
-  claim table_accents(text, last, case) == table_accents(text, at, case)
-
-  prove is_table_byte(text, at, case)
-  prove last <= at + 1 and last < text.size
-  prove is_table_byte(text, last, case)
-}
-
 // The build works this out, so a proof can rely on it.
 const has_no_ascii_pair: Bool = every number in 0..0x80 {
   simple_char(number, :ignored)?.second is none

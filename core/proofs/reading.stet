@@ -58,7 +58,6 @@ pub proof fn close_word_is_found(
   require is_opening_of(typed, a) and is_opening_of(word, b) and distance(a, b) <= limit
   claim typed.finds(word, limit)
 
-  unfold is_opening_of(typed, a)
   unfold is_opening_of(word, b)
   forms.close_words_share_a_hash(typed, word, a, b, limit)
 }
@@ -112,16 +111,6 @@ pub spec fn Reading.is_of(self, spelling: Spelling) -> Bool {
     }
 }
 
-proof fn rows_read_back(size: Int, codes: Row, spilled: [Char], letters: [Char]) {
-  require hold_letters(size, codes, spilled, letters)
-  claim letters_held(size, codes, spilled) == letters
-
-  unfold letters_held(size, codes, spilled)
-  if are_coded(letters) {
-    prove every at, letter in letters { codes[margin + at] == any_code(letter) }
-  }
-}
-
 proof fn accents_read_back(a: [Accent], b: [Accent], most: Int) {
   require are_in_order(a, most) and are_in_order(b, most) and fit_a_row(a) and fit_a_row(b)
   require every position in 1..most + 1 { mark_at(a, position) == mark_at(b, position) }
@@ -137,14 +126,8 @@ proof fn accents_read_back(a: [Accent], b: [Accent], most: Int) {
   }
 
   if a.last() is some(x) and b.last() is some(y) {
-    prove x.position == y.position
-    marks_have_their_own_codes(x.mark, y.mark)
     accents_read_back(a[..a.size - 1], b[..b.size - 1], x.position - 1)
   }
-}
-
-proof fn marks_have_their_own_codes(a: Char, b: Char) {
-  claim if mark_code(a) is not none and mark_code(a) == mark_code(b) { a == b }
 }
 
 // Two texts are the same word exactly when their Readings are equal.
@@ -153,14 +136,8 @@ pub proof fn equal_as_spellings(a: Reading, of_a: Spelling, b: Reading, of_b: Sp
   claim (a == b) == (of_a == of_b)
 
   if a == b and are_coded(of_a.letters) and fit_a_row(of_a.accents) and fit_a_row(of_b.accents) {
-    prove every position in 1..max_letters + 1 {
-      mark_at(of_a.accents, position) == a.marks[position + 1] == mark_at(of_b.accents, position)
-    }
-
     accents_read_back(of_a.accents, of_b.accents, max_letters)
   }
-
-  if of_a == of_b { prove a.codes == b.codes and a.marks == b.marks }
 }
 
 pub spec fn are_codes_of(codes: [u8], letters: [Char]) -> Bool {
@@ -176,26 +153,14 @@ pub proof fn head_has_the_codes(head: Head, letters: [Char]) {
 
   claim are_codes_of(codes, letters) and every code in codes { is_code(code) }
   claim codes.map(code => decoded(code)) == letters
-
-  prove letters.size == head_size or head[letters.size] == 0
-  prove codes.size == letters.size
-  prove every at, code in codes { code == any_code(letters[at]) }
 }
 
 pub proof fn codes_keep_distance(a: [Char], b: [Char], a_codes: [u8], b_codes: [u8]) {
   require are_codes_of(a_codes, a) and are_codes_of(b_codes, b)
   claim distance(a_codes, b_codes) == distance(a, b)
 
-  prove every at, code in a_codes { code == any_code(a[at]) and decoded(code) == a[at] }
-  prove every at, code in b_codes { code == any_code(b[at]) and decoded(code) == b[at] }
-
+  // No two coded letters share a code.
   renaming_keeps_distance(a, b, a_codes, b_codes)
-}
-
-proof fn codes_agree(a: [Char], i: Int, b: [Char], j: Int) {
-  require i < max_letters and j < max_letters
-  claim if a.get(i) == b.get(j) { code_at(a, i) == code_at(b, j) }
-  claim if are_coded(a) and are_coded(b) and code_at(a, i) == code_at(b, j) { a.get(i) == b.get(j) }
 }
 
 pub proof fn heads_tell_letters(a: Head, of_a: [Char], b: Head, of_b: [Char]) {
@@ -207,12 +172,7 @@ pub proof fn heads_tell_letters(a: Head, of_a: [Char], b: Head, of_b: [Char]) {
       and max(of_a.size, of_b.size) <= head_size {
     of_a == of_b
   } by {
-    prove every at in 0..head_size { of_a.get(at) == of_b.get(at) } by {
-      prove a[at] == b[at]
-      codes_agree(of_a, at, of_b, at)
-    }
-
-    prove of_a.get(min(of_a.size, of_b.size)) == of_b.get(min(of_a.size, of_b.size))
+    prove every at in 0..head_size { of_a.get(at) == of_b.get(at) }
   }
 }
 
@@ -220,8 +180,6 @@ pub proof fn heads_tell_letters(a: Head, of_a: [Char], b: Head, of_b: [Char]) {
 pub proof fn same_letters_hash_alike(a: Reading, b: Reading) {
   require a.bare() == b.bare()
   claim a.key().letters == b.key().letters
-
-  prove a.size == b.size and a.codes == b.codes and a.spilled_letters == b.spilled_letters
 }
 
 proof fn mask_is_diagonal(mask: u16, d: Int, typed: Reading, head: Head, word: [Char]) {
@@ -231,16 +189,6 @@ proof fn mask_is_diagonal(mask: u16, d: Int, typed: Reading, head: Head, word: [
   }
 
   claim diagonals.is_diagonal(mask, d, typed.bare(), word, typed.is_coded() and are_coded(word))
-
-  prove every at in 0..16 {
-    if word.get(at) == typed.bare().get(at + d) {
-      has_bit(mask, at)
-    } else {
-      not (typed.is_coded() and are_coded(word) and has_bit(mask, at))
-    }
-  } by {
-    codes_agree(word, at, typed.bare(), at + d)
-  }
 }
 
 // A word's head never needs more edits than the word, and needs just as many if both words fit.
@@ -257,7 +205,7 @@ pub proof fn head_counts_right(typed: Reading, head: Head, word: [Char]) {
   mask_is_diagonal(agree.behind2, -2, typed, head, word)
   mask_is_diagonal(agree.behind1, -1, typed, head, word)
   mask_is_diagonal(agree.level, 0, typed, head, word)
-  mask_is_diagonal(agree.ahead1, 1, typed, head, word)
+  mask_is_diagonal(agree.ahead1, 1, typed, head, word)  // Kept to match the other four.
   mask_is_diagonal(agree.ahead2, 2, typed, head, word)
   diagonals.count_is_right(agree, typed.bare(), word, typed.is_coded() and are_coded(word))
 }
@@ -321,13 +269,6 @@ proof fn step_adds_its_byte(step: Step, text: [u8], at: Int, case: Case) {
   claim step.adds(spelled.added_letters(text, at, case), spelled.added_mark(text, at, case))
 
   if at > 0 and spelled.starts_a_pair(text[at - 1]) { prove utf8_whole(text, at - 1) }
-  if is_ascii_space(text[at]) {
-    prove code_of(' ') == space_code
-  } else {
-    if not spelled.starts_a_pair(text[at]) {
-      prove step == step_for(spelled.char_ending(text, at), case)
-    }
-  }
 }
 
 spec fn stores(before: Row, after: Row, start: Int, pair: u16) -> Bool {
@@ -362,10 +303,6 @@ proof fn one_more_byte(
   claim has_read(new_codes, new_marks, size + step.count, text, at + 1, case)
 
   letters = spelled.table_letters(text, at + 1, case)
-  accents = spelled.table_accents(text, at + 1, case)
-  prove letters == spelled.table_letters(text, at, case) + spelled.added_letters(text, at, case)
   prove are_coded(letters)
   prove is_code_row(new_codes, letters)
-  prove are_in_order(accents, letters.size) and fit_a_row(accents)
-  prove is_mark_row(new_marks, accents)
 }

@@ -8,14 +8,6 @@ spec fn fills_from_the_left(bucket: Bucket) -> Bool {
 
 spec fn free_slots(bucket: Bucket) -> Int { bucket.count(entry => entry == 0) }
 
-proof fn some_bucket_has_room(buckets: [Bucket]) {
-  require every bucket in buckets { fills_from_the_left(bucket) }
-  require buckets.sum(bucket => free_slots(bucket)) > 0
-  claim any bucket in buckets { bucket[slots - 1] == 0 }
-
-  prove every bucket in buckets { bucket[slots - 1] == 0 or free_slots(bucket) == 0 }
-}
-
 spec fn id_in(entry: u32, tag_bits: TagBits) -> Int {
   opaque
 
@@ -99,12 +91,7 @@ proof fn entry_is_a_hit(entry: u32, filed: Key, key: Key, tag_bits: TagBits) {
   claim is_hit(entry, filed, tag_mask(tag_bits))
   claim is_hit(entry, key, tag_mask(tag_bits) & ~accent_mask)
 
-  unfold tag_in(entry, tag_bits)
-  unfold tag_in(tag_of(filed), tag_bits)
-  prove filed.accents.mul_high(accent_mask) < accent_mask
-    and key.accents.mul_high(accent_mask) < accent_mask
   prove tag_of(filed) & ~accent_mask == tag_of(key) & ~accent_mask
-  unfold is_hit(entry, key, tag_mask(tag_bits) & ~accent_mask)
 }
 
 proof fn search_meets_the_word(words: WordTable, filed: Key, key: Key, id: Int) {

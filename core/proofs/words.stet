@@ -16,13 +16,6 @@ proof fn sorting_keeps_each_id(before: [Place], after: [Place], start: Int, end:
   require after[..start] == before[..start] and after[end..] == before[end..]
   require is_permutation(after[start..end], before[start..end])
   claim has_each_id(after, after.size)
-
-  prove after == before[..start] + after[start..end] + before[end..]
-  prove before == before[..start] + before[start..end] + before[end..]
-  prove is_permutation(after, before)
-
-  permutation_has_same_items(after, before)
-  permutation_distinct(after, before, place => place.1)
 }
 
 spec fn is_marked(bitmap: [u8], at: Int) -> Bool {
@@ -138,8 +131,6 @@ proof fn close_word_is_found_in_crowd(
   claim tried.finds(filed, limit)
 
   pass_pairs(a, b, 0, 0, 8)
-  unfold edits_after(a, b, 8, 8)
-  forms.load_keeps_bytes(typed, 8)
   forms.load_keeps_bytes(word, 8)
   prove every at in 0..8 {
     forms.byte_of(tried.codes, at) == reading.code_at(after(a, 8), at)
@@ -154,9 +145,7 @@ proof fn close_word_is_found_in_crowd(
 }
 
 proof fn repeated_bytes_are_alike(byte: u8) {
-  claim every at in 0..8 { forms.byte_of(u64(byte) * 0x0101_0101_0101_0101, at) == byte } by {
-    cases at
-  }
+  claim every at in 0..8 { forms.byte_of(u64(byte) * 0x0101_0101_0101_0101, at) == byte }
 }
 
 // A search that goes on into each crowd that it finds has the group of every word within the limit.
@@ -220,8 +209,6 @@ proof fn head_measures_its_word(kept: Words, id: Int, typed: Reading) {
     by_head == min(kept.edits_to(id, typed), 3)
   }
 
-  unfold kept.agreement(id, typed)
-  unfold counted(kept.agreement(id, typed))
   reading.head_counts_right(typed, kept.list.records[id].head, kept.list.bare(id))
 }
 
