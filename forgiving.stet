@@ -11,7 +11,7 @@ import ./core/word_list { Word, WordList }
 import ./core/word_table { Key, WordTable, max_words }
 import ./core/words { Words }
 
-part proofs/forgiving
+part core/intake, core/lookup, proofs/forgiving
 
 // `:ignored` or `:significant`.
 pub type Case = letters.Case
@@ -91,99 +91,6 @@ pub fn Vocabulary.new(texts: [Str], case: Case = :ignored) -> Vocabulary fails T
   (grouped, groups) = words.group(list)
   forms = FormTable.new(groups, grouped.count())
   Vocabulary { case, whole, forms, words: grouped, given: proof_only(Given { texts }) }
-}
-
-// Also adds them to `seen`. They're read a few at a time, so that their cache misses overlap.
-simd fn distinct_words(texts: [Str], case: Case, edit seen: WordTable) -> WordList fails TooLarge {
-  proved require seen.has_ids_under(0)
-  proved require seen.has_room(0, min(texts.size, max_words))
-  claim if succeeds {
-    are_the_words_of(result.words, texts, case) and are_filed_whole(result.words, seen)
-  }
-
-  claim if succeeds {
-    result.words.size <= texts.size and seen.has_room(result.words.size, result.words.size)
-  }
-
-  claim if texts.size <= max_words { succeeds }
-  claim never panics
-
-  var kept = WordList.with_room_for(texts), readings = List<Reading>()
-  var first: Size = 0
-  while first < texts.size {
-    invariant kept.words.size <= first
-      and seen.has_room(kept.words.size, min(texts.size, max_words))
-    invariant first <= texts.size and are_the_words_of(kept.words, texts[..first], case)
-    invariant are_filed_whole(kept.words, seen)
-
-    batch = texts[first..].first_items(16)
-    readings.clear()
-    for at, text in batch {
-      invariant readings.size == at and every i, reading in readings {
-        spell(batch[i], case) returns _ and reading.is_of(spell(batch[i], case))
-      }
-
-      readings.push(Reading.new(text, case))
-      seen.prefetch(readings[at].key())
-    }
-
-    for at, reading in readings {
-      invariant kept.words.size <= first + at
-        and seen.has_room(kept.words.size, min(texts.size, max_words))
-      invariant are_the_words_of(kept.words, texts[..first + at], case)
-      invariant are_filed_whole(kept.words, seen)
-
-      keep_if_new(texts, first + at, reading, case, edit kept, edit seen)
-    }
-
-    first += batch.size
-  }
-
-  kept
-}
-
-inline fn keep_if_new(
-  texts: [Str],
-  at: Size,
-  reading: Reading,
-  case: Case,
-  edit kept: WordList,
-  edit seen: WordTable,
-) fails TooLarge {
-  proved require at < texts.size and spell(texts[at], case) returns _
-  proved require reading.is_of(spell(texts[at], case))
-  proved require are_the_words_of(kept.words, texts[..at], case)
-    and are_filed_whole(kept.words, seen)
-  proved require kept.words.size <= at
-    and seen.has_room(kept.words.size, min(texts.size, max_words))
-  claim if succeeds { are_the_words_of(kept.words, texts[..at + 1], case) }
-  claim if succeeds { are_filed_whole(kept.words, seen) }
-  claim kept.words.size <= at + 1 and seen.has_room(kept.words.size, min(texts.size, max_words))
-  claim if texts.size <= max_words { succeeds }
-  claim never panics
-
-  text = texts[at]
-  if reading.size == 0 { return }
-  key = reading.key()
-  var search = seen.spelled(key)
-  while seen.next(edit search) is some(id) {
-    invariant seen.is_searched_by(search)
-    decreases seen.work_left(search)
-
-    if is_read_as(kept, id, case, reading) {
-      proof equal_as_spellings(
-        reading,
-        spell(text, case),
-        reading,
-        spell(kept.words[id].text, case),
-      )
-      return
-    }
-  }
-
-  if kept.records.size == max_words { fail TooLarge {} }
-  seen.add(key, u32(kept.records.size))
-  kept.push(text, reading)
 }
 
 pub fn Vocabulary.word_count(self) -> Int { @words.count() }
@@ -297,121 +204,4 @@ simd fn Vocabulary.judge(self, expected: Str, answer: Str, tolerance: Tolerance)
   // only as close as the expected one, the learner gets the benefit of the doubt.
   has_closer_word = @has_letters(typed, key) or (edits == 2 and @has_neighbor(typed))
   if has_closer_word { :different_word } else { :typo }
-}
-
-inline fn Vocabulary.has_neighbor(self, typed: Reading) -> Bool {
-  claim result == @has_word_within(typed.bare(), 1)
-
-  @within(typed, 1).first() is not none
-}
-
-fn Vocabulary.within(self, typed: Reading, limit: Edits) -> List<Match> {
-  from self
-
-  claim @words.are_matches(result, typed, limit)
-
-  if typed.size > @words.list.most_letters + limit { return [] }
-  ids = if limit == 0 { @lettered(typed) } else { @candidates(typed, limit) }
-  @words.matches(ids, typed, limit)
-}
-
-// Returns the id of each word that may be within `limit` edits. A few may come twice.
-simd fn Vocabulary.candidates(self, typed: Reading, limit: Edits) -> List<u32> {
-  claim @words.are_candidates(result, typed, limit)
-
-  var ids = @groups(typed.opening(), limit)
-  spec outer = ids
-  if @words.has_crowds() {
-    for at in 0..ids.size {
-      invariant outer.is_prefix_of(ids) and @words.are_ids(ids)
-      invariant every crowd in outer[..at] {
-        if @words.starts_a_crowd(crowd) {
-          @words.are_found(words.opening_in_crowd(typed.head(), crowd), limit, ids)
-        }
-      }
-
-      if @words.is_crowd(ids[at]) {
-        ids.append(@groups(words.opening_in_crowd(typed.head(), ids[at]), limit))
-      }
-    }
-  }
-
-  proof words.close_words_are_in_the_groups(@words, typed, limit, outer, ids)
-  @words.add_rest_of_groups(edit ids)
-  ids
-}
-
-inline fn Vocabulary.groups(self, opening: Opening, limit: Edits) -> List<u32> {
-  claim @words.are_ids(result) and @words.are_found(opening, limit, result)
-
-  @forms.candidates(opening, limit, group => @words.prefetch(group))
-}
-
-inline fn Vocabulary.has_spelling(self, typed: Reading, key: Key) -> Bool {
-  proved require key == typed.key()
-  claim result == any word in @words.list.words { word.reading == typed }
-
-  var search = @whole.spelled(key)
-  while @whole.next(edit search) is some(id) {
-    invariant @whole.is_searched_by(search)
-    invariant every at, word in @words.list.words {
-      if word.reading == typed { @whole.will_offer(search, at) }
-    }
-
-    decreases @whole.work_left(search)
-
-    if @words.has_letters(id, typed) and is_read_as(@words.list, id, @case, typed) { return true }
-  }
-
-  false
-}
-
-inline fn Vocabulary.has_letters(self, typed: Reading, key: Key) -> Bool {
-  proved require key == typed.key()
-  claim result == any word in @words.list.words { word.reading.bare() == typed.bare() }
-
-  proof same_letters_are_filed_together(self, typed)
-  var search = @whole.lettered(key)
-  while @whole.next(edit search) is some(id) {
-    invariant @whole.is_searched_by(search)
-    invariant every at, word in @words.list.words {
-      if word.reading.bare() == typed.bare() { @whole.will_offer(search, at) }
-    }
-
-    decreases @whole.work_left(search)
-
-    if @words.has_letters(id, typed) { return true }
-  }
-
-  false
-}
-
-// Returns the id of each word that may have the typed letters.
-simd fn Vocabulary.lettered(self, typed: Reading) -> List<u32> {
-  claim @words.are_candidates(result, typed, 0)
-
-  proof same_letters_are_filed_together(self, typed)
-  proof close_words_are_the_given_ones(self, typed, 0)
-  var ids = List<u32>(), search = @whole.lettered(typed.key())
-  while @whole.next(edit search) is some(id) {
-    invariant @whole.is_searched_by(search) and @words.are_ids(ids)
-    invariant every at in 0..@words.count() {
-      if @words.edits_to(at, typed) <= 0 { ids.has(u32(at)) or @whole.will_offer(search, at) }
-    }
-
-    decreases @whole.work_left(search)
-
-    ids.push(id)
-  }
-
-  ids
-}
-
-// A word's accents aren't kept, since the tags rule out nearly every word that differs in them.
-fn is_read_as(list: WordList, id: u32, case: Case, reading: Reading) -> Bool {
-  proved require id < list.words.size
-  claim if is_word_for(list.words[id], case) { result == (list.words[id].reading == reading) }
-  claim never panics
-
-  Reading.new(list.text(id), case) == reading
 }
