@@ -32,7 +32,7 @@ pub type Verdict =
 pub data Tolerance { one_edit_from: Int = 3, two_edits_from: Int = 8, max_edits: Edits = 2 }
   where one_edit_from >= 2 and two_edits_from >= 3
 
-pub spec fn Tolerance.allows(self, edits: Int, letter_count: Int) -> Bool {
+spec fn Tolerance.allows(self, edits: Int, letter_count: Int) -> Bool {
   edits <= @max_edits
     and (edits == 0
       or letter_count >= @two_edits_from
@@ -81,6 +81,8 @@ spec fn Vocabulary.has_word_within(self, typed: [Char], limit: Int) -> Bool {
 // Blank words are left out, and so is a word that repeats an earlier one.
 pub fn Vocabulary.new(texts: [Str], case: Case = :ignored) -> Vocabulary fails TooLarge {
   claim if succeeds { result.given.texts == texts and result.case == case }
+
+  // A word has at most 56 forms, counting those in its crowd, so this many always fit.
   claim if texts.size <= 1 << 26 { succeeds }
   claim never panics except [form_table.overflow_number]
   claim terminates
@@ -93,10 +95,18 @@ pub fn Vocabulary.new(texts: [Str], case: Case = :ignored) -> Vocabulary fails T
   Vocabulary { case, whole, forms, words: grouped, given: proof_only(Given { texts }) }
 }
 
-pub fn Vocabulary.word_count(self) -> Int { @words.count() }
+pub fn Vocabulary.word_count(self) -> Int {
+  claim never panics
+
+  @words.count()
+}
 
 // The size of the tables of hashes, which doesn't include the words themselves.
-pub fn Vocabulary.table_bytes(self) -> Int { @forms.byte_count() + @whole.byte_count() }
+pub fn Vocabulary.table_bytes(self) -> Int {
+  claim never panics
+
+  @forms.byte_count() + @whole.byte_count()
+}
 
 // Marks `answer` against `expected`, which needn't be in the vocabulary.
 pub fn Vocabulary.check(
@@ -163,6 +173,7 @@ pub fn Vocabulary.near(self, typed: Str, limit: Edits = 2) -> List<Match> {
       and found.edits == distance(letters, spell(found.word, @case).letters)
   }
 
+  // The closest come first.
   claim every at in 1..result.size { result[at - 1].edits <= result[at].edits }
   claim never panics
   claim terminates

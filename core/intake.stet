@@ -4,16 +4,8 @@ part of forgiving
 
 // Also adds them to `seen`. They're read a few at a time, so that their cache misses overlap.
 simd fn distinct_words(texts: [Str], case: Case, edit seen: WordTable) -> WordList fails TooLarge {
-  proved require seen.has_ids_under(0)
-  proved require seen.has_room(0, min(texts.size, max_words))
-  claim if succeeds {
-    are_the_words_of(result.words, texts, case) and are_filed_whole(result.words, seen)
-  }
-
-  claim if succeeds {
-    result.words.size <= texts.size and seen.has_room(result.words.size, result.words.size)
-  }
-
+  proved require has_gathered(texts, 0, case, [], seen)
+  claim if succeeds { has_gathered(texts, texts.size, case, result.words, seen) }
   claim if texts.size <= max_words { succeeds }
   claim never panics
 
@@ -37,10 +29,7 @@ simd fn distinct_words(texts: [Str], case: Case, edit seen: WordTable) -> WordLi
     }
 
     for at, reading in readings {
-      invariant kept.words.size <= first + at
-        and seen.has_room(kept.words.size, min(texts.size, max_words))
-      invariant are_the_words_of(kept.words, texts[..first + at], case)
-      invariant are_filed_whole(kept.words, seen)
+      invariant has_gathered(texts, first + at, case, kept.words, seen)
 
       keep_if_new(texts, first + at, reading, case, edit kept, edit seen)
     }
@@ -61,13 +50,8 @@ inline fn keep_if_new(
 ) fails TooLarge {
   proved require at < texts.size and spell(texts[at], case) returns _
   proved require reading.is_of(spell(texts[at], case))
-  proved require are_the_words_of(kept.words, texts[..at], case)
-    and are_filed_whole(kept.words, seen)
-  proved require kept.words.size <= at
-    and seen.has_room(kept.words.size, min(texts.size, max_words))
-  claim if succeeds { are_the_words_of(kept.words, texts[..at + 1], case) }
-  claim if succeeds { are_filed_whole(kept.words, seen) }
-  claim kept.words.size <= at + 1 and seen.has_room(kept.words.size, min(texts.size, max_words))
+  proved require has_gathered(texts, at, case, kept.words, seen)
+  claim if succeeds { has_gathered(texts, at + 1, case, kept.words, seen) }
   claim if texts.size <= max_words { succeeds }
   claim never panics
 

@@ -22,6 +22,14 @@ spec fn are_filed_whole(kept: [Word], whole: WordTable) -> Bool {
     and every id, word in kept { whole.has(word.reading.key(), id) }
 }
 
+// The words of the first `count` texts are kept and filed, and the table has room for the rest.
+spec fn has_gathered(texts: [Str], count: Int, case: Case, kept: [Word], seen: WordTable) -> Bool {
+  kept.size <= count <= texts.size
+    and are_the_words_of(kept, texts[..count], case)
+    and are_filed_whole(kept, seen)
+    and seen.has_room(kept.size, min(texts.size, max_words))
+}
+
 proof fn words_are_the_given_ones(vocabulary: Vocabulary, typed: Reading, spelling: Spelling) {
   require typed.is_of(spelling)
   claim vocabulary.is_word(spelling)
