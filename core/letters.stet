@@ -118,6 +118,12 @@ fn spell_by_rules(text: Str, case: Case) -> Spelling {
 
 // Adds one character of decomposed text.
 fn Spelling.add(edit self, c: Char, case: Case) {
+  // An accent on a letter is kept, and is never a letter itself.
+  claim if is_accent(c) and old @letters.size > 0 {
+    @letters == old @letters
+      and @accents == old @accents + [Accent { position: @letters.size, mark: c }]
+  }
+
   claim if (old self).is_sound() { @is_sound() }
 
   // A mark with no letter before it is a letter, since a lesson may ask for just that mark.

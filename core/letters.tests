@@ -1,4 +1,5 @@
 import unicode
+import /tests/plain
 
 fn bare(text: Str) -> Text {
   var out = ""
@@ -57,6 +58,13 @@ test "the fast path agrees with the rules for each character in its table" {
     for text in ["{c}", "é{c}", "{c}\u{323}", " {c}", "{c} ", "{c} É", "a {c} b", "a  {c}"] {
       expect spell(text, case) == spell_by_rules(text, case)
     }
+  }
+}
+
+test "the fast path agrees with the rules on every short mix of spaces, pairs and accents" {
+  case = each(Case.all)
+  for text in plain.all_words(" \téßŒa", 4) {
+    expect spell_by_table(text, case) == spell_by_rules(text, case)
   }
 }
 

@@ -1,0 +1,68 @@
+// Every claim goes by `spell`, so none would notice if it were wrong. This tries it on all of
+// Unicode.
+
+import forgiving { Case, Match, Vocabulary }
+import unicode
+import /core/letters { Spelling, spell }
+
+// The fast path's table ends here.
+const end_of_cyrillic = 0x530
+
+fn main() {
+  for case in Case.all {
+    check_each_pair(case)
+    check_each_accented_letter(case)
+  }
+
+  check_that_letters_differ()
+}
+
+fn chars_below(end: Int) -> List<Char> {
+  List.filled_by(end, number => Char.of(u32(number))).filter_map(c => c)
+}
+
+// A soft hyphen adds nothing to a word, but sends it by the rules and not by the table.
+fn check_each_pair(case: Case) {
+  chars = chars_below(end_of_cyrillic)
+  for first in chars {
+    for second in chars {
+      if spell("{first}{second}", case) != spell("{first}{second}\u{ad}", case) {
+        panic("the table misspells characters {Int(first)} and {Int(second)}")
+      }
+    }
+  }
+}
+
+// These are all the characters that Unicode takes apart into a letter and some common accents.
+fn check_each_accented_letter(case: Case) {
+  empty = Vocabulary.new([], case)
+  var count = 0
+  for c in chars_below(0x11_0000) {
+    parts = unicode.nfd("{c}").char_list()
+    has_accents = parts.size > 1 and parts[1..].all(mark => mark is '\u{300}'..='\u{36f}')
+    if not (has_accents and unicode.is_letter(parts[0])) { continue }
+    count += 1
+    word = "1{c}2"
+    is_one_letter = [word, unicode.nfd(word)].all(typed => {
+      empty.check(word, typed) is :correct
+        and empty.check(typed, "1{parts[0]}2") is :accent_slip
+        and Vocabulary.new(["12"], case).near(typed) == [Match { word: "12", edits: 1 }]
+    })
+
+    if not is_one_letter { panic("character {Int(c)} isn't one accented letter") }
+  }
+
+  if count < 700 { panic("only {count} accented letters were tried") }
+}
+
+// If two letters had one spelling, a wrong answer would be marked correct.
+fn check_that_letters_differ() {
+  var seen = Map<Spelling, Text>()
+  for c in chars_below(0x11_0000) {
+    if not unicode.is_letter(c) or unicode.is_default_ignorable(c) { continue }
+    parts = unicode.nfd("{c}")
+    if seen.get_or_insert(spell("{c}", :significant), parts) != parts {
+      panic("character {Int(c)} is spelled as another letter is")
+    }
+  }
+}
