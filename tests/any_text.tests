@@ -107,3 +107,15 @@ test "a lesson in a made-up language gets the plain answers" {
     List.filled_by(300, _ => language.exercise(edit rng, words)),
   )
 }
+
+test "whatever is listed or typed gets the plain answers" (
+  texts: [Text; 3],
+  typed: Text,
+  case: Case,
+) {
+  answers = [typed, texts[1], texts[0] + typed.first_bytes(2)]
+  expect_plain_answers(texts, case, answers.map(answer => language.Exercise {
+    expected: texts[0],
+    answer,
+  }))
+}
