@@ -12,10 +12,7 @@ simd fn distinct_words(texts: [Str], case: Case, edit seen: WordTable) -> WordLi
   var kept = WordList.with_room_for(texts), readings = List<Reading>()
   var first: Size = 0
   while first < texts.size {
-    invariant kept.words.size <= first
-      and seen.has_room(kept.words.size, min(texts.size, max_words))
-    invariant first <= texts.size and are_the_words_of(kept.words, texts[..first], case)
-    invariant are_filed_whole(kept.words, seen)
+    invariant has_gathered(texts, first, case, kept.words, seen)
 
     batch = texts[first..].first_items(16)
     readings.clear()

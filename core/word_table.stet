@@ -27,6 +27,9 @@ type Bucket = [u32; slots]
 
 pub type WordTable { tag_bits: TagBits, buckets: List<Bucket> } where buckets.size >= 1
   claim every bucket in @buckets { fills_from_the_left(bucket) }
+  claim every bucket in @buckets {
+    every entry in bucket { entry == 0 or entry >> @tag_bits > 0 }
+  }
 
 // A search for the key comes to an entry with this id, before it comes to a bucket with room.
 pub spec fn WordTable.has(self, key: Key, id: Int) -> Bool {
@@ -205,6 +208,8 @@ pub inline fn WordTable.next(self, edit search: Search) -> u32? {
       result is some(next) and (next == id or @will_offer(search, id))
     }
   }
+
+  claim never panics
 
   loop {
     invariant @is_searched_by(search)
