@@ -6,6 +6,7 @@
 - **What is the allowed edit distance?** By default, none for words of 1 or 2 letters, one edit for 3 to 7, and two from 8. The caller can change that.
 - **Does a wrong accent use up an edit?** We say no, so that a learner whose keyboard has no accents can still make a typo.
 - **Are ß and œ accented letters?** We read them as ss and oe with an accent, so "coeur" for "cœur" is an accent slip, and each counts as two letters. æ is one letter of its own, as in Danish.
+- **Is a blank correct if the expected word is blank too?** We say yes, by rule 4. Any other blank is a different word.
 
 ## Rules that must always hold
 1. Every vocabulary word within the allowed edit distance is found, and no other.

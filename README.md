@@ -47,11 +47,12 @@ Words that are within two edits have a form in common, once each loses up to two
 
 | File in core/ | Its job |
 |-|-|
+| intake, lookup | Leave out blank and repeated words, and look for a typed one in the two tables. |
 | letters, reading | Read text as letters and accents, and then as a byte for each. |
 | forms | Hashes the first six letters of each form. Words with the same first eight letters are a group, and share at most 28 hashes. |
-| form_table | Files each group under its hashes, in buckets of one cache line. |
+| form_table, form_filing, form_search | File each group under its hashes, in buckets of one cache line. |
 | word_table | Finds a whole word. `check` only needs the forms for an answer with two slips. |
-| word_list, words | Keep each word in a record of 21 bytes, and measure 16 candidates at once. |
+| word_list, words, matching | Keep each word in a record of 21 bytes, and measure 16 candidates at once. |
 | diagonals, distance | Count edits: with no branch for words of up to 14 common letters, and plainly for the rest. |
 
 ## Speed
@@ -71,12 +72,23 @@ bench/main.stet times single calls, on a number of made-up words or a file of th
 The last row is the slow case. Phrases that share their first 16 letters are compared one by one. Scripts other than Latin, Cyrillic and Greek take a slower path too, as the third row does.
 
 ## What's proved
-These hold for calls that return. That no call panics is only tested.
-- The function that judges an answer never calls it a typo when `max_edits` is 0.
-- An entry of the table of forms gives back the word id that was packed into it, for every size of vocabulary.
+These are claims on the calls in forgiving.stet, and hold for every word list, answer and tolerance. A *word* is a text that was given to `Vocabulary.new` and isn't blank. The numbers are the rules in NOTES.md.
+- `near` finds every word within the limit and no other, each with its number of edits, closest first (1).
+- `has` knows each word, and nothing else.
+- `check` says `:correct` exactly when the answer is spelled as the expected word is (4).
+- It never excuses another word (2) or a blank (6).
+- An accent slip has the expected word's letters. A typo is at least one edit away, and within the allowed edits.
+- A slip within the allowed edits is forgiven exactly when it's neither a word nor strictly closer to one (5).
+- No call on a vocabulary panics, and `new`, `check`, `has` and `near` always end. `new` accepts any list of up to 2^26 texts.
+
+Where the proofs stop:
+- They take a text's letters and accents to be what `spell` in core/letters.stet says, and that is only tested. Edits are the textbook `distance` in core/distance.stet.
+- `new` has one possible panic, which is checked at run time: that a position in the overflow fits 32 bits. It would take billions of forms to get near that.
+- They assume that Stet's libraries do what they say, and that memory doesn't run out. They say nothing about speed.
+
+`stet review --guards` still lists about 60 guards in the package, since a build only removes those with short proofs. The claims above show that none of them can fail in these calls, apart from that one. The lemmas are in core/proofs/ and proofs/.
 
 ## What's only tested
-- `check` says `:correct` exactly when the two texts have the same letters and accents. An accent slip has the expected word's letters, and neither a blank nor a word that `has` recognizes is excused. These are `tested` claims in forgiving.stet.
-- Every word within the limit is found, and no other. `near` is compared with a full scan by the textbook distance, on all short words over a small alphabet and on generated ones of many scripts and lengths. test/large.stet compares it with a full scan of 100,000 words, and looks for mistyped words among nearly 200,000.
-- The choice between a typo and a different word, and `has`, against plain versions in tests/plain.tests and tests/any_text.tests.
-- An accented letter is one letter, on examples from several scripts in both normal forms.
+- What `spell` makes of a text, including that an accented letter is one letter (3), and that its fast path agrees with its rules. core/letters.tests has examples from several scripts. test/spelling.stet tries each letter that Unicode takes apart into common accents, and each pair of characters on the fast path.
+- That repeated words are left out of `word_count` and `near`, that `near` writes a word as it was first given, and that equally close words come in vocabulary order. tests/any_text.tests compares those and the verdicts with a plain version, and test/large.stet compares `near` with a full scan of 100,000 words.
+- The default tolerance, the size of the table of forms, and that words which begin alike share a group.
