@@ -49,6 +49,13 @@ test "a lesson can choose its tolerance" {
   expect french.check("attention", "atentoin", Tolerance { max_edits: 1 }) == :different_word
 }
 
+test "a word that's too short for one edit isn't allowed two" {
+  french = Vocabulary.new(["attention"])
+  strict = Tolerance { one_edit_from: 10 }
+  expect french.check("attention", each("attentoin", "atentoin"), strict) == :different_word
+  expect french.check("attentions", each("attentoins", "atentoins"), strict) == :typo
+}
+
 test "case can tell two words apart" {
   german = Vocabulary.new(["Essen", "essen", "Haus"], :significant)
   expect german.check("Essen", "essen") == :different_word
