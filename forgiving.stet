@@ -131,6 +131,11 @@ pub fn Vocabulary.check(
   claim if result is :accent_slip { typed.letters == wanted.letters }
   claim if result is :typo { edits >= 1 and tolerance.allows(edits, wanted.letters.size) }
 
+  // Each of the lesson's settings holds, whatever the others are.
+  claim if wanted.letters.size < tolerance.one_edit_from { result is not :typo }
+  claim if wanted.letters.size < tolerance.two_edits_from and result is :typo { edits == 1 }
+  claim if result is :typo { edits <= tolerance.max_edits }
+
   // A slip within the allowed edits is forgiven, unless it's another word or is closer to one.
   claim if typed != wanted and tolerance.allows(edits, wanted.letters.size) {
     (result is :accent_slip | :typo)
