@@ -37,7 +37,7 @@ An edit adds, drops or replaces a letter, or swaps two neighbors. Accents cost n
 | Call | What it does |
 |-|-|
 | `Vocabulary.new(words, case = :ignored)` | Builds the index, on several cores if it's large. With `:significant`, "Essen" and "essen" are different words. It fails with `TooLarge` at 2^30 words or 2^32 shortened forms. |
-| `check(expected, answer, tolerance)` | Returns the verdict. `expected` needn't be in the vocabulary. The default is `Tolerance { one_edit_from: 3, two_edits_from: 8, max_edits: 2 }`. The first two count the expected word's letters, and have to be at least 2 and 3. |
+| `check(expected, answer, tolerance)` | Returns the verdict. `expected` needn't be in the vocabulary. The default is `Tolerance { one_edit_from: 3, two_edits_from: 8, max_edits: 2 }`. The first two count the expected word's letters, and have to be at least 2 and 3. A word shorter than `one_edit_from` is allowed no edits, whatever `two_edits_from` is. |
 | `near(typed, limit = 2)` | Returns every word within 0, 1 or 2 edits, closest first. |
 | `has(typed)` | Says whether that is one of the words, accents included. |
 | `word_count()`, `table_bytes()` | Give the index's size. |

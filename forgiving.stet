@@ -27,23 +27,22 @@ pub type Verdict =
   | typo            // Within the allowed edits of the expected word, and no closer to any other.
   | different_word  // Another real word, something closer to one, or too far off to forgive.
 
-// How many letters the expected word needs for one edit, or two, to be forgiven. The ranges keep a
-// word from being edited away altogether.
+// How many letters the expected word needs for one edit, or two, to be forgiven. Two edits need
+// both. The ranges keep a word from being edited away altogether.
 pub data Tolerance { one_edit_from: Int = 3, two_edits_from: Int = 8, max_edits: Edits = 2 }
   where one_edit_from >= 2 and two_edits_from >= 3
 
 spec fn Tolerance.allows(self, edits: Int, letter_count: Int) -> Bool {
   edits <= @max_edits
-    and (edits == 0
-      or letter_count >= @two_edits_from
-      or (edits == 1 and letter_count >= @one_edit_from))
+    and (edits < 1 or letter_count >= @one_edit_from)
+    and (edits < 2 or letter_count >= @two_edits_from)
 }
 
 fn Tolerance.allowed_edits(self, letter_count: Size) -> Edits {
   claim result <= @max_edits and (result == 0 or result < letter_count)
 
-  if letter_count >= @two_edits_from { return @max_edits }
-  if letter_count >= @one_edit_from { min(1, @max_edits) } else { 0 }
+  if letter_count < @one_edit_from { return 0 }
+  if letter_count < @two_edits_from { min(1, @max_edits) } else { @max_edits }
 }
 
 // `Match { word: Str, edits: Edits }`, where `word` is written as it was in the vocabulary.
