@@ -62,6 +62,13 @@ test "case can tell two words apart" {
   expect german.check("Haus", "haus") == :typo
 }
 
+test "an invisible character between two accents doesn't make another word" {
+  vietnamese = Vocabulary.new(["việt", "viết"])
+  typed = "viê\u{200b}\u{323}t"
+  expect vietnamese.check("viết", typed) == :different_word
+  expect vietnamese.check("việt", typed) == :correct
+}
+
 test "a blank isn't forgiven when the expected answer is a lone mark" {
   mark = each("\u{301}", "\u{e48}")
   expect Vocabulary.new([mark]).has(mark)
