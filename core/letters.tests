@@ -51,6 +51,19 @@ test "the normal form of a text makes no difference" (text: Text, case: Case) {
   expect spell(unicode.nfd(text), case) == spell(text, case)
 }
 
+test "an invisible character makes no difference, wherever it is" {
+  case = each(Case.all)
+  invisible = each("\u{ad}", "\u{34f}", "\u{200d}", "\u{fe0f}", "\u{3164}")
+
+  // These have letters, spaces, accents that Unicode reorders, and parts that it joins.
+  for text in plain.all_words("ê \u{323}\u{301}\u{94d}\u{9c7}\u{9be}", 3) {
+    for at in 0..=text.size {
+      if not text.is_boundary(at) { continue }
+      expect spell("{text[..at]}{invisible}{text[at..]}", case) == spell(text, case)
+    }
+  }
+}
+
 test "the fast path agrees with the rules for each character in its table" {
   case = each(Case.all)
   for code in 0..=table_size {
