@@ -103,10 +103,10 @@ fn spell_by_rules(text: Str, case: Case) -> Spelling {
   claim result.is_sound()
 
   var spelling = Spelling {}, is_after_space = false
-  for c in unicode.nfd(text).chars {
+  for c in decompose_visible(text).chars {
     if c.is_space() {
       is_after_space = not spelling.letters.is_empty()
-    } else if not unicode.is_default_ignorable(c) {
+    } else {
       if is_after_space { spelling.letters.push(' ') }
       is_after_space = false
       spelling.add(c, case)
@@ -114,6 +114,12 @@ fn spell_by_rules(text: Str, case: Case) -> Spelling {
   }
 
   spelling
+}
+
+// Invisible characters have to go first, since NFD doesn't put accents in order across one.
+fn decompose_visible(text: Str) -> Text {
+  if not text.chars.any(unicode.is_default_ignorable) { return unicode.nfd(text) }
+  unicode.nfd(unicode.split_where(text, unicode.is_default_ignorable).join(""))
 }
 
 // Adds one character of decomposed text.
