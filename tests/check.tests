@@ -69,6 +69,11 @@ test "an invisible character between two accents doesn't make another word" {
   expect vietnamese.check("việt", typed) == :correct
 }
 
+test "a missing nukta or voicing mark is an accent slip" {
+  (expected, answer) = each(("జ\u{c3c}", "జ"), ("\u{1109a}", "\u{11099}"), ("ｶﾞｽ", "ｶｽ"))
+  expect Vocabulary.new([]).check(expected, answer) == :accent_slip
+}
+
 test "a blank isn't forgiven when the expected answer is a lone mark" {
   mark = each("\u{301}", "\u{e48}")
   expect Vocabulary.new([mark]).has(mark)
