@@ -12,6 +12,7 @@ fn main() {
   for case in Case.all {
     check_each_pair(case)
     check_each_accented_letter(case)
+    check_each_nukta_and_voicing_mark(case)
   }
 
   check_that_letters_differ()
@@ -35,24 +36,51 @@ fn check_each_pair(case: Case) {
 
 // These are all the characters that Unicode takes apart into a letter and some common accents.
 fn check_each_accented_letter(case: Case) {
-  empty = Vocabulary.new([], case)
   var count = 0
   for c in chars_below(0x11_0000) {
     parts = unicode.nfd("{c}").char_list()
     has_accents = parts.size > 1 and parts[1..].all(mark => mark is '\u{300}'..='\u{36f}')
     if not (has_accents and unicode.is_letter(parts[0])) { continue }
     count += 1
-    word = "1{c}2"
-    is_one_letter = [word, unicode.nfd(word)].all(typed => {
-      empty.check(word, typed) is :correct
-        and empty.check(typed, "1{parts[0]}2") is :accent_slip
-        and Vocabulary.new(["12"], case).near(typed) == [Match { word: "12", edits: 1 }]
-    })
-
-    if not is_one_letter { panic("character {Int(c)} isn't one accented letter") }
+    if not is_accented("{c}", parts[0], case) {
+      panic("character {Int(c)} isn't one accented letter")
+    }
   }
 
   if count < 700 { panic("only {count} accented letters were tried") }
+}
+
+// Unicode gives each of these two kinds a combining class, which it sorts marks by.
+fn check_each_nukta_and_voicing_mark(case: Case) {
+  (han_mark, virama) = ('\u{16ff0}', '\u{94d}')  // Theirs are the only classes between these two.
+  burmese_tone = '\u{1037}'                      // It has a nukta's class, but isn't one.
+  var count = 0
+  for c in chars_below(0x11_0000) {
+    [mark] = unicode.nfkd("{c}").char_list() else continue
+    if c == burmese_tone or not (sorts_before(han_mark, mark) and sorts_before(mark, virama)) {
+      continue
+    }
+
+    count += 1
+    if not is_accented("क{c}", 'क', case) { panic("character {Int(c)} isn't an accent") }
+  }
+
+  if count < 30 { panic("only {count} marks were tried") }
+}
+
+fn sorts_before(first: Char, second: Char) -> Bool {
+  first != second and unicode.nfd("{second}{first}") == "{first}{second}"
+}
+
+// Returns true if `letter` is one letter in either normal form, and is `bare` with an accent.
+fn is_accented(letter: Str, bare: Char, case: Case) -> Bool {
+  vocabulary = Vocabulary.new(["12"], case)
+  word = "1{letter}2"
+  [word, unicode.nfd(word)].all(typed => {
+    vocabulary.check(word, typed) is :correct
+      and vocabulary.check(typed, "1{bare}2") is :accent_slip
+      and vocabulary.near(typed) == [Match { word: "12", edits: 1 }]
+  })
 }
 
 // If two letters had one spelling, a wrong answer would be marked correct.
