@@ -154,13 +154,22 @@ fn Spelling.add_accent(edit self, mark: Char) {
 
 // Not every combining mark is an accent. The vowel signs of Hindi or Thai are letters.
 pub fn is_accent(c: Char) -> Bool {
+  // Unicode classes the halfwidth voicing marks as letters.
+  if c is '\u{ff9e}' | '\u{ff9f}' { return true }
   if unicode.category(c) is not :nonspacing_mark { return false }
-  is_nukta = c is '\u{93c}' | '\u{9bc}' | '\u{a3c}' | '\u{abc}' | '\u{b3c}' | '\u{cbc}'
   is_thai_or_lao_tone = c is '\u{e48}'..='\u{e4b}' | '\u{ec8}'..='\u{ecb}'
-  is_nukta
-    or is_thai_or_lao_tone
+  is_thai_or_lao_tone
     or unicode.script(c) is :inherited | :cyrillic | :hebrew | :arabic | :syriac
+    or nuktas.has(c)
 }
+
+// The dots that give a letter another sound, in every script that has them.
+const nuktas: [Char] = [
+  '\u{93c}', '\u{9bc}', '\u{a3c}', '\u{abc}', '\u{afd}', '\u{afe}', '\u{aff}', '\u{b3c}', '\u{c3c}',
+  '\u{cbc}', '\u{1b34}', '\u{1be6}', '\u{1c37}', '\u{a9b3}', '\u{110ba}', '\u{11173}', '\u{111ca}',
+  '\u{11236}', '\u{112e9}', '\u{1133b}', '\u{1133c}', '\u{11446}', '\u{114c3}', '\u{115c0}',
+  '\u{116b7}', '\u{1183a}', '\u{11943}', '\u{11d42}', '\u{11f5a}', '\u{1e94a}',
+]
 
 // What a learner types for a special letter that Unicode doesn't decompose.
 table bare_letters(letter: Char) -> Str? {

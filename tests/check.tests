@@ -70,7 +70,8 @@ test "an invisible character between two accents doesn't make another word" {
 }
 
 test "a missing nukta or voicing mark is an accent slip" {
-  (expected, answer) = each(("జ\u{c3c}", "జ"), ("\u{1109a}", "\u{11099}"), ("ｶﾞｽ", "ｶｽ"))
+  (expected, answer) =
+    each(("జ\u{c3c}", "జ"), ("\u{1109a}", "\u{11099}"), ("ક\u{afd}", "ક"), ("ｶﾞｽ", "ｶｽ"))
   expect Vocabulary.new([]).check(expected, answer) == :accent_slip
 }
 
