@@ -13,6 +13,12 @@ test "dropping an accented letter is one edit, however many bytes it takes" {
   expect Vocabulary.new(["vit"]).near(word, 1) == [Match { word: "vit", edits: 1 }]
 }
 
+test "dropping a vowel sign is one edit, however many parts Unicode gives it" {
+  (word, typed) = each(("বোন", "বন"), ("கொடி", "கடி"), ("ನೋಡು", "ನಡು"))
+  expect Vocabulary.new([word]).near(typed, 1) == [Match { word, edits: 1 }]
+  expect Vocabulary.new([word]).check(word, typed) == :typo
+}
+
 test "blank and repeated words are left out" {
   french = Vocabulary.new(["été", "", " ", "ÉTÉ", "e\u{301}te\u{301}", "ete"])
   expect french.word_count() == 2
