@@ -13,6 +13,7 @@ fn main() {
     check_each_pair(case)
     check_each_accented_letter(case)
     check_each_nukta_and_voicing_mark(case)
+    check_that_a_character_is_one_letter(case)
   }
 
   check_that_letters_differ()
@@ -83,11 +84,29 @@ fn is_accented(letter: Str, bare: Char, case: Case) -> Bool {
   })
 }
 
+// This leaves out the characters that NFC replaces, since Unicode doesn't mean them to be typed.
+fn check_that_a_character_is_one_letter(case: Case) {
+  for c in chars_below(0x11_0000) {
+    if c.is_space() or unicode.is_default_ignorable(c) or unicode.nfc("{c}") != "{c}" { continue }
+    parts = unicode.nfd("{c}")
+    letter_count = match c {
+      'ß' | 'ẞ' | 'œ' | 'Œ' => 2
+      '가'..='힣' => parts.char_count()
+      else => 1
+    }
+
+    if ["{c}", parts].any(text => spell(text, case).letters.size != letter_count) {
+      panic("character {Int(c)} has the wrong number of letters")
+    }
+  }
+}
+
 // If two letters had one spelling, a wrong answer would be marked correct.
 fn check_that_letters_differ() {
   var seen = Map<Spelling, Text>()
   for c in chars_below(0x11_0000) {
-    if not unicode.is_letter(c) or unicode.is_default_ignorable(c) { continue }
+    is_mark = unicode.category(c) is :nonspacing_mark | :spacing_mark
+    if not (unicode.is_letter(c) or is_mark) or unicode.is_default_ignorable(c) { continue }
     parts = unicode.nfd("{c}")
     if seen.get_or_insert(spell("{c}", :significant), parts) != parts {
       panic("character {Int(c)} is spelled as another letter is")
