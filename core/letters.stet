@@ -138,6 +138,11 @@ fn Spelling.add(edit self, c: Char, case: Case) {
     return
   }
 
+  if @letters.last() is some(last) and joined(last, c) is some(whole) {
+    @letters[@letters.size - 1] = whole
+    return
+  }
+
   letter = if case is :ignored { unicode.fold_char(c) } else { c }
   if bare_letters(letter) is some(bare) {
     for part in bare.chars { @letters.push(part) }
@@ -150,6 +155,14 @@ fn Spelling.add(edit self, c: Char, case: Case) {
 
 fn Spelling.add_accent(edit self, mark: Char) {
   @accents.push(Accent { position: @letters.size, mark })
+}
+
+// NFD also takes apart letters that have no accent, such as Bengali's vowel sign o, and those are
+// put back together. A Korean syllable isn't, since each of its jamo is a key.
+fn joined(first: Char, second: Char) -> Char? {
+  is_jamo = second is '\u{1100}'..='\u{11ff}'
+  is_kana_or_han = second is '\u{3040}'..='\u{9fff}'  // These never join, so this saves a search.
+  if is_jamo or is_kana_or_han { none } else { unicode.compose_chars(first, second) }
 }
 
 // Not every combining mark is an accent. The vowel signs of Hindi or Thai are letters.
