@@ -7,11 +7,18 @@ fn feedback(french: Vocabulary, expected: Str, answer: Str) -> Text {
     :correct => "Correct!"
     :accent_slip => "Right, but mind the accents: {expected}."
     :typo => "Right, but you have a typo: {expected}."
-    :different_word => match french.near(answer, 0).first_where(found => found.word != expected) {
-      some(other) => "No, that's {other.word}. The answer is {expected}."
+    :different_word => match word_typed(french, answer) {
+      some(other) => "No, that's {other}. The answer is {expected}."
       none => "No, the answer is {expected}."
     }
   }
+}
+
+// The word that the answer spells, or else one that it would with other accents.
+fn word_typed(french: Vocabulary, answer: Str) -> Text? {
+  alike = french.near(answer, 0)
+  exact = alike.first_where(found => french.check(found.word, answer) is :correct)
+  (exact else alike.first())?.word
 }
 
 fn main() {
