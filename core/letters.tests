@@ -27,6 +27,7 @@ test is_same {
   "ệ", "e\u{302}\u{323}"           => true
   "ΟΔΌΣ", "οδός"                   => true
   "l’eau", "l'eau"                 => true
+  "‘aʼ", "'a'"                     => true
   "\u{feff}poi\u{ad}son", "poison" => true
   "café", "cafe"                   => false
   "café", "cafè"                   => false
@@ -40,6 +41,29 @@ test "an accented letter is one letter, composed or not" {
   text = each(unicode.nfc(letter), unicode.nfd(letter))
   spelling = spell(text, each(Case.all))
   expect spelling.letters.size == 1 and not spelling.accents.is_empty()
+}
+
+test "each special letter is its plain one with an accent, in the same case" {
+  special = spell("đ Đ ħ Ħ ı İ ł Ł ø Ø ŧ Ŧ œ Œ ß ẞ", :significant)
+  expect special.letters == "d D h H i I l L o O t T oe OE ss SS".char_list()
+  expect special.accents.size == 16
+}
+
+test "points and tone marks are accents" {
+  cyrillic = "\u{483}"
+  hebrew = "\u{5b0}\u{5bc}\u{5c1}"
+  arabic = "\u{618}\u{64e}\u{656}"
+  syriac = "\u{730}"
+  thai_and_lao = "\u{e48}\u{e49}\u{e4a}\u{e4b}\u{ec8}\u{ec9}\u{eca}\u{ecb}"
+  for mark in each(cyrillic, hebrew, arabic, syriac, thai_and_lao).chars {
+    expect spell("a{mark}", :ignored)
+      == Spelling { letters: ['a'], accents: [Accent { position: 1, mark }] }
+  }
+}
+
+test "vowel signs and viramas are letters" {
+  sign = each('\u{93f}', '\u{941}', '\u{94d}', '\u{bcd}', '\u{e34}', '\u{e38}', '\u{eb4}')
+  expect spell("a{sign}", :ignored) == Spelling { letters: ['a', sign] }
 }
 
 test "a capital is another letter when case is significant" {
