@@ -5,7 +5,11 @@
 - **What is an answer that is neither a word nor close to the expected one?** The spec has four verdicts, so it is a different word too.
 - **What is the allowed edit distance?** By default, none for words of 1 or 2 letters, one edit for 3 to 7, and two from 8. The caller can change that.
 - **Does a wrong accent use up an edit?** We say no, so that a learner whose keyboard has no accents can still make a typo.
-- **Are ß and œ accented letters?** We read them as ss and oe with an accent, so "coeur" for "cœur" is an accent slip, and each counts as two letters. æ is one letter of its own, as in Danish.
+- **Are ß and œ accented letters?** We read them as ss and oe with an accent, so "coeur" for "cœur" is an accent slip, and each counts as two letters. æ is one letter of its own, as in Danish. So "Strabe" for "Straße" is two edits and a different word, and with case significant so is "œuf" for "Œuf". If each were one letter, those would be typos, but "Strasse" would be two edits.
+- **With case significant, is a real word with the wrong capital still that word?** We say no, so "maus" for "Haus" is a typo even if the vocabulary has "Maus". The alternative is to call it a different word, which needs a second index that ignores case.
+- **May a swapped letter be edited again?** We say no, so "attenotn" for "attention" is three edits, though dropping the i and swapping t and o would be two.
+- **Which other marks are accents?** Only those listed under Other rules. The diacritics of other scripts, such as N'Ko and Burmese tone marks, are letters, so leaving one off uses up an edit. The alternative is every mark that Unicode calls a diacritic, apart from vowel signs and viramas.
+- **Are fullwidth, halfwidth and ligature forms the usual letters?** We say no, so "ｃａｔ" for "cat" is a different word. The alternative is Unicode's compatibility form, which would also make "x²" the same as "x2".
 - **Is a blank correct if the expected word is blank too?** We say yes, by rule 4. Any other blank is a different word.
 
 ## Rules that must always hold
@@ -19,8 +23,8 @@
 ## Other rules
 - Whitespace at either end and invisible characters, such as a soft hyphen, are ignored. Any other run of whitespace is one space, which counts as a letter, as punctuation does.
 - A curly apostrophe is the same as a straight one.
-- The strokes of ø, ł, đ, ħ and ŧ are accents, and so are Hebrew and Arabic points, Japanese voicing marks, nuktas, and Thai and Lao tone marks. A mark that begins a word is a letter.
-- The vowel signs and viramas of Indic scripts and Thai are letters, and so is each jamo of a Korean syllable.
+- The strokes of ø, ł, đ, ħ and ŧ are accents, and so are Hebrew and Arabic points, Japanese voicing marks, nuktas, and Thai and Lao tone marks. A mark that begins a text is a letter, and one after a space is an accent on that space.
+- Each vowel sign or virama of an Indic script or Thai is one letter, even if it's typed in parts, and so is each jamo of a Korean syllable. A Tibetan stack or long vowel has a letter for each part.
 - Turkish ı and İ are i and I with an accent. Case pairs I with i, so "İyi" for "iyi" is an accent slip.
-- When case is significant, a wrong capital is one edit.
+- When case is significant, a wrong capital is one edit, or two for œ and ß.
 - Blank and repeated vocabulary words are left out, and `near` returns the first way that a word was written.

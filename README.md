@@ -31,7 +31,7 @@ The first row that fits decides.
 | Is within the allowed edits, and no other word is strictly closer | `:typo` |
 | Is anything else | `:different_word` |
 
-An edit adds, drops or replaces a letter, or swaps two neighbors. Accents cost no edits, and an accented letter is one letter, whether it's typed as one character or several. NOTES.md has the finer points.
+An edit adds, drops or replaces a letter, or swaps two neighbors, and no letter is edited twice. Accents cost no edits, and an accented letter is one letter, whether it's typed as one character or several. NOTES.md has the finer points.
 
 ## Calls
 | Call | What it does |
@@ -71,6 +71,8 @@ bench/main.stet times single calls, on a number of made-up words or a file of th
 
 The last row is the slow case. Phrases that share their first 16 letters are compared one by one. Scripts other than Latin, Cyrillic and Greek take a slower path too, as the third row does.
 
+Building is slow if thousands of words differ only in their accents, since its time grows with the square of their number: 1,000 take 4 ms, and 64,000 take 22 s.
+
 ## What's proved
 These are claims on the calls in forgiving.stet, and hold for every word list, answer and tolerance. A *word* is a text that was given to `Vocabulary.new` and isn't blank. The numbers are the rules in NOTES.md.
 - `near` finds every word within the limit and no other, each with its number of edits, closest first (1).
@@ -78,6 +80,7 @@ These are claims on the calls in forgiving.stet, and hold for every word list, a
 - `check` says `:correct` exactly when the answer is spelled as the expected word is (4).
 - It never excuses another word (2) or a blank (6).
 - An accent slip has the expected word's letters. A typo is at least one edit away, and within the allowed edits.
+- No typo is forgiven in a word shorter than `one_edit_from`, no two edits in one shorter than `two_edits_from`, and never more than `max_edits`.
 - A slip within the allowed edits is forgiven exactly when it's neither a word nor strictly closer to one (5).
 - No call on a vocabulary panics, and `new`, `check`, `has` and `near` always end. `new` accepts any list of up to 2^26 texts.
 
@@ -89,6 +92,6 @@ Where the proofs stop:
 `stet review --guards` still lists about 60 guards in the package, since a build only removes those with short proofs. The claims above show that none of them can fail in these calls, apart from that one. The lemmas are in core/proofs/ and proofs/.
 
 ## What's only tested
-- What `spell` makes of a text, including that an accented letter is one letter (3), and that its fast path agrees with its rules. core/letters.tests has examples from several scripts. test/spelling.stet tries each letter that Unicode takes apart into common accents, and each pair of characters on the fast path.
+- What `spell` makes of a text, including that an accented letter is one letter (3), and that its fast path agrees with its rules. core/letters.tests has examples from several scripts. test/spelling.stet counts the letters in each of Unicode's characters, and tries each letter that comes apart into common accents, each mark in the nuktas' and voicing marks' classes, and each pair of characters on the fast path.
 - That repeated words are left out of `word_count` and `near`, that `near` writes a word as it was first given, and that equally close words come in vocabulary order. tests/any_text.tests compares those and the verdicts with a plain version, and test/large.stet compares `near` with a full scan of 100,000 words.
-- The default tolerance, the size of the table of forms, and that words which begin alike share a group.
+- The demo's feedback, the default tolerance, the size of the table of forms, and that words which begin alike share a group.
