@@ -1,7 +1,7 @@
 // Times a lesson service: it builds one vocabulary, marks many answers, and looks for the words
 // near each answer that is a different word. The words are made up, or come from a file.
 
-import forgiving { Verdict, Vocabulary }
+import forgiving { Case, Verdict, Vocabulary }
 import io
 import random
 import ./language
@@ -11,7 +11,12 @@ import ./language
 const batch_size = 200_000
 
 fn main() -> u8 {
-  [source, answers] = Env.args() else return usage()
+  (source, answers, case) = match Env.args() {
+    [source, answers] => (source, answers, Case.ignored)
+    [source, answers, "significant"] => (source, answers, Case.significant)
+    else => return usage()
+  }
+
   answer_count = answers.to_int() else return usage()
   var rng = random.new(1)
   text = if source.to_int() is some(number) and Size.of(number) is some(count) {
@@ -24,7 +29,7 @@ fn main() -> u8 {
   if words.is_empty() { return usage() }
 
   start = Clock.monotonic()
-  vocabulary = Vocabulary.new(words)
+  vocabulary = Vocabulary.new(words, case)
   building = Clock.monotonic() - start
 
   var marking = 0s, verdict_counts = [0; 4], match_count = 0, digest = u64(0)
@@ -59,5 +64,5 @@ fn main() -> u8 {
 }
 
 fn usage() -> u8 {
-  io.report(2, "usage: lessons (WORD_COUNT | WORD_FILE) ANSWER_COUNT")
+  io.report(2, "usage: lessons (WORD_COUNT | WORD_FILE) ANSWER_COUNT [significant]")
 }

@@ -1,6 +1,6 @@
 // Times the package. The argument is a number of words to make up, or a file with one on each line.
 
-import forgiving { Vocabulary }
+import forgiving { Case, Vocabulary }
 import io
 import random
 import ./sample
@@ -10,7 +10,12 @@ const exercise_count = 200_000
 data Exercise { expected: Text, answer: Text }
 
 fn main() -> u8 {
-  [source] = Env.args() else return io.report(2, "usage: bench WORD_COUNT | WORD_FILE")
+  (source, case) = match Env.args() {
+    [source] => (source, Case.ignored)
+    [source, "significant"] => (source, Case.significant)
+    else => return io.report(2, "usage: bench (WORD_COUNT | WORD_FILE) [significant]")
+  }
+
   var rng = random.new(1)
   text = if source.to_int() is some(number) and Size.of(number) is some(count) {
     sample.words(edit rng, count).join("\n")
@@ -22,7 +27,7 @@ fn main() -> u8 {
   if words.is_empty() { return io.report(2, "bench: there are no words") }
 
   start = Clock.monotonic()
-  vocabulary = Vocabulary.new(words)
+  vocabulary = Vocabulary.new(words, case)
   Console.print("{vocabulary.word_count()} words, built in {(Clock.monotonic() - start).ms()} ms")
   Console.print("table: {vocabulary.table_bytes().with_commas()} bytes")
 
