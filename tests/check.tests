@@ -1,4 +1,4 @@
-import forgiving { Tolerance, Verdict, Vocabulary }
+import forgiving { Match, Tolerance, Verdict, Vocabulary }
 import random
 import ./plain
 
@@ -60,6 +60,45 @@ test "case can tell two words apart" {
   german = Vocabulary.new(["Essen", "essen", "Haus"], :significant)
   expect german.check("Essen", "essen") == :different_word
   expect german.check("Haus", "haus") == :typo
+}
+
+fn german_words() -> List<Str> {
+  "Haus Maus mein dein wurde würde schon schön Bude müde Essen essen".words().list()
+}
+
+fn in_german(expected: Str, answer: Str) -> Verdict {
+  Vocabulary.new(german_words(), :significant).check(expected, answer)
+}
+
+test in_german {
+  "Dein", "Dein"   => :correct
+  "müde", "mude"   => :accent_slip
+  "Haus", "haus"   => :typo
+  "Haus", "Haos"   => :typo
+  "Haus", "xaus"   => :typo
+  "mein", "Mein"   => :typo
+  "würde", "Würde" => :typo
+  "müde", "Mude"   => :typo
+  "Essen", "EsSen" => :typo
+  "Essen", "essen" => :different_word
+  "Haus", "maus"   => :different_word
+  "mein", "Dein"   => :different_word
+  "würde", "Wurde" => :different_word
+  "Schön", "Schon" => :different_word
+  "Bude", "Mude"   => :different_word  // This has the letters of "müde".
+}
+
+test "a word with the wrong capital is only another word if the vocabulary has it" {
+  german = Vocabulary.new(german_words().filter(word => word != "Maus"), :significant)
+  expect german.check("Haus", "maus") == :typo
+}
+
+test "capitals still count in has, near and word_count" {
+  german = Vocabulary.new(german_words(), :significant)
+  expect not german.has("maus")
+  expect german.near("maus", 1)
+    == [Match { word: "Haus", edits: 1 }, Match { word: "Maus", edits: 1 }]
+  expect german.word_count() == 12
 }
 
 test "an invisible character between two accents doesn't make another word" {
