@@ -77,6 +77,18 @@ spec fn Vocabulary.has_word_within(self, typed: [Char], limit: Int) -> Bool {
   any text in @given.texts { @is_within(text, typed, limit) }
 }
 
+// Capitals aside, the answer spells a word and not the expected one, or has a word's letters and
+// not the expected one's.
+spec fn Vocabulary.is_another_word(self, expected: Str, answer: Str) -> Bool {
+  typed = spell(answer, :ignored)
+  wanted = spell(expected, :ignored)
+  not typed.letters.is_empty() and any text in @given.texts {
+    word = spell(text, :ignored)
+    (word == typed and typed != wanted)
+      or (word.letters == typed.letters and typed.letters != wanted.letters)
+  }
+}
+
 // Blank words are left out, and so is a word that repeats an earlier one.
 pub fn Vocabulary.new(texts: [Str], case: Case = :ignored) -> Vocabulary fails TooLarge {
   claim if succeeds { result.given.texts == texts and result.case == case }
@@ -126,6 +138,15 @@ pub fn Vocabulary.check(
   claim if @has(answer) { result is :correct | :different_word }
   claim if typed.letters.is_empty() { result is :correct | :different_word }
 
+  // That holds whatever capitals the word is typed with, and whether or not they count.
+  claim every text in @given.texts {
+    if spell(answer, :ignored) == spell(text, :ignored) and result is :accent_slip | :typo {
+      spell(text, :ignored) == spell(expected, :ignored) or spell(text, :ignored).letters.is_empty()
+    }
+  }
+
+  claim if @is_another_word(expected, answer) { result is :correct | :different_word }
+
   // An accent slip has the expected word's letters, and a typo is within the allowed edits.
   claim if result is :accent_slip { typed.letters == wanted.letters }
   claim if result is :typo { edits >= 1 and tolerance.allows(edits, wanted.letters.size) }
@@ -138,7 +159,9 @@ pub fn Vocabulary.check(
   // A slip within the allowed edits is forgiven, unless it's another word or is closer to one.
   claim if typed != wanted and tolerance.allows(edits, wanted.letters.size) {
     (result is :accent_slip | :typo)
-      == not (@is_word(typed) or @has_word_within(typed.letters, edits - 1))
+      == not (@is_word(typed)
+        or @has_word_within(typed.letters, edits - 1)
+        or (@case is :significant and @is_another_word(expected, answer)))
   }
 
   claim never panics

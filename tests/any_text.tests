@@ -3,6 +3,7 @@
 
 import forgiving { Case, Tolerance, Verdict, Vocabulary }
 import random { Rng }
+import unicode
 import /bench/language
 import /core/letters { Spelling, spell }
 import ./plain
@@ -22,8 +23,9 @@ fn plain_edits(a: Spelling, b: Spelling) -> Int {
   min(plain.distance(a.letters, b.letters), 3)
 }
 
-fn plain_verdict(words: [Listed], expected: Spelling, typed: Spelling) -> Verdict {
+fn plain_verdict(words: [Listed], expected: Spelling, typed: Spelling, is_other: Bool) -> Verdict {
   if typed == expected { return :correct }
+  if is_other { return :different_word }
   edits = plain_edits(typed, expected)
   if edits > (expected.letters.size - 1).clamp(0, 2) { return :different_word }
   if words.any(word => word.spelling == typed or plain_edits(word.spelling, typed) < edits) {
@@ -33,17 +35,32 @@ fn plain_verdict(words: [Listed], expected: Spelling, typed: Spelling) -> Verdic
   if edits == 0 { :accent_slip } else { :typo }
 }
 
+// Its arguments are all read with case ignored.
+fn is_another_word(words: [Listed], expected: Spelling, typed: Spelling) -> Bool {
+  (words.any(word => word.spelling == typed) and typed != expected)
+    or (words.any(word => word.spelling.letters == typed.letters)
+      and typed.letters != expected.letters)
+}
+
 const lenient = Tolerance { one_edit_from: 2, two_edits_from: 3 }
 
 fn expect_plain_answers(texts: [Text], case: Case, exercises: [language.Exercise]) {
   vocabulary = Vocabulary.new(texts.map(text => text[..]), case)
   words = plain_list(texts, case)
+  caseless = plain_list(texts, :ignored)
   expect vocabulary.word_count() == words.size
   for exercise in exercises {
     typed = spell(exercise.answer, case)
     expect vocabulary.has(exercise.answer) == words.any(word => word.spelling == typed)
+    is_other = case is :significant
+      and is_another_word(
+        caseless,
+        spell(exercise.expected, :ignored),
+        spell(exercise.answer, :ignored),
+      )
+
     expect vocabulary.check(exercise.expected, exercise.answer, lenient)
-      == plain_verdict(words, spell(exercise.expected, case), typed)
+      == plain_verdict(words, spell(exercise.expected, case), typed, is_other)
 
     scanned = words
       .map(word => (word.text[..], plain_edits(word.spelling, typed)))
@@ -95,6 +112,35 @@ test "variants of a word get the plain answers, in any script and at any length"
     if rng.chance(0.7) { :ignored } else { :significant },
     exercises,
   )
+}
+
+// These letters' capitals are odd, or take the slow path.
+const cased_keys: List<Text> = [
+  "a", "e", "é", "s", "ß", "ø", "œ", "ı", "i", "ё", "σ", "ς", "ա", " ",
+]
+
+fn with_some_capitals(edit rng: Rng, word: [Str]) -> Text {
+  var text = ""
+  for key in word {
+    text.add(if rng.below(word.size) == 0 { unicode.upper(key) } else { key })
+  }
+
+  text
+}
+
+test "variants of a word get the plain answers, whatever their capitals" (seed: u32) {
+  var rng = random.new(seed)
+  keys = rng.sample(cased_keys.map(key => key[..]), 3)
+  size = if rng.chance(0.9) { rng.below(20) } else { rng.between(58, 66) }
+  word = List.filled_by(size, _ => keys[rng.below(keys.size)])
+  variants = List.filled_by(8, at => mistyped(edit rng, word, keys, at % 2))
+  texts = variants[3..].map(variant => with_some_capitals(edit rng, variant))
+  exercises = variants.map(variant => language.Exercise {
+    expected: with_some_capitals(edit rng, word),
+    answer: with_some_capitals(edit rng, variant),
+  })
+
+  expect_plain_answers(texts, :significant, exercises)
 }
 
 test "a lesson in a made-up language gets the plain answers" {

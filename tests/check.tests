@@ -1,5 +1,6 @@
-import forgiving { Match, Tolerance, Verdict, Vocabulary }
+import forgiving { Case, Match, Tolerance, Verdict, Vocabulary }
 import random
+import unicode
 import ./plain
 
 fn in_french(expected: Str, answer: Str) -> Verdict {
@@ -133,12 +134,11 @@ test "no word of a crowded vocabulary is excused as another" {
   }
 }
 
-test "check agrees with the plain version" (seed: u32) {
+fn expect_plain_verdicts(seed: u32, texts: [Text], case: Case) {
   var rng = random.new(seed)
-  texts = plain.all_words("aábc", 4)
   count = rng.between(1, 20)
   words = rng.sample(texts[1..].map(text => text[..]), count)
-  vocabulary = Vocabulary.new(words)
+  vocabulary = Vocabulary.new(words, case)
   for expected in [words[0], texts[rng.below(texts.size)][..]] {
     allowed = (expected.char_count() - 1).clamp(0, 2)
     for answer in texts {
@@ -146,4 +146,39 @@ test "check agrees with the plain version" (seed: u32) {
       expect verdict.name == plain.verdict(words, expected, answer, allowed)
     }
   }
+}
+
+test "check agrees with the plain version" (seed: u32) {
+  expect_plain_verdicts(seed, plain.all_words("aábc", 4), :ignored)
+}
+
+test "check agrees with the plain version when capitals count" (seed: u32) {
+  expect_plain_verdicts(seed, plain.all_words("aáAÁbB", 3), :significant)
+}
+
+test "no word is excused as another, whatever capitals it's listed or typed with" {
+  // Each pair is two words, and the last two pairs take the slow paths.
+  (right, other) = each(
+    ("haus", "maus"),
+    ("schön", "schon"),
+    ("søn", "son"),
+    ("мышь", "тишь"),
+    ("οδός", "οδούς"),
+    ("տուն", "շուն"),
+    ("ich sehe dort das haus", "ich sehe dort das maus"),
+  )
+
+  listed = each(capitalizations(other))
+  vocabulary = Vocabulary.new([listed], each(Case.all))
+  for expected in capitalizations(right) {
+    for answer in capitalizations(other) {
+      expect vocabulary.check(expected, answer, lenient) == :different_word
+    }
+  }
+}
+
+fn capitalizations(word: Str) -> List<Text> {
+  first = word.first_chars(1)
+  rest = word[first.size..]
+  [word, unicode.upper(first) + rest, "{first}{unicode.upper(rest)}", unicode.upper(word)]
 }

@@ -59,10 +59,12 @@ pub fn chars(word: [Letter]) -> List<Char> { word.map(letter => letter.char) }
 
 pub fn text(word: [Letter]) -> Text { word.map(letter => "{letter.char}").join("") }
 
-// The model's only accented letter is á.
-pub fn edits(a: Str, b: Str) -> Int {
-  distance(a.replace("á", "a").char_list(), b.replace("á", "a").char_list())
-}
+// The model's only accented letters are á and Á.
+fn bare(word: Str) -> Text { word.replace("á", "a").replace("Á", "A") }
+
+fn lower(word: Str) -> Text { word.lower_ascii().replace("Á", "á") }
+
+pub fn edits(a: Str, b: Str) -> Int { distance(bare(a).char_list(), bare(b).char_list()) }
 
 // Measures every word, with no index.
 pub fn near(words: [Str], typed: Str, limit: Int) -> List<(Text, Int)> {
@@ -75,11 +77,20 @@ pub fn near(words: [Str], typed: Str, limit: Int) -> List<(Text, Int)> {
   found.sorted_by(((_, count)) => count)
 }
 
-// Returns the name of the verdict.
+// Returns the name of the verdict, with case significant.
 pub fn verdict(words: [Str], expected: Str, answer: Str, allowed: Int) -> Str {
   if answer == expected { return "correct" }
   count = edits(expected, answer)
   if words.has(answer) or count > allowed { return "different_word" }
   if words.any(word => edits(word, answer) < count) { return "different_word" }
+  if is_another_word(words.map(word => lower(word)), lower(expected), lower(answer)) {
+    return "different_word"
+  }
+
   if count == 0 { "accent_slip" } else { "typo" }
+}
+
+fn is_another_word(words: [Text], expected: Text, answer: Text) -> Bool {
+  (words.has(answer) and answer != expected)
+    or (words.any(word => bare(word) == bare(answer)) and bare(answer) != bare(expected))
 }
