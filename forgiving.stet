@@ -179,7 +179,7 @@ pub simd fn Vocabulary.has(self, typed: Str) -> Bool {
 
   reading = Reading.new(typed, @case)
   proof words_are_the_given_ones(self, reading, spell(typed, @case))
-  @has_spelling(reading, reading.key())
+  has_spelling(@words.list, @whole, @case, reading, reading.key())
 }
 
 // Returns every word within `limit` edits of `typed`, closest first, and then in vocabulary order.
@@ -235,11 +235,13 @@ simd fn Vocabulary.judge(self, expected: Str, answer: Str, tolerance: Tolerance)
   edits = typed.edits_to(wanted, tolerance.allowed_edits(wanted.size)) else return :different_word
   if edits == 0 {
     if typed == wanted { return :correct }
-    return if @has_spelling(typed, key) { :different_word } else { :accent_slip }
+    is_word = has_spelling(@words.list, @whole, @case, typed, key)
+    return if is_word { :different_word } else { :accent_slip }
   }
 
   // A real word is no edits from itself, so the first test rules it out too. If another word is
   // only as close as the expected one, the learner gets the benefit of the doubt.
-  has_closer_word = @has_letters(typed, key) or (edits == 2 and @has_neighbor(typed))
+  has_closer_word =
+    has_letters(@words.list, @whole, typed, key) or (edits == 2 and @has_neighbor(typed))
   if has_closer_word { :different_word } else { :typo }
 }

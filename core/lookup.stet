@@ -50,40 +50,49 @@ inline fn Vocabulary.groups(self, opening: Opening, limit: Edits) -> List<u32> {
   @forms.candidates(opening, limit, group => @words.prefetch(group))
 }
 
-inline fn Vocabulary.has_spelling(self, typed: Reading, key: Key) -> Bool {
+inline fn has_spelling(
+  list: WordList,
+  whole: WordTable,
+  case: Case,
+  typed: Reading,
+  key: Key,
+) -> Bool {
+  proved require are_filed_whole(list.words, whole)
+  proved require every word in list.words { is_word_for(word, case) }
   proved require key == typed.key()
-  claim result == any word in @words.list.words { word.reading == typed }
+  claim result == any word in list.words { word.reading == typed }
 
-  var search = @whole.spelled(key)
-  while @whole.next(edit search) is some(id) {
-    invariant @whole.is_searched_by(search)
-    invariant every at, word in @words.list.words {
-      if word.reading == typed { @whole.will_offer(search, at) }
+  var search = whole.spelled(key)
+  while whole.next(edit search) is some(id) {
+    invariant whole.is_searched_by(search)
+    invariant every at, word in list.words {
+      if word.reading == typed { whole.will_offer(search, at) }
     }
 
-    decreases @whole.work_left(search)
+    decreases whole.work_left(search)
 
-    if @words.has_letters(id, typed) and is_read_as(@words.list, id, @case, typed) { return true }
+    if list.has_letters(id, typed) and is_read_as(list, id, case, typed) { return true }
   }
 
   false
 }
 
-inline fn Vocabulary.has_letters(self, typed: Reading, key: Key) -> Bool {
+inline fn has_letters(list: WordList, whole: WordTable, typed: Reading, key: Key) -> Bool {
+  proved require are_filed_whole(list.words, whole)
   proved require key == typed.key()
-  claim result == any word in @words.list.words { word.reading.bare() == typed.bare() }
+  claim result == any word in list.words { word.reading.bare() == typed.bare() }
 
-  proof same_letters_are_filed_together(self, typed)
-  var search = @whole.lettered(key)
-  while @whole.next(edit search) is some(id) {
-    invariant @whole.is_searched_by(search)
-    invariant every at, word in @words.list.words {
-      if word.reading.bare() == typed.bare() { @whole.will_offer(search, at) }
+  proof same_letters_are_filed_together(list.words, whole, typed)
+  var search = whole.lettered(key)
+  while whole.next(edit search) is some(id) {
+    invariant whole.is_searched_by(search)
+    invariant every at, word in list.words {
+      if word.reading.bare() == typed.bare() { whole.will_offer(search, at) }
     }
 
-    decreases @whole.work_left(search)
+    decreases whole.work_left(search)
 
-    if @words.has_letters(id, typed) { return true }
+    if list.has_letters(id, typed) { return true }
   }
 
   false
@@ -93,7 +102,7 @@ inline fn Vocabulary.has_letters(self, typed: Reading, key: Key) -> Bool {
 simd fn Vocabulary.lettered(self, typed: Reading) -> List<u32> {
   claim @words.are_candidates(result, typed, 0)
 
-  proof same_letters_are_filed_together(self, typed)
+  proof same_letters_are_filed_together(@words.list.words, @whole, typed)
   proof close_words_are_the_given_ones(self, typed, 0)
   var ids = List<u32>(), search = @whole.lettered(typed.key())
   while @whole.next(edit search) is some(id) {

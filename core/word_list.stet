@@ -166,3 +166,16 @@ pub fn WordList.opening(self, id: Size) -> Opening {
     if record.is_spilled() { @letters_of_spilled(record) } else { [] },
   )
 }
+
+pub inline fn WordList.has_letters(self, id: u32, typed: Reading) -> Bool {
+  claim id < @words.size and result == (@bare(id) == typed.bare())
+
+  record = @records[id]
+  proof reading.heads_tell_letters(record.head, @bare(id), typed.head(), typed.bare())
+  if record.head != typed.head() { return false }
+  if record.is_spilled() {
+    @letters_of_spilled(record) == typed.letters()
+  } else {
+    typed.fits_head()
+  }
+}

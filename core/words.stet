@@ -241,16 +241,3 @@ inline fn Words.add_rest_of_group(self, group: u32, edit ids: List<u32>) {
 pub inline fn Words.prefetch(self, id: u32) { @list.records.prefetch(id) }
 
 pub fn Words.count(self) -> Size { @list.records.size }
-
-pub inline fn Words.has_letters(self, id: u32, typed: Reading) -> Bool {
-  claim id < @count() and result == (@list.bare(id) == typed.bare())
-
-  record = @list.records[id]
-  proof reading.heads_tell_letters(record.head, @list.bare(id), typed.head(), typed.bare())
-  if record.head != typed.head() { return false }
-  if record.is_spilled() {
-    @list.letters_of_spilled(record) == typed.letters()
-  } else {
-    typed.fits_head()
-  }
-}

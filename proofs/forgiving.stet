@@ -42,9 +42,10 @@ proof fn words_are_the_given_ones(vocabulary: Vocabulary, typed: Reading, spelli
   }
 }
 
-proof fn same_letters_are_filed_together(vocabulary: Vocabulary, typed: Reading) {
-  claim every id, word in vocabulary.words.list.words {
-    if word.reading.bare() == typed.bare() { vocabulary.whole.has_lettered(typed.key(), id) }
+proof fn same_letters_are_filed_together(kept: [Word], whole: WordTable, typed: Reading) {
+  require are_filed_whole(kept, whole)
+  claim every id, word in kept {
+    if word.reading.bare() == typed.bare() { whole.has_lettered(typed.key(), id) }
   } by {
     reading.same_letters_hash_alike(word.reading, typed)
   }
