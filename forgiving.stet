@@ -11,7 +11,7 @@ import ./core/word_list { Word, WordList }
 import ./core/word_table { Key, WordTable, max_words }
 import ./core/words { Words }
 
-part core/intake, core/lookup, proofs/forgiving
+part core/caseless, core/intake, core/lookup, proofs/forgiving
 
 // `:ignored` or `:significant`.
 pub type Case = letters.Case
@@ -54,11 +54,14 @@ pub type Vocabulary {
   words: Words,
   whole: WordTable,
   forms: FormTable,
+  caseless: Caseless?,
   given: ProofOnly<Given>,
 }
   claim are_the_words_of(@words.list.words, @given.texts, @case)
   claim are_filed_whole(@words.list.words, @whole)
   claim @forms.word_count() == @words.count() and every group in @words.groups { @forms.has(group) }
+  claim (@caseless is none) == (@case is :ignored)
+  claim if @caseless is some(caseless) { caseless.is_of(@given.texts) }
 
 // What `Vocabulary.new` was given. Only proofs keep it.
 data Given { texts: List<Text> }
@@ -103,7 +106,8 @@ pub fn Vocabulary.new(texts: [Str], case: Case = :ignored) -> Vocabulary fails T
   whole.renumber(words.sort(edit list))
   (grouped, groups) = words.group(list)
   forms = FormTable.new(groups, grouped.count())
-  Vocabulary { case, whole, forms, words: grouped, given: proof_only(Given { texts }) }
+  caseless = if case is :significant { Caseless.new(texts) } else { none }
+  Vocabulary { case, whole, forms, caseless, words: grouped, given: proof_only(Given { texts }) }
 }
 
 pub fn Vocabulary.word_count(self) -> Int {
@@ -116,7 +120,7 @@ pub fn Vocabulary.word_count(self) -> Int {
 pub fn Vocabulary.table_bytes(self) -> Int {
   claim never panics
 
-  @forms.byte_count() + @whole.byte_count()
+  @forms.byte_count() + @whole.byte_count() + (@caseless?.whole.byte_count() else 0)
 }
 
 // Marks `answer` against `expected`, which needn't be in the vocabulary.
@@ -167,7 +171,9 @@ pub fn Vocabulary.check(
   claim never panics
   claim terminates
 
-  if answer == expected { :correct } else { @judge(expected, answer, tolerance) }
+  if answer == expected { return :correct }
+  caseless = @caseless else return @judge(expected, answer, tolerance)
+  @judge_both_ways(caseless, expected, answer, tolerance)
 }
 
 // Returns true if `typed` spells one of the words, accents included.
@@ -178,7 +184,13 @@ pub simd fn Vocabulary.has(self, typed: Str) -> Bool {
   claim terminates
 
   reading = Reading.new(typed, @case)
-  proof words_are_the_given_ones(self, reading, spell(typed, @case))
+  proof words_are_the_given_ones(
+    @words.list.words,
+    @given.texts,
+    @case,
+    reading,
+    spell(typed, @case),
+  )
   has_spelling(@words.list, @whole, @case, reading, reading.key())
 }
 
@@ -229,7 +241,7 @@ simd fn Vocabulary.judge(self, expected: Str, answer: Str, tolerance: Tolerance)
 
   wanted = Reading.new(expected, @case)
   proof equal_as_spellings(typed, answered, wanted, right)
-  proof words_are_the_given_ones(self, typed, answered)
+  proof words_are_the_given_ones(@words.list.words, @given.texts, @case, typed, answered)
   proof only_equals_need_no_edits(answered.letters, right.letters)
   proof close_words_are_the_given_ones(self, typed, needed - 1)
   edits = typed.edits_to(wanted, tolerance.allowed_edits(wanted.size)) else return :different_word

@@ -30,15 +30,26 @@ spec fn has_gathered(texts: [Str], count: Int, case: Case, kept: [Word], seen: W
     and seen.has_room(kept.size, min(texts.size, max_words))
 }
 
-proof fn words_are_the_given_ones(vocabulary: Vocabulary, typed: Reading, spelling: Spelling) {
-  require typed.is_of(spelling)
-  claim vocabulary.is_word(spelling)
-    == any word in vocabulary.words.list.words { word.reading == typed }
+proof fn words_are_the_given_ones(
+  kept: [Word],
+  texts: [Text],
+  case: Case,
+  typed: Reading,
+  spelling: Spelling,
+) {
+  spec letters = spelling.letters
 
-  prove every word in vocabulary.words.list.words {
-    (word.reading == typed) == (spell(word.text, vocabulary.case) == spelling)
+  require are_the_words_of(kept, texts, case) and typed.is_of(spelling)
+
+  claim (any word in kept { word.reading == typed })
+    == (not letters.is_empty() and any text in texts { spell(text, case) == spelling })
+  claim (any word in kept { word.reading.bare() == typed.bare() })
+    == (not letters.is_empty() and any text in texts { spell(text, case).letters == letters })
+
+  prove every word in kept {
+    (word.reading == typed) == (spell(word.text, case) == spelling)
   } by {
-    equal_as_spellings(word.reading, spell(word.text, vocabulary.case), typed, spelling)
+    equal_as_spellings(word.reading, spell(word.text, case), typed, spelling)
   }
 }
 
