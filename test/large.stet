@@ -2,6 +2,7 @@
 
 import forgiving { Match, Vocabulary }
 import random { Rng }
+import unicode
 import /bench/language
 import /bench/sample
 import /core/distance { edits_between }
@@ -14,6 +15,7 @@ fn main() {
   // This many words are filed in several rounds and parts, and overflow many buckets.
   words = language.word_list(edit rng, 100_000)
   compare_with_full_scan(edit rng, words.join("\n").lines())
+  mark_with_wrong_capitals(words)
 
   // These make crowds, and some are too long for a record.
   openings = ["je veux ", "je vais ", "je voudrais "]
@@ -37,6 +39,34 @@ fn compare_with_full_scan(edit rng: Rng, words: [Str]) {
     scanned.sort_by_int(found => found.edits)
     if vocabulary.near(answer) != scanned { panic("near doesn't agree with a full scan") }
   }
+}
+
+// Every other word is listed with a capital, and each is typed the other way.
+fn mark_with_wrong_capitals(words: [Text]) {
+  listed = List.filled_by(words.size, at => with_capital(words[at], at % 2 == 0))
+  vocabulary = Vocabulary.new(listed.join("\n").lines(), :significant)
+  var seen = Map<List<Char>, Int>()
+  for word in words { seen.increment(spell(word, :ignored).letters) }
+
+  for at in 1..words.size {
+    typed = with_capital(words[at], at % 2 != 0)
+
+    // The word before is usually of the same family, and so only an edit or two away.
+    if vocabulary.check(with_capital(words[at - 1], at % 2 != 0), typed) is not :different_word {
+      panic("a real word with the wrong capital was excused")
+    }
+
+    letters = spell(typed, :ignored).letters
+    is_forgivable = letters.size >= 3 and seen.get(letters) == 1
+    if is_forgivable and vocabulary.check(listed[at], typed) is not :typo {
+      panic("the right word with the wrong capital wasn't forgiven")
+    }
+  }
+}
+
+fn with_capital(word: Str, is_capital: Bool) -> Text {
+  first = word.first_chars(Int(is_capital))
+  unicode.upper(first) + word[first.size..]
 }
 
 fn find_mistyped_words() {

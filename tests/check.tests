@@ -102,6 +102,11 @@ test "capitals still count in has, near and word_count" {
   expect german.word_count() == 12
 }
 
+test "only a vocabulary where capitals count has a table for them" {
+  words: [Str] = ["haus", "maus"]
+  expect Vocabulary.new(words).table_bytes() < Vocabulary.new(words, :significant).table_bytes()
+}
+
 test "an invisible character between two accents doesn't make another word" {
   vietnamese = Vocabulary.new(["việt", "viết"])
   typed = "viê\u{200b}\u{323}t"
