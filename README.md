@@ -27,6 +27,8 @@ The first row that fits decides.
 |-|-|
 | Is the expected word | `:correct` |
 | Is another word in the vocabulary | `:different_word` |
+| Capitals aside, spells a word in the vocabulary and not the expected one | `:different_word` |
+| Capitals and accents aside, has the letters of a word in the vocabulary and not the expected one's | `:different_word` |
 | Differs from the expected word only in accents | `:accent_slip` |
 | Is within the allowed edits, and no other word is strictly closer | `:typo` |
 | Is anything else | `:different_word` |
@@ -36,7 +38,7 @@ An edit adds, drops or replaces a letter, or swaps two neighbors, and no letter 
 ## Calls
 | Call | What it does |
 |-|-|
-| `Vocabulary.new(words, case = :ignored)` | Builds the index, on several cores if it's large. With `:significant`, "Essen" and "essen" are different words. It fails with `TooLarge` at 2^30 words or 2^32 shortened forms. |
+| `Vocabulary.new(words, case = :ignored)` | Builds the index, on several cores if it's large. With `:significant`, "Essen" and "essen" are different words, and "haus" for "Haus" is a typo, but "maus" for "Haus" is a different word if "Maus" is listed. It fails with `TooLarge` at 2^30 words or 2^32 shortened forms. |
 | `check(expected, answer, tolerance)` | Returns the verdict. `expected` needn't be in the vocabulary. The default is `Tolerance { one_edit_from: 3, two_edits_from: 8, max_edits: 2 }`. The first two count the expected word's letters, and have to be at least 2 and 3. A word shorter than `one_edit_from` is allowed no edits, whatever `two_edits_from` is. |
 | `near(typed, limit = 2)` | Returns every word within 0, 1 or 2 edits, closest first. |
 | `has(typed)` | Says whether that is one of the words, accents included. |
@@ -48,6 +50,7 @@ Words that are within two edits have a form in common, once each loses up to two
 | File in core/ | Its job |
 |-|-|
 | intake, lookup | Leave out blank and repeated words, and look for a typed one in the two tables. |
+| caseless | With case significant, keeps the words again as they're read with case ignored, and looks there before an answer is excused. |
 | letters, reading | Read text as letters and accents, and then as a byte for each. |
 | forms | Hashes the first six letters of each form. Words with the same first eight letters are a group, and share at most 28 hashes. |
 | form_table, form_filing, form_search | File each group under its hashes, in buckets of one cache line. |
@@ -60,6 +63,8 @@ These times are from a shared Xeon server with four cores, and vary by a quarter
 
 bench/lessons.stet is a lesson service. It builds a vocabulary, marks answers of which 60% are right, and calls `near` on each that is a different word. Run `stet build bench/lessons.stet -o tmp/lessons`, and then `tmp/lessons 500000 5000000`. Building takes 0.12 s, or 0.25 s on one core, and the 5,000,000 answers take 2.3 s on one. The vocabulary takes about 55 MB, and 25 MB more while it's built.
 
+With case significant, those words take about 20 MB more, or 40 bytes each. That is a second copy of them, and a table of 3 MB that `table_bytes` counts. Building takes about half as long again, and the answers about a tenth longer. `check` with one slip takes about 0.07 µs more. To time that, give either benchmark `significant` as its last argument.
+
 bench/main.stet times single calls, on a number of made-up words or a file of them:
 
 | Vocabulary | Build | Tables | `check` with one slip | With two | `near` within 2 |
@@ -71,7 +76,7 @@ bench/main.stet times single calls, on a number of made-up words or a file of th
 
 The last row is the slow case. Phrases that share their first 16 letters are compared one by one. Scripts other than Latin, Cyrillic and Greek take a slower path too, as the third row does.
 
-Building is slow if thousands of words differ only in their accents, since its time grows with the square of their number: 1,000 take 4 ms, and 64,000 take 22 s.
+Building is slow if thousands of words differ only in their accents, capitals aside, since its time grows with the square of their number: 1,000 take 4 ms, and 64,000 take 22 s.
 
 ## What's proved
 These are claims on the calls in forgiving.stet, and hold for every word list, answer and tolerance. A *word* is a text that was given to `Vocabulary.new` and isn't blank. The numbers are the rules in NOTES.md.
@@ -79,13 +84,14 @@ These are claims on the calls in forgiving.stet, and hold for every word list, a
 - `has` knows each word, and nothing else.
 - `check` says `:correct` exactly when the answer is spelled as the expected word is (4).
 - It never excuses another word (2) or a blank (6).
+- Nor does it excuse an answer that, capitals aside, spells a word and not the expected one, or has a word's letters and not the expected one's (2).
 - An accent slip has the expected word's letters. A typo is at least one edit away, and within the allowed edits.
 - No typo is forgiven in a word shorter than `one_edit_from`, no two edits in one shorter than `two_edits_from`, and never more than `max_edits`.
-- A slip within the allowed edits is forgiven exactly when it's neither a word nor strictly closer to one (5).
+- A slip within the allowed edits is forgiven exactly when it isn't a word, isn't strictly closer to one, and isn't ruled out by that rule on capitals (5).
 - No call on a vocabulary panics, and `new`, `check`, `has` and `near` always end. `new` accepts any list of up to 2^26 texts.
 
 Where the proofs stop:
-- They take a text's letters and accents to be what `spell` in core/letters.stet says, and that is only tested. Edits are the textbook `distance` in core/distance.stet.
+- They take a text's letters and accents to be what `spell` in core/letters.stet says, and that is only tested. "Capitals aside" is what it says with case ignored. Edits are the textbook `distance` in core/distance.stet.
 - `new` has one possible panic, which is checked at run time: that a position in the overflow fits 32 bits. It would take billions of forms to get near that.
 - They assume that Stet's libraries do what they say, and that memory doesn't run out. They say nothing about speed.
 
