@@ -1,12 +1,18 @@
 # Notes
 
+## Open questions
+- Should a sign count as part of its number? A hyphen and % are Unicode punctuation, so in a sentence "5" for "-5" and "50" for "50%" are punctuation slips, as the ticket's words have it. A minus sign (−) and a currency sign aren't punctuation, and do count.
+
 ## Rules that must always hold
 1. Every vocabulary word within the allowed edit distance is found, and no other.
-2. An answer that spells another real word is never excused, as a typo or as an accent slip, whatever capitals it's typed with.
+2. An answer that spells another real word is never excused, as a typo or as an accent slip, whatever capitals it's typed with. In a sentence this holds of each single word, and a first word that only lacks the capital of its place isn't another word.
 3. An accented letter counts as one letter, however many bytes or code points it takes.
 4. The right answer is always marked correct, and nothing else is.
-5. A slip within the allowed distance is forgiven, unless it is closer to another word or the rule on capitals makes it one.
+5. A slip within the allowed distance is forgiven, unless it is closer to another word or the rule on capitals makes it one. In a sentence, a typo in a word that has a digit isn't forgiven either.
 6. A blank answer is never forgiven.
+7. Every word of both sentences is in exactly one mark, in order.
+8. A sentence is forgiven only if each of its words is right or forgiven in its place. Another real word, a missing word or an extra word is never excused.
+9. The right sentence is always marked correct, and nothing else is. A blank is never forgiven.
 
 ## Other rules
 - A missing accent that makes another word is a different word, as "ou" for "où" is if the vocabulary has "ou".
@@ -25,3 +31,10 @@
 - When case is significant, a wrong capital is one edit, or two for œ and ß.
 - The rule on capitals: when case is significant, a slip is a different word if, read with case ignored, it spells a vocabulary word and not the expected one, or has a vocabulary word's letters and not the expected one's. So "maus" for "Haus" is a different word if the vocabulary has "Maus", while "haus" is a typo.
 - Blank and repeated vocabulary words are left out, and `near` returns the first way that a word was written.
+
+## Other rules for sentences
+- The letter ʼ (U+02BC) divides words, since it's read as an apostrophe. Symbols such as +, € and emoji aren't punctuation, so they're words or parts of words.
+- A digit is a decimal digit of any script, so ² and ½ aren't digits.
+- Invisible characters that touch a word are part of it as it's written, and count for where it starts. They don't part a punctuation mark from its two digits.
+- The rule on digits comes after the rule on the first word, so with case significant "a4" for an opening "A4" is a different word.
+- A small first letter has to keep the capital's accent. So an opening "Ça" typed as "ca", or "İyi" as "iyi", gets the verdict that it gets alone.
