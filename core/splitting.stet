@@ -1,0 +1,48 @@
+// Divides a sentence into its words.
+
+import unicode
+
+// A word as it's written, and the byte where it starts in its sentence.
+pub data Written { text: Str, start: Size }
+
+// Whitespace and punctuation divide words, apart from one punctuation mark between two digits.
+// Invisible characters divide nothing, and alone aren't a word.
+pub fn words_of(sentence: Str) -> List<Written> {
+  var words = List<Written>(), start: Size = 0, is_in_word = false, is_after_digit = false
+  for (at, c) in unicode.char_indices(sentence) {
+    if unicode.is_default_ignorable(c) { continue }
+    next = at + c.utf8_size()
+    divides = c.is_space()
+      or (is_punctuation(c) and not (is_after_digit and starts_with_digit(sentence[next..])))
+    if divides {
+      if is_in_word { words.push(Written { text: sentence[start..at], start }) }
+      start = next
+    }
+
+    is_in_word = not divides
+    is_after_digit = unicode.is_digit(c)
+  }
+
+  if is_in_word { words.push(Written { text: sentence[start..], start }) }
+  words
+}
+
+fn is_punctuation(c: Char) -> Bool {
+  // Unicode classes this apostrophe as a letter, but `spell` reads it as a straight one.
+  if c == 'ʼ' { return true }
+  match unicode.category(c) {
+    :connector_punctuation | :dash_punctuation | :other_punctuation => true
+    :open_punctuation | :close_punctuation | :initial_punctuation | :final_punctuation => true
+    else => false
+  }
+}
+
+fn starts_with_digit(text: Str) -> Bool { first_visible(text) is some(c) and unicode.is_digit(c) }
+
+fn first_visible(text: Str) -> Char? {
+  for c in text.chars {
+    if not unicode.is_default_ignorable(c) { return c }
+  }
+
+  none
+}
