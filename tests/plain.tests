@@ -94,3 +94,35 @@ fn is_another_word(words: [Text], expected: Text, answer: Text) -> Bool {
   (words.has(answer) and answer != expected)
     or (words.any(word => bare(word) == bare(answer)) and bare(answer) != bare(expected))
 }
+
+// Tries every way to line up two texts. A way has a letter for each mark: p for a pair, m for a
+// missing word and e for an extra one. `verdict_of` names the verdict for two words' positions.
+pub fn best_way(expected_count: Int, typed_count: Int, verdict_of: fn(Int, Int) -> Text) -> Text {
+  best = all_ways(expected_count, typed_count).min_by(way => {
+    var faults = 0, correct = 0, forgiven = 0, i = 0, j = 0
+    for mark in way.chars {
+      match if mark == 'p' { verdict_of(i, j) } else { "no pair" } {
+        "correct" => correct += 1
+        "accent_slip" | "typo" => forgiven += 1
+        else => faults += 1
+      }
+
+      i += Int(mark != 'e')
+      j += Int(mark != 'm')
+    }
+
+    (faults, -correct, -forgiven, way.replace("p", "1").replace("m", "2").replace("e", "3"))
+  })
+
+  best else panic("even two empty texts line up in one way")
+}
+
+fn all_ways(expected_count: Int, typed_count: Int) -> List<Text> {
+  if expected_count == 0 or typed_count == 0 {
+    return ["m".repeat(expected_count) + "e".repeat(typed_count)]
+  }
+
+  all_ways(expected_count, typed_count - 1).map(rest => "e{rest}")
+    + all_ways(expected_count - 1, typed_count).map(rest => "m{rest}")
+    + all_ways(expected_count - 1, typed_count - 1).map(rest => "p{rest}")
+}

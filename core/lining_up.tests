@@ -1,0 +1,30 @@
+import random
+import /tests/plain
+
+// `rows` has a row for each typed word.
+fn expect_best_way(expected_count: Size, rows: [List<Verdict>]) {
+  steps = line_up(expected_count, rows.size, at => rows[at])
+  expect steps.map(step => step.name.first_bytes(1)).join("")
+    == plain.best_way(expected_count, rows.size, (i, j) => rows[j][i].name)
+}
+
+test "every small table of verdicts is lined up in the best way" {
+  (expected_count, typed_count) = each((0, 0), (0, 2), (2, 0), (1, 3), (3, 1), (2, 3), (3, 2))
+  kinds = [Verdict.correct, :typo, :different_word]
+  for number in 0..3.pow(expected_count * typed_count) {
+    expect_best_way(expected_count, List.filled_by(typed_count, j => {
+      List.filled_by(expected_count, i => kinds[number / 3.pow(j * expected_count + i) % 3])
+    }))
+  }
+}
+
+test "a larger table is lined up in the best way" (seed: u32) {
+  var rng = random.new(seed)
+  expected_count = rng.between(2, 5)
+  share_wrong = rng.float()
+  expect_best_way(expected_count, List.filled_by(rng.between(2, 5), _ => {
+    List.filled_by(expected_count, _ => {
+      if rng.chance(share_wrong) { Verdict.different_word } else { Verdict.all[rng.below(3)] }
+    })
+  }))
+}
