@@ -6,12 +6,14 @@ import ./core/distance { distance, only_equals_need_no_edits }
 import ./core/form_table { FormTable }
 import ./core/forms { Opening }
 import ./core/letters { Spelling, spell }
+import ./core/lining_up { Step, line_up }
 import ./core/reading { Reading, equal_as_spellings }
+import ./core/splitting { words_of }
 import ./core/word_list { Word, WordList }
 import ./core/word_table { Key, WordTable, max_words }
 import ./core/words { Words }
 
-part core/caseless, core/intake, core/lookup, proofs/forgiving
+part core/caseless, core/intake, core/lookup, core/marking, proofs/forgiving
 
 // `:ignored` or `:significant`.
 pub type Case = letters.Case
@@ -47,6 +49,24 @@ fn Tolerance.allowed_edits(self, letter_count: Size) -> Edits {
 
 // `Match { word: Str, edits: Edits }`, where `word` is written as it was in the vocabulary.
 pub type Match = words.Match
+
+// `Written { text: Str, start: Size }`: a word as it's written, and the byte where it starts.
+pub type Written = splitting.Written
+
+pub type Mark =
+  | pair(Written, Written, Verdict)  // An expected word, and then the one that was typed for it.
+  | missing(Written)                 // An expected word that wasn't typed.
+  | extra(Written)                   // A typed word that wasn't expected.
+
+pub type SentenceVerdict =
+  | correct           // The expected sentence.
+  | punctuation_slip  // The words are right, and what's around them isn't.
+  | accent_slip       // A word has an accent slip, and the rest are no worse.
+  | typo              // A word has a typo, and the rest are no worse.
+  | wrong             // A word is different, missing or extra, or the answer has no words.
+
+// The marks keep the order of both texts.
+pub data Marking { verdict: SentenceVerdict, marks: List<Mark> }
 
 // The real words of a language, indexed for spelling. It never changes once it's built.
 pub type Vocabulary {
@@ -174,6 +194,21 @@ pub fn Vocabulary.check(
   if answer == expected { return :correct }
   caseless = @caseless else return @judge(expected, answer, tolerance)
   @judge_both_ways(caseless, expected, answer, tolerance)
+}
+
+// Marks `answer` against `expected` word by word. The tolerance applies to each word.
+pub fn Vocabulary.check_sentence(
+  self,
+  expected: Str,
+  answer: Str,
+  tolerance: Tolerance = Tolerance {},
+) -> Marking {
+  from expected, answer
+
+  typed = words_of(answer)
+  marks = @mark(words_of(expected), typed, tolerance)
+  if @check(expected, answer, tolerance) is :correct { return Marking { verdict: :correct, marks } }
+  Marking { verdict: if typed.is_empty() { :wrong } else { worst_of(marks) }, marks }
 }
 
 // Returns true if `typed` spells one of the words, accents included.

@@ -1,0 +1,92 @@
+import forgiving { Mark, Marking, SentenceVerdict, Tolerance, Vocabulary, Written }
+
+fn french() -> Vocabulary {
+  words = "le la l il a à en et chat noir eau boit mange mangé poisson poison élève né est litres"
+  Vocabulary.new(words.words().list())
+}
+
+// A correct pair is its typed word. The others are -missing, +extra and expected/typed:verdict.
+fn shown(marking: Marking) -> Text {
+  marks = marking.marks.map(mark => match mark {
+    :pair(_, typed, :correct) => "{typed.text}"
+    :pair(wanted, typed, verdict) => "{wanted.text}/{typed.text}:{verdict.name}"
+    :missing(wanted) => "-{wanted.text}"
+    :extra(typed) => "+{typed.text}"
+  })
+
+  "{marking.verdict.name} [{marks.join(" ")}]"
+}
+
+fn in_french(expected: Str, answer: Str) -> Text {
+  shown(french().check_sentence(expected, answer))
+}
+
+test "each word has its own allowance, and another word is never excused" {
+  expected = "Le chat mange le poisson."
+  expect in_french(expected, "le chat  mange le poisson.") == "correct [le chat mange le poisson]"
+  expect in_french(expected, "Le chat mange le poison.")
+    == "wrong [Le chat mange le poisson/poison:different_word]"
+  expect in_french(expected, "Le caht mnage le poissno.")
+    == "typo [Le chat/caht:typo mange/mnage:typo le poisson/poissno:typo]"
+}
+
+test "a typo outranks an accent slip, and that a punctuation slip" {
+  expected = "L'élève boit l'eau."
+  expect in_french(expected, "l’eleve boit l eau")
+    == "accent_slip [l élève/eleve:accent_slip boit l eau]"
+  expect in_french(expected, "L'élève boit l'eau !") == "punctuation_slip [L élève boit l eau]"
+  expect in_french(expected, "L'eleve biot l'eau.")
+    == "typo [L élève/eleve:accent_slip boit/biot:typo l eau]"
+}
+
+test in_french {
+  "Il a mangé", "Il à mange"     => "wrong [Il a/à:different_word mangé/mange:different_word]"
+  "Il a mangé", "Il mangé"       => "wrong [Il -a mangé]"
+  "Il a mangé", "Il il a mangé"  => "wrong [Il +il a mangé]"
+  "le chat noir", "le noir chat" => "wrong [le -chat noir +chat]"
+  "le chat noir", "le chien"     => "wrong [le chat/chien:different_word -noir]"
+  "le chat noir", "le nior"      => "wrong [le -chat noir/nior:typo]"
+  "le chat", ""                  => "wrong [-le -chat]"
+  "le chat", "?!"                => "wrong [-le -chat]"
+  "...", "..."                   => "correct []"
+  "...", ""                      => "wrong []"
+  "...", "?"                     => "wrong []"
+  "", "le"                       => "wrong [+le]"
+  "", " "                        => "correct []"
+  "l'eau", "lʼeau"               => "correct [l eau]"
+}
+
+test "a mark says where its words start" {
+  fish = french().check_sentence("Le chat mange le poisson.", "Le chat mange le poison.")
+  expect fish.marks[4] == :pair(
+    Written { text: "poisson", start: 17 },
+    Written { text: "poison", start: 17 },
+    :different_word,
+  )
+  expect french().check_sentence("L'élève boit l'eau.", "l’eleve boit l eau").marks[1]
+    == :pair(Written { text: "élève", start: 2 }, Written { text: "eleve", start: 4 }, :accent_slip)
+  expect french().check_sentence("Il a mangé", "Il il a mangé").marks[1]
+    == :extra(Written { text: "il", start: 3 })
+  expect french().check_sentence("Il a mangé", "Il mangé").marks[1]
+    == :missing(Written { text: "a", start: 3 })
+}
+
+test "with no edits allowed, accents and punctuation are still forgiven" {
+  strict = Tolerance { max_edits: 0 }
+  expect french().check_sentence("le chat", "le caht", strict).verdict == :wrong
+  expect french().check_sentence("l'élève", "l'eleve", strict).verdict == :accent_slip
+  expect french().check_sentence("le chat.", "le chat", strict).verdict == :punctuation_slip
+}
+
+test "check still takes a sentence as one long word" {
+  expect french().check("le poisson", "le poison") == :typo
+}
+
+test "only single words are judged" {
+  vocabulary = Vocabulary.new(["peut", "être", "peut-être"])
+  expect vocabulary.check_sentence("peut être", "peut-être").verdict == :punctuation_slip
+}
+
+test "a script without spaces is marked from one punctuation mark to the next" {
+  expect in_french("你好，我是学生。", "你好，我是学牲。") == "typo [你好 我是学生/我是学牲:typo]"
+}
