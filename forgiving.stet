@@ -2,6 +2,7 @@
 
 pub module
 
+import unicode
 import ./core/distance { distance, only_equals_need_no_edits }
 import ./core/form_table { FormTable }
 import ./core/forms { Opening }

@@ -6,14 +6,16 @@ fn Vocabulary.mark(self, wanted: [Written], typed: [Written], tolerance: Toleran
   from wanted, typed
 
   steps = line_up(wanted.size, typed.size, at => {
-    wanted.map(word => @check(word.text, typed[at].text, tolerance))
+    List.filled_by(wanted.size, place => {
+      @judge_pair(wanted[place].text, typed[at].text, place == 0, tolerance)
+    })
   })
 
   var marks = List<Mark>(), wanted_at: Size = 0, typed_at: Size = 0
   for step in steps {
     marks.push(match step {
       :pair => {
-        verdict = @check(wanted[wanted_at].text, typed[typed_at].text, tolerance)
+        verdict = @judge_pair(wanted[wanted_at].text, typed[typed_at].text, wanted_at == 0, tolerance)
         :pair(wanted[wanted_at], typed[typed_at], verdict)
       }
       :missing => :missing(wanted[wanted_at])
@@ -26,6 +28,40 @@ fn Vocabulary.mark(self, wanted: [Written], typed: [Written], tolerance: Toleran
 
   marks
 }
+
+// Gives `check`'s verdict, but for the first word's capital and a typo in a number.
+fn Vocabulary.judge_pair(
+  self,
+  expected: Str,
+  answer: Str,
+  is_first: Bool,
+  tolerance: Tolerance,
+) -> Verdict {
+  is_excused = is_first and tolerance.max_edits > 0 and @lacks_opening_capital(expected, answer)
+  verdict: Verdict = if is_excused { :typo } else { @check(expected, answer, tolerance) }
+  if verdict is :typo and has_digit(expected) { :different_word } else { verdict }
+}
+
+// A word that's listed with its capital has that wherever it stands, and doesn't owe it to its place.
+fn Vocabulary.lacks_opening_capital(self, expected: Str, answer: Str) -> Bool {
+  if @case is :ignored or spell(answer, :ignored) != spell(expected, :ignored) { return false }
+  typed = spell(answer, :significant)
+  typed != spell(expected, :significant)
+    and typed == spell(with_small_first_letter(expected), :significant)
+    and not @has(expected)
+}
+
+// The word is decomposed first, so that İ keeps its dot as `spell` has it.
+fn with_small_first_letter(word: Str) -> Text {
+  var chars = unicode.nfd(word).char_list()
+  if edit chars.first_where(c => not unicode.is_default_ignorable(c)) is some(first) {
+    first = unicode.lower_char(first)
+  }
+
+  Text.from_chars(chars)
+}
+
+fn has_digit(word: Str) -> Bool { word.chars.any(unicode.is_digit) }
 
 // The verdict for an answer that has words, and isn't the expected sentence.
 fn worst_of(marks: [Mark]) -> SentenceVerdict {

@@ -90,3 +90,49 @@ test "only single words are judged" {
 test "a script without spaces is marked from one punctuation mark to the next" {
   expect in_french("你好，我是学生。", "你好，我是学牲。") == "typo [你好 我是学生/我是学牲:typo]"
 }
+
+test "a typo in a word with a digit is a different word" {
+  expect in_french("né en 1984", "né en 1985") == "wrong [né en 1984/1985:different_word]"
+  expect in_french("3,5 litres", "35 litres") == "wrong [3,5/35:different_word litres]"
+  expect in_french("١٩٨٤", "١٩٨٥") == "wrong [١٩٨٤/١٩٨٥:different_word]"
+  expect in_french("le 2ème chat", "le 2eme chat") == "accent_slip [le 2ème/2eme:accent_slip chat]"
+  expect in_french("le chat", "le ch4t") == "typo [le chat/ch4t:typo]"
+}
+
+fn german() -> Vocabulary {
+  Vocabulary.new("es ist das gut Haus Maus Essen essen".words().list(), :significant)
+}
+
+fn in_german(expected: Str, answer: Str) -> Text {
+  shown(german().check_sentence(expected, answer))
+}
+
+test in_german {
+  "Es ist gut", "es ist gut"       => "typo [Es/es:typo ist gut]"
+  "Essen ist gut", "essen ist gut" => "wrong [Essen/essen:different_word ist gut]"
+  "Das Haus", "das haus"           => "typo [Das/das:typo Haus/haus:typo]"
+  "Das Haus", "Das maus"           => "wrong [Das Haus/maus:different_word]"
+  "Haus", "haus"                   => "typo [Haus/haus:typo]"
+  "„Es ist“", "es ist"             => "typo [Es/es:typo ist]"
+  "Es ist", "gut es ist"           => "wrong [+gut Es/es:typo ist]"
+  "Gut. Es ist", "Gut. es ist"     => "wrong [Gut Es/es:different_word ist]"
+  "es ist", "Es ist"               => "wrong [es/Es:different_word ist]"
+  "ES ist", "es ist"               => "wrong [ES/es:different_word ist]"
+  "A4 ist gut", "a4 ist gut"       => "wrong [A4/a4:different_word ist gut]"
+  "Ça", "ca"                       => "wrong [Ça/ca:different_word]"
+  "İş", "iş"                       => "wrong [İş/iş:different_word]"
+}
+
+test "the first word's small letter is a typo however it's written, unless no edits are allowed" {
+  (expected, answer) = each(
+    ("Es ist gut", "es ist gut"),
+    ("À", "a\u{300}"),
+    ("Œuf", "œuf"),
+    ("Я", "я"),
+    ("\u{feff}Es", "e\u{ad}s"),
+  )
+
+  expect german().check_sentence(expected, answer).verdict == :typo
+  expect german().check_sentence(expected, answer, Tolerance { one_edit_from: 9 }).verdict == :typo
+  expect german().check_sentence(expected, answer, Tolerance { max_edits: 0 }).verdict == :wrong
+}
