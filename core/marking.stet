@@ -15,7 +15,8 @@ fn Vocabulary.mark(self, wanted: [Written], typed: [Written], tolerance: Toleran
   for step in steps {
     marks.push(match step {
       :pair => {
-        verdict = @judge_pair(wanted[wanted_at].text, typed[typed_at].text, wanted_at == 0, tolerance)
+        verdict =
+          @judge_pair(wanted[wanted_at].text, typed[typed_at].text, wanted_at == 0, tolerance)
         :pair(wanted[wanted_at], typed[typed_at], verdict)
       }
       :missing => :missing(wanted[wanted_at])
@@ -42,7 +43,8 @@ fn Vocabulary.judge_pair(
   if verdict is :typo and has_digit(expected) { :different_word } else { verdict }
 }
 
-// A word that's listed with its capital has that wherever it stands, and doesn't owe it to its place.
+// A word that's listed with its capital has that wherever it stands, and doesn't owe it to its
+// place.
 fn Vocabulary.lacks_opening_capital(self, expected: Str, answer: Str) -> Bool {
   if @case is :ignored or spell(answer, :ignored) != spell(expected, :ignored) { return false }
   typed = spell(answer, :significant)

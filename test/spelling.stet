@@ -17,6 +17,8 @@ fn main() {
   }
 
   check_that_letters_differ()
+  check_that_equal_texts_divide_alike()
+  check_each_opening_capital()
 }
 
 fn chars_below(end: Int) -> List<Char> {
@@ -110,6 +112,32 @@ fn check_that_letters_differ() {
     parts = unicode.nfd("{c}")
     if seen.get_or_insert(spell("{c}", :significant), parts) != parts {
       panic("character {Int(c)} is spelled as another letter is")
+    }
+  }
+}
+
+// Otherwise a sentence could be correct and still have a fault in its marks.
+fn check_that_equal_texts_divide_alike() {
+  vocabulary = Vocabulary.new([])
+  for c in chars_below(0x11_0000) {
+    expected = "a{c}b 1{c}2"
+    spelled = Text.from_chars(spell(expected, :ignored).letters)
+    for answer in [unicode.nfd(expected), spelled] {
+      marking = vocabulary.check_sentence(expected, answer)
+      if marking.verdict is :correct and marking.marks.any(m => m is not :pair(_, _, :correct)) {
+        panic("character {Int(c)} divides words in only one of its forms")
+      }
+    }
+  }
+}
+
+// İ is left out, since its small letter, i, has lost its accent.
+fn check_each_opening_capital() {
+  vocabulary = Vocabulary.new([], :significant)
+  for c in chars_below(0x11_0000) {
+    small = unicode.lower_char(c)
+    if small != c and c != 'İ' and vocabulary.check_sentence("{c}", "{small}").verdict != :typo {
+      panic("the small letter isn't forgiven for character {Int(c)}")
     }
   }
 }

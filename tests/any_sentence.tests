@@ -1,0 +1,133 @@
+// Compares `check_sentence` with a plain version, which knows the words that each text was made
+// from, asks `check` about every pair of them, and tries every way to line them up.
+
+import forgiving { Case, Mark, Marking, SentenceVerdict, Tolerance, Verdict, Vocabulary, Written }
+import random { Rng }
+import unicode
+import ./plain
+
+data Sentence { text: Text, words: List<(Text, Size)> }
+
+data Lesson { vocabulary: Vocabulary, case: Case, tolerance: Tolerance }
+
+fn Lesson.pair_verdict(self, expected: Str, answer: Str, is_first: Bool) -> Verdict {
+  var verdict = @vocabulary.check(expected, answer, @tolerance)
+  first = expected.first_chars(1)
+  small = unicode.lower(first) + expected[first.size..]
+  if @case is :significant and is_first and not @vocabulary.has(expected) {
+    if answer == small and small != expected and @tolerance.max_edits != 0 { verdict = :typo }
+  }
+
+  if expected.has('1') and verdict is :typo { :different_word } else { verdict }
+}
+
+fn Lesson.marking(self, expected: Sentence, answer: Sentence) -> Marking {
+  wanted = expected.words.map(word => Written { text: word.0, start: word.1 })
+  typed = answer.words.map(word => Written { text: word.0, start: word.1 })
+  verdicts = List.filled_by(wanted.size, i => {
+    typed.map(word => @pair_verdict(wanted[i].text, word.text, i == 0))
+  })
+
+  var marks = List<Mark>(), found = List<Verdict>(), i = 0, j = 0
+  for step in plain.best_way(wanted.size, typed.size, (a, b) => verdicts[a][b].name).chars {
+    found.push(if step == 'p' { verdicts[i][j] } else { :different_word })
+    marks.push(match step {
+      'p' => :pair(wanted[i], typed[j], verdicts[i][j])
+      'm' => :missing(wanted[i])
+      else => :extra(typed[j])
+    })
+
+    i += Int(step != 'e')
+    j += Int(step != 'm')
+  }
+
+  verdict: SentenceVerdict = if @vocabulary.check(expected.text, answer.text) is :correct {
+    :correct
+  } else if found.has(:different_word) or typed.is_empty() {
+    :wrong
+  } else if found.has(:typo) {
+    :typo
+  } else if found.has(:accent_slip) {
+    :accent_slip
+  } else {
+    :punctuation_slip
+  }
+
+  Marking { verdict, marks }
+}
+
+// With so few letters, words are often close to each other. The last takes the slow path.
+const keys: List<Char> = "aaaáábbbAÁBœ1ա".char_list()
+const gaps: List<Text> = [" ", " ", " ", " ", "  ", ", ", "’ ", " \u{200b}\u{a0}", "--"]
+
+fn any_key(edit rng: Rng) -> Char { keys[rng.below(keys.size)] }
+
+fn with_slip(edit rng: Rng, word: Str) -> Text {
+  var chars = word.char_list()
+  at = rng.below(chars.size)
+  match rng.below(6) {
+    0 => chars[at] = any_key(edit rng)
+    1 if chars.size > 1 => _ = chars.remove(at)
+    2 => chars[0] = unicode.upper_char(chars[0])
+    3 => chars[0] = unicode.lower_char(chars[0])
+    4 => chars = word.replace("á", "a").char_list()
+    else => chars.insert(at, any_key(edit rng))
+  }
+
+  Text.from_chars(chars)
+}
+
+fn sentence_of(edit rng: Rng, words: [Text]) -> Sentence {
+  var sentence = Sentence { text: if rng.chance(0.1) { "¿" } else { "" }, words: [] }
+  for word in words {
+    sentence.words.push((word, sentence.text.size))
+    sentence.text.add(word + gaps[rng.below(gaps.size)])
+  }
+
+  sentence
+}
+
+test "sentences of words that are alike get the plain marking" (seed: u32, case: Case) {
+  var rng = random.new(seed)
+  stem = List.filled_by(rng.between(1, 4), _ => any_key(edit rng))
+  var pool: List<Text> = [Text.from_chars(stem)]
+  for _ in 0..9 { pool.push(with_slip(edit rng, pool[rng.below(pool.size)])) }
+  lesson = Lesson {
+    vocabulary: Vocabulary.new(rng.sample(pool.map(word => word[..]), 3), case),
+    case,
+    tolerance: Tolerance {
+      one_edit_from: rng.between(2, 3),
+      two_edits_from: rng.between(3, 4),
+      max_edits: min(rng.below(5), 2),
+    },
+  }
+
+  for _ in 0..5 {
+    wanted = List.filled_by(rng.below(4), _ => pool[rng.below(pool.size)])
+    var typed = List<Text>()
+    for word in wanted {
+      match rng.below(8) {
+        0 => {}
+        1 | 2 => typed.push(pool[rng.below(pool.size)])
+        3 | 4 => typed.push(with_slip(edit rng, word))
+        else => typed.push(word)
+      }
+    }
+
+    if rng.chance(0.3) {
+      typed.insert(rng.below(typed.size + 1), pool[rng.below(pool.size)])
+    }
+
+    expected = sentence_of(edit rng, wanted)
+    answer = sentence_of(edit rng, typed)
+    expect lesson.vocabulary.check_sentence(expected.text, answer.text, lesson.tolerance)
+      == lesson.marking(expected, answer)
+  }
+}
+
+test "the right sentence has only correct pairs, however it's encoded" (text: Text, case: Case) {
+  answer = " \u{200b}" + unicode.nfd(text).replace("'", "ʼ").replace(" ", "\u{a0}\t")
+  marking = Vocabulary.new([text], case).check_sentence(text, answer)
+  expect marking.verdict == :correct
+  expect marking.marks.all(mark => mark is :pair(_, _, :correct))
+}
