@@ -3,7 +3,7 @@
 pub module
 
 import unicode
-import ./core/distance { distance, only_equals_need_no_edits }
+import ./core/distance { distance, edits_between, only_equals_need_no_edits }
 import ./core/form_table { FormTable }
 import ./core/forms { Opening }
 import ./core/letters { Spelling, spell }
@@ -14,7 +14,7 @@ import ./core/word_list { Word, WordList }
 import ./core/word_table { Key, WordTable, max_words }
 import ./core/words { Words }
 
-part core/caseless, core/intake, core/lookup, core/marking, proofs/forgiving
+part core/caseless, core/intake, core/lookup, core/many_pairs, core/marking, proofs/forgiving
 
 // `:ignored` or `:significant`.
 pub type Case = letters.Case

@@ -5,10 +5,9 @@ part of forgiving
 fn Vocabulary.mark(self, wanted: [Written], typed: [Written], tolerance: Tolerance) -> List<Mark> {
   from wanted, typed
 
+  spelled = wanted.map(word => Spelled.new(word.text, @case))
   steps = line_up(wanted.size, typed.size, at => {
-    List.filled_by(wanted.size, place => {
-      @judge_pair(wanted[place].text, typed[at].text, place == 0, tolerance)
-    })
+    @judge_each(spelled, Spelled.new(typed[at].text, @case), tolerance)
   })
 
   var marks = List<Mark>(), wanted_at: Size = 0, typed_at: Size = 0

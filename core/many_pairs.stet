@@ -1,0 +1,82 @@
+// Judges a typed word against every word of a sentence. `judge_pair` would read both words again
+// for each pair, and search the vocabulary again, which is too slow for a long answer.
+
+part of forgiving
+
+type Spelled { text: Str, spelling: Spelling, caseless: Spelling, has_digit: Bool }
+
+fn Spelled.new(text: Str, case: Case) -> Spelled {
+  spelling = spell(text, case)
+  caseless = if case is :ignored { spelling } else { spell(text, :ignored) }
+  Spelled { text, spelling, caseless, has_digit: has_digit(text) }
+}
+
+// Whether some word of the vocabulary has a typed word's spelling, and whether one has its letters.
+data Listed { spelling: Bool, letters: Bool }
+
+fn listed_in(list: WordList, whole: WordTable, case: Case, typed: Reading) -> Listed {
+  key = typed.key()
+  Listed {
+    spelling: has_spelling(list, whole, case, typed, key),
+    letters: has_letters(list, whole, typed, key),
+  }
+}
+
+// What the vocabulary has to say about a typed word, whichever word was expected.
+data Rivals { exact: Listed, caseless: Listed, has_neighbor: Bool }
+
+// A neighbor is slow to find, and only matters against a word that's two edits away.
+simd fn Vocabulary.rivals_of(self, typed: Spelled, needs_neighbor: Bool) -> Rivals {
+  reading = Reading.of(typed.spelling)
+  exact = listed_in(@words.list, @whole, @case, reading)
+  caseless = if @caseless is some(kept) {
+    listed_in(kept.list, kept.whole, :ignored, Reading.of(typed.caseless))
+  } else {
+    exact
+  }
+
+  has_neighbor = needs_neighbor and (exact.letters or @has_neighbor(reading))
+  Rivals { exact, caseless, has_neighbor }
+}
+
+// `edits` is within what the expected word is allowed.
+fn Rivals.verdict(self, wanted: Spelled, typed: Spelled, edits: Edits) -> Verdict {
+  if typed.spelling == wanted.spelling { return :correct }
+  has_closer_word = match edits {
+    0 => @exact.spelling
+    1 => @exact.letters
+    2 => @has_neighbor
+  }
+
+  is_another_word = (@caseless.spelling and typed.caseless != wanted.caseless)
+    or (@caseless.letters and typed.caseless.letters != wanted.caseless.letters)
+  if has_closer_word or is_another_word { return :different_word }
+  if edits == 0 { return :accent_slip }
+  if wanted.has_digit { :different_word } else { :typo }
+}
+
+// Gives `judge_pair`'s verdict for each of a sentence's words.
+fn Vocabulary.judge_each(
+  self,
+  wanted: [Spelled],
+  typed: Spelled,
+  tolerance: Tolerance,
+) -> List<Verdict> {
+  counts = wanted.map(word => {
+    letters = word.spelling.letters
+    edits_between(typed.spelling.letters, letters, tolerance.allowed_edits(letters.size))
+  })
+
+  rivals = @rivals_of(typed, counts.any(edits => edits == 2))
+  var verdicts = List.filled(wanted.size, Verdict.different_word)
+  for at, word in wanted {
+    if at == 0 and word.caseless == typed.caseless {
+      // It may lack its capital.
+      verdicts[at] = @judge_pair(word.text, typed.text, true, tolerance)
+    } else if counts[at] is some(edits) {
+      verdicts[at] = rivals.verdict(word, typed, edits)
+    }
+  }
+
+  verdicts
+}
