@@ -5,13 +5,8 @@ part of forgiving
 fn Vocabulary.mark(self, wanted: [Written], typed: [Written], tolerance: Tolerance) -> List<Mark> {
   from wanted, typed
 
-  spelled = wanted.map(word => Spelled.new(word.text, @case))
-  steps = line_up(wanted.size, typed.size, at => {
-    @judge_each(spelled, Spelled.new(typed[at].text, @case), tolerance)
-  })
-
   var marks = List<Mark>(), wanted_at: Size = 0, typed_at: Size = 0
-  for step in steps {
+  for step in @best_steps(wanted, typed, tolerance) {
     marks.push(match step {
       :pair => {
         verdict =
@@ -27,6 +22,37 @@ fn Vocabulary.mark(self, wanted: [Written], typed: [Written], tolerance: Toleran
   }
 
   marks
+}
+
+fn Vocabulary.best_steps(
+  self,
+  wanted: [Written],
+  typed: [Written],
+  tolerance: Tolerance,
+) -> List<Step> {
+  // Only one way can have no fault, so a good answer needs no search, however long it is.
+  if @fit_in_place(wanted, typed, tolerance) { return List.filled(wanted.size, Step.pair) }
+  spelled = wanted.map(word => Spelled.new(word.text, @case))
+  line_up(wanted.size, typed.size, at => {
+    @judge_each(spelled, Spelled.new(typed[at].text, @case), tolerance)
+  })
+}
+
+// Returns true if each word is right or forgiven in its place.
+fn Vocabulary.fit_in_place(
+  self,
+  wanted: [Written],
+  typed: [Written],
+  tolerance: Tolerance,
+) -> Bool {
+  if wanted.size != typed.size { return false }
+  for at, word in wanted {
+    if @judge_pair(word.text, typed[at].text, at == 0, tolerance) is :different_word {
+      return false
+    }
+  }
+
+  true
 }
 
 // Gives `check`'s verdict, but for the first word's capital and a typo in a number.

@@ -16,6 +16,7 @@ fn main() {
   words = language.word_list(edit rng, 100_000)
   compare_with_full_scan(edit rng, words.join("\n").lines())
   mark_with_wrong_capitals(words)
+  mark_long_texts(words.join("\n").lines())
 
   // These make crowds, and some are too long for a record.
   openings = ["je veux ", "je vais ", "je voudrais "]
@@ -67,6 +68,32 @@ fn mark_with_wrong_capitals(words: [Text]) {
 fn with_capital(word: Str, is_capital: Bool) -> Text {
   first = word.first_chars(Int(is_capital))
   unicode.upper(first) + word[first.size..]
+}
+
+fn mark_long_texts(words: [Str]) {
+  vocabulary = Vocabulary.new(words)
+  all = words.join(" ")
+
+  // Trying each of these words against each would take minutes, and gigabytes.
+  same = vocabulary.check_sentence(all, all + ".")
+  if same.verdict != :punctuation_slip or same.marks.size != words.size {
+    panic("a long text wasn't forgiven its full stop")
+  }
+
+  expect_marks(vocabulary, List.filled_by(20, at => words[at * 4999]), words, 20)
+  expect_marks(vocabulary, words[..1000], words[300..1300], 700)
+}
+
+// The texts have `shared` words in common, and the rest are missing or extra.
+fn expect_marks(vocabulary: Vocabulary, wanted: [Str], typed: [Str], shared: Int) {
+  (expected, answer) = (wanted.join(" "), typed.join(" "))
+  marking = vocabulary.check_sentence(expected, answer)
+  if marking.verdict != :wrong
+      or marking.marks.count(mark => mark is :pair(_, _, :correct)) != shared
+      or marking.marks.count(mark => mark is :missing(_)) != wanted.size - shared
+      or marking.marks.count(mark => mark is :extra(_)) != typed.size - shared {
+    panic("{typed.size} words weren't lined up with {wanted.size}")
+  }
 }
 
 fn find_mistyped_words() {
