@@ -14,3 +14,20 @@ test "no real word is taken for another, however the lesson writes its answer" {
   expect feedback(Vocabulary.new(words), expected, typed)
     == if typed == right { "Correct!" } else { "No, that's {typed}. The answer is {expected}." }
 }
+
+fn on_fish(answer: Str) -> Text {
+  sentence_feedback(Vocabulary.new(["poisson", "poison"]), "Un poisson doré.", answer)
+}
+
+test "feedback on a sentence names each word that isn't right" {
+  expect on_fish("un poisson doré.") == "Correct!"
+  expect on_fish("Un poisson doré") == "Right, but mind the punctuation: Un poisson doré."
+  expect on_fish("Un poisson dore.")
+    == "Right, but mind the accents: Un poisson doré.\n  dore is spelled doré."
+  expect on_fish("Un poissno doré.")
+    == "Right, but you have a typo: Un poisson doré.\n  poissno is spelled poisson."
+  expect on_fish("Un poison doré.")
+    == "No, the answer is: Un poisson doré.\n  poison should be poisson."
+  expect on_fish("Un doré poisson.")
+    == "No, the answer is: Un poisson doré.\n  poisson is missing.\n  poisson is extra."
+}
