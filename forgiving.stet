@@ -7,7 +7,7 @@ import ./core/distance { distance, edits_between, only_equals_need_no_edits }
 import ./core/form_table { FormTable }
 import ./core/forms { Opening }
 import ./core/letters { Spelling, spell }
-import ./core/lining_up { Step, line_up }
+import ./core/lining_up { Lineup, Step }
 import ./core/reading { Reading, equal_as_spellings }
 import ./core/splitting { words_of }
 import ./core/word_list { Word, WordList }
@@ -205,6 +205,51 @@ pub fn Vocabulary.check_sentence(
   tolerance: Tolerance = Tolerance {},
 ) -> Marking {
   from expected, answer
+
+  spec wanted = words_of(expected)
+  spec given = words_of(answer)
+  spec is_forgiven = result.verdict is :punctuation_slip | :accent_slip | :typo
+
+  // Every word of both texts is in exactly one mark, in order.
+  claim expected_words(result.marks) == wanted and typed_words(result.marks) == given
+
+  // The right sentence is always marked correct, and nothing else is.
+  claim (result.verdict is :correct) == (spell(answer, @case) == spell(expected, @case))
+
+  // Any other is forgiven exactly when it has words, and each is right or forgiven in its place.
+  claim if result.verdict is not :correct {
+    is_forgiven
+      == (given.size > 0 and given.size == wanted.size and every at, word in given {
+        @judge_pair(wanted[at].text, word.text, at == 0, tolerance) is not :different_word
+      })
+  }
+
+  // A word that's excused is never another real word, whatever its capitals. Only a first word
+  // that may owe its capital to its place can be typed as the word that's listed without one.
+  claim every mark in result.marks {
+    if mark is :pair(right, word, :accent_slip | :typo) {
+      not @is_another_word(right.text, word.text)
+        and (not @has(word.text)
+          or (right == wanted.first() and @case is :significant and not @has(right.text)))
+    }
+  }
+
+  // A pair gets the verdict of its two words alone, but for that capital and a typo in a number.
+  claim every mark in result.marks {
+    if mark is :pair(right, word, verdict) {
+      verdict == @judge_pair(right.text, word.text, right == wanted.first(), tolerance)
+    }
+  }
+
+  // A forgiven sentence is named for its worst pair.
+  claim if is_forgiven {
+    (result.verdict is :typo) == result.marks.any(mark => mark is :pair(_, _, :typo))
+      and (result.verdict is :punctuation_slip)
+        == result.marks.all(mark => mark is :pair(_, _, :correct))
+  }
+
+  claim never panics
+  claim terminates
 
   typed = words_of(answer)
   marks = @mark(words_of(expected), typed, tolerance)

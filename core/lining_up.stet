@@ -5,9 +5,19 @@ import ../forgiving { Verdict }
 // A pair takes the next word of both texts, and the others take one.
 pub type Step = pair | missing | extra
 
+// The steps take each word of both texts.
+pub spec fn cover(steps: [Step], expected_count: Int, typed_count: Int) -> Bool {
+  steps.count(step => step is not :extra) == expected_count
+    and steps.count(step => step is not :missing) == typed_count
+}
+
 // The faults, and then the correct pairs and the forgiven ones, both negated so that less is
 // better.
 type Cost = (Int, Int, Int)
+
+spec fn counts_up_to(cost: Cost, marks: Int) -> Bool {
+  0 <= cost.0 <= marks and -marks <= cost.1 <= 0 and -marks <= cost.2 <= 0
+}
 
 fn with_fault(cost: Cost) -> Cost { (cost.0 + 1, cost.1, cost.2) }
 
@@ -19,35 +29,48 @@ fn with_pair(cost: Cost, verdict: Verdict) -> Cost {
   }
 }
 
-// Returns the way that costs least. Where ways tie, a pair comes first, and then a missing word.
-// `verdicts_of` is called once for each typed word, and gives its verdict for each expected one.
-pub fn line_up(
-  expected_count: Size,
-  typed_count: Size,
-  verdicts_of: fn(Size) -> List<Verdict>,
-) -> List<Step> {
-  // The first difference settles a tie, so this works from the ends of the texts. Each row is for
-  // the typed words from one on, and its items are for the expected words from each on.
-  var costs: List<Cost> = List.filled_by(expected_count + 1, at => (expected_count - at, 0, 0))
-  var first_steps = List.filled(typed_count, List<Step>())
-  for typed_at in reverse 0..typed_count {
-    first_steps[typed_at] = add_typed_word(edit costs, verdicts_of(typed_at))
-  }
+// The best way for each end of the expected text, given the typed words so far. The first
+// difference settles a tie, so those are added from the last to the first.
+//
+// `costs` has an item for the expected words from each on. `first_steps` has a row for each typed
+// word, which says how each of those ways began once that word was added.
+pub type Lineup {
+  pub readonly expected_count: Size,
+  pub readonly first_steps: List<List<Step>> = [],
+  costs: List<Cost>,
+}
+  claim @costs.size == @expected_count + 1
+  claim every row in @first_steps { row.size == @expected_count }
+  claim every at, cost in @costs { counts_up_to(cost, @expected_count - at + @first_steps.size) }
 
-  follow(first_steps, expected_count)
+pub fn Lineup.new(expected_count: Size) -> Lineup {
+  claim result.expected_count == expected_count and result.first_steps.is_empty()
+
+  costs: List<Cost> = List.filled_by(expected_count + 1, at => (expected_count - at, 0, 0))
+  Lineup { expected_count, costs }
 }
 
-// Turns `costs` into the row for one more typed word, and returns the first step of each best way.
-fn add_typed_word(edit costs: [Cost], verdicts: [Verdict]) -> List<Step> {
+// Adds a typed word before the others, by its verdict for each expected word. Where ways tie, a
+// pair comes first, and then a missing word.
+pub fn Lineup.add_in_front(edit self, verdicts: [Verdict]) {
+  proved require verdicts.size == @expected_count
+  claim @expected_count == old @expected_count and @first_steps.size == old @first_steps.size + 1
+  claim never panics
+
   var steps = List.filled(verdicts.size, Step.pair)
-  var after_pair = costs[verdicts.size]
-  costs[verdicts.size] = with_fault(after_pair)
+  var after_pair = @costs[verdicts.size]
+  @costs[verdicts.size] = with_fault(after_pair)
   for at in reverse 0..verdicts.size {
+    invariant counts_up_to(after_pair, verdicts.size - at + @first_steps.size)
+    invariant every i, cost in @costs {
+      counts_up_to(cost, verdicts.size - i + @first_steps.size + Int(i >= at))
+    }
+
     paired = with_pair(after_pair, verdicts[at])
-    missing = with_fault(costs[at + 1])
-    extra = with_fault(costs[at])
-    after_pair = costs[at]
-    (steps[at], costs[at]) = if paired <= missing and paired <= extra {
+    missing = with_fault(@costs[at + 1])
+    extra = with_fault(@costs[at])
+    after_pair = @costs[at]
+    (steps[at], @costs[at]) = if paired <= missing and paired <= extra {
       (Step.pair, paired)
     } else if missing <= extra {
       (Step.missing, missing)
@@ -56,23 +79,29 @@ fn add_typed_word(edit costs: [Cost], verdicts: [Verdict]) -> List<Step> {
     }
   }
 
-  steps
+  @first_steps.push(steps)
 }
 
-fn follow(first_steps: [List<Step>], expected_count: Size) -> List<Step> {
-  var steps = List<Step>(), expected_at: Size = 0, typed_at: Size = 0
-  while expected_at < expected_count or typed_at < first_steps.size {
-    step: Step = if typed_at == first_steps.size {
+// Returns the way that costs least.
+pub fn Lineup.best(self) -> List<Step> {
+  claim cover(result, @expected_count, @first_steps.size)
+
+  var steps = List<Step>(), expected_at: Size = 0, typed_left = @first_steps.size
+  while expected_at < @expected_count or typed_left > 0 {
+    invariant cover(steps, expected_at, @first_steps.size - typed_left)
+    decreases @expected_count - expected_at + typed_left
+
+    step: Step = if typed_left == 0 {
       :missing
-    } else if expected_at == expected_count {
+    } else if expected_at == @expected_count {
       :extra
     } else {
-      first_steps[typed_at][expected_at]
+      @first_steps[typed_left - 1][expected_at]
     }
 
     steps.push(step)
     if step is not :extra { expected_at += 1 }
-    if step is not :missing { typed_at += 1 }
+    if step is not :missing { typed_left -= 1 }
   }
 
   steps

@@ -3,8 +3,9 @@ import /tests/plain
 
 // `rows` has a row for each typed word.
 fn expect_best_way(expected_count: Size, rows: [List<Verdict>]) {
-  steps = line_up(expected_count, rows.size, at => rows[at])
-  expect steps.map(step => step.name.first_bytes(1)).join("")
+  var lineup = Lineup.new(expected_count)
+  for row in reverse rows { lineup.add_in_front(row) }
+  expect lineup.best().map(step => step.name.first_bytes(1)).join("")
     == plain.best_way(expected_count, rows.size, (i, j) => rows[j][i].name)
 }
 

@@ -6,6 +6,8 @@ part of forgiving
 type Spelled { text: Str, spelling: Spelling, caseless: Spelling, has_digit: Bool }
 
 fn Spelled.new(text: Str, case: Case) -> Spelled {
+  claim result.text == text and result.is_read_with(case)
+
   spelling = spell(text, case)
   caseless = if case is :ignored { spelling } else { spell(text, :ignored) }
   Spelled { text, spelling, caseless, has_digit: has_digit(text) }
@@ -15,6 +17,11 @@ fn Spelled.new(text: Str, case: Case) -> Spelled {
 data Listed { spelling: Bool, letters: Bool }
 
 fn listed_in(list: WordList, whole: WordTable, case: Case, typed: Reading) -> Listed {
+  proved require are_filed_whole(list.words, whole)
+  proved require every word in list.words { is_word_for(word, case) }
+  claim result.spelling == any word in list.words { word.reading == typed }
+  claim result.letters == any word in list.words { word.reading.bare() == typed.bare() }
+
   key = typed.key()
   Listed {
     spelling: has_spelling(list, whole, case, typed, key),
@@ -27,10 +34,17 @@ data Rivals { exact: Listed, caseless: Listed, has_neighbor: Bool }
 
 // A neighbor is slow to find, and only matters against a word that's two edits away.
 simd fn Vocabulary.rivals_of(self, typed: Spelled, needs_neighbor: Bool) -> Rivals {
+  proved require typed.is_read_with(@case)
+  claim result.are_of(typed, self, needs_neighbor)
+
   reading = Reading.of(typed.spelling)
+  proof words_are_the_given_ones(@words.list.words, @given.texts, @case, reading, typed.spelling)
+  proof close_words_are_the_given_ones(self, reading, 0)
   exact = listed_in(@words.list, @whole, @case, reading)
   caseless = if @caseless is some(kept) {
-    listed_in(kept.list, kept.whole, :ignored, Reading.of(typed.caseless))
+    folded = Reading.of(typed.caseless)
+    proof words_are_the_given_ones(kept.list.words, @given.texts, :ignored, folded, typed.caseless)
+    listed_in(kept.list, kept.whole, :ignored, folded)
   } else {
     exact
   }
@@ -39,8 +53,9 @@ simd fn Vocabulary.rivals_of(self, typed: Spelled, needs_neighbor: Bool) -> Riva
   Rivals { exact, caseless, has_neighbor }
 }
 
-// `edits` is within what the expected word is allowed.
-fn Rivals.verdict(self, wanted: Spelled, typed: Spelled, edits: Edits) -> Verdict {
+// `count` is none if it takes more edits than the expected word is allowed.
+fn Rivals.verdict(self, wanted: Spelled, typed: Spelled, count: Edits?) -> Verdict {
+  edits = count else return :different_word
   if typed.spelling == wanted.spelling { return :correct }
   has_closer_word = match edits {
     0 => @exact.spelling
@@ -62,20 +77,32 @@ fn Vocabulary.judge_each(
   typed: Spelled,
   tolerance: Tolerance,
 ) -> List<Verdict> {
+  proved require typed.is_read_with(@case) and every word in wanted { word.is_read_with(@case) }
+  claim result.size == wanted.size
+  claim every at, word in wanted {
+    if @judge_pair(word.text, typed.text, at == 0, tolerance) returns one { result[at] == one }
+  }
+
   counts = wanted.map(word => {
     letters = word.spelling.letters
     edits_between(typed.spelling.letters, letters, tolerance.allowed_edits(letters.size))
   })
 
   rivals = @rivals_of(typed, counts.any(edits => edits == 2))
-  var verdicts = List.filled(wanted.size, Verdict.different_word)
+  var verdicts = List<Verdict>()
   for at, word in wanted {
-    if at == 0 and word.caseless == typed.caseless {
-      // It may lack its capital.
-      verdicts[at] = @judge_pair(word.text, typed.text, true, tolerance)
-    } else if counts[at] is some(edits) {
-      verdicts[at] = rivals.verdict(word, typed, edits)
+    invariant verdicts.size == at and every i, verdict in verdicts {
+      if @judge_pair(wanted[i].text, typed.text, i == 0, tolerance) returns one { verdict == one }
     }
+
+    proof rivals_decide_the_pair(self, rivals, word, typed, counts[at], at == 0, tolerance)
+    verdicts.push(
+      if at == 0 and word.caseless == typed.caseless {
+        @judge_pair(word.text, typed.text, true, tolerance)  // It may only lack its capital.
+      } else {
+        rivals.verdict(word, typed, counts[at])
+      }
+    )
   }
 
   verdicts

@@ -2,11 +2,57 @@
 
 part of forgiving
 
+spec fn expected_words(marks: [Mark]) -> [Written] {
+  marks.filter_map(mark => match mark {
+    :pair(word, _, _) | :missing(word) => word
+    :extra(_) => none
+  })
+}
+
+spec fn typed_words(marks: [Mark]) -> [Written] {
+  marks.filter_map(mark => match mark {
+    :pair(_, word, _) | :extra(word) => word
+    :missing(_) => none
+  })
+}
+
+spec fn Mark.is_fault(self) -> Bool { self is not :pair(_, _, :correct | :accent_slip | :typo) }
+
 fn Vocabulary.mark(self, wanted: [Written], typed: [Written], tolerance: Tolerance) -> List<Mark> {
   from wanted, typed
 
+  proved require every at in 1..wanted.size { wanted[at] != wanted[0] }
+  claim expected_words(result) == wanted and typed_words(result) == typed
+  claim every mark in result {
+    if mark is :pair(right, word, verdict) {
+      verdict == @judge_pair(right.text, word.text, right == wanted.first(), tolerance)
+    }
+  }
+
+  claim (not result.any(mark => mark.is_fault())) == @fit_in_place(wanted, typed, tolerance)
+
+  steps = @best_steps(wanted, typed, tolerance)
   var marks = List<Mark>(), wanted_at: Size = 0, typed_at: Size = 0
-  for step in @best_steps(wanted, typed, tolerance) {
+  for done, step in steps {
+    invariant lining_up.cover(steps[done..], wanted.size - wanted_at, typed.size - typed_at)
+    invariant wanted_at <= wanted.size and typed_at <= typed.size
+    invariant expected_words(marks) == wanted[..wanted_at]
+    invariant typed_words(marks) == typed[..typed_at]
+    invariant every mark in marks {
+      if mark is :pair(right, word, verdict) {
+        verdict == @judge_pair(right.text, word.text, right == wanted.first(), tolerance)
+      }
+    }
+
+    invariant if @fit_in_place(wanted, typed, tolerance) {
+      wanted_at == typed_at and not marks.any(mark => mark.is_fault())
+    }
+
+    invariant marks.any(mark => mark.is_fault())
+      or (wanted_at == typed_at and every at in 0..wanted_at {
+        @judge_pair(wanted[at].text, typed[at].text, at == 0, tolerance) is not :different_word
+      })
+
     marks.push(match step {
       :pair => {
         verdict =
@@ -30,12 +76,20 @@ fn Vocabulary.best_steps(
   typed: [Written],
   tolerance: Tolerance,
 ) -> List<Step> {
+  claim lining_up.cover(result, wanted.size, typed.size)
+  claim if @fit_in_place(wanted, typed, tolerance) {
+    every step in result { step is :pair }
+  }
+
   // Only one way can have no fault, so a good answer needs no search, however long it is.
   if @fit_in_place(wanted, typed, tolerance) { return List.filled(wanted.size, Step.pair) }
   spelled = wanted.map(word => Spelled.new(word.text, @case))
-  line_up(wanted.size, typed.size, at => {
-    @judge_each(spelled, Spelled.new(typed[at].text, @case), tolerance)
-  })
+  var lineup = Lineup.new(wanted.size)
+  for word in reverse typed {
+    lineup.add_in_front(@judge_each(spelled, Spelled.new(word.text, @case), tolerance))
+  }
+
+  lineup.best()
 }
 
 // Returns true if each word is right or forgiven in its place.
@@ -45,6 +99,11 @@ fn Vocabulary.fit_in_place(
   typed: [Written],
   tolerance: Tolerance,
 ) -> Bool {
+  claim result
+    == (wanted.size == typed.size and every at, word in wanted {
+      @judge_pair(word.text, typed[at].text, at == 0, tolerance) is not :different_word
+    })
+
   if wanted.size != typed.size { return false }
   for at, word in wanted {
     if @judge_pair(word.text, typed[at].text, at == 0, tolerance) is :different_word {
@@ -63,8 +122,26 @@ fn Vocabulary.judge_pair(
   is_first: Bool,
   tolerance: Tolerance,
 ) -> Verdict {
-  is_excused = is_first and tolerance.max_edits > 0 and @lacks_opening_capital(expected, answer)
-  verdict: Verdict = if is_excused { :typo } else { @check(expected, answer, tolerance) }
+  spec checked = @check(expected, answer, tolerance)
+  spec may_owe_capital = is_first and @case is :significant and not @has(expected)
+  spec is_same_word = spell(answer, :ignored) == spell(expected, :ignored)
+
+  claim (result is :correct) == (checked is :correct)
+  claim if has_digit(expected) { result is not :typo }
+  claim if tolerance.max_edits == 0 { result is not :typo }
+  claim if result is :accent_slip | :typo {
+    not @is_another_word(expected, answer) and (may_owe_capital or not @has(answer))
+  }
+
+  claim if not (may_owe_capital and is_same_word) {
+    result == if checked is :typo and has_digit(expected) { :different_word } else { checked }
+  }
+
+  var verdict = @check(expected, answer, tolerance)
+  if is_first and tolerance.max_edits > 0 and @lacks_opening_capital(expected, answer) {
+    verdict = :typo
+  }
+
   if verdict is :typo and has_digit(expected) { :different_word } else { verdict }
 }
 

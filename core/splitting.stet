@@ -5,9 +5,24 @@ import unicode
 // A word as it's written, and the byte where it starts in its sentence.
 pub data Written { text: Str, start: Size }
 
+pub spec fn Written.end(self) -> Int { @start + @text.size }
+
+pub spec fn Written.is_in(self, sentence: Str) -> Bool {
+  @end() <= sentence.size and sentence.bytes[@start..@end()] == @text.bytes
+}
+
 // Whitespace and punctuation divide words, apart from one punctuation mark between two digits.
 // Invisible characters divide nothing, and alone aren't a word.
 pub fn words_of(sentence: Str) -> List<Written> {
+  // Each word is where it says it is, and they go from left to right.
+  claim every word in result { word.is_in(sentence) }
+  claim every at, word in result {
+    every earlier in result[..at] { earlier.end() < word.start }
+  }
+
+  claim never panics
+  claim terminates
+
   var words = List<Written>(), start: Size = 0, is_in_word = false, is_after_digit = false
   for (at, c) in unicode.char_indices(sentence) {
     if unicode.is_default_ignorable(c) { continue }

@@ -74,3 +74,57 @@ proof fn close_words_are_the_given_ones(vocabulary: Vocabulary, typed: Reading, 
     only_equals_need_no_edits(typed.bare(), kept.list.bare(id))
   }
 }
+
+spec fn Spelled.is_read_with(self, case: Case) -> Bool {
+  spell(@text, case) returns _
+    and spell(@text, :ignored) returns _
+    and @spelling == spell(@text, case)
+    and @caseless == spell(@text, :ignored)
+    and @has_digit == has_digit(@text)
+}
+
+spec fn Listed.is_of(self, typed: Spelling, texts: [Text], case: Case) -> Bool {
+  is_blank = typed.letters.is_empty()
+  @spelling == (not is_blank and any text in texts { spell(text, case) == typed })
+    and @letters
+      == (not is_blank and any text in texts { spell(text, case).letters == typed.letters })
+}
+
+spec fn Rivals.are_of(self, typed: Spelled, vocabulary: Vocabulary, with_neighbor: Bool) -> Bool {
+  letters = typed.spelling.letters
+  @exact.is_of(typed.spelling, vocabulary.given.texts, vocabulary.case)
+    and @caseless.is_of(typed.caseless, vocabulary.given.texts, :ignored)
+    and @exact.letters == vocabulary.has_word_within(letters, 0)
+    and if with_neighbor { @has_neighbor == vocabulary.has_word_within(letters, 1) }
+}
+
+proof fn rivals_decide_the_pair(
+  vocabulary: Vocabulary,
+  rivals: Rivals,
+  wanted: Spelled,
+  typed: Spelled,
+  count: Edits?,
+  is_first: Bool,
+  tolerance: Tolerance,
+) {
+  spec edits = distance(typed.spelling.letters, wanted.spelling.letters)
+
+  require wanted.is_read_with(vocabulary.case) and typed.is_read_with(vocabulary.case)
+  require rivals.are_of(typed, vocabulary, count == 2)
+  require if tolerance.allows(edits, wanted.spelling.letters.size) {
+    count == edits
+  } else {
+    count is none
+  }
+
+  claim if not (is_first and wanted.caseless == typed.caseless) {
+    rivals.verdict(wanted, typed, count)
+      == vocabulary.judge_pair(wanted.text, typed.text, is_first, tolerance)
+  }
+
+  only_equals_need_no_edits(typed.spelling.letters, wanted.spelling.letters)
+  prove not vocabulary.has_word_within(typed.spelling.letters, -1)
+  prove vocabulary.is_another_word(wanted.text, typed.text)
+    == ((rivals.caseless.spelling and typed.caseless != wanted.caseless)
+      or (rivals.caseless.letters and typed.caseless.letters != wanted.caseless.letters))
+}
