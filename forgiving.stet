@@ -218,10 +218,12 @@ pub fn Vocabulary.check_sentence(
 
   // Any other is forgiven exactly when it has words, and each is right or forgiven in its place.
   claim if result.verdict is not :correct {
-    is_forgiven
-      == (given.size > 0 and given.size == wanted.size and every at, word in given {
-        @judge_pair(wanted[at].text, word.text, at == 0, tolerance) is not :different_word
-      })
+    is_forgiven == (given.size > 0 and @fit_in_place(wanted, given, tolerance))
+  }
+
+  // So a missing, extra or different word is never excused.
+  claim if is_forgiven {
+    given.size == wanted.size and not result.marks.any(mark => mark.is_fault())
   }
 
   // A word that's excused is never another real word, whatever its capitals. Only a first word

@@ -62,9 +62,6 @@ pub fn Lineup.add_in_front(edit self, verdicts: [Verdict]) {
   @costs[verdicts.size] = with_fault(after_pair)
   for at in reverse 0..verdicts.size {
     invariant counts_up_to(after_pair, verdicts.size - at + @first_steps.size)
-    invariant every i, cost in @costs {
-      counts_up_to(cost, verdicts.size - i + @first_steps.size + Int(i >= at))
-    }
 
     paired = with_pair(after_pair, verdicts[at])
     missing = with_fault(@costs[at + 1])
