@@ -39,7 +39,7 @@ fn main() -> u8 {
       time("{title}, all like {stem}", vocabulary, [
         language.Exercise {
           expected: variants(edit rng, stem, expected_count),
-          answer: variants(edit rng, stem, typed_count),
+          answer: variants(edit rng, stem, typed_count - 1) + " non",  // With no fault, it's quick.
         },
       ])
     }

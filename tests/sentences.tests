@@ -78,6 +78,11 @@ test "with no edits allowed, accents and punctuation are still forgiven" {
   expect french().check_sentence("le chat.", "le chat", strict).verdict == :punctuation_slip
 }
 
+test "a blank is never forgiven, whatever it's made of" {
+  blank = each("", " \t\n", "\u{3000}\u{a0}", "\u{200b} \u{ad}")
+  expect french().check_sentence(each("a", "le chat", "?", "\u{301}"), blank).verdict == :wrong
+}
+
 test "check still takes a sentence as one long word" {
   expect french().check("le poisson", "le poison") == :typo
 }
