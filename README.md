@@ -35,11 +35,52 @@ The first row that fits decides.
 
 An edit adds, drops or replaces a letter, or swaps two neighbors, and no letter is edited twice. Accents cost no edits, and an accented letter is one letter, whether it's typed as one character or several. NOTES.md has the finer points.
 
+## Sentences
+`check` takes a sentence as one long word. `check_sentence` marks it word by word, and says where each word is, so that a lesson can underline it.
+
+```stet
+import lessons/forgiving { Vocabulary, Written }
+
+test "marking a sentence" {
+  french = Vocabulary.new(["le", "chat", "mange", "poisson", "poison"])
+  expected = "Le chat mange le poisson."
+  expect french.check_sentence(expected, "Le caht mnage le poissno.").verdict == :typo
+  expect french.check_sentence(expected, "le chat mange le poisson").verdict == :punctuation_slip
+
+  marking = french.check_sentence(expected, "Le mange le poison.")
+  (fish, poison) = (Written { text: "poisson", start: 17 }, Written { text: "poison", start: 12 })
+  expect marking.verdict == :wrong
+  expect marking.marks[1] == :missing(Written { text: "chat", start: 3 })
+  expect marking.marks[4] == :pair(fish, poison, :different_word)
+}
+```
+
+Whitespace and Unicode's punctuation divide words, so "l'eau" is "l" and "eau", but one punctuation mark between two digits stays in its word, as in "3,5". A mark is `:pair(expected, typed, verdict)`, `:missing(expected)` or `:extra(typed)`. Each word comes as it's written, with the byte where it starts in its text.
+
+A pair gets `check`'s verdict for its two words, so the tolerance applies to each word. There are two exceptions:
+- With case significant, if the first expected word isn't in the vocabulary, and is typed rightly but for a small first letter, that's a typo however short it is, unless `max_edits` is 0.
+- If the expected word has a digit, what would be a typo is a different word.
+
+A *fault* is a different, missing or extra word. The words are lined up to have the fewest faults, then the most correct pairs, then the most forgiven ones. If ways still tie, the first mark where they differ decides: a pair comes before a missing word, and that before an extra one. The first row that fits gives the sentence's verdict.
+
+| The answer | Verdict |
+|-|-|
+| Is correct by `check` of the two whole texts | `:correct` |
+| Has a fault, or has no words | `:wrong` |
+| Has a pair that's a typo | `:typo` |
+| Has a pair that's an accent slip | `:accent_slip` |
+| Has the right words, and differs in what's around them | `:punctuation_slip` |
+
+There are two limits:
+- Only single words are judged. So "peut-être" for "peut être" is a punctuation slip, even if the vocabulary lists it.
+- A script without spaces, such as Chinese or Thai, is marked from one punctuation mark to the next.
+
 ## Calls
 | Call | What it does |
 |-|-|
 | `Vocabulary.new(words, case = :ignored)` | Builds the index, on several cores if it's large. With `:significant`, "Essen" and "essen" are different words, and "haus" for "Haus" is a typo, but "maus" for "Haus" is a different word if "Maus" is listed. It fails with `TooLarge` at 2^30 words or 2^32 shortened forms. |
 | `check(expected, answer, tolerance)` | Returns the verdict. `expected` needn't be in the vocabulary. The default is `Tolerance { one_edit_from: 3, two_edits_from: 8, max_edits: 2 }`. The first two count the expected word's letters, and have to be at least 2 and 3. A word shorter than `one_edit_from` is allowed no edits, whatever `two_edits_from` is. |
+| `check_sentence(expected, answer, tolerance)` | Returns a `Marking { verdict, marks }`, which borrows both texts. The tolerance has the same default. No text is refused. |
 | `near(typed, limit = 2)` | Returns every word within 0, 1 or 2 edits, closest first. |
 | `has(typed)` | Says whether that is one of the words, accents included. |
 | `word_count()`, `table_bytes()` | Give the index's size. |
@@ -57,6 +98,8 @@ Words that are within two edits have a form in common, once each loses up to two
 | word_table | Finds a whole word. `check` only needs the forms for an answer with two slips. |
 | word_list, words, matching | Keep each word in a record of 21 bytes, and measure 16 candidates at once. |
 | diagonals, distance | Count edits: with no branch for words of up to 14 common letters, and plainly for the rest. |
+| splitting, marking | Divide a sentence into words, and mark each. |
+| lining_up, many_pairs | If an answer has a fault, judge each typed word against each expected one, and find the best way to line them up. |
 
 ## Speed
 These times are from a shared Xeon server with four cores, and vary by a quarter from run to run.
@@ -78,8 +121,18 @@ The last row is the slow case. Phrases that share their first 16 letters are com
 
 Building is slow if thousands of words differ only in their accents, capitals aside, since its time grows with the square of their number: 1,000 take 4 ms, and 64,000 take 22 s.
 
+bench/sentences.stet times `check_sentence` on 500,000 words, and takes `significant` too:
+
+| Expected | Answer | Case ignored | Case significant |
+|-|-|-|-|
+| 20 words | 20 words with a few slips and faults | 0.07 ms | 0.1 ms |
+| 20 words | 100,000 words | 0.2 to 0.4 s | 0.3 to 0.5 s |
+| 1,000 words | 1,000 words | 0.04 to 0.09 s | 0.04 to 0.09 s |
+
+An answer with no fault takes time in proportion to its length. Any other takes time, and a byte of memory, for each pair of an expected and a typed word, so 30,000 words against 30,000 take 24 s and 1 GB.
+
 ## What's proved
-These are claims on the calls in forgiving.stet, and hold for every word list, answer and tolerance. A *word* is a text that was given to `Vocabulary.new` and isn't blank. The numbers are the rules in NOTES.md.
+These are claims on the calls in forgiving.stet, or for sentences on their helpers too, and hold for every word list, answer and tolerance. A *word* is a text that was given to `Vocabulary.new` and isn't blank. The numbers are the rules in NOTES.md.
 - `near` finds every word within the limit and no other, each with its number of edits, closest first (1).
 - `has` knows each word, and nothing else.
 - `check` says `:correct` exactly when the answer is spelled as the expected word is (4).
@@ -88,16 +141,21 @@ These are claims on the calls in forgiving.stet, and hold for every word list, a
 - An accent slip has the expected word's letters. A typo is at least one edit away, and within the allowed edits.
 - No typo is forgiven in a word shorter than `one_edit_from`, no two edits in one shorter than `two_edits_from`, and never more than `max_edits`.
 - A slip within the allowed edits is forgiven exactly when it isn't a word, isn't strictly closer to one, and isn't ruled out by that rule on capitals (5).
-- No call on a vocabulary panics, and `new`, `check`, `has` and `near` always end. `new` accepts any list of up to 2^26 texts.
+- `check_sentence` puts each word that was found in either text in exactly one mark, in order, as it's written at the byte that the mark gives (7). Where a text divides into words is only tested.
+- It says `:correct` exactly when the answer is spelled as the expected sentence is (9). It forgives any other exactly when that has as many words, at least one, and each is right or forgiven in its place (8). A forgiven sentence gets its worst pair's verdict.
+- A pair gets `check`'s verdict, with two exceptions. An expected word with a digit never has a typo, and with case significant, a first word that isn't in the vocabulary may be forgiven if only its capitals differ. No pair excuses another word (2), apart from that same first word with other capitals.
+- No call on a vocabulary panics, and `new`, `check`, `check_sentence`, `has` and `near` always end. `new` accepts any list of up to 2^26 texts.
 
 Where the proofs stop:
 - They take a text's letters and accents to be what `spell` in core/letters.stet says, and that is only tested. "Capitals aside" is what it says with case ignored. Edits are the textbook `distance` in core/distance.stet.
 - `new` has one possible panic, which is checked at run time: that a position in the overflow fits 32 bits. It would take billions of forms to get near that.
 - They assume that Stet's libraries do what they say, and that memory doesn't run out. They say nothing about speed.
 
-`stet review --guards` still lists about 60 guards in the package, since a build only removes those with short proofs. The claims above show that none of them can fail in these calls, apart from that one. The lemmas are in core/proofs/ and proofs/.
+`stet review --guards` still lists about 70 guards in the package, since a build only removes those with short proofs. The claims above show that none of them can fail in these calls, apart from that one. The lemmas are in core/proofs/ and proofs/.
 
 ## What's only tested
 - What `spell` makes of a text, including that an accented letter is one letter (3), and that its fast path agrees with its rules. core/letters.tests has examples from several scripts. test/spelling.stet counts the letters in each of Unicode's characters, and tries each letter that comes apart into common accents, each mark in the nuktas' and voicing marks' classes, and each pair of characters on the fast path.
 - That repeated words are left out of `word_count` and `near`, that `near` writes a word as it was first given, and that equally close words come in vocabulary order. tests/any_text.tests compares those and the verdicts with a plain version, and test/large.stet compares `near` with a full scan of 100,000 words.
+- Where a sentence divides into words, including that a blank has none (9), and that a correct sentence has only correct pairs. core/splitting.tests has examples, and test/spelling.stet tries each of Unicode's characters.
+- Which way the words of a wrong answer are lined up, and exactly when a first word's small letter is forgiven. core/lining_up.tests and tests/any_sentence.tests compare those with a plain version that tries every way, and test/large.stet marks texts of up to 100,000 words.
 - The demo's feedback, the default tolerance, the size of the table of forms, and that words which begin alike share a group.
