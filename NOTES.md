@@ -1,18 +1,19 @@
 # Notes
 
 ## Open questions
-- Should a sign count as part of its number? A hyphen and % are Unicode punctuation, so in a sentence "5" for "-5" and "50" for "50%" are punctuation slips, as the ticket's words have it. A minus sign (−) and a currency sign aren't punctuation, and do count.
+- Should two words run together be forgiven when that spells a real word, as "quelle" for "qu'elle" does? The ticket's words would join them, but rule 2 forbids it, so they don't join. That also refuses "weekend" for "week-end" if the vocabulary lists it. Only the word's own accents count, so "legal" joins "l'égal" though "légal" is listed.
 
 ## Rules that must always hold
 1. Every vocabulary word within the allowed edit distance is found, and no other.
-2. An answer that spells another real word is never excused, as a typo or as an accent slip, whatever capitals it's typed with. In a sentence this holds of each single word, and a first word that only lacks the capital of its place isn't another word.
+2. An answer that spells another real word is never excused, as a typo or as an accent slip, whatever capitals it's typed with. In a sentence this holds of each single word, even one that has the letters of two expected words, and a first word that only lacks the capital of its place isn't another word.
 3. An accented letter counts as one letter, however many bytes or code points it takes.
 4. The right answer is always marked correct, and nothing else is.
 5. A slip within the allowed distance is forgiven, unless it is closer to another word or the rule on capitals makes it one. In a sentence, a typo in a word that has a digit isn't forgiven either.
 6. A blank answer is never forgiven.
 7. Every word of both sentences is in exactly one mark, in order.
-8. A sentence is forgiven only if each of its words is right or forgiven in its place. Another real word, a missing word or an extra word is never excused.
+8. A sentence is forgiven only if each of its words is right or forgiven in its place, alone or in a join. Another real word, a missing word or an extra word is never excused.
 9. The right sentence is always marked correct, and nothing else is. A blank is never forgiven.
+10. A joined word has exactly the letters of its two expected words.
 
 ## Other rules
 - A missing accent that makes another word is a different word, as "ou" for "où" is if the vocabulary has "ou".
@@ -35,6 +36,9 @@
 ## Other rules for sentences
 - The letter ʼ (U+02BC) divides words, since it's read as an apostrophe. Symbols such as +, € and emoji aren't punctuation, so they're words or parts of words.
 - A digit is a decimal digit of any script, so ² and ½ aren't digits.
-- Invisible characters that touch a word are part of it as it's written, and count for where it starts. They don't part a punctuation mark from its two digits.
+- Invisible characters that touch a word are part of it as it's written, and count for where it starts. They don't part a punctuation mark from its two digits, or a hyphen from the word before it or the digit after it.
+- Only the hyphen - (U+002D) is kept as a number's sign. Other dashes divide words, so "5" for "–5" is a punctuation slip. A minus sign (−) is a symbol, so "-5" for "−5" is wrong.
+- A hyphen after punctuation doesn't come right after a word, so "10%-20%" is "10" and "-20".
 - The rule on digits comes after the rule on the first word, so with case significant "a4" for an opening "A4" is a different word.
 - A small first letter has to keep the capital's accent. So an opening "Ça" typed as "ca", or "İyi" as "iyi", gets the verdict that it gets alone.
+- The first word's small letter isn't forgiven in a join, and the tolerance's word lengths don't apply to one.
