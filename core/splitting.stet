@@ -11,8 +11,8 @@ pub spec fn Written.is_in(self, sentence: Str) -> Bool {
   @end() <= sentence.size and sentence.bytes[@start..@end()] == @text.bytes
 }
 
-// Whitespace and punctuation divide words, apart from one punctuation mark between two digits.
-// Invisible characters divide nothing, and alone aren't a word.
+// Whitespace and punctuation divide words, apart from one punctuation mark between two digits, and
+// a hyphen that's a number's sign. Invisible characters divide nothing, and alone aren't a word.
 pub fn words_of(sentence: Str) -> List<Written> {
   // Each word is where it says it is, and they go from left to right.
   claim every word in result { word.is_in(sentence) }
@@ -27,8 +27,9 @@ pub fn words_of(sentence: Str) -> List<Written> {
   for (at, c) in unicode.char_indices(sentence) {
     if unicode.is_default_ignorable(c) { continue }
     next = at + c.utf8_size()
+    may_be_in_number = is_after_digit or (c == '-' and not is_in_word)
     divides = c.is_space()
-      or (is_punctuation(c) and not (is_after_digit and starts_with_digit(sentence[next..])))
+      or (is_punctuation(c) and not (may_be_in_number and starts_with_digit(sentence[next..])))
     if divides {
       if is_in_word { words.push(Written { text: sentence[start..at], start }) }
       start = next

@@ -20,6 +20,13 @@ test divided {
   "\u{200b}.\u{200b}"        => ""
   "3\u{200b},\u{ad}5"        => "3\u{200b},\u{ad}5"
   "3,\u{200b},5"             => "3|5"
+  "-5 (-3,5) -٣ -2e"         => "-5|-3,5|-٣|-2e"
+  "chat-5 3-5 m²-5 x=-5"     => "chat|5|3-5|m²|5|x=|5"
+  "--5 3--5 3,-5 10%-20%"    => "-5|3|-5|3|-5|10|-20"
+  "- 5 -a -,5 -² 5- -"       => "5|a|5|²|5"
+  "–5 ‐5 −5"                 => "5|5|−5"
+  "\u{200b}-\u{ad}5"         => "\u{200b}-\u{ad}5"
+  "chat\u{200b}-5"           => "chat\u{200b}|5"
 }
 
 test "a word starts at a byte, and not at a letter" {

@@ -120,7 +120,7 @@ fn check_that_letters_differ() {
 fn check_that_equal_texts_divide_alike() {
   vocabulary = Vocabulary.new([])
   for c in chars_below(0x11_0000) {
-    expected = "a{c}b 1{c}2"
+    expected = "a{c}b 1{c}2 {c}3 {c}-4 -{c}5"
     spelled = Text.from_chars(spell(expected, :ignored).letters)
     for answer in [unicode.nfd(expected), spelled] {
       marking = vocabulary.check_sentence(expected, answer)

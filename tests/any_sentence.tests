@@ -80,7 +80,9 @@ fn with_slip(edit rng: Rng, word: Str) -> Text {
 fn sentence_of(edit rng: Rng, words: [Text]) -> Sentence {
   var sentence = Sentence { text: if rng.chance(0.1) { "¿" } else { "" }, words: [] }
   for word in words {
-    sentence.words.push((word, sentence.text.size))
+    // The second of two hyphens doesn't come right after a word.
+    sign = if sentence.text.ends_with("--") and word.starts_with("1") { "-" } else { "" }
+    sentence.words.push((sign + word, sentence.text.size - sign.size))
     sentence.text.add(word + gaps[rng.below(gaps.size)])
   }
 

@@ -104,6 +104,18 @@ test "a typo in a word with a digit is a different word" {
   expect in_french("le chat", "le ch4t") == "typo [le chat/ch4t:typo]"
 }
 
+test "a hyphen before a number is its sign, unless it follows a word" {
+  expect french().check_sentence("Il fait -5 degrés", "Il fait 5 degrés").marks[2]
+    == :pair(Written { text: "-5", start: 8 }, Written { text: "5", start: 8 }, :different_word)
+  expect in_french("Il fait -5 degrés", "Il fait 5 degrés")
+    == "wrong [Il fait -5/5:different_word degrés]"
+  expect in_french("5", "-5") == "wrong [5/-5:different_word]"
+  expect in_french("-1984", "1984") == "wrong [-1984/1984:different_word]"
+  expect in_french("(-5)", "-5") == "punctuation_slip [-5]"
+  expect in_french("chat-5", "chat 5") == "punctuation_slip [chat 5]"
+  expect in_french("50%", "50") == "punctuation_slip [50]"
+}
+
 fn german() -> Vocabulary {
   Vocabulary.new("es ist das gut Haus Maus Essen essen".words().list(), :significant)
 }
