@@ -56,14 +56,16 @@ pub type Written = splitting.Written
 
 pub type Mark =
   | pair(Written, Written, Verdict)  // An expected word, and then the one that was typed for it.
-  | missing(Written)                 // An expected word that wasn't typed.
-  | extra(Written)                   // A typed word that wasn't expected.
+  // Two expected words, and then the one that runs them together.
+  | join(Written, Written, Written)
+  | missing(Written)  // An expected word that wasn't typed.
+  | extra(Written)    // A typed word that wasn't expected.
 
 pub type SentenceVerdict =
   | correct           // The expected sentence.
   | punctuation_slip  // The words are right, and what's around them isn't.
   | accent_slip       // A word has an accent slip, and the rest are no worse.
-  | typo              // A word has a typo, and the rest are no worse.
+  | typo              // A word has a typo or joins two, and the rest are no worse.
   | wrong             // A word is different, missing or extra, or the answer has no words.
 
 // The marks keep the order of both texts.

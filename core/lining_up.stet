@@ -2,13 +2,18 @@
 
 import ../forgiving { Verdict }
 
-// A pair takes the next word of both texts, and the others take one.
-pub type Step = pair | missing | extra
+// Each step takes this many of the next words of each text.
+pub table Step | expected_count: Size | typed_count: Size {
+  pair         | 1                    | 1
+  join         | 2                    | 1
+  missing      | 1                    | 0
+  extra        | 0                    | 1
+}
 
 // The steps take each word of both texts.
 pub spec fn cover(steps: [Step], expected_count: Int, typed_count: Int) -> Bool {
-  steps.count(step => step is not :extra) == expected_count
-    and steps.count(step => step is not :missing) == typed_count
+  steps.sum(step => step.expected_count) == expected_count
+    and steps.sum(step => step.typed_count) == typed_count
 }
 
 // The faults, and then the correct pairs and the forgiven ones, both negated so that less is
@@ -50,30 +55,29 @@ pub fn Lineup.new(expected_count: Size) -> Lineup {
   Lineup { expected_count, costs }
 }
 
-// Adds a typed word before the others, by its verdict for each expected word. Where ways tie, a
-// pair comes first, and then a missing word.
-pub fn Lineup.add_in_front(edit self, verdicts: [Verdict]) {
-  proved require verdicts.size == @expected_count
+// Adds a typed word before the others, by its verdict for each expected word, and whether it joins
+// that word and the next. Where ways tie, a pair comes first, then a join, and then a missing word.
+pub fn Lineup.add_in_front(edit self, verdicts: [Verdict], joins: [Bool]) {
+  proved require verdicts.size == @expected_count and joins.size == @expected_count
+  proved require joins.last() != true
   claim @expected_count == old @expected_count and @first_steps.size == old @first_steps.size + 1
   claim never panics
 
   var steps = List.filled(verdicts.size, Step.pair)
-  var after_pair = @costs[verdicts.size]
+  var after_pair = @costs[verdicts.size], after_join = after_pair
   @costs[verdicts.size] = with_fault(after_pair)
   for at in reverse 0..verdicts.size {
     invariant counts_up_to(after_pair, verdicts.size - at + @first_steps.size)
 
-    paired = with_pair(after_pair, verdicts[at])
+    var step = Step.pair, cost = with_pair(after_pair, verdicts[at])
+    joined = with_pair(after_join, :typo)
     missing = with_fault(@costs[at + 1])
     extra = with_fault(@costs[at])
-    after_pair = @costs[at]
-    (steps[at], @costs[at]) = if paired <= missing and paired <= extra {
-      (Step.pair, paired)
-    } else if missing <= extra {
-      (Step.missing, missing)
-    } else {
-      (Step.extra, extra)
-    }
+    if joins[at] and joined < cost { (step, cost) = (:join, joined) }
+    if missing < cost { (step, cost) = (:missing, missing) }
+    if extra < cost { (step, cost) = (:extra, extra) }
+    (after_pair, after_join) = (@costs[at], after_pair)
+    (steps[at], @costs[at]) = (step, cost)
   }
 
   @first_steps.push(steps)
@@ -97,8 +101,8 @@ pub fn Lineup.best(self) -> List<Step> {
     }
 
     steps.push(step)
-    if step is not :extra { expected_at += 1 }
-    if step is not :missing { typed_left -= 1 }
+    expected_at += step.expected_count
+    typed_left -= step.typed_count
   }
 
   steps

@@ -107,3 +107,38 @@ fn Vocabulary.judge_each(
 
   verdicts
 }
+
+// Says for each of a sentence's words whether the typed one joins it and the next.
+fn Vocabulary.find_joins(
+  self,
+  wanted: [Spelled],
+  typed: Spelled,
+  tolerance: Tolerance,
+) -> List<Bool> {
+  proved require typed.is_read_with(@case) and every word in wanted { word.is_read_with(@case) }
+
+  joins = List.filled_by(wanted.size, at => {
+    tolerance.max_edits > 0
+      and at + 1 < wanted.size
+      and typed.runs_together(wanted[at], wanted[at + 1])
+  })
+
+  if not joins.has(true) { return joins }
+
+  // Another real word is never excused, so "quelle" doesn't join "qu'elle".
+  rivals = @rivals_of(typed, false)
+  if rivals.exact.spelling or rivals.caseless.spelling {
+    List.filled(wanted.size, false)
+  } else {
+    joins
+  }
+}
+
+fn Spelled.runs_together(self, first: Spelled, second: Spelled) -> Bool {
+  (letters, head, tail) =
+    (@spelling.letters[..], first.spelling.letters[..], second.spelling.letters[..])
+  letters.size == head.size + tail.size
+    and letters[..head.size] == head
+    and letters[head.size..] == tail
+    and not (first.has_digit or second.has_digit)
+}

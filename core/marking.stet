@@ -3,20 +3,23 @@
 part of forgiving
 
 spec fn expected_words(marks: [Mark]) -> [Written] {
-  marks.filter_map(mark => match mark {
-    :pair(word, _, _) | :missing(word) => word
-    :extra(_) => none
+  marks.flat_map(mark => match mark {
+    :pair(word, _, _) | :missing(word) => [word]
+    :join(first, second, _) => [first, second]
+    :extra(_) => []
   })
 }
 
 spec fn typed_words(marks: [Mark]) -> [Written] {
   marks.filter_map(mark => match mark {
-    :pair(_, word, _) | :extra(word) => word
+    :pair(_, word, _) | :join(_, _, word) | :extra(word) => word
     :missing(_) => none
   })
 }
 
-spec fn Mark.is_fault(self) -> Bool { self is not :pair(_, _, :correct | :accent_slip | :typo) }
+spec fn Mark.is_fault(self) -> Bool {
+  self is not :pair(_, _, :correct | :accent_slip | :typo) | :join(_, _, _)
+}
 
 fn Vocabulary.mark(self, wanted: [Written], typed: [Written], tolerance: Tolerance) -> List<Mark> {
   from wanted, typed
@@ -59,12 +62,13 @@ fn Vocabulary.mark(self, wanted: [Written], typed: [Written], tolerance: Toleran
           @judge_pair(wanted[wanted_at].text, typed[typed_at].text, wanted_at == 0, tolerance)
         :pair(wanted[wanted_at], typed[typed_at], verdict)
       }
+      :join => :join(wanted[wanted_at], wanted[wanted_at + 1], typed[typed_at])
       :missing => :missing(wanted[wanted_at])
       :extra => :extra(typed[typed_at])
     })
 
-    if step is not :extra { wanted_at += 1 }
-    if step is not :missing { typed_at += 1 }
+    wanted_at += step.expected_count
+    typed_at += step.typed_count
   }
 
   marks
@@ -81,12 +85,16 @@ fn Vocabulary.best_steps(
     every step in result { step is :pair }
   }
 
-  // Only one way can have no fault, so a good answer needs no search, however long it is.
+  // With as many words, only one way can have no fault, so that needs no search, however long.
   if @fit_in_place(wanted, typed, tolerance) { return List.filled(wanted.size, Step.pair) }
   spelled = wanted.map(word => Spelled.new(word.text, @case))
   var lineup = Lineup.new(wanted.size)
   for word in reverse typed {
-    lineup.add_in_front(@judge_each(spelled, Spelled.new(word.text, @case), tolerance))
+    answer = Spelled.new(word.text, @case)
+    lineup.add_in_front(
+      @judge_each(spelled, answer, tolerance),
+      @find_joins(spelled, answer, tolerance),
+    )
   }
 
   lineup.best()
@@ -173,7 +181,7 @@ fn worst_of(marks: [Mark]) -> SentenceVerdict {
     return :wrong
   }
 
-  if marks.any(mark => mark is :pair(_, _, :typo)) { return :typo }
+  if marks.any(mark => mark is :pair(_, _, :typo) | :join(_, _, _)) { return :typo }
   if marks.any(mark => mark is :pair(_, _, :accent_slip)) { return :accent_slip }
   :punctuation_slip
 }

@@ -39,6 +39,7 @@ fn remark(mark: Mark) -> Text? {
     :pair(_, _, :correct) => none
     :pair(wanted, typed, :accent_slip | :typo) => "{typed.text} is spelled {wanted.text}."
     :pair(wanted, typed, :different_word) => "{typed.text} should be {wanted.text}."
+    :join(first, second, typed) => "{typed.text} is two words, {first.text} and {second.text}."
     :missing(wanted) => "{wanted.text} is missing."
     :extra(typed) => "{typed.text} is extra."
   }
@@ -65,6 +66,7 @@ fn main() {
     ("Le chat mange le poisson.", "Le chat mange le poison."),
     ("L'élève boit l'eau.", "l’eleve boit l eau"),
     ("L'élève boit l'eau.", "L'élève boit l'eau !"),
+    ("Il mange.", "ilmange"),
     ("Le chat noir dort.", "Le noir chat dort."),
   ]
 

@@ -26,6 +26,8 @@ test "feedback on a sentence names each word that isn't right" {
     == "Right, but mind the accents: Un poisson doré.\n  dore is spelled doré."
   expect on_fish("Un poissno doré.")
     == "Right, but you have a typo: Un poisson doré.\n  poissno is spelled poisson."
+  expect on_fish("Unpoisson doré.")
+    == "Right, but you have a typo: Un poisson doré.\n  Unpoisson is two words, Un and poisson."
   expect on_fish("Un poison doré.")
     == "No, the answer is: Un poisson doré.\n  poison should be poisson."
   expect on_fish("Un doré poisson.")

@@ -8,7 +8,7 @@ import ./plain
 
 data Sentence { text: Text, words: List<(Text, Size)> }
 
-data Lesson { vocabulary: Vocabulary, case: Case, tolerance: Tolerance }
+data Lesson { listed: List<Text>, vocabulary: Vocabulary, case: Case, tolerance: Tolerance }
 
 fn Lesson.pair_verdict(self, expected: Str, answer: Str, is_first: Bool) -> Verdict {
   var verdict = @vocabulary.check(expected, answer, @tolerance)
@@ -21,6 +21,18 @@ fn Lesson.pair_verdict(self, expected: Str, answer: Str, is_first: Bool) -> Verd
   if expected.has('1') and verdict is :typo { :different_word } else { verdict }
 }
 
+fn Lesson.letters(self, word: Str) -> Text {
+  bare = word.replace("á", "a").replace("Á", "A").replace("œ", "oe").replace("Œ", "OE")
+  if @case is :ignored { unicode.lower(bare) } else { bare }
+}
+
+fn Lesson.joins(self, both: Str, answer: Str) -> Bool {
+  @letters(answer) == @letters(both)
+    and not both.has('1')
+    and @tolerance.max_edits != 0
+    and not @listed.any(word => unicode.lower(word) == unicode.lower(answer))
+}
+
 fn Lesson.marking(self, expected: Sentence, answer: Sentence) -> Marking {
   wanted = expected.words.map(word => Written { text: word.0, start: word.1 })
   typed = answer.words.map(word => Written { text: word.0, start: word.1 })
@@ -28,16 +40,32 @@ fn Lesson.marking(self, expected: Sentence, answer: Sentence) -> Marking {
     typed.map(word => @pair_verdict(wanted[i].text, word.text, i == 0))
   })
 
+  joins = List.filled_by(max(wanted.size - 1, 0), i => {
+    typed.map(word => @joins(wanted[i].text + wanted[i + 1].text, word.text))
+  })
+
+  way = plain.best_way(
+    wanted.size,
+    typed.size,
+    (a, b) => verdicts[a][b].name,
+    (a, b) => joins[a][b],
+  )
   var marks = List<Mark>(), found = List<Verdict>(), i = 0, j = 0
-  for step in plain.best_way(wanted.size, typed.size, (a, b) => verdicts[a][b].name).chars {
-    found.push(if step == 'p' { verdicts[i][j] } else { :different_word })
+  for step in way.chars {
+    found.push(match step {
+      'p' => verdicts[i][j]
+      'j' => :typo
+      else => :different_word
+    })
+
     marks.push(match step {
       'p' => :pair(wanted[i], typed[j], verdicts[i][j])
+      'j' => :join(wanted[i], wanted[i + 1], typed[j])
       'm' => :missing(wanted[i])
       else => :extra(typed[j])
     })
 
-    i += Int(step != 'e')
+    i += Int(step != 'e') + Int(step == 'j')
     j += Int(step != 'm')
   }
 
@@ -61,6 +89,8 @@ const keys: List<Char> = "aaaáábbbAÁBœ1ա".char_list()
 const gaps: List<Text> = [" ", " ", " ", " ", "  ", ", ", "’ ", " \u{200b}\u{a0}", "--"]
 
 fn any_key(edit rng: Rng) -> Char { keys[rng.below(keys.size)] }
+
+fn any_word(edit rng: Rng, pool: [Text]) -> Text { pool[rng.below(pool.size)] }
 
 fn with_slip(edit rng: Rng, word: Str) -> Text {
   var chars = word.char_list()
@@ -93,9 +123,12 @@ test "sentences of words that are alike get the plain marking" (seed: u32, case:
   var rng = random.new(seed)
   stem = List.filled_by(rng.between(1, 4), _ => any_key(edit rng))
   var pool: List<Text> = [Text.from_chars(stem)]
-  for _ in 0..9 { pool.push(with_slip(edit rng, pool[rng.below(pool.size)])) }
+  for _ in 0..9 { pool.push(with_slip(edit rng, any_word(edit rng, pool))) }
+  listed = rng.sample(pool, 3)
+    + List.filled_by(9, _ => any_word(edit rng, pool) + any_word(edit rng, pool))
   lesson = Lesson {
-    vocabulary: Vocabulary.new(rng.sample(pool.map(word => word[..]), 3), case),
+    listed,
+    vocabulary: Vocabulary.new(listed.map(word => word[..]), case),
     case,
     tolerance: Tolerance {
       one_edit_from: rng.between(2, 3),
@@ -105,25 +138,32 @@ test "sentences of words that are alike get the plain marking" (seed: u32, case:
   }
 
   for _ in 0..5 {
-    wanted = List.filled_by(rng.below(4), _ => pool[rng.below(pool.size)])
+    wanted = List.filled_by(rng.below(5), _ => any_word(edit rng, pool))
     var typed = List<Text>()
     for word in wanted {
       match rng.below(8) {
         0 => {}
-        1 | 2 => typed.push(pool[rng.below(pool.size)])
+        1 | 2 => typed.push(any_word(edit rng, pool))
         3 | 4 => typed.push(with_slip(edit rng, word))
         else => typed.push(word)
       }
     }
 
     if rng.chance(0.3) {
-      typed.insert(rng.below(typed.size + 1), pool[rng.below(pool.size)])
+      typed.insert(rng.below(typed.size + 1), any_word(edit rng, pool))
     }
 
+    // The answer is tried again with each of its gaps left out, one after another.
     expected = sentence_of(edit rng, wanted)
-    answer = sentence_of(edit rng, typed)
-    expect lesson.vocabulary.check_sentence(expected.text, answer.text, lesson.tolerance)
-      == lesson.marking(expected, answer)
+    loop {
+      answer = sentence_of(edit rng, typed)
+      expect lesson.vocabulary.check_sentence(expected.text, answer.text, lesson.tolerance)
+        == lesson.marking(expected, answer)
+      if typed.size < 2 { break }
+      at = rng.below(typed.size - 1)
+      next = typed.remove(at + 1)
+      typed[at].add(next)
+    }
   }
 }
 

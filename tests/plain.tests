@@ -95,29 +95,39 @@ fn is_another_word(words: [Text], expected: Text, answer: Text) -> Bool {
     or (words.any(word => bare(word) == bare(answer)) and bare(answer) != bare(expected))
 }
 
-// Tries every way to line up two texts. A way has a letter for each mark: p for a pair, m for a
-// missing word and e for an extra one. `verdict_of` names the verdict for two words' positions.
-pub fn best_way(expected_count: Int, typed_count: Int, verdict_of: fn(Int, Int) -> Text) -> Text {
+// Tries every way to line up two texts. A way has a letter for each mark: p for a pair, j for a
+// join, m for a missing word and e for an extra one. Both functions take an expected word's
+// position and a typed one's. `verdict_of` names their verdict, and `joins` takes in the next
+// expected word.
+pub fn best_way(
+  expected_count: Int,
+  typed_count: Int,
+  verdict_of: fn(Int, Int) -> Text,
+  joins: fn(Int, Int) -> Bool,
+) -> Text {
   best = all_ways(expected_count, typed_count).min_by(way => {
-    var faults = 0, correct = 0, forgiven = 0, i = 0, j = 0
+    var false_joins = 0, faults = 0, correct = 0, forgiven = 0, i = 0, j = 0
     for mark in way.chars {
-      match if mark == 'p' { verdict_of(i, j) } else { "no pair" } {
+      match if mark == 'p' { verdict_of(i, j) } else { "{mark}" } {
         "correct" => correct += 1
         "accent_slip" | "typo" => forgiven += 1
+        "j" => if joins(i, j) { forgiven += 1 } else { false_joins += 1 }
         else => faults += 1
       }
 
-      i += Int(mark != 'e')
+      i += Int(mark != 'e') + Int(mark == 'j')
       j += Int(mark != 'm')
     }
 
-    (faults, -correct, -forgiven, way.replace("p", "1").replace("m", "2").replace("e", "3"))
+    order = way.replace("p", "1").replace("j", "2").replace("m", "3").replace("e", "4")
+    (false_joins, faults, -correct, -forgiven, order)
   })
 
   best else panic("even two empty texts line up in one way")
 }
 
 fn all_ways(expected_count: Int, typed_count: Int) -> List<Text> {
+  if expected_count < 0 { return [] }
   if expected_count == 0 or typed_count == 0 {
     return ["m".repeat(expected_count) + "e".repeat(typed_count)]
   }
@@ -125,4 +135,5 @@ fn all_ways(expected_count: Int, typed_count: Int) -> List<Text> {
   all_ways(expected_count, typed_count - 1).map(rest => "e{rest}")
     + all_ways(expected_count - 1, typed_count).map(rest => "m{rest}")
     + all_ways(expected_count - 1, typed_count - 1).map(rest => "p{rest}")
+    + all_ways(expected_count - 2, typed_count - 1).map(rest => "j{rest}")
 }

@@ -1,15 +1,17 @@
-import forgiving { Mark, Marking, SentenceVerdict, Tolerance, Vocabulary, Written }
+import forgiving { Case, Mark, Marking, SentenceVerdict, Tolerance, Vocabulary, Written }
 
 fn french() -> Vocabulary {
   words = "le la l il a à en et chat noir eau boit mange mangé poisson poison élève né est litres"
   Vocabulary.new(words.words().list())
 }
 
-// A correct pair is its typed word. The others are -missing, +extra and expected/typed:verdict.
+// A correct pair is its typed word. The others are -missing, +extra, expected/typed:verdict and
+// first&second/typed.
 fn shown(marking: Marking) -> Text {
   marks = marking.marks.map(mark => match mark {
     :pair(_, typed, :correct) => "{typed.text}"
     :pair(wanted, typed, verdict) => "{wanted.text}/{typed.text}:{verdict.name}"
+    :join(first, second, typed) => "{first.text}&{second.text}/{typed.text}"
     :missing(wanted) => "-{wanted.text}"
     :extra(typed) => "+{typed.text}"
   })
@@ -152,4 +154,70 @@ test "the first word's small letter is a typo however it's written, unless no ed
   expect german().check_sentence(expected, answer).verdict == :typo
   expect german().check_sentence(expected, answer, Tolerance { one_edit_from: 9 }).verdict == :typo
   expect german().check_sentence(expected, answer, Tolerance { max_edits: 0 }).verdict == :wrong
+}
+
+fn short_list(case: Case = :ignored) -> Vocabulary {
+  words = "le l il chat noir eau boit mange élève peut être fait degrés km"
+  Vocabulary.new(words.words().list(), case)
+}
+
+fn run_together(expected: Str, answer: Str) -> Text {
+  shown(short_list().check_sentence(expected, answer))
+}
+
+test run_together {
+  "Il mange.", "ilmange"                    => "typo [Il&mange/ilmange]"
+  "L'élève boit l'eau.", "leleve boit leau" => "typo [L&élève/leleve boit l&eau/leau]"
+  "peut-être", "peutêtre"                   => "typo [peut&être/peutêtre]"
+  "le chat noir", "lechat nior"             => "typo [le&chat/lechat noir/nior:typo]"
+  "le chat noir", "lechat"                  => "wrong [le&chat/lechat -noir]"
+  "le chat noir", "lechatnoir"              => "wrong [le/lechatnoir:different_word -chat -noir]"
+  "le chat noir", "lecaht noir"             => "wrong [le/lecaht:different_word -chat noir]"
+  "le chat noir", "chatle noir"             => "wrong [le/chatle:different_word -chat noir]"
+  "le chat noir", "le ch at noir"           => "wrong [le chat/ch:different_word +at noir]"
+  "chat, l'eau", "chatl leau"               => "typo [chat/chatl:typo l&eau/leau]"
+  "le chat, le chat", "lechat"              => "wrong [le&chat/lechat -le -chat]"
+  "le chat", "lechat lechat"                => "wrong [le&chat/lechat +lechat]"
+  "10 km", "10km"                           => "wrong [10/10km:different_word -km]"
+  "le 2e", "le2e"                           => "wrong [le/le2e:different_word -2e]"
+  "y a", "ya"                               => "typo [y&a/ya]"
+  "Chat ! « Noir »", "châtnoir"             => "typo [Chat&Noir/châtnoir]"
+  "l'œuf", "loe\u{ad}uf"                    => "typo [l&œuf/loe\u{ad}uf]"
+  "你好，世界", "你好世界"                  => "typo [你好&世界/你好世界]"
+}
+
+test "a join says where its three words start" {
+  expect short_list().check_sentence("Il mange.", "ilmange").marks == [
+    :join(
+      Written { text: "Il", start: 0 },
+      Written { text: "mange", start: 3 },
+      Written { text: "ilmange", start: 0 },
+    ),
+  ]
+  expect short_list().check_sentence("L'élève boit l'eau.", "leleve boit leau").marks[2] == :join(
+    Written { text: "l", start: 15 },
+    Written { text: "eau", start: 17 },
+    Written { text: "leau", start: 12 },
+  )
+}
+
+test "a join needs an edit to be allowed, but no length" {
+  expect shown(short_list().check_sentence("Il mange.", "ilmange", Tolerance { max_edits: 0 }))
+    == "wrong [Il/ilmange:different_word -mange]"
+  strict = Tolerance { one_edit_from: 99, max_edits: 1 }
+  expect short_list().check_sentence("Il mange.", "ilmange", strict).verdict == :typo
+}
+
+test "with case significant, a join needs every capital right" {
+  vocabulary = short_list(:significant)
+  expect vocabulary.check_sentence("Il mange", "Ilmange").verdict == :typo
+  expect vocabulary.check_sentence("Il mange", each("ilmange", "IlMange")).verdict == :wrong
+}
+
+test "another real word never joins, whatever its capitals" {
+  vocabulary = Vocabulary.new([each("quelle", "Quelle", "QUELLE"), "légal"], each(Case.all))
+  (expected, answer) = each(("qu'elle", "quelle"), ("Qu'elle", "Quelle"), ("l'égal", "légal"))
+  marking = vocabulary.check_sentence(expected, answer)
+  expect marking.verdict == :wrong and not marking.marks.any(mark => mark is :join(_, _, _))
+  expect vocabulary.check_sentence("l'égal", "legal").verdict == :typo
 }
