@@ -35,6 +35,13 @@ fn main() -> u8 {
       },
     ])
 
+    time("{title}, all joins", vocabulary, [
+      language.Exercise {
+        expected: "{stems[0]} ".repeat(expected_count),
+        answer: "{stems[0]}{stems[0]} ".repeat(typed_count),
+      },
+    ])
+
     for stem in stems {
       time("{title}, all like {stem}", vocabulary, [
         language.Exercise {

@@ -1,6 +1,6 @@
 // Tries a vocabulary of a whole language's size, where ids are wide and fingerprints are short.
 
-import forgiving { Match, Vocabulary }
+import forgiving { Match, SentenceVerdict, Vocabulary }
 import random { Rng }
 import unicode
 import /bench/language
@@ -82,6 +82,19 @@ fn mark_long_texts(words: [Str]) {
 
   expect_marks(vocabulary, List.filled_by(20, at => words[at * 4999]), words, 20)
   expect_marks(vocabulary, words[..1000], words[300..1300], 700)
+
+  // Every other space is left out.
+  joined = List.filled_by(500, at => words[2 * at] + words[2 * at + 1])
+  expect_joins(vocabulary, words[..1000], joined.join(" "), :typo)
+  expect_joins(vocabulary, words[..20], "{joined.join(" ")} ".repeat(200), :wrong)
+}
+
+fn expect_joins(vocabulary: Vocabulary, wanted: [Str], answer: Str, verdict: SentenceVerdict) {
+  marking = vocabulary.check_sentence(wanted.join(" "), answer)
+  if marking.verdict != verdict
+      or marking.marks.count(mark => mark is :join(_, _, _)) * 2 != wanted.size {
+    panic("{wanted.size} words weren't joined in twos")
+  }
 }
 
 // The texts have `shared` words in common, and the rest are missing or extra.
