@@ -94,6 +94,11 @@ spec fn Vocabulary.is_word(self, spelling: Spelling) -> Bool {
   not spelling.letters.is_empty() and any text in @given.texts { spell(text, @case) == spelling }
 }
 
+spec fn Vocabulary.is_word_in_any_case(self, answer: Str) -> Bool {
+  typed = spell(answer, :ignored)
+  not typed.letters.is_empty() and any text in @given.texts { spell(text, :ignored) == typed }
+}
+
 spec fn Vocabulary.is_within(self, text: Str, typed: [Char], limit: Int) -> Bool {
   word = spell(text, @case).letters
   not word.is_empty() and distance(typed, word) <= limit
@@ -218,14 +223,16 @@ pub fn Vocabulary.check_sentence(
   // The right sentence is always marked correct, and nothing else is.
   claim (result.verdict is :correct) == (spell(answer, @case) == spell(expected, @case))
 
-  // Any other is forgiven exactly when it has words, and each is right or forgiven in its place.
-  claim if result.verdict is not :correct {
-    is_forgiven == (given.size > 0 and @fit_in_place(wanted, given, tolerance))
+  // Any other is forgiven exactly when it has words, and in its place each is right, is forgiven or
+  // joins two.
+  claim if result.verdict is not :correct and @can_judge(wanted, given, tolerance) {
+    is_forgiven == (given.size > 0 and @fit_from(wanted, given, 0, 0, tolerance))
   }
 
   // So a missing, extra or different word is never excused.
   claim if is_forgiven {
-    given.size == wanted.size and not result.marks.any(mark => mark.is_fault())
+    given.size + result.marks.count(mark => mark is :join(_, _, _)) == wanted.size
+      and not result.marks.any(mark => mark.is_fault())
   }
 
   // A word that's excused is never another real word, whatever its capitals. Only a first word
@@ -245,9 +252,27 @@ pub fn Vocabulary.check_sentence(
     }
   }
 
-  // A forgiven sentence is named for its worst pair.
+  // A joined word has exactly the letters of its two expected words, and neither has a digit.
+  claim every mark in result.marks {
+    if mark is :join(first, second, word) {
+      spell(word.text, @case).letters
+          == spell(first.text, @case).letters + spell(second.text, @case).letters
+        and not (has_digit(first.text) or has_digit(second.text))
+        and tolerance.max_edits > 0
+    }
+  }
+
+  // Nor is it ever another real word, whatever its capitals.
+  claim every mark in result.marks {
+    if mark is :join(_, _, word) {
+      not @is_word(spell(word.text, @case)) and not @is_word_in_any_case(word.text)
+    }
+  }
+
+  // A forgiven sentence is named for its worst pair, and a join counts as a typo.
   claim if is_forgiven {
-    (result.verdict is :typo) == result.marks.any(mark => mark is :pair(_, _, :typo))
+    (result.verdict is :typo)
+        == result.marks.any(mark => mark is :pair(_, _, :typo) | :join(_, _, _))
       and (result.verdict is :punctuation_slip)
         == result.marks.all(mark => mark is :pair(_, _, :correct))
   }

@@ -116,6 +116,12 @@ fn Vocabulary.find_joins(
   tolerance: Tolerance,
 ) -> List<Bool> {
   proved require typed.is_read_with(@case) and every word in wanted { word.is_read_with(@case) }
+  claim result.size == wanted.size
+  claim every at, is_joined in result {
+    is_joined
+      == (at + 1 < wanted.size
+        and @is_join(wanted[at].text, wanted[at + 1].text, typed.text, tolerance))
+  }
 
   joins = List.filled_by(wanted.size, at => {
     tolerance.max_edits > 0
@@ -135,6 +141,11 @@ fn Vocabulary.find_joins(
 }
 
 fn Spelled.runs_together(self, first: Spelled, second: Spelled) -> Bool {
+  claim result
+    == (@spelling.letters == first.spelling.letters + second.spelling.letters
+      and not first.has_digit
+      and not second.has_digit)
+
   (letters, head, tail) =
     (@spelling.letters[..], first.spelling.letters[..], second.spelling.letters[..])
   letters.size == head.size + tail.size

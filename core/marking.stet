@@ -21,6 +21,59 @@ spec fn Mark.is_fault(self) -> Bool {
   self is not :pair(_, _, :correct | :accent_slip | :typo) | :join(_, _, _)
 }
 
+// The answer runs the two words together, and may be forgiven for it.
+spec fn Vocabulary.is_join(
+  self,
+  first: Str,
+  second: Str,
+  answer: Str,
+  tolerance: Tolerance,
+) -> Bool {
+  spell(answer, @case).letters == spell(first, @case).letters + spell(second, @case).letters
+    and not (has_digit(first) or has_digit(second))
+    and tolerance.max_edits > 0
+    and not @is_word(spell(answer, @case))
+    and not @is_word_in_any_case(answer)
+}
+
+// `judge_pair` never panics and always ends, so this only supposes that memory doesn't run out.
+spec fn Vocabulary.can_judge(
+  self,
+  wanted: [Written],
+  typed: [Written],
+  tolerance: Tolerance,
+) -> Bool {
+  every word in typed {
+    every at, right in wanted {
+      @judge_pair(right.text, word.text, at == 0, tolerance) returns _
+    }
+  }
+}
+
+// From `at` and `typed_at` to the end of both texts, each typed word is right or forgiven for the
+// next expected word, or joins the next two.
+spec fn Vocabulary.fit_from(
+  self,
+  wanted: [Written],
+  typed: [Written],
+  at: Int,
+  typed_at: Int,
+  tolerance: Tolerance,
+) -> Bool {
+  decreases typed.size - typed_at
+
+  if not (0 <= at < wanted.size and 0 <= typed_at < typed.size) {
+    return at == wanted.size and typed_at == typed.size
+  }
+
+  answer = typed[typed_at].text
+  (@judge_pair(wanted[at].text, answer, at == 0, tolerance) is not :different_word
+      and @fit_from(wanted, typed, at + 1, typed_at + 1, tolerance))
+    or (at + 1 < wanted.size
+      and @is_join(wanted[at].text, wanted[at + 1].text, answer, tolerance)
+      and @fit_from(wanted, typed, at + 2, typed_at + 1, tolerance))
+}
+
 fn Vocabulary.mark(self, wanted: [Written], typed: [Written], tolerance: Tolerance) -> List<Mark> {
   from wanted, typed
 
@@ -32,12 +85,25 @@ fn Vocabulary.mark(self, wanted: [Written], typed: [Written], tolerance: Toleran
     }
   }
 
-  claim (not result.any(mark => mark.is_fault())) == @fit_in_place(wanted, typed, tolerance)
+  claim every mark in result {
+    if mark is :join(first, second, word) {
+      @is_join(first.text, second.text, word.text, tolerance)
+    }
+  }
+
+  claim if not result.any(mark => mark.is_fault()) {
+    typed.size + result.count(mark => mark is :join(_, _, _)) == wanted.size
+  }
+
+  claim if @can_judge(wanted, typed, tolerance) {
+    (not result.any(mark => mark.is_fault())) == @fit_from(wanted, typed, 0, 0, tolerance)
+  }
 
   steps = @best_steps(wanted, typed, tolerance)
   var marks = List<Mark>(), wanted_at: Size = 0, typed_at: Size = 0
   for done, step in steps {
     invariant lining_up.cover(steps[done..], wanted.size - wanted_at, typed.size - typed_at)
+    invariant lining_up.cover(steps[..done], wanted_at, typed_at)
     invariant wanted_at <= wanted.size and typed_at <= typed.size
     invariant expected_words(marks) == wanted[..wanted_at]
     invariant typed_words(marks) == typed[..typed_at]
@@ -47,14 +113,19 @@ fn Vocabulary.mark(self, wanted: [Written], typed: [Written], tolerance: Toleran
       }
     }
 
-    invariant if @fit_in_place(wanted, typed, tolerance) {
-      wanted_at == typed_at and not marks.any(mark => mark.is_fault())
+    invariant every mark in marks {
+      if mark is :join(first, second, word) {
+        @is_join(first.text, second.text, word.text, tolerance)
+      }
     }
 
     invariant marks.any(mark => mark.is_fault())
-      or (wanted_at == typed_at and every at in 0..wanted_at {
-        @judge_pair(wanted[at].text, typed[at].text, at == 0, tolerance) is not :different_word
-      })
+      or typed_at + marks.count(mark => mark is :join(_, _, _)) == wanted_at
+    invariant if @can_judge(wanted, typed, tolerance) {
+      @fit_from(wanted, typed, 0, 0, tolerance)
+        == (@fit_from(wanted, typed, wanted_at, typed_at, tolerance)
+          and not marks.any(mark => mark.is_fault()))
+    }
 
     marks.push(match step {
       :pair => {
@@ -81,19 +152,35 @@ fn Vocabulary.best_steps(
   tolerance: Tolerance,
 ) -> List<Step> {
   claim lining_up.cover(result, wanted.size, typed.size)
-  claim if @fit_in_place(wanted, typed, tolerance) {
-    every step in result { step is :pair }
+  claim every done, step in result {
+    @is_good_step(
+      step,
+      wanted,
+      typed,
+      lining_up.expected_in(result[..done]),
+      lining_up.typed_in(result[..done]),
+      tolerance,
+    )
   }
 
   // With as many words, only one way can have no fault, so that needs no search, however long.
-  if @fit_in_place(wanted, typed, tolerance) { return List.filled(wanted.size, Step.pair) }
+  if @fit_in_place(wanted, typed, tolerance) {
+    proof words_in_place_fit(self, wanted, typed, 0, tolerance)
+    return List.filled(wanted.size, Step.pair)
+  }
+
   spelled = wanted.map(word => Spelled.new(word.text, @case))
   var lineup = Lineup.new(wanted.size)
-  for word in reverse typed {
+  for typed_at, word in reverse typed {
+    invariant @is_lined_up(lineup, wanted, typed, typed_at, tolerance)
+
     answer = Spelled.new(word.text, @case)
-    lineup.add_in_front(
-      @judge_each(spelled, answer, tolerance),
-      @find_joins(spelled, answer, tolerance),
+    verdicts = @judge_each(spelled, answer, tolerance)
+    joins = @find_joins(spelled, answer, tolerance)
+    spec rest = lineup
+    lineup.add_in_front(verdicts, joins)
+    proof one_more_word_is_lined_up(
+      self, rest, lineup, verdicts, joins, wanted, typed, typed_at, tolerance,
     )
   }
 
@@ -144,6 +231,9 @@ fn Vocabulary.judge_pair(
   claim if not (may_owe_capital and is_same_word) {
     result == if checked is :typo and has_digit(expected) { :different_word } else { checked }
   }
+
+  claim never panics
+  claim terminates
 
   var verdict = @check(expected, answer, tolerance)
   if is_first and tolerance.max_edits > 0 and @lacks_opening_capital(expected, answer) {

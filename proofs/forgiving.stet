@@ -128,3 +128,106 @@ proof fn rivals_decide_the_pair(
     == ((rivals.caseless.spelling and typed.caseless != wanted.caseless)
       or (rivals.caseless.letters and typed.caseless.letters != wanted.caseless.letters))
 }
+
+// The step joins only what may be joined, and keeps to a way with no fault if there is one.
+spec fn Vocabulary.is_good_step(
+  self,
+  step: Step,
+  wanted: [Written],
+  typed: [Written],
+  at: Int,
+  typed_at: Int,
+  tolerance: Tolerance,
+) -> Bool {
+  if not (0 <= at < wanted.size and 0 <= typed_at < typed.size) { return true }
+  answer = typed[typed_at].text
+  fits = @can_judge(wanted, typed, tolerance) and @fit_from(wanted, typed, at, typed_at, tolerance)
+  match step {
+    :pair => if fits {
+      @judge_pair(wanted[at].text, answer, at == 0, tolerance) is not :different_word
+        and @fit_from(wanted, typed, at + 1, typed_at + 1, tolerance)
+    }
+    :join => at + 1 < wanted.size
+      and @is_join(wanted[at].text, wanted[at + 1].text, answer, tolerance)
+      and if fits { @fit_from(wanted, typed, at + 2, typed_at + 1, tolerance) }
+    :missing | :extra => not fits
+  }
+}
+
+// The lineup has the typed words from `typed_at` on.
+spec fn Vocabulary.is_lined_up(
+  self,
+  lineup: Lineup,
+  wanted: [Written],
+  typed: [Written],
+  typed_at: Int,
+  tolerance: Tolerance,
+) -> Bool {
+  lineup.expected_count == wanted.size
+    and lineup.first_steps.size == typed.size - typed_at
+    and (every at in 0..=wanted.size {
+      if @can_judge(wanted, typed, tolerance) {
+        lineup.fits_from(at) == @fit_from(wanted, typed, at, typed_at, tolerance)
+      }
+    })
+    and every added, row in lineup.first_steps {
+      every at, step in row {
+        @is_good_step(step, wanted, typed, at, typed.size - 1 - added, tolerance)
+      }
+    }
+}
+
+proof fn words_in_place_fit(
+  vocabulary: Vocabulary,
+  wanted: [Written],
+  typed: [Written],
+  start: Int,
+  tolerance: Tolerance,
+) {
+  require 0 <= start <= wanted.size and wanted.size == typed.size
+  require every at, word in wanted {
+    vocabulary.judge_pair(word.text, typed[at].text, at == 0, tolerance) is not :different_word
+  }
+
+  claim every at in start..=wanted.size { vocabulary.fit_from(wanted, typed, at, at, tolerance) }
+  decreases wanted.size - start
+
+  if start < wanted.size {
+    words_in_place_fit(vocabulary, wanted, typed, start + 1, tolerance)
+  }
+}
+
+proof fn one_more_word_is_lined_up(
+  vocabulary: Vocabulary,
+  rest: Lineup,
+  lineup: Lineup,
+  verdicts: [Verdict],
+  joins: [Bool],
+  wanted: [Written],
+  typed: [Written],
+  typed_at: Size,
+  tolerance: Tolerance,
+) {
+  require typed_at < typed.size and verdicts.size == wanted.size and joins.size == wanted.size
+  require vocabulary.is_lined_up(rest, wanted, typed, typed_at + 1, tolerance)
+  require lineup.adds_to(rest, verdicts, joins)
+  require every at, word in wanted {
+    if vocabulary.judge_pair(word.text, typed[typed_at].text, at == 0, tolerance) returns one {
+      verdicts[at] == one
+    }
+  }
+
+  require every at, word in wanted {
+    joins[at]
+      == (at + 1 < wanted.size
+        and vocabulary.is_join(word.text, wanted[at + 1].text, typed[typed_at].text, tolerance))
+  }
+
+  claim vocabulary.is_lined_up(lineup, wanted, typed, typed_at, tolerance)
+
+  prove every at, step in lineup.first_steps[rest.first_steps.size] {
+    (if vocabulary.can_judge(wanted, typed, tolerance) {
+      lineup.fits_from(at) == vocabulary.fit_from(wanted, typed, at, typed_at, tolerance)
+    }) and vocabulary.is_good_step(step, wanted, typed, at, typed_at, tolerance)
+  }
+}
