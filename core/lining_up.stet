@@ -82,11 +82,10 @@ pub fn Lineup.add_in_front(edit self, verdicts: [Verdict], joins: [Bool]) {
   var after_pair = @costs[verdicts.size], after_join = after_pair
   @costs[verdicts.size] = with_fault(after_pair)
   for at in reverse 0..verdicts.size {
-    invariant counts_up_to(after_pair, verdicts.size - at + @first_steps.size)
     invariant after_pair == before.costs[at]
       and after_join == before.costs[min(at + 1, verdicts.size)]
-    invariant every i in 0..at { @costs[i] == before.costs[i] }
-    invariant @costs[verdicts.size].0 > 0
+
+    // The costs from `at` on include the new word.
     invariant every i in at..verdicts.size {
       is_chosen_well(steps[i], @costs[i].0 == 0, before, i, verdicts[i], joins[i])
     }
@@ -145,11 +144,8 @@ pub fn Lineup.best(self) -> List<Step> {
 
   var steps = List<Step>(), expected_at: Size = 0, typed_left = @first_steps.size
   while expected_at < @expected_count or typed_left > 0 {
+    // The steps so far lead to these two words.
     invariant cover(steps, expected_at, @first_steps.size - typed_left)
-    invariant every done, step in steps {
-      @begins_with(step, expected_in(steps[..done]), typed_in(steps[..done]))
-    }
-
     decreases @expected_count - expected_at + typed_left
 
     step: Step = if typed_left == 0 {
