@@ -46,6 +46,7 @@ test "marking a sentence" {
   expected = "Le chat mange le poisson."
   expect french.check_sentence(expected, "Le caht mnage le poissno.").verdict == :typo
   expect french.check_sentence(expected, "le chat mange le poisson").verdict == :punctuation_slip
+  expect french.check_sentence(expected, "Lechat mange le poisson.").marks[0] is :join(_, _, _)
 
   marking = french.check_sentence(expected, "Le mange le poison.")
   (fish, poison) = (Written { text: "poisson", start: 17 }, Written { text: "poison", start: 12 })
@@ -55,23 +56,27 @@ test "marking a sentence" {
 }
 ```
 
-Whitespace and Unicode's punctuation divide words, so "l'eau" is "l" and "eau", but one punctuation mark between two digits stays in its word, as in "3,5". A mark is `:pair(expected, typed, verdict)`, `:missing(expected)` or `:extra(typed)`. Each word comes as it's written, with the byte where it starts in its text.
+Whitespace and Unicode's punctuation divide words, so "l'eau" is "l" and "eau", but one punctuation mark between two digits stays in its word, as in "3,5". So does a hyphen (-) right before a digit, unless it comes right after a word, and so "5" for "-5" is wrong. A mark is `:pair(expected, typed, verdict)`, `:join(first, second, typed)`, `:missing(expected)` or `:extra(typed)`. Each word comes as it's written, with the byte where it starts in its text.
 
 A pair gets `check`'s verdict for its two words, so the tolerance applies to each word. There are two exceptions:
 - With case significant, if the first expected word isn't in the vocabulary, and is typed rightly but for a small first letter, that's a typo however short it is, unless `max_edits` is 0.
 - If the expected word has a digit, what would be a typo is a different word.
 
-A *fault* is a different, missing or extra word. The words are lined up to have the fewest faults, then the most correct pairs, then the most forgiven ones. If ways still tie, the first mark where they differ decides: a pair comes before a missing word, and that before an extra one. The first row that fits gives the sentence's verdict.
+A typed word *joins* two neighboring expected words if it has their letters, in order, and no others, as "ilmange" does for "il mange", and "leau" for "l'eau". It doesn't matter what divides the two, or how short they are. Accents may be wrong, but with case significant every capital has to be right. Nothing joins if either word has a digit, or if `max_edits` is 0. Nor does a word that's in the vocabulary, whatever its capitals, so "quelle" for "qu'elle" is wrong if "quelle" is listed. A join counts as one pair that's a typo.
+
+A *fault* is a different, missing or extra word. The words are lined up to have the fewest faults, then the most correct pairs, then the most forgiven ones. If ways still tie, the first mark where they differ decides: a pair comes first, then a join, then a missing word, and then an extra one. The first row that fits gives the sentence's verdict.
 
 | The answer | Verdict |
 |-|-|
 | Is correct by `check` of the two whole texts | `:correct` |
 | Has a fault, or has no words | `:wrong` |
-| Has a pair that's a typo | `:typo` |
+| Has a join, or a pair that's a typo | `:typo` |
 | Has a pair that's an accent slip | `:accent_slip` |
 | Has the right words, and differs in what's around them | `:punctuation_slip` |
 
-There are two limits:
+There are some limits:
+- A join is two words with no other typo. Three words run together ("lechatnoir"), a join with a further typo ("lecaht") and one word typed as two ("ch at") get no join, and are marked as any other words are.
+- % is punctuation, so "50" for "50%" is a punctuation slip.
 - Only single words are judged. So "peut-être" for "peut être" is a punctuation slip, even if the vocabulary lists it.
 - A script without spaces, such as Chinese or Thai, is marked from one punctuation mark to the next.
 
@@ -99,7 +104,7 @@ Words that are within two edits have a form in common, once each loses up to two
 | word_list, words, matching | Keep each word in a record of 21 bytes, and measure 16 candidates at once. |
 | diagonals, distance | Count edits: with no branch for words of up to 14 common letters, and plainly for the rest. |
 | splitting, marking | Divide a sentence into words, and mark each. |
-| lining_up, many_pairs | If an answer has a fault, judge each typed word against each expected one, and find the best way to line them up. |
+| lining_up, many_pairs | If an answer has a fault or a join, judge each typed word against each expected one and each two neighbors, and find the best way to line them up. |
 
 ## Speed
 These times are from a shared Xeon server with four cores, and vary by a quarter from run to run.
@@ -125,11 +130,11 @@ bench/sentences.stet times `check_sentence` on 500,000 words, and takes `signifi
 
 | Expected | Answer | Case ignored | Case significant |
 |-|-|-|-|
-| 20 words | 20 words with a few slips and faults | 0.07 ms | 0.1 ms |
+| 20 words | 20 words with a few slips and faults | 0.08 ms | 0.1 ms |
 | 20 words | 100,000 words | 0.2 to 0.4 s | 0.3 to 0.5 s |
-| 1,000 words | 1,000 words | 0.04 to 0.09 s | 0.04 to 0.09 s |
+| 1,000 words | 1,000 words | 0.02 to 0.1 s | 0.03 to 0.1 s |
 
-An answer with no fault takes time in proportion to its length. Any other takes time, and a byte of memory, for each pair of an expected and a typed word, so 30,000 words against 30,000 take 24 s and 1 GB.
+An answer with no fault and no join takes time in proportion to its length. Any other takes time, and a byte of memory, for each pair of an expected and a typed word, so 30,000 words against 30,000 take about 35 s and 1 GB.
 
 ## What's proved
 These are claims on the calls in forgiving.stet, or for sentences on their helpers too, and hold for every word list, answer and tolerance. A *word* is a text that was given to `Vocabulary.new` and isn't blank. The numbers are the rules in NOTES.md.
@@ -142,7 +147,8 @@ These are claims on the calls in forgiving.stet, or for sentences on their helpe
 - No typo is forgiven in a word shorter than `one_edit_from`, no two edits in one shorter than `two_edits_from`, and never more than `max_edits`.
 - A slip within the allowed edits is forgiven exactly when it isn't a word, isn't strictly closer to one, and isn't ruled out by that rule on capitals (5).
 - `check_sentence` puts each word that was found in either text in exactly one mark, in order, as it's written at the byte that the mark gives (7). Where a text divides into words is only tested.
-- It says `:correct` exactly when the answer is spelled as the expected sentence is (9). It forgives any other exactly when that has as many words, at least one, and each is right or forgiven in its place (8). A forgiven sentence gets its worst pair's verdict.
+- It says `:correct` exactly when the answer is spelled as the expected sentence is (9). It forgives any other exactly when that has words, and they can be lined up with all the expected ones so that each is right, is forgiven or joins two (8). A forgiven sentence gets its worst pair's verdict, and is a typo if it has a join.
+- A joined word has exactly the letters of its two expected words (10), and isn't spelled as a word is, whatever its capitals (2). Nothing joins if either has a digit, or if `max_edits` is 0.
 - A pair gets `check`'s verdict, with two exceptions. An expected word with a digit never has a typo, and with case significant, a first word that isn't in the vocabulary may be forgiven if only its capitals differ. No pair excuses another word (2), apart from that same first word with other capitals.
 - No call on a vocabulary panics, and `new`, `check`, `check_sentence`, `has` and `near` always end. `new` accepts any list of up to 2^26 texts.
 
@@ -156,6 +162,6 @@ Where the proofs stop:
 ## What's only tested
 - What `spell` makes of a text, including that an accented letter is one letter (3), and that its fast path agrees with its rules. core/letters.tests has examples from several scripts. test/spelling.stet counts the letters in each of Unicode's characters, and tries each letter that comes apart into common accents, each mark in the nuktas' and voicing marks' classes, and each pair of characters on the fast path.
 - That repeated words are left out of `word_count` and `near`, that `near` writes a word as it was first given, and that equally close words come in vocabulary order. tests/any_text.tests compares those and the verdicts with a plain version, and test/large.stet compares `near` with a full scan of 100,000 words.
-- Where a sentence divides into words, including that a blank has none (9), and that a correct sentence has only correct pairs. core/splitting.tests has examples, and test/spelling.stet tries each of Unicode's characters.
-- Which way the words of a wrong answer are lined up, and exactly when a first word's small letter is forgiven. core/lining_up.tests and tests/any_sentence.tests compare those with a plain version that tries every way, and test/large.stet marks texts of up to 100,000 words.
+- Where a sentence divides into words, including that a number keeps its sign, that a blank has no words (9), and that a correct sentence has only correct pairs. core/splitting.tests has examples, and test/spelling.stet tries each of Unicode's characters.
+- Which way the words are lined up if the answer is wrong, or if joins give it several ways with no fault, and exactly when a first word's small letter is forgiven. core/lining_up.tests and tests/any_sentence.tests compare those with a plain version that tries every way, and test/large.stet marks texts of up to 100,000 words.
 - The demo's feedback, the default tolerance, the size of the table of forms, and that words which begin alike share a group.
