@@ -77,7 +77,7 @@ A *fault* is a different, missing or extra word. The words are lined up to have 
 There are some limits:
 - A join is two words with no other typo. Three words run together ("lechatnoir"), a join with a further typo ("lecaht") and one word typed as two ("ch at") get no join, and are marked as any other words are.
 - % is punctuation, so "50" for "50%" is a punctuation slip.
-- Only single words are judged. So "peut-être" for "peut être" is a punctuation slip, even if the vocabulary lists it.
+- Only single words are judged. So "peut-être" for "peut être" is a punctuation slip, even if the vocabulary lists it, and "wouldn't" for "couldn't" is a typo unless it lists "wouldn".
 - A script without spaces, such as Chinese or Thai, is marked from one punctuation mark to the next.
 
 ## Calls
@@ -137,27 +137,40 @@ bench/sentences.stet times `check_sentence` on 500,000 words, and takes `signifi
 An answer with no fault and no join takes time in proportion to its length. Any other takes time, and a byte of memory, for each pair of an expected and a typed word, so 30,000 words against 30,000 take about 35 s and 1 GB.
 
 ## What's proved
-These are claims on the calls in forgiving.stet, or for sentences on their helpers too, and hold for every word list, answer and tolerance. A *word* is a text that was given to `Vocabulary.new` and isn't blank. The numbers are the rules in NOTES.md.
-- `near` finds every word within the limit and no other, each with its number of edits, closest first (1).
-- `has` knows each word, and nothing else.
-- `check` says `:correct` exactly when the answer is spelled as the expected word is (4).
-- It never excuses another word (2) or a blank (6).
-- Nor does it excuse an answer that, capitals aside, spells a word and not the expected one, or has a word's letters and not the expected one's (2).
+These hold for every word list, answer and tolerance. A *listed* word is a text that was given to `Vocabulary.new` and isn't blank. The numbers are the rules in NOTES.md, and the claims are in forgiving.stet and its helpers.
+
+Looking words up:
+- `near` finds every listed word within the limit and no other, each with its number of edits, closest first (1).
+- `has` knows each listed word, and nothing else.
+
+Marking a word with `check`:
+- An answer is `:correct` exactly when it's spelled as the expected word is (4).
+- Another listed word is never excused, whatever its capitals (2), and nor is a blank (6).
+- Nor is an answer excused if, capitals and accents aside, it's a listed word and not the expected one.
 - An accent slip has the expected word's letters. A typo is at least one edit away, and within the allowed edits.
 - No typo is forgiven in a word shorter than `one_edit_from`, no two edits in one shorter than `two_edits_from`, and never more than `max_edits`.
-- A slip within the allowed edits is forgiven exactly when it isn't a word, isn't strictly closer to one, and isn't ruled out by that rule on capitals (5).
-- `check_sentence` puts each word that was found in either text in exactly one mark, in order, as it's written at the byte that the mark gives (7). Where a text divides into words is only tested.
-- It says `:correct` exactly when the answer is spelled as the expected sentence is (9). It forgives any other exactly when that has words, and they can be lined up with all the expected ones so that each is right, is forgiven or joins two (8). A forgiven sentence gets its worst pair's verdict, and is a typo if it has a join.
-- A joined word has exactly the letters of its two expected words (10), and isn't spelled as a word is, whatever its capitals (2). Nothing joins if either has a digit, or if `max_edits` is 0.
-- A pair gets `check`'s verdict, with two exceptions. An expected word with a digit never has a typo, and with case significant, a first word that isn't in the vocabulary may be forgiven if only its capitals differ. No pair excuses another word (2), apart from that same first word with other capitals.
-- No call on a vocabulary panics, and `new`, `check`, `check_sentence`, `has` and `near` always end. `new` accepts any list of up to 2^26 texts.
+- A slip within the allowed edits is always forgiven, unless the rules above refuse it or it's strictly closer to another listed word. Then it never is (5).
+
+Marking a sentence with `check_sentence`:
+- Each word that was found in either text is in exactly one mark, in order, and is written at the byte that the mark gives (7).
+- An answer is `:correct` exactly when it's spelled as the expected sentence is (9).
+- Any other is forgiven exactly when it has words, and they can be lined up with the expected ones with no fault (8).
+- A forgiven answer is a typo if it has a typo or a join. If not, it's an accent slip if it has one, and otherwise a punctuation slip.
+- A pair gets `check`'s verdict, except that a typo is a different word if the expected word has a digit.
+- No pair excuses another listed word (2).
+- A joined word has exactly the letters of its two expected words (10). It's never a listed word, whatever its capitals (2), but may differ from one only in accents.
+- Nothing joins if either word has a digit, or if `max_edits` is 0.
+
+No call on a vocabulary panics, and `new`, `check`, `check_sentence`, `has` and `near` always end. `new` accepts any list of up to 2^26 texts.
 
 Where the proofs stop:
-- They take a text's letters and accents to be what `spell` in core/letters.stet says, and that is only tested. "Capitals aside" is what it says with case ignored. Edits are the textbook `distance` in core/distance.stet.
-- `new` has one possible panic, which is checked at run time: that a position in the overflow fits 32 bits. It would take billions of forms to get near that.
-- They assume that Stet's libraries do what they say, and that memory doesn't run out. They say nothing about speed.
+- Reading a text as letters and accents is only tested. The proofs go by what `spell` in core/letters.stet says, with case ignored for "capitals aside". Edits are the textbook `distance` in core/distance.stet.
+- Dividing a sentence into words is only tested, and the rules for sentences are about the pieces. They don't protect a listed word that has an apostrophe or a hyphen: "wouldn't" for "couldn't" is forgiven in a sentence, as "wouldn" for "couldn".
+- With case significant, the two rules on pairs leave out one case: the first expected word isn't listed, and is typed rightly but for its capitals. That pair's verdict is only tested.
+- `new` has one possible panic, which is checked at run time: that a position in its table fits 32 bits. It would take billions of forms to get near that.
+- The proofs assume that Stet's libraries do what they say, and that memory doesn't run out. They say nothing about speed.
 
-`stet review --guards` still lists about 70 guards in the package, since a build only removes those with short proofs. The claims above show that none of them can fail in these calls, apart from that one. The lemmas are in core/proofs/ and proofs/.
+`stet review --guards` still lists about 70 guards in the package, since a build only removes those with short proofs. The claims above show that none of them can fail in these calls, apart from the one in `new`. The lemmas are in core/proofs/ and proofs/.
 
 ## What's only tested
 - What `spell` makes of a text, including that an accented letter is one letter (3), and that its fast path agrees with its rules. core/letters.tests has examples from several scripts. test/spelling.stet counts the letters in each of Unicode's characters, and tries each letter that comes apart into common accents, each mark in the nuktas' and voicing marks' classes, and each pair of characters on the fast path.
