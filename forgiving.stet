@@ -294,13 +294,7 @@ pub simd fn Vocabulary.has(self, typed: Str) -> Bool {
   claim terminates
 
   reading = Reading.new(typed, @case)
-  proof words_are_the_given_ones(
-    @words.list.words,
-    @given.texts,
-    @case,
-    reading,
-    spell(typed, @case),
-  )
+  proof words_are_the_given_ones(@words.list.words, @given, @case, reading, spell(typed, @case))
   has_spelling(@words.list, @whole, @case, reading, reading.key())
 }
 
@@ -351,7 +345,7 @@ simd fn Vocabulary.judge(self, expected: Str, answer: Str, tolerance: Tolerance)
 
   wanted = Reading.new(expected, @case)
   proof equal_as_spellings(typed, answered, wanted, right)
-  proof words_are_the_given_ones(@words.list.words, @given.texts, @case, typed, answered)
+  proof words_are_the_given_ones(@words.list.words, @given, @case, typed, answered)
   proof only_equals_need_no_edits(answered.letters, right.letters)
   proof close_words_are_the_given_ones(self, typed, needed - 1)
   edits = typed.edits_to(wanted, tolerance.allowed_edits(wanted.size)) else return :different_word

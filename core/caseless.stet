@@ -40,7 +40,7 @@ simd fn Vocabulary.judge_both_ways(
   verdict = @judge(expected, answer, tolerance)
   if verdict is :correct | :different_word { return verdict }
 
-  proof words_are_the_given_ones(caseless.list.words, @given.texts, :ignored, typed, answered)
+  proof words_are_the_given_ones(caseless.list.words, @given, :ignored, typed, answered)
 
   // Few typos have a word's letters, so this usually saves reading the expected word again.
   if verdict is :typo and not has_letters(caseless.list, caseless.whole, typed, key) {

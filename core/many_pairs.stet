@@ -38,12 +38,12 @@ simd fn Vocabulary.rivals_of(self, typed: Spelled, needs_neighbor: Bool) -> Riva
   claim result.are_of(typed, self, needs_neighbor)
 
   reading = Reading.of(typed.spelling)
-  proof words_are_the_given_ones(@words.list.words, @given.texts, @case, reading, typed.spelling)
+  proof words_are_the_given_ones(@words.list.words, @given, @case, reading, typed.spelling)
   proof close_words_are_the_given_ones(self, reading, 0)
   exact = listed_in(@words.list, @whole, @case, reading)
   caseless = if @caseless is some(kept) {
     folded = Reading.of(typed.caseless)
-    proof words_are_the_given_ones(kept.list.words, @given.texts, :ignored, folded, typed.caseless)
+    proof words_are_the_given_ones(kept.list.words, @given, :ignored, folded, typed.caseless)
     listed_in(kept.list, kept.whole, :ignored, folded)
   } else {
     exact

@@ -30,13 +30,15 @@ spec fn has_gathered(texts: [Str], count: Int, case: Case, kept: [Word], seen: W
     and seen.has_room(kept.size, min(texts.size, max_words))
 }
 
+// It takes a Given and not its texts, since a lemma's own texts may be too long to pass to `spell`.
 proof fn words_are_the_given_ones(
   kept: [Word],
-  texts: [Text],
+  given: Given,
   case: Case,
   typed: Reading,
   spelling: Spelling,
 ) {
+  spec texts = given.texts
   spec letters = spelling.letters
 
   require are_the_words_of(kept, texts, case) and typed.is_of(spelling)
