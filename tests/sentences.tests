@@ -221,3 +221,36 @@ test "another real word never joins, whatever its capitals" {
   expect marking.verdict == :wrong and not marking.marks.any(mark => mark is :join(_, _, _))
   expect vocabulary.check_sentence("l'égal", "legal").verdict == :typo
 }
+
+fn english(case: Case = :ignored) -> Vocabulary {
+  Vocabulary.new("I go could would couldn't wouldn't".words().list(), case)
+}
+
+test "another word isn't excused because it has an apostrophe" {
+  marking = english().check_sentence("I couldn't go.", "I wouldn't go.")
+  expect shown(marking) == "wrong [I couldn/wouldn:different_word t go]"
+  expect marking.marks[1] == :pair(
+    Written { text: "couldn", start: 2 },
+    Written { text: "wouldn", start: 2 },
+    :different_word,
+  )
+  expect english(each(Case.all)).check_sentence("I couldn't go.", "I Wouldn’t go.").verdict
+    == :wrong
+}
+
+test "a slip in a word with an apostrophe is still a typo" {
+  answer = each("I cuoldn't go.", "I couldnt go.")
+  expect english().check_sentence("I couldn't go.", answer).verdict == :typo
+  expect english(:significant).check_sentence("I couldn't go.", "I Couldn't go.").verdict == :typo
+}
+
+fn with_compounds(expected: Str, answer: Str) -> Text {
+  vocabulary = Vocabulary.new("quoi quoiqu'il peut être peut-être".words().list())
+  shown(vocabulary.check_sentence(expected, answer))
+}
+
+test with_compounds {
+  "quoi qu'il", "quoiqu'il" => "wrong [quoi/quoiqu:different_word -qu il]"
+  "peut-être", "peut-etre"  => "accent_slip [peut être/etre:accent_slip]"
+  "peut être", "peut-être"  => "punctuation_slip [peut être]"
+}
