@@ -9,7 +9,7 @@ import ./core/forms { Opening }
 import ./core/letters { Spelling, spell }
 import ./core/lining_up { Lineup, Step }
 import ./core/reading { Reading, equal_as_spellings }
-import ./core/splitting { words_of }
+import ./core/splitting { compounds_of, words_of }
 import ./core/word_list { Word, WordList }
 import ./core/word_table { Key, WordTable, max_words }
 import ./core/words { Words }
@@ -242,6 +242,18 @@ pub fn Vocabulary.check_sentence(
       not @is_another_word(right.text, word.text)
         and (not @has(word.text)
           or (right == wanted.first() and @case is :significant and not @has(right.text)))
+    }
+  }
+
+  // A listed compound is forgiven nothing but capitals and punctuation.
+  claim every compound in compounds_of(answer, given) {
+    if @is_word_in_any_case(compound.text) {
+      every mark in result.marks {
+        if typed_words([mark]).any(word => compound.words.has(word)) and not mark.is_fault() {
+          mark is :pair(right, word, _)
+            and spell(word.text, :ignored) == spell(right.text, :ignored)
+        }
+      }
     }
   }
 

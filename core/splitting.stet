@@ -5,21 +5,26 @@ import unicode
 // A word as it's written, and the byte where it starts in its sentence.
 pub data Written { text: Str, start: Size }
 
-pub spec fn Written.end(self) -> Int { @start + @text.size }
+pub fn Written.end(self) -> Int { @start + @text.size }
 
 pub spec fn Written.is_in(self, sentence: Str) -> Bool {
-  @end() <= sentence.size and sentence.bytes[@start..@end()] == @text.bytes
+  @end() <= sentence.size
+    and sentence.bytes[@start..@end()] == @text.bytes
+    and sentence.is_boundary(@start)
+    and sentence.is_boundary(@end())
+}
+
+// Each word is where it says it is, and they go from left to right.
+pub spec fn are_placed_in(words: [Written], sentence: Str) -> Bool {
+  (every word in words { word.is_in(sentence) }) and every at, word in words {
+    every earlier in words[..at] { earlier.end() < word.start }
+  }
 }
 
 // Whitespace and punctuation divide words, apart from one punctuation mark between two digits, and
 // a hyphen that's a number's sign. Invisible characters divide nothing, and alone aren't a word.
 pub fn words_of(sentence: Str) -> List<Written> {
-  // Each word is where it says it is, and they go from left to right.
-  claim every word in result { word.is_in(sentence) }
-  claim every at, word in result {
-    every earlier in result[..at] { earlier.end() < word.start }
-  }
-
+  claim are_placed_in(result, sentence)
   claim never panics
   claim terminates
 
@@ -42,6 +47,31 @@ pub fn words_of(sentence: Str) -> List<Written> {
   if is_in_word { words.push(Written { text: sentence[start..], start }) }
   words
 }
+
+// A whole run of two or more words, with just one apostrophe or hyphen between each two.
+pub data Compound { text: Str, words: [Written] }
+
+pub fn compounds_of(sentence: Str, words: [Written]) -> List<Compound> {
+  proved require are_placed_in(words, sentence)
+  claim never panics
+  claim terminates
+
+  var compounds = List<Compound>(), first: Size = 0
+  for at, word in words {
+    if words.get(at + 1) is some(next) and is_link(sentence[word.end()..next.start]) { continue }
+    if first < at {
+      text = sentence[words[first].start..word.end()]
+      compounds.push(Compound { text, words: words[first..at + 1] })
+    }
+
+    first = at + 1
+  }
+
+  compounds
+}
+
+// These apostrophes are the ones that `spell` reads alike.
+fn is_link(gap: Str) -> Bool { gap is "-" | "'" | "‘" | "’" | "ʼ" }
 
 fn is_punctuation(c: Char) -> Bool {
   // Unicode classes this apostrophe as a letter, but `spell` reads it as a straight one.

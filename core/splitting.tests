@@ -39,3 +39,23 @@ test "each word is where it says it is, and is one word alone" (sentence: Text) 
     expect words_of(word.text) == [Written { text: word.text, start: 0 }]
   }
 }
+
+// The compounds, with a bar between them, and each with its number of words.
+fn compounds(sentence: Str) -> Text {
+  words = words_of(sentence)
+  compounds_of(sentence, words).map(one => "{one.text}:{one.words.size}").join("|")
+}
+
+test compounds {
+  ""                       => ""
+  "le chat"                => ""
+  "I wouldn't go."         => "wouldn't:2"
+  "a’b a‘b aʼb a-b"        => "a’b:2|a‘b:2|aʼb:2|a-b:2"
+  "qu'est-ce, a-t-il"      => "qu'est-ce:3|a-t-il:3"
+  "'tis dogs' 'can't' -a-" => "can't:2"
+  "a''b a--b a' b a -b"    => ""
+  "a–b a‐b a_b a.b"        => ""
+  "3-5 covid-19"           => "covid-19:2"
+  "a\u{ad}'\u{200b}b"      => "a\u{ad}'\u{200b}b:2"
+  "a'\u{200b}'b"           => ""
+}

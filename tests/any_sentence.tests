@@ -6,9 +6,24 @@ import random { Rng }
 import unicode
 import ./plain
 
-data Sentence { text: Text, words: List<(Text, Size)> }
+// `runs` has the first and the last word of each run that apostrophes and hyphens link.
+data Sentence { text: Text, words: List<(Text, Size)>, runs: List<(Size, Size)> }
+
+fn Sentence.stretch(self, first: Size, last: Size) -> Str {
+  @text[@words[first].1..@words[last].1 + @words[last].0.size]
+}
 
 data Lesson { listed: List<Text>, vocabulary: Vocabulary, case: Case, tolerance: Tolerance }
+
+fn folded(word: Str) -> Text { unicode.lower(word).replace("’", "'") }
+
+fn Lesson.is_in_listed_compound(self, answer: Sentence, at: Size) -> Bool {
+  answer.runs.any(((first, last)) => {
+    first <= at <= last
+      and first < last
+      and @listed.any(word => folded(word) == folded(answer.stretch(first, last)))
+  })
+}
 
 fn Lesson.pair_verdict(self, expected: Str, answer: Str, is_first: Bool) -> Verdict {
   var verdict = @vocabulary.check(expected, answer, @tolerance)
@@ -36,13 +51,18 @@ fn Lesson.joins(self, both: Str, answer: Str) -> Bool {
 fn Lesson.marking(self, expected: Sentence, answer: Sentence) -> Marking {
   wanted = expected.words.map(word => Written { text: word.0, start: word.1 })
   typed = answer.words.map(word => Written { text: word.0, start: word.1 })
-  verdicts = List.filled_by(wanted.size, i => {
-    typed.map(word => @pair_verdict(wanted[i].text, word.text, i == 0))
-  })
+  in_compound = List.filled_by(typed.size, j => @is_in_listed_compound(answer, j))
+  verdicts = List.filled_by(wanted.size, i => List.filled_by(typed.size, j => {
+    if in_compound[j] and folded(typed[j].text) != folded(wanted[i].text) {
+      Verdict.different_word
+    } else {
+      @pair_verdict(wanted[i].text, typed[j].text, i == 0)
+    }
+  }))
 
-  joins = List.filled_by(max(wanted.size - 1, 0), i => {
-    typed.map(word => @joins(wanted[i].text + wanted[i + 1].text, word.text))
-  })
+  joins = List.filled_by(max(wanted.size - 1, 0), i => List.filled_by(typed.size, j => {
+    not in_compound[j] and @joins(wanted[i].text + wanted[i + 1].text, typed[j].text)
+  }))
 
   way = plain.best_way(
     wanted.size,
@@ -87,6 +107,7 @@ fn Lesson.marking(self, expected: Sentence, answer: Sentence) -> Marking {
 // With so few letters, words are often close to each other. The last takes the slow path.
 const keys: List<Char> = "aaaáábbbAÁBœ1ա".char_list()
 const gaps: List<Text> = [" ", " ", " ", " ", "  ", ", ", "’ ", " \u{200b}\u{a0}", "--"]
+const links: List<Text> = ["'", "’", "-"]
 
 fn any_key(edit rng: Rng) -> Char { keys[rng.below(keys.size)] }
 
@@ -108,15 +129,42 @@ fn with_slip(edit rng: Rng, word: Str) -> Text {
 }
 
 fn sentence_of(edit rng: Rng, words: [Text]) -> Sentence {
-  var sentence = Sentence { text: if rng.chance(0.1) { "¿" } else { "" }, words: [] }
-  for word in words {
+  var sentence = Sentence { text: if rng.chance(0.1) { "¿" } else { "" }, words: [], runs: [] }
+  var first: Size = 0
+  for at, word in words {
     // The second of two hyphens doesn't come right after a word.
     sign = if sentence.text.ends_with("--") and word.starts_with("1") { "-" } else { "" }
     sentence.words.push((sign + word, sentence.text.size - sign.size))
-    sentence.text.add(word + gaps[rng.below(gaps.size)])
+
+    // One mark between two digits would make one word of two.
+    is_in_number = word.ends_with("1") and words.get(at + 1)?.starts_with("1") == true
+    is_linked = at + 1 < words.size and not is_in_number and rng.chance(0.4)
+    sentence.text.add(word + any_word(edit rng, if is_linked { links } else { gaps }))
+    if not is_linked {
+      sentence.runs.push((first, at))
+      first = at + 1
+    }
   }
 
   sentence
+}
+
+// Some stretches of neighboring words, which may or may not be whole runs.
+fn some_stretches(edit rng: Rng, sentence: Sentence) -> List<Text> {
+  var stretches = List<Text>()
+  for last in 0..sentence.words.size {
+    for first in 0..last {
+      stretch = sentence.stretch(first, last)
+      match rng.below(5) {
+        0 => stretches.push(stretch)
+        1 => stretches.push(unicode.upper(stretch).replace("'", "’"))
+        2 => stretches.push(with_slip(edit rng, stretch))
+        else => {}
+      }
+    }
+  }
+
+  stretches
 }
 
 test "sentences of words that are alike get the plain marking" (seed: u32, case: Case) {
@@ -124,17 +172,12 @@ test "sentences of words that are alike get the plain marking" (seed: u32, case:
   stem = List.filled_by(rng.between(1, 4), _ => any_key(edit rng))
   var pool: List<Text> = [Text.from_chars(stem)]
   for _ in 0..9 { pool.push(with_slip(edit rng, any_word(edit rng, pool))) }
-  listed = rng.sample(pool, 3)
+  singles = rng.sample(pool, 3)
     + List.filled_by(9, _ => any_word(edit rng, pool) + any_word(edit rng, pool))
-  lesson = Lesson {
-    listed,
-    vocabulary: Vocabulary.new(listed.map(word => word[..]), case),
-    case,
-    tolerance: Tolerance {
-      one_edit_from: rng.between(2, 3),
-      two_edits_from: rng.between(3, 4),
-      max_edits: min(rng.below(5), 2),
-    },
+  tolerance = Tolerance {
+    one_edit_from: rng.between(2, 3),
+    two_edits_from: rng.between(3, 4),
+    max_edits: min(rng.below(5), 2),
   }
 
   for _ in 0..5 {
@@ -157,8 +200,10 @@ test "sentences of words that are alike get the plain marking" (seed: u32, case:
     expected = sentence_of(edit rng, wanted)
     loop {
       answer = sentence_of(edit rng, typed)
-      expect lesson.vocabulary.check_sentence(expected.text, answer.text, lesson.tolerance)
-        == lesson.marking(expected, answer)
+      listed = singles + some_stretches(edit rng, answer)
+      vocabulary = Vocabulary.new(listed.map(word => word[..]), case)
+      expect vocabulary.check_sentence(expected.text, answer.text, tolerance)
+        == Lesson { listed, vocabulary, case, tolerance }.marking(expected, answer)
       if typed.size < 2 { break }
       at = rng.below(typed.size - 1)
       next = typed.remove(at + 1)
