@@ -14,6 +14,7 @@
 8. A sentence is forgiven only if each of its words is right or forgiven in its place, alone or in a join. Another real word, a missing word or an extra word is never excused.
 9. The right sentence is always marked correct, and nothing else is. A blank is never forgiven.
 10. A joined word has exactly the letters of its two expected words.
+11. In a sentence, a listed compound is forgiven nothing but capitals and punctuation.
 
 ## Other rules
 - A missing accent that makes another word is a different word, as "ou" for "où" is if the vocabulary has "ou".
@@ -35,6 +36,7 @@
 
 ## Other rules for sentences
 - The letter ʼ (U+02BC) divides words, since it's read as an apostrophe. Symbols such as +, € and emoji aren't punctuation, so they're words or parts of words.
+- A compound's apostrophe may be ', ‘, ’ or ʼ, and its hyphen only - (U+002D). It's listed only if its accents are the vocabulary's, so "peut-etre" isn't "peut-être".
 - A digit is a decimal digit of any script, so ² and ½ aren't digits.
 - Invisible characters that touch a word are part of it as it's written, and count for where it starts. They don't part a punctuation mark from its two digits, or a hyphen from the word before it or the digit after it.
 - Only the hyphen - (U+002D) is kept as a number's sign. Other dashes divide words, so "5" for "–5" is a punctuation slip. A minus sign (−) is a symbol, so "-5" for "−5" is wrong.

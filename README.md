@@ -58,11 +58,12 @@ test "marking a sentence" {
 
 Whitespace and Unicode's punctuation divide words, so "l'eau" is "l" and "eau", but one punctuation mark between two digits stays in its word, as in "3,5". So does a hyphen (-) right before a digit, unless it comes right after a word, and so "5" for "-5" is wrong. A mark is `:pair(expected, typed, verdict)`, `:join(first, second, typed)`, `:missing(expected)` or `:extra(typed)`. Each word comes as it's written, with the byte where it starts in its text.
 
-A pair gets `check`'s verdict for its two words, so the tolerance applies to each word. There are two exceptions:
+A pair gets `check`'s verdict for its two words, so the tolerance applies to each word. There are three exceptions:
 - With case significant, if the first expected word isn't in the vocabulary, and is typed rightly but for a small first letter, that's a typo however short it is, unless `max_edits` is 0.
 - If the expected word has a digit, what would be a typo is a different word.
+- A *compound* is a whole run of two or more typed words with just one apostrophe or hyphen (-) between each two. If it's in the vocabulary, whatever its capitals, each of its words is a different word unless it's the expected one, capitals aside. So "wouldn't" for "couldn't" is wrong if it's listed.
 
-A typed word *joins* two neighboring expected words if it has their letters, in order, and no others, as "ilmange" does for "il mange", and "leau" for "l'eau". It doesn't matter what divides the two, or how short they are. Accents may be wrong, but with case significant every capital has to be right. Nothing joins if either word has a digit, or if `max_edits` is 0. Nor does a word that's in the vocabulary, whatever its capitals, so "quelle" for "qu'elle" is wrong if "quelle" is listed. A join counts as one pair that's a typo.
+A typed word *joins* two neighboring expected words if it has their letters, in order, and no others, as "ilmange" does for "il mange", and "leau" for "l'eau". It doesn't matter what divides the two, or how short they are. Accents may be wrong, but with case significant every capital has to be right. Nothing joins if either word has a digit, or if `max_edits` is 0. No word of a listed compound joins. Nor does a word that's in the vocabulary, whatever its capitals, so "quelle" for "qu'elle" is wrong if "quelle" is listed. A join counts as one pair that's a typo.
 
 A *fault* is a different, missing or extra word. The words are lined up to have the fewest faults, then the most correct pairs, then the most forgiven ones. If ways still tie, the first mark where they differ decides: a pair comes first, then a join, then a missing word, and then an extra one. The first row that fits gives the sentence's verdict.
 
@@ -77,7 +78,8 @@ A *fault* is a different, missing or extra word. The words are lined up to have 
 There are some limits:
 - A join is two words with no other typo. Three words run together ("lechatnoir"), a join with a further typo ("lecaht") and one word typed as two ("ch at") get no join, and are marked as any other words are.
 - % is punctuation, so "50" for "50%" is a punctuation slip.
-- Only single words are judged. So "peut-être" for "peut être" is a punctuation slip, even if the vocabulary lists it, and "wouldn't" for "couldn't" is a typo unless it lists "wouldn".
+- Only the whole run of a compound is looked up. So "wouldn't've" for "couldn't've" is a typo if the vocabulary only lists "wouldn't".
+- A listed compound is still forgiven its punctuation, so "peut-être" for "peut être" is a punctuation slip.
 - A script without spaces, such as Chinese or Thai, is marked from one punctuation mark to the next.
 
 ## Calls
@@ -103,7 +105,7 @@ Words that are within two edits have a form in common, once each loses up to two
 | word_table | Finds a whole word. `check` only needs the forms for an answer with two slips. |
 | word_list, words, matching | Keep each word in a record of 21 bytes, and measure 16 candidates at once. |
 | diagonals, distance | Count edits: with no branch for words of up to 14 common letters, and plainly for the rest. |
-| splitting, marking | Divide a sentence into words, and mark each. |
+| splitting, marking | Divide a sentence into words, find its compounds, and mark each word. |
 | lining_up, many_pairs | If an answer has a fault or a join, judge each typed word against each expected one and each two neighbors, and find the best way to line them up. |
 
 ## Speed

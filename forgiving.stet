@@ -215,6 +215,7 @@ pub fn Vocabulary.check_sentence(
 
   spec wanted = words_of(expected)
   spec given = words_of(answer)
+  spec looked_up = @look_up_compounds(answer, given)
   spec is_forgiven = result.verdict is :punctuation_slip | :accent_slip | :typo
 
   // Every word of both texts is in exactly one mark, in order.
@@ -225,8 +226,8 @@ pub fn Vocabulary.check_sentence(
 
   // Any other is forgiven exactly when it has words, and in its place each is right, is forgiven or
   // joins two.
-  claim if result.verdict is not :correct and @can_judge(wanted, given, tolerance) {
-    is_forgiven == (given.size > 0 and @fit_from(wanted, given, 0, 0, tolerance))
+  claim if result.verdict is not :correct and @can_judge(wanted, looked_up, tolerance) {
+    is_forgiven == (given.size > 0 and @fit_from(wanted, looked_up, 0, 0, tolerance))
   }
 
   // So a missing, extra or different word is never excused.
@@ -249,18 +250,25 @@ pub fn Vocabulary.check_sentence(
   claim every compound in compounds_of(answer, given) {
     if @is_word_in_any_case(compound.text) {
       every mark in result.marks {
-        if typed_words([mark]).any(word => compound.words.has(word)) and not mark.is_fault() {
-          mark is :pair(right, word, _)
-            and spell(word.text, :ignored) == spell(right.text, :ignored)
+        match mark {
+          :pair(right, word, :accent_slip | :typo) => if compound.words.has(word) {
+            spell(word.text, :ignored) == spell(right.text, :ignored)
+          }
+          :join(_, _, word) => not compound.words.has(word)
+          else => true
         }
       }
     }
   }
 
-  // A pair gets the verdict of its two words alone, but for that capital and a typo in a number.
+  // A pair gets the verdict of its two words alone, but for that capital, a typo in a number and a
+  // slip in a listed compound.
   claim every mark in result.marks {
     if mark is :pair(right, word, verdict) {
-      verdict == @judge_pair(right.text, word.text, right == wanted.first(), tolerance)
+      any one in looked_up {
+        one.word == word
+          and verdict == @judge_pair(right.text, one, right == wanted.first(), tolerance)
+      }
     }
   }
 
@@ -293,7 +301,7 @@ pub fn Vocabulary.check_sentence(
   claim terminates
 
   typed = words_of(answer)
-  marks = @mark(words_of(expected), typed, tolerance)
+  marks = @mark(words_of(expected), @look_up_compounds(answer, typed), tolerance)
   if @check(expected, answer, tolerance) is :correct { return Marking { verdict: :correct, marks } }
   Marking { verdict: if typed.is_empty() { :wrong } else { worst_of(marks) }, marks }
 }

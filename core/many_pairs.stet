@@ -29,6 +29,21 @@ fn listed_in(list: WordList, whole: WordTable, case: Case, typed: Reading) -> Li
   }
 }
 
+// `typed` is read with case ignored.
+simd fn Vocabulary.listed_in_any_case(self, typed: Spelling) -> Listed {
+  proved require typed.is_sound()
+  claim result.is_of(typed, @given.texts, :ignored)
+
+  reading = Reading.of(typed)
+  if @caseless is some(kept) {
+    proof words_are_the_given_ones(kept.list.words, @given, :ignored, reading, typed)
+    return listed_in(kept.list, kept.whole, :ignored, reading)
+  }
+
+  proof words_are_the_given_ones(@words.list.words, @given, :ignored, reading, typed)
+  listed_in(@words.list, @whole, :ignored, reading)
+}
+
 // What the vocabulary has to say about a typed word, whichever word was expected.
 data Rivals { exact: Listed, caseless: Listed, has_neighbor: Bool }
 
@@ -41,20 +56,19 @@ simd fn Vocabulary.rivals_of(self, typed: Spelled, needs_neighbor: Bool) -> Riva
   proof words_are_the_given_ones(@words.list.words, @given, @case, reading, typed.spelling)
   proof close_words_are_the_given_ones(self, reading, 0)
   exact = listed_in(@words.list, @whole, @case, reading)
-  caseless = if @caseless is some(kept) {
-    folded = Reading.of(typed.caseless)
-    proof words_are_the_given_ones(kept.list.words, @given, :ignored, folded, typed.caseless)
-    listed_in(kept.list, kept.whole, :ignored, folded)
-  } else {
-    exact
-  }
-
+  caseless = if @case is :ignored { exact } else { @listed_in_any_case(typed.caseless) }
   has_neighbor = needs_neighbor and (exact.letters or @has_neighbor(reading))
   Rivals { exact, caseless, has_neighbor }
 }
 
 // `count` is none if it takes more edits than the expected word is allowed.
-fn Rivals.verdict(self, wanted: Spelled, typed: Spelled, count: Edits?) -> Verdict {
+fn Rivals.verdict(
+  self,
+  wanted: Spelled,
+  typed: Spelled,
+  is_in_compound: Bool,
+  count: Edits?,
+) -> Verdict {
   edits = count else return :different_word
   if typed.spelling == wanted.spelling { return :correct }
   has_closer_word = match edits {
@@ -63,24 +77,26 @@ fn Rivals.verdict(self, wanted: Spelled, typed: Spelled, count: Edits?) -> Verdi
     2 => @has_neighbor
   }
 
-  is_another_word = (@caseless.spelling and typed.caseless != wanted.caseless)
+  is_another_word = ((@caseless.spelling or is_in_compound) and typed.caseless != wanted.caseless)
     or (@caseless.letters and typed.caseless.letters != wanted.caseless.letters)
   if has_closer_word or is_another_word { return :different_word }
   if edits == 0 { return :accent_slip }
   if wanted.has_digit { :different_word } else { :typo }
 }
 
-// Gives `judge_pair`'s verdict for each of a sentence's words.
+// Gives `judge_pair`'s verdict for each of a sentence's words. `typed` is `one` as it's spelled.
 fn Vocabulary.judge_each(
   self,
   wanted: [Spelled],
+  one: Typed,
   typed: Spelled,
   tolerance: Tolerance,
 ) -> List<Verdict> {
+  proved require typed.text == one.word.text
   proved require typed.is_read_with(@case) and every word in wanted { word.is_read_with(@case) }
   claim result.size == wanted.size
   claim every at, word in wanted {
-    if @judge_pair(word.text, typed.text, at == 0, tolerance) returns one { result[at] == one }
+    if @judge_pair(word.text, one, at == 0, tolerance) returns alone { result[at] == alone }
   }
 
   counts = wanted.map(word => {
@@ -92,15 +108,15 @@ fn Vocabulary.judge_each(
   var verdicts = List<Verdict>()
   for at, word in wanted {
     invariant verdicts.size == at and every i, verdict in verdicts {
-      if @judge_pair(wanted[i].text, typed.text, i == 0, tolerance) returns one { verdict == one }
+      if @judge_pair(wanted[i].text, one, i == 0, tolerance) returns alone { verdict == alone }
     }
 
-    proof rivals_decide_the_pair(self, rivals, word, typed, counts[at], at == 0, tolerance)
+    proof rivals_decide_the_pair(self, rivals, word, one, typed, counts[at], at == 0, tolerance)
     verdicts.push(
       if at == 0 and word.caseless == typed.caseless {
-        @judge_pair(word.text, typed.text, true, tolerance)  // It may only lack its capital.
+        @judge_pair(word.text, one, true, tolerance)  // It may only lack its capital.
       } else {
-        rivals.verdict(word, typed, counts[at])
+        rivals.verdict(word, typed, one.is_in_compound, counts[at])
       }
     )
   }
@@ -112,19 +128,21 @@ fn Vocabulary.judge_each(
 fn Vocabulary.find_joins(
   self,
   wanted: [Spelled],
+  one: Typed,
   typed: Spelled,
   tolerance: Tolerance,
 ) -> List<Bool> {
+  proved require typed.text == one.word.text
   proved require typed.is_read_with(@case) and every word in wanted { word.is_read_with(@case) }
   claim result.size == wanted.size
   claim every at, is_joined in result {
     is_joined
-      == (at + 1 < wanted.size
-        and @is_join(wanted[at].text, wanted[at + 1].text, typed.text, tolerance))
+      == (at + 1 < wanted.size and @is_join(wanted[at].text, wanted[at + 1].text, one, tolerance))
   }
 
   joins = List.filled_by(wanted.size, at => {
     tolerance.max_edits > 0
+      and not one.is_in_compound
       and at + 1 < wanted.size
       and typed.runs_together(wanted[at], wanted[at + 1])
   })

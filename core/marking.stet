@@ -21,17 +21,44 @@ spec fn Mark.is_fault(self) -> Bool {
   self is not :pair(_, _, :correct | :accent_slip | :typo) | :join(_, _, _)
 }
 
+// A word of an answer, and whether it's part of a compound that's in the vocabulary.
+data Typed { word: Written, is_in_compound: Bool }
+
+fn Vocabulary.look_up_compounds(self, answer: Str, words: [Written]) -> List<Typed> {
+  from words
+
+  proved require splitting.are_placed_in(words, answer)
+  claim result.map(one => one.word) == words
+  claim every one in result {
+    one.is_in_compound == any compound in compounds_of(answer, words) {
+      @is_word_in_any_case(compound.text)
+        and compound.words.any(word => word.start == one.word.start)
+    }
+  }
+
+  var starts = Set<Size>()
+  for compound in compounds_of(answer, words) {
+    if @listed_in_any_case(spell(compound.text, :ignored)).spelling {
+      for word in compound.words { starts.add(word.start) }
+    }
+  }
+
+  words.map(word => Typed { word, is_in_compound: starts.has(word.start) })
+}
+
 // The answer runs the two words together, and may be forgiven for it.
 spec fn Vocabulary.is_join(
   self,
   first: Str,
   second: Str,
-  answer: Str,
+  typed: Typed,
   tolerance: Tolerance,
 ) -> Bool {
+  answer = typed.word.text
   spell(answer, @case).letters == spell(first, @case).letters + spell(second, @case).letters
     and not (has_digit(first) or has_digit(second))
     and tolerance.max_edits > 0
+    and not typed.is_in_compound
     and not @is_word(spell(answer, @case))
     and not @is_word_in_any_case(answer)
 }
@@ -40,13 +67,11 @@ spec fn Vocabulary.is_join(
 spec fn Vocabulary.can_judge(
   self,
   wanted: [Written],
-  typed: [Written],
+  typed: [Typed],
   tolerance: Tolerance,
 ) -> Bool {
   every word in typed {
-    every at, right in wanted {
-      @judge_pair(right.text, word.text, at == 0, tolerance) returns _
-    }
+    every at, right in wanted { @judge_pair(right.text, word, at == 0, tolerance) returns _ }
   }
 }
 
@@ -55,7 +80,7 @@ spec fn Vocabulary.can_judge(
 spec fn Vocabulary.fit_from(
   self,
   wanted: [Written],
-  typed: [Written],
+  typed: [Typed],
   at: Int,
   typed_at: Int,
   tolerance: Tolerance,
@@ -66,7 +91,7 @@ spec fn Vocabulary.fit_from(
     return at == wanted.size and typed_at == typed.size
   }
 
-  answer = typed[typed_at].text
+  answer = typed[typed_at]
   (@judge_pair(wanted[at].text, answer, at == 0, tolerance) is not :different_word
       and @fit_from(wanted, typed, at + 1, typed_at + 1, tolerance))
     or (at + 1 < wanted.size
@@ -74,20 +99,25 @@ spec fn Vocabulary.fit_from(
       and @fit_from(wanted, typed, at + 2, typed_at + 1, tolerance))
 }
 
-fn Vocabulary.mark(self, wanted: [Written], typed: [Written], tolerance: Tolerance) -> List<Mark> {
+fn Vocabulary.mark(self, wanted: [Written], typed: [Typed], tolerance: Tolerance) -> List<Mark> {
   from wanted, typed
 
   proved require every at in 1..wanted.size { wanted[at] != wanted[0] }
-  claim expected_words(result) == wanted and typed_words(result) == typed
+  claim expected_words(result) == wanted and typed_words(result) == typed.map(one => one.word)
   claim every mark in result {
     if mark is :pair(right, word, verdict) {
-      verdict == @judge_pair(right.text, word.text, right == wanted.first(), tolerance)
+      any one in typed {
+        one.word == word
+          and verdict == @judge_pair(right.text, one, right == wanted.first(), tolerance)
+      }
     }
   }
 
   claim every mark in result {
     if mark is :join(first, second, word) {
-      @is_join(first.text, second.text, word.text, tolerance)
+      any one in typed {
+        one.word == word and @is_join(first.text, second.text, one, tolerance)
+      }
     }
   }
 
@@ -106,16 +136,21 @@ fn Vocabulary.mark(self, wanted: [Written], typed: [Written], tolerance: Toleran
     invariant lining_up.cover(steps[..done], wanted_at, typed_at)
     invariant wanted_at <= wanted.size and typed_at <= typed.size
     invariant expected_words(marks) == wanted[..wanted_at]
-    invariant typed_words(marks) == typed[..typed_at]
+    invariant typed_words(marks) == typed[..typed_at].map(one => one.word)
     invariant every mark in marks {
       if mark is :pair(right, word, verdict) {
-        verdict == @judge_pair(right.text, word.text, right == wanted.first(), tolerance)
+        any one in typed {
+          one.word == word
+            and verdict == @judge_pair(right.text, one, right == wanted.first(), tolerance)
+        }
       }
     }
 
     invariant every mark in marks {
       if mark is :join(first, second, word) {
-        @is_join(first.text, second.text, word.text, tolerance)
+        any one in typed {
+          one.word == word and @is_join(first.text, second.text, one, tolerance)
+        }
       }
     }
 
@@ -129,13 +164,12 @@ fn Vocabulary.mark(self, wanted: [Written], typed: [Written], tolerance: Toleran
 
     marks.push(match step {
       :pair => {
-        verdict =
-          @judge_pair(wanted[wanted_at].text, typed[typed_at].text, wanted_at == 0, tolerance)
-        :pair(wanted[wanted_at], typed[typed_at], verdict)
+        verdict = @judge_pair(wanted[wanted_at].text, typed[typed_at], wanted_at == 0, tolerance)
+        :pair(wanted[wanted_at], typed[typed_at].word, verdict)
       }
-      :join => :join(wanted[wanted_at], wanted[wanted_at + 1], typed[typed_at])
+      :join => :join(wanted[wanted_at], wanted[wanted_at + 1], typed[typed_at].word)
       :missing => :missing(wanted[wanted_at])
-      :extra => :extra(typed[typed_at])
+      :extra => :extra(typed[typed_at].word)
     })
 
     wanted_at += step.expected_count
@@ -148,7 +182,7 @@ fn Vocabulary.mark(self, wanted: [Written], typed: [Written], tolerance: Toleran
 fn Vocabulary.best_steps(
   self,
   wanted: [Written],
-  typed: [Written],
+  typed: [Typed],
   tolerance: Tolerance,
 ) -> List<Step> {
   claim lining_up.cover(result, wanted.size, typed.size)
@@ -171,12 +205,12 @@ fn Vocabulary.best_steps(
 
   spelled = wanted.map(word => Spelled.new(word.text, @case))
   var lineup = Lineup.new(wanted.size)
-  for typed_at, word in reverse typed {
+  for typed_at, one in reverse typed {
     invariant @is_lined_up(lineup, wanted, typed, typed_at, tolerance)
 
-    answer = Spelled.new(word.text, @case)
-    verdicts = @judge_each(spelled, answer, tolerance)
-    joins = @find_joins(spelled, answer, tolerance)
+    answer = Spelled.new(one.word.text, @case)
+    verdicts = @judge_each(spelled, one, answer, tolerance)
+    joins = @find_joins(spelled, one, answer, tolerance)
     spec rest = lineup
     lineup.add_in_front(verdicts, joins)
     proof one_more_word_is_lined_up(
@@ -188,54 +222,57 @@ fn Vocabulary.best_steps(
 }
 
 // Returns true if each word is right or forgiven in its place.
-fn Vocabulary.fit_in_place(
-  self,
-  wanted: [Written],
-  typed: [Written],
-  tolerance: Tolerance,
-) -> Bool {
+fn Vocabulary.fit_in_place(self, wanted: [Written], typed: [Typed], tolerance: Tolerance) -> Bool {
   claim result
     == (wanted.size == typed.size and every at, word in wanted {
-      @judge_pair(word.text, typed[at].text, at == 0, tolerance) is not :different_word
+      @judge_pair(word.text, typed[at], at == 0, tolerance) is not :different_word
     })
 
   if wanted.size != typed.size { return false }
   for at, word in wanted {
-    if @judge_pair(word.text, typed[at].text, at == 0, tolerance) is :different_word {
-      return false
-    }
+    if @judge_pair(word.text, typed[at], at == 0, tolerance) is :different_word { return false }
   }
 
   true
 }
 
-// Gives `check`'s verdict, but for the first word's capital and a typo in a number.
+// Gives `check`'s verdict, but for the first word's capital, a typo in a number and a slip in a
+// listed compound.
 fn Vocabulary.judge_pair(
   self,
   expected: Str,
-  answer: Str,
+  typed: Typed,
   is_first: Bool,
   tolerance: Tolerance,
 ) -> Verdict {
-  spec checked = @check(expected, answer, tolerance)
+  spec checked = @check(expected, typed.word.text, tolerance)
   spec may_owe_capital = is_first and @case is :significant and not @has(expected)
-  spec is_same_word = spell(answer, :ignored) == spell(expected, :ignored)
+  spec is_same_word = spell(typed.word.text, :ignored) == spell(expected, :ignored)
 
   claim (result is :correct) == (checked is :correct)
   claim if has_digit(expected) { result is not :typo }
   claim if tolerance.max_edits == 0 { result is not :typo }
   claim if result is :accent_slip | :typo {
-    not @is_another_word(expected, answer) and (may_owe_capital or not @has(answer))
+    not @is_another_word(expected, typed.word.text)
+      and (may_owe_capital or not @has(typed.word.text))
+      and (is_same_word or not typed.is_in_compound)
   }
 
   claim if not (may_owe_capital and is_same_word) {
-    result == if checked is :typo and has_digit(expected) { :different_word } else { checked }
+    is_overruled = (checked is :typo and has_digit(expected))
+      or (checked is not :correct and typed.is_in_compound and not is_same_word)
+    result == if is_overruled { :different_word } else { checked }
   }
 
   claim never panics
   claim terminates
 
+  answer = typed.word.text
   var verdict = @check(expected, answer, tolerance)
+  if verdict is :accent_slip | :typo and typed.is_in_compound {
+    if spell(answer, :ignored) != spell(expected, :ignored) { return :different_word }
+  }
+
   if is_first and tolerance.max_edits > 0 and @lacks_opening_capital(expected, answer) {
     verdict = :typo
   }

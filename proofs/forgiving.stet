@@ -104,6 +104,7 @@ proof fn rivals_decide_the_pair(
   vocabulary: Vocabulary,
   rivals: Rivals,
   wanted: Spelled,
+  one: Typed,
   typed: Spelled,
   count: Edits?,
   is_first: Bool,
@@ -112,7 +113,7 @@ proof fn rivals_decide_the_pair(
   spec edits = distance(typed.spelling.letters, wanted.spelling.letters)
 
   require wanted.is_read_with(vocabulary.case) and typed.is_read_with(vocabulary.case)
-  require rivals.are_of(typed, vocabulary, count == 2)
+  require typed.text == one.word.text and rivals.are_of(typed, vocabulary, count == 2)
   require if tolerance.allows(edits, wanted.spelling.letters.size) {
     count == edits
   } else {
@@ -120,8 +121,8 @@ proof fn rivals_decide_the_pair(
   }
 
   claim if not (is_first and wanted.caseless == typed.caseless) {
-    rivals.verdict(wanted, typed, count)
-      == vocabulary.judge_pair(wanted.text, typed.text, is_first, tolerance)
+    rivals.verdict(wanted, typed, one.is_in_compound, count)
+      == vocabulary.judge_pair(wanted.text, one, is_first, tolerance)
   }
 
   only_equals_need_no_edits(typed.spelling.letters, wanted.spelling.letters)
@@ -136,13 +137,13 @@ spec fn Vocabulary.is_good_step(
   self,
   step: Step,
   wanted: [Written],
-  typed: [Written],
+  typed: [Typed],
   at: Int,
   typed_at: Int,
   tolerance: Tolerance,
 ) -> Bool {
   if not (0 <= at < wanted.size and 0 <= typed_at < typed.size) { return true }
-  answer = typed[typed_at].text
+  answer = typed[typed_at]
   fits = @can_judge(wanted, typed, tolerance) and @fit_from(wanted, typed, at, typed_at, tolerance)
   match step {
     :pair => if fits {
@@ -161,7 +162,7 @@ spec fn Vocabulary.is_lined_up(
   self,
   lineup: Lineup,
   wanted: [Written],
-  typed: [Written],
+  typed: [Typed],
   typed_at: Int,
   tolerance: Tolerance,
 ) -> Bool {
@@ -182,13 +183,13 @@ spec fn Vocabulary.is_lined_up(
 proof fn words_in_place_fit(
   vocabulary: Vocabulary,
   wanted: [Written],
-  typed: [Written],
+  typed: [Typed],
   start: Int,
   tolerance: Tolerance,
 ) {
   require 0 <= start <= wanted.size and wanted.size == typed.size
   require every at, word in wanted {
-    vocabulary.judge_pair(word.text, typed[at].text, at == 0, tolerance) is not :different_word
+    vocabulary.judge_pair(word.text, typed[at], at == 0, tolerance) is not :different_word
   }
 
   claim every at in start..=wanted.size { vocabulary.fit_from(wanted, typed, at, at, tolerance) }
@@ -206,7 +207,7 @@ proof fn one_more_word_is_lined_up(
   verdicts: [Verdict],
   joins: [Bool],
   wanted: [Written],
-  typed: [Written],
+  typed: [Typed],
   typed_at: Size,
   tolerance: Tolerance,
 ) {
@@ -214,7 +215,7 @@ proof fn one_more_word_is_lined_up(
   require vocabulary.is_lined_up(rest, wanted, typed, typed_at + 1, tolerance)
   require lineup.adds_to(rest, verdicts, joins)
   require every at, word in wanted {
-    if vocabulary.judge_pair(word.text, typed[typed_at].text, at == 0, tolerance) returns one {
+    if vocabulary.judge_pair(word.text, typed[typed_at], at == 0, tolerance) returns one {
       verdicts[at] == one
     }
   }
@@ -222,7 +223,7 @@ proof fn one_more_word_is_lined_up(
   require every at, word in wanted {
     joins[at]
       == (at + 1 < wanted.size
-        and vocabulary.is_join(word.text, wanted[at + 1].text, typed[typed_at].text, tolerance))
+        and vocabulary.is_join(word.text, wanted[at + 1].text, typed[typed_at], tolerance))
   }
 
   claim vocabulary.is_lined_up(lineup, wanted, typed, typed_at, tolerance)

@@ -89,7 +89,7 @@ test "check still takes a sentence as one long word" {
   expect french().check("le poisson", "le poison") == :typo
 }
 
-test "only single words are judged" {
+test "a listed compound is forgiven its punctuation" {
   vocabulary = Vocabulary.new(["peut", "être", "peut-être"])
   expect vocabulary.check_sentence("peut être", "peut-être").verdict == :punctuation_slip
 }
@@ -253,4 +253,15 @@ test with_compounds {
   "quoi qu'il", "quoiqu'il" => "wrong [quoi/quoiqu:different_word -qu il]"
   "peut-être", "peut-etre"  => "accent_slip [peut être/etre:accent_slip]"
   "peut être", "peut-être"  => "punctuation_slip [peut être]"
+}
+
+test "only a whole run is looked up" {
+  expect english().check_sentence("I couldn't've", "I wouldn't've").verdict == :typo
+  expect english().check_sentence("I couldn't", "I wouldn 't").verdict == :typo
+  expect english().check_sentence("I couldn't", each("I 'wouldn't'", "I wouldn't-")).verdict
+    == :wrong
+}
+
+test "a listed compound isn't forgiven an accent" {
+  expect with_compounds("peut-etre", "peut-être") == "wrong [peut etre/être:different_word]"
 }
