@@ -219,7 +219,25 @@ test "another real word never joins, whatever its capitals" {
   (expected, answer) = each(("qu'elle", "quelle"), ("Qu'elle", "Quelle"), ("l'égal", "légal"))
   marking = vocabulary.check_sentence(expected, answer)
   expect marking.verdict == :wrong and not marking.marks.any(mark => mark is :join(_, _, _))
-  expect vocabulary.check_sentence("l'égal", "legal").verdict == :typo
+}
+
+fn with_joins(expected: Str, answer: Str) -> Text {
+  words = "il a à mange mangé écrire décrire égal légal élève weekend"
+  marking = Vocabulary.new(words.words().list()).check_sentence(expected, answer)
+  "{marking.verdict.name}, {marking.marks.count(mark => mark is :join(_, _, _))} joined"
+}
+
+test with_joins {
+  "il a", "ilà"         => "wrong, 0 joined"
+  "il mange", "ilmangé" => "wrong, 0 joined"
+  "il mangé", "ilmange" => "wrong, 0 joined"
+  "d'écrire", "decrire" => "wrong, 0 joined"
+  "l'égal", "legal"     => "wrong, 0 joined"
+  "week-end", "weekend" => "wrong, 0 joined"
+  "il a", "ila"         => "typo, 1 joined"
+  "il mangé", "ilmangé" => "typo, 1 joined"
+  "il mange", "ilmànge" => "typo, 1 joined"
+  "l'élève", "leleve"   => "typo, 1 joined"
 }
 
 fn english(case: Case = :ignored) -> Vocabulary {
