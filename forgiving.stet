@@ -99,6 +99,11 @@ spec fn Vocabulary.is_word_in_any_case(self, answer: Str) -> Bool {
   not typed.letters.is_empty() and any text in @given.texts { spell(text, :ignored) == typed }
 }
 
+spec fn Vocabulary.is_word_but_for_accents(self, answer: Str) -> Bool {
+  typed = spell(answer, :ignored).letters
+  not typed.is_empty() and any text in @given.texts { spell(text, :ignored).letters == typed }
+}
+
 spec fn Vocabulary.is_within(self, text: Str, typed: [Char], limit: Int) -> Bool {
   word = spell(text, @case).letters
   not word.is_empty() and distance(typed, word) <= limit
@@ -286,6 +291,14 @@ pub fn Vocabulary.check_sentence(
   claim every mark in result.marks {
     if mark is :join(_, _, word) {
       not @is_word(spell(word.text, @case)) and not @is_word_in_any_case(word.text)
+    }
+  }
+
+  // Nor does it have a word's letters, or a part that's another word.
+  claim every mark in result.marks {
+    if mark is :join(first, second, word) {
+      not @is_word_but_for_accents(word.text)
+        and not @hides_another_word(first.text, second.text, word.text)
     }
   }
 

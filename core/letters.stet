@@ -23,6 +23,25 @@ pub spec fn are_in_order(accents: [Accent], letter_count: Int) -> Bool {
   }
 }
 
+// Parts a spelling after `count` letters, if it has that many. Each accent stays on its letter.
+pub fn Spelling.cut(self, count: Size) -> (Spelling, Spelling) {
+  claim result.0.letters == @letters.first_items(count)
+  claim result.0.letters + result.1.letters == @letters
+  claim if @is_sound() { result.0.is_sound() and result.1.is_sound() }
+
+  var head = Spelling { letters: @letters.first_items(count) }
+  var tail = Spelling { letters: @letters[head.letters.size..] }
+  for accent in @accents {
+    if accent.position <= count {
+      head.accents.push(accent)
+    } else {
+      tail.accents.push(Accent { ..accent, position: accent.position - count })
+    }
+  }
+
+  (head, tail)
+}
+
 // Invisible characters and whitespace at either end are dropped, and any other run of whitespace
 // is one space.
 pub fn spell(text: Str, case: Case) -> Spelling {

@@ -70,6 +70,16 @@ test "a capital is another letter when case is significant" {
   expect spell("Éa", :significant).letters == ['E', 'a']
 }
 
+test "a spelling is cut as its text would be" {
+  words = plain.all_words("aéœ\u{1ec7}", 3)
+  for head in words {
+    for tail in words {
+      parts = (spell(head, :ignored), spell(tail, :ignored))
+      expect spell(head + tail, :ignored).cut(parts.0.letters.size) == parts
+    }
+  }
+}
+
 test "the normal form of a text makes no difference" (text: Text, case: Case) {
   expect spell(unicode.nfc(text), case) == spell(text, case)
   expect spell(unicode.nfd(text), case) == spell(text, case)

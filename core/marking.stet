@@ -46,6 +46,19 @@ fn Vocabulary.look_up_compounds(self, answer: Str, words: [Written]) -> List<Typ
   words.map(word => Typed { word, is_in_compound: starts.has(word.start) })
 }
 
+// Capitals aside, the answer's part for `first`, or the rest, spells a word and not its expected
+// one.
+spec fn Vocabulary.hides_another_word(self, first: Str, second: Str, answer: Str) -> Bool {
+  (head, tail) = spell(answer, :ignored).cut(spell(first, :ignored).letters.size)
+  @is_another_spelling(head, first) or @is_another_spelling(tail, second)
+}
+
+spec fn Vocabulary.is_another_spelling(self, part: Spelling, expected: Str) -> Bool {
+  part != spell(expected, :ignored)
+    and not part.letters.is_empty()
+    and any text in @given.texts { spell(text, :ignored) == part }
+}
+
 // The answer runs the two words together, and may be forgiven for it.
 spec fn Vocabulary.is_join(
   self,

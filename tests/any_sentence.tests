@@ -41,11 +41,18 @@ fn Lesson.letters(self, word: Str) -> Text {
   if @case is :ignored { unicode.lower(bare) } else { bare }
 }
 
-fn Lesson.joins(self, both: Str, answer: Str) -> Bool {
-  @letters(answer) == @letters(both)
-    and not both.has('1')
+fn Lesson.joins(self, first: Str, second: Str, answer: Str) -> Bool {
+  head = answer.first_chars(first.char_count())
+  @is_forgiven_part(first, head)
+    and @is_forgiven_part(second, answer[head.size..])
     and @tolerance.max_edits != 0
-    and not @listed.any(word => unicode.lower(word) == unicode.lower(answer))
+    and not @listed.any(word => @letters(folded(word)) == @letters(folded(answer)))
+}
+
+fn Lesson.is_forgiven_part(self, expected: Str, part: Str) -> Bool {
+  @letters(part) == @letters(expected)
+    and not expected.has('1')
+    and @vocabulary.check(expected, part, @tolerance) is not :different_word
 }
 
 fn Lesson.marking(self, expected: Sentence, answer: Sentence) -> Marking {
@@ -61,7 +68,7 @@ fn Lesson.marking(self, expected: Sentence, answer: Sentence) -> Marking {
   }))
 
   joins = List.filled_by(max(wanted.size - 1, 0), i => List.filled_by(typed.size, j => {
-    not in_compound[j] and @joins(wanted[i].text + wanted[i + 1].text, typed[j].text)
+    not in_compound[j] and @joins(wanted[i].text, wanted[i + 1].text, typed[j].text)
   }))
 
   way = plain.best_way(
@@ -217,4 +224,24 @@ test "the right sentence has only correct pairs, however it's encoded" (text: Te
   marking = Vocabulary.new([text], case).check_sentence(text, answer)
   expect marking.verdict == :correct
   expect marking.marks.all(mark => mark is :pair(_, _, :correct))
+}
+
+test "a word joins just if it has no listed word's letters, and neither part is refused alone" (
+  seed: u32,
+  case: Case,
+) {
+  var rng = random.new(seed)
+  words = plain.all_words("aáAÁ", 2).filter(word => not word.is_empty())
+  listed = rng.sample(words, 3) + [any_word(edit rng, words) + any_word(edit rng, words)]
+  vocabulary = Vocabulary.new(listed.map(word => word[..]), case)
+  lesson = Lesson { listed, vocabulary, case, tolerance: Tolerance {} }
+  expected =
+    sentence_of(edit rng, List.filled_by(rng.between(2, 4), _ => any_word(edit rng, words)))
+  for head in words {
+    for tail in rng.sample(words, 4) {
+      answer = sentence_of(edit rng, [head + tail])
+      expect vocabulary.check_sentence(expected.text, answer.text)
+        == lesson.marking(expected, answer)
+    }
+  }
 }
