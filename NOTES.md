@@ -1,8 +1,5 @@
 # Notes
 
-## Open questions
-- Should two words run together be forgiven when that spells a real word, as "quelle" for "qu'elle" does? The ticket's words would join them, but rule 2 forbids it, so they don't join. That also refuses "weekend" for "week-end" if the vocabulary lists it. Only the word's own accents count, so "legal" joins "l'égal" though "légal" is listed.
-
 ## Rules that must always hold
 1. Every vocabulary word within the allowed edit distance is found, and no other.
 2. An answer that spells another real word is never excused, as a typo or as an accent slip, whatever capitals it's typed with. In a sentence this holds of each single word, even one that has the letters of two expected words, and a first word that only lacks the capital of its place isn't another word.
@@ -15,6 +12,7 @@
 9. The right sentence is always marked correct, and nothing else is. A blank is never forgiven.
 10. A joined word has exactly the letters of its two expected words.
 11. In a sentence, a listed compound is forgiven nothing but capitals and punctuation.
+12. A join never excuses a word that is refused alone.
 
 ## Other rules
 - A missing accent that makes another word is a different word, as "ou" for "où" is if the vocabulary has "ou".
@@ -43,4 +41,5 @@
 - A hyphen after punctuation doesn't come right after a word, so "10%-20%" is "10" and "-20".
 - The rule on digits comes after the rule on the first word, so with case significant "a4" for an opening "A4" is a different word.
 - A small first letter has to keep the capital's accent. So an opening "Ça" typed as "ca", or "İyi" as "iyi", gets the verdict that it gets alone.
+- A join is cut into its two parts by letters. If that falls inside ß or œ, the accent goes with the second part.
 - The first word's small letter isn't forgiven in a join, and the tolerance's word lengths don't apply to one.

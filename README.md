@@ -63,7 +63,12 @@ A pair gets `check`'s verdict for its two words, so the tolerance applies to eac
 - If the expected word has a digit, what would be a typo is a different word.
 - A *compound* is a whole run of two or more typed words with just one apostrophe or hyphen (-) between each two. If it's in the vocabulary, whatever its capitals, each of its words is a different word unless it's the expected one, capitals aside. So "wouldn't" for "couldn't" is wrong if it's listed.
 
-A typed word *joins* two neighboring expected words if it has their letters, in order, and no others, as "ilmange" does for "il mange", and "leau" for "l'eau". It doesn't matter what divides the two, or how short they are. Accents may be wrong, but with case significant every capital has to be right. Nothing joins if either word has a digit, or if `max_edits` is 0. No word of a listed compound joins. Nor does a word that's in the vocabulary, whatever its capitals, so "quelle" for "qu'elle" is wrong if "quelle" is listed. A join counts as one pair that's a typo.
+A typed word *joins* two neighboring expected words if it has their letters, in order, and no others, as "ilmange" does for "il mange", and "leau" for "l'eau". It doesn't matter what divides the two, or how short they are. Accents may be wrong, but with case significant every capital has to be right. Nothing joins if either word has a digit, or if `max_edits` is 0. A join counts as one pair that's a typo.
+
+A missed space never hides another word, so these don't join:
+- A word that has a vocabulary word's letters, capitals and accents aside. So "decrire" for "d'écrire" is wrong if "décrire" is listed, and "weekend" for "week-end" if "weekend" is.
+- A word with a part that `check` calls a different word for its expected one. So "ilà" for "il a" is wrong if "à" is listed.
+- A word of a listed compound, such as "quoiqu'il" for "quoi qu'il".
 
 A *fault* is a different, missing or extra word. The words are lined up to have the fewest faults, then the most correct pairs, then the most forgiven ones. If ways still tie, the first mark where they differ decides: a pair comes first, then a join, then a missing word, and then an extra one. The first row that fits gives the sentence's verdict.
 

@@ -42,6 +42,21 @@ fn main() -> u8 {
       },
     ])
 
+    // Each part has lost its accent, so it has to be looked up.
+    time("{title}, all joins with slips", vocabulary, [
+      language.Exercise {
+        expected: "{stems[0]} ".repeat(expected_count),
+        answer: "PresenterionsPresenterions ".repeat(typed_count),
+      },
+    ])
+
+    time("{title}, all compounds", vocabulary, [
+      language.Exercise {
+        expected: rng.sample(words, expected_count).join(" "),
+        answer: "{stems[0]}-{stems[1]} ".repeat(typed_count / 2),
+      },
+    ])
+
     for stem in stems {
       time("{title}, all like {stem}", vocabulary, [
         language.Exercise {

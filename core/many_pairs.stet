@@ -140,7 +140,7 @@ fn Vocabulary.find_joins(
       == (at + 1 < wanted.size and @is_join(wanted[at].text, wanted[at + 1].text, one, tolerance))
   }
 
-  joins = List.filled_by(wanted.size, at => {
+  var joins = List.filled_by(wanted.size, at => {
     tolerance.max_edits > 0
       and not one.is_in_compound
       and at + 1 < wanted.size
@@ -149,13 +149,39 @@ fn Vocabulary.find_joins(
 
   if not joins.has(true) { return joins }
 
-  // Another real word is never excused, so "quelle" doesn't join "qu'elle".
+  // Another real word is never excused, so "decrire" doesn't join "d'écrire".
   rivals = @rivals_of(typed, false)
-  if rivals.exact.spelling or rivals.caseless.spelling {
-    List.filled(wanted.size, false)
-  } else {
-    joins
+  if rivals.exact.spelling or rivals.caseless.letters { return List.filled(wanted.size, false) }
+
+  // Nor is one excused as a part. A long sentence may cut the word in the same place many times.
+  var by_cut = Map<Size, ListedParts>()
+  for at in 0..wanted.size {
+    if not joins[at] { continue }
+    cut = wanted[at].caseless.letters.size
+    parts = by_cut.get_or_insert_by(cut, () => @listed_parts(typed.caseless, cut))
+    joins[at] = not parts.has_other_than(wanted[at], wanted[at + 1])
   }
+
+  joins
+}
+
+// The two parts of a typed word, read with case ignored. Each is none unless it's a listed word.
+data ListedParts { head: Spelling?, tail: Spelling? }
+
+fn Vocabulary.listed_parts(self, typed: Spelling, cut: Size) -> ListedParts {
+  proved require typed.is_sound()
+
+  (head, tail) = typed.cut(cut)
+  ListedParts {
+    head: if @listed_in_any_case(head).spelling { head } else { none },
+    tail: if @listed_in_any_case(tail).spelling { tail } else { none },
+  }
+}
+
+// A joined part has its expected word's letters, so this is the one way for `check` to refuse it.
+fn ListedParts.has_other_than(self, first: Spelled, second: Spelled) -> Bool {
+  (@head is some(head) and head != first.caseless)
+    or (@tail is some(tail) and tail != second.caseless)
 }
 
 fn Spelled.runs_together(self, first: Spelled, second: Spelled) -> Bool {

@@ -73,7 +73,8 @@ spec fn Vocabulary.is_join(
     and tolerance.max_edits > 0
     and not typed.is_in_compound
     and not @is_word(spell(answer, @case))
-    and not @is_word_in_any_case(answer)
+    and not @is_word_but_for_accents(answer)
+    and not @hides_another_word(first, second, answer)
 }
 
 // `judge_pair` never panics and always ends, so this only supposes that memory doesn't run out.

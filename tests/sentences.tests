@@ -283,3 +283,15 @@ test "only a whole run is looked up" {
 test "a listed compound isn't forgiven an accent" {
   expect with_compounds("peut-etre", "peut-être") == "wrong [peut etre/être:different_word]"
 }
+
+test "a part that's another word doesn't join, however it's written or listed" {
+  vocabulary = Vocabulary.new(["À", "cœur"], each(Case.all))
+  (expected, answer) = each(
+    ("il a", "ila\u{300}"),
+    ("a ssa", "àßa"),
+    ("a la", "a\u{ad}\u{300}la"),
+    ("le coeur", "lecœur"),
+  )
+
+  expect not vocabulary.check_sentence(expected, answer).marks.any(mark => mark is :join(_, _, _))
+}
