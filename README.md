@@ -33,7 +33,11 @@ The first row that fits decides.
 | Is within the allowed edits, and no other word is strictly closer | `:typo` |
 | Is anything else | `:different_word` |
 
-An edit adds, drops or replaces a letter, or swaps two neighbors, and no letter is edited twice. Accents cost no edits, and an accented letter is one letter, whether it's typed as one character or several. NOTES.md has the finer points.
+An edit adds, drops or replaces a letter, or swaps two neighbors, and no letter is edited twice. Accents cost no edits, and an accented letter is one letter, whether it's typed as one character or several.
+
+Korean has a letter for each key of the standard two-set keyboard, so 머거 for 먹어 is one edit. A jamo is the same letter whether it starts a syllable, ends one or stands loose. One that takes two keys, such as ㄺ or ㅘ, is two letters, and one that takes Shift, such as ㄲ, is one. A loose jamo differs from one in a syllable as an accent does, so ㅅㅏㄹㅏㅁ for 사람 is an accent slip.
+
+NOTES.md has the finer points.
 
 ## Sentences
 `check` takes a sentence as one long word. `check_sentence` marks it word by word, and says where each word is, so that a lesson can underline it.
@@ -104,7 +108,7 @@ Words that are within two edits have a form in common, once each loses up to two
 |-|-|
 | intake, lookup | Leave out blank and repeated words, and look for a typed one in the two tables. |
 | caseless | With case significant, keeps the words again as they're read with case ignored, and looks there before an answer is excused. |
-| letters, reading | Read text as letters and accents, and then as a byte for each. |
+| letters, hangul, reading | Read text as letters and accents, and then as a byte for each. |
 | forms | Hashes the first six letters of each form. Words with the same first eight letters are a group, and share at most 28 hashes. |
 | form_table, form_filing, form_search | File each group under its hashes, in buckets of one cache line. |
 | word_table | Finds a whole word. `check` only needs the forms for an answer with two slips. |

@@ -1,6 +1,7 @@
 // Reads text as a row of bare letters, with the accents kept to one side.
 
 import unicode
+import ./hangul
 
 part proofs/letters
 
@@ -121,14 +122,23 @@ fn spell_by_table(text: Str, case: Case) -> Spelling? {
 fn spell_by_rules(text: Str, case: Case) -> Spelling {
   claim result.is_sound()
 
+  decomposed = decompose_visible(text)
   var spelling = Spelling {}, is_after_space = false
-  for c in decompose_visible(text).chars {
+  for (at, c) in unicode.char_indices(decomposed) {
     if c.is_space() {
       is_after_space = not spelling.letters.is_empty()
     } else {
       if is_after_space { spelling.letters.push(' ') }
       is_after_space = false
-      spelling.add(c, case)
+      if hangul.keys_of(c) is some((first, second)) {
+        spelling.letters.push(first)
+        if second is some(key) { spelling.letters.push(key) }
+
+        // A jamo outside a syllable stands for its own accent, so no two forms are spelled alike.
+        if not hangul.is_in_syllable(c, decomposed, at) { spelling.add_accent(c) }
+      } else {
+        spelling.add(c, case)
+      }
     }
   }
 
@@ -177,11 +187,10 @@ fn Spelling.add_accent(edit self, mark: Char) {
 }
 
 // NFD also takes apart letters that have no accent, such as Bengali's vowel sign o, and those are
-// put back together. A Korean syllable isn't, since each of its jamo is a key.
+// put back together.
 fn joined(first: Char, second: Char) -> Char? {
-  is_jamo = second is '\u{1100}'..='\u{11ff}'
   is_kana_or_han = second is '\u{3040}'..='\u{9fff}'  // These never join, so this saves a search.
-  if is_jamo or is_kana_or_han { none } else { unicode.compose_chars(first, second) }
+  if is_kana_or_han { none } else { unicode.compose_chars(first, second) }
 }
 
 // Not every combining mark is an accent. The vowel signs of Hindi or Thai are letters.

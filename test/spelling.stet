@@ -104,11 +104,14 @@ fn check_that_a_character_is_one_letter(case: Case) {
 }
 
 // The jamo that take two keys: as a vowel, at the end of a syllable, and loose.
-const double_jamo: List<Char> = "\u{116a}\u{116b}\u{116c}\u{116f}\u{1170}\u{1171}\u{1174}".char_list()
-  + "\u{11aa}\u{11ac}\u{11ad}\u{11b0}\u{11b1}\u{11b2}\u{11b3}\u{11b4}\u{11b5}\u{11b6}\u{11b9}".char_list()
-  + "ㄳㄵㄶㄺㄻㄼㄽㄾㄿㅀㅄㅘㅙㅚㅝㅞㅟㅢ".char_list()
+const double_jamo: List<Char> =
+  "\u{116a}\u{116b}\u{116c}\u{116f}\u{1170}\u{1171}\u{1174}".char_list()
+    + "\u{11aa}\u{11ac}\u{11ad}\u{11b0}\u{11b1}\u{11b2}\u{11b3}\u{11b4}\u{11b5}\u{11b6}\u{11b9}".char_list()
+    + "ㄳㄵㄶㄺㄻㄼㄽㄾㄿㅀㅄㅘㅙㅚㅝㅞㅟㅢ".char_list()
 
-fn key_count(jamo: Char) -> Int { if double_jamo.has(jamo) { 2 } else { 1 } }
+fn key_count(jamo: Char) -> Int {
+  if double_jamo.has(jamo) { 2 } else { 1 }
+}
 
 // If two letters had one spelling, a wrong answer would be marked correct.
 fn check_that_letters_differ() {
