@@ -27,7 +27,8 @@
 - Whitespace at either end and invisible characters, such as a soft hyphen, are ignored. Any other run of whitespace is one space, which counts as a letter, as punctuation does.
 - A curly apostrophe is the same as a straight one.
 - The strokes of ø, ł, đ, ħ and ŧ are accents, and so are Hebrew and Arabic points, Japanese voicing marks, nuktas, and Thai and Lao tone marks. Other scripts' own marks, such as N'Ko and Burmese tone marks, are letters. A mark that begins a text is a letter, and one after a space is an accent on that space.
-- Each vowel sign or virama of an Indic script or Thai is one letter, even if it's typed in parts. A Tibetan stack or long vowel has a letter for each part.
+- Each vowel sign or virama of an Indic script or Thai is one letter, even if it's typed in the parts that Unicode or README.md gives it. A Tibetan stack or long vowel has a letter for each part.
+- A sign's parts are paired from the left, so เ three times is แ and then เ. Invisible characters may come between the parts that README.md gives, but no accent may, apart from one tone mark in Thai's or Lao's am.
 - Each way to write a Korean jamo outside a whole syllable is its own accent. So "ㅗㅏ" for "ㅘ" is an accent slip, and so is a syllable's jamo (U+1100 to U+11C2) that stands alone for a loose one. Old and halfwidth jamo are letters of their own.
 - Turkish ı and İ are i and I with an accent. Case pairs I with i, so "İyi" for "iyi" is an accent slip.
 - When case is significant, a wrong capital is one edit, or two for œ and ß.

@@ -37,6 +37,17 @@ An edit adds, drops or replaces a letter, or swaps two neighbors, and no letter 
 
 Korean has a letter for each key of the standard two-set keyboard, so 머거 for 먹어 is one edit. A jamo is the same letter whether it starts a syllable, ends one or stands loose. One that takes two keys, such as ㄺ or ㅘ, is two letters, and one that takes Shift, such as ㄲ, is one. A loose jamo differs from one in a syllable as an accent does, so ㅅㅏㄹㅏㅁ for 사람 is an accent slip.
 
+These vowel signs are the same when they're typed in two parts, in any text. Other lookalikes aren't recognized, beyond Unicode's own equivalents.
+
+| Script | Parts | Sign |
+|-|-|-|
+| Thai | U+0E40 twice | U+0E41 |
+| Thai | U+0E4D U+0E32. A tone mark between them counts as typed before them. | U+0E33 |
+| Lao | U+0EC0 twice | U+0EC1 |
+| Lao | U+0ECD U+0EB2, with a tone mark as in Thai | U+0EB3 |
+| Devanagari | U+093E with U+0945, U+0947 or U+0948, in either order | U+0949, U+094B or U+094C |
+| Gujarati | U+0ABE with U+0AC5, U+0AC7 or U+0AC8, in either order | U+0AC9, U+0ACB or U+0ACC |
+
 NOTES.md has the finer points.
 
 ## Sentences
@@ -108,7 +119,7 @@ Words that are within two edits have a form in common, once each loses up to two
 |-|-|
 | intake, lookup | Leave out blank and repeated words, and look for a typed one in the two tables. |
 | caseless | With case significant, keeps the words again as they're read with case ignored, and looks there before an answer is excused. |
-| letters, hangul, reading | Read text as letters and accents, and then as a byte for each. |
+| letters, hangul, vowel_signs, reading | Read text as letters and accents, and then as a byte for each. |
 | forms | Hashes the first six letters of each form. Words with the same first eight letters are a group, and share at most 28 hashes. |
 | form_table, form_filing, form_search | File each group under its hashes, in buckets of one cache line. |
 | word_table | Finds a whole word. `check` only needs the forms for an answer with two slips. |

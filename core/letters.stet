@@ -2,6 +2,7 @@
 
 import unicode
 import ./hangul
+import ./vowel_signs { is_tone_mark, may_have_parts, with_whole_signs }
 
 part proofs/letters
 
@@ -145,10 +146,14 @@ fn spell_by_rules(text: Str, case: Case) -> Spelling {
   spelling
 }
 
-// Invisible characters have to go first, since NFD doesn't put accents in order across one.
+// NFD comes last, since it doesn't put accents in order across an invisible character or a sign's
+// first part.
 fn decompose_visible(text: Str) -> Text {
-  if not text.chars.any(unicode.is_default_ignorable) { return unicode.nfd(text) }
-  unicode.nfd(unicode.split_where(text, unicode.is_default_ignorable).join(""))
+  if not (text.chars.any(unicode.is_default_ignorable) or may_have_parts(text)) {
+    return unicode.nfd(text)
+  }
+
+  unicode.nfd(with_whole_signs(unicode.split_where(text, unicode.is_default_ignorable).join("")))
 }
 
 // Adds one character of decomposed text.
@@ -198,8 +203,7 @@ pub fn is_accent(c: Char) -> Bool {
   // Unicode classes the halfwidth voicing marks as letters.
   if c is '\u{ff9e}' | '\u{ff9f}' { return true }
   if unicode.category(c) is not :nonspacing_mark { return false }
-  is_thai_or_lao_tone = c is '\u{e48}'..='\u{e4b}' | '\u{ec8}'..='\u{ecb}'
-  is_thai_or_lao_tone
+  is_tone_mark(c)
     or unicode.script(c) is :inherited | :cyrillic | :hebrew | :arabic | :syriac
     or nuktas.has(c)
 }
