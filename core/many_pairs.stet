@@ -155,7 +155,15 @@ fn Vocabulary.find_joins(
 
   // Nor is one excused as a part. A long sentence may cut the word in the same place many times.
   var by_cut = Map<Size, ListedParts>()
+  spec before = joins
   for at in 0..wanted.size {
+    invariant every cut, parts in by_cut { parts.are_of(typed.caseless, cut, self) }
+    invariant joins.size == wanted.size and every i in at..wanted.size { joins[i] == before[i] }
+    invariant every i in 0..at {
+      joins[i]
+        == (before[i] and not @hides_another_word(wanted[i].text, wanted[i + 1].text, typed.text))
+    }
+
     if not joins[at] { continue }
     cut = wanted[at].caseless.letters.size
     parts = by_cut.get_or_insert_by(cut, () => @listed_parts(typed.caseless, cut))
@@ -170,6 +178,7 @@ data ListedParts { head: Spelling?, tail: Spelling? }
 
 fn Vocabulary.listed_parts(self, typed: Spelling, cut: Size) -> ListedParts {
   proved require typed.is_sound()
+  claim result.are_of(typed, cut, self)
 
   (head, tail) = typed.cut(cut)
   ListedParts {

@@ -24,22 +24,29 @@ spec fn Mark.is_fault(self) -> Bool {
 // A word of an answer, and whether it's part of a compound that's in the vocabulary.
 data Typed { word: Written, is_in_compound: Bool }
 
+// One of the compounds is listed, and has a word that starts here.
+spec fn Vocabulary.is_in_listed(self, compounds: [splitting.Compound], start: Int) -> Bool {
+  any compound in compounds {
+    @is_word_in_any_case(compound.text) and any word in compound.words { word.start == start }
+  }
+}
+
 fn Vocabulary.look_up_compounds(self, answer: Str, words: [Written]) -> List<Typed> {
   from words
 
   proved require splitting.are_placed_in(words, answer)
   claim result.map(one => one.word) == words
   claim every one in result {
-    one.is_in_compound == any compound in compounds_of(answer, words) {
-      @is_word_in_any_case(compound.text)
-        and compound.words.any(word => word.start == one.word.start)
-    }
+    one.is_in_compound == @is_in_listed(compounds_of(answer, words), one.word.start)
   }
 
+  compounds = compounds_of(answer, words)
   var starts = Set<Size>()
-  for compound in compounds_of(answer, words) {
+  for done, compound in compounds {
+    invariant every start: Size { starts.has(start) == @is_in_listed(compounds[..done], start) }
+
     if @listed_in_any_case(spell(compound.text, :ignored)).spelling {
-      for word in compound.words { starts.add(word.start) }
+      starts.extend(compound.words.map(word => word.start))
     }
   }
 

@@ -30,6 +30,8 @@ pub fn words_of(sentence: Str) -> List<Written> {
 
   var words = List<Written>(), start: Size = 0, is_in_word = false, is_after_digit = false
   for (at, c) in unicode.char_indices(sentence) {
+    invariant sentence.is_boundary(start)
+
     if unicode.is_default_ignorable(c) { continue }
     next = at + c.utf8_size()
     may_be_in_number = is_after_digit or (c == '-' and not is_in_word)

@@ -100,6 +100,18 @@ spec fn Rivals.are_of(self, typed: Spelled, vocabulary: Vocabulary, with_neighbo
     and if with_neighbor { @has_neighbor == vocabulary.has_word_within(letters, 1) }
 }
 
+spec fn ListedParts.are_of(self, typed: Spelling, cut: Size, vocabulary: Vocabulary) -> Bool {
+  typed.cut(cut) returns _
+    and @head == vocabulary.if_listed(typed.cut(cut).0)
+    and @tail == vocabulary.if_listed(typed.cut(cut).1)
+}
+
+spec fn Vocabulary.if_listed(self, part: Spelling) -> Spelling? {
+  is_listed = not part.letters.is_empty()
+    and any text in @given.texts { spell(text, :ignored) == part }
+  if is_listed { part } else { none }
+}
+
 proof fn rivals_decide_the_pair(
   vocabulary: Vocabulary,
   rivals: Rivals,
