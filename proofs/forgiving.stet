@@ -240,6 +240,15 @@ proof fn one_more_word_is_lined_up(
 
   claim vocabulary.is_lined_up(lineup, wanted, typed, typed_at, tolerance)
 
+  // A caller's release has no saved proofs, so this keeps the search short.
+  prove if vocabulary.can_judge(wanted, typed, tolerance) {
+    every at in 0..wanted.size {
+      vocabulary.fit_from(wanted, typed, at, typed_at, tolerance)
+        == ((verdicts[at] is not :different_word and rest.fits_from(at + 1))
+          or (joins[at] and rest.fits_from(at + 2)))
+    }
+  }
+
   prove every at, step in lineup.first_steps[rest.first_steps.size] {
     (if vocabulary.can_judge(wanted, typed, tolerance) {
       lineup.fits_from(at) == vocabulary.fit_from(wanted, typed, at, typed_at, tolerance)
