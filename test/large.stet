@@ -17,6 +17,7 @@ fn main() {
   compare_with_full_scan(edit rng, words.join("\n").lines())
   mark_with_wrong_capitals(words)
   mark_long_texts(words.join("\n").lines())
+  mark_long_runs()
 
   // These make crowds, and some are too long for a record.
   openings = ["je veux ", "je vais ", "je voudrais "]
@@ -87,6 +88,19 @@ fn mark_long_texts(words: [Str]) {
   joined = List.filled_by(500, at => words[2 * at] + words[2 * at + 1])
   expect_joins(vocabulary, words[..1000], joined.join(" "), :typo)
   expect_joins(vocabulary, words[..20], "{joined.join(" ")} ".repeat(200), :wrong)
+}
+
+// Looking a run up again for each of its words would take minutes.
+fn mark_long_runs() {
+  (expected, run) = ("chat ".repeat(100_000), "chat-".repeat(99_999) + "caht")
+  if Vocabulary.new([]).check_sentence(expected, run).verdict != :typo {
+    panic("a typo in a long run wasn't forgiven")
+  }
+
+  marks = Vocabulary.new([run]).check_sentence("cath", run).marks
+  if marks.size != 100_000 or marks[0] is not :pair(_, _, :different_word) {
+    panic("a word of a long listed compound was excused")
+  }
 }
 
 fn expect_joins(vocabulary: Vocabulary, wanted: [Str], answer: Str, verdict: SentenceVerdict) {
