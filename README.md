@@ -35,6 +35,10 @@ The first row that fits decides.
 
 An edit adds, drops or replaces a letter, or swaps two neighbors, and no letter is edited twice. Accents cost no edits, and an accented letter is one letter, whether it's typed as one character or several.
 
+Two limits can let a wrong word through:
+- An invisible joiner never tells two words apart. So Persian's نامهای is correct for the same letters with a non-joiner (U+200C) among them, even if both are listed.
+- `check` counts punctuation as a letter, so it forgives "parle." for "parles", though it refuses "parle" if that's listed. `check_sentence` refuses both.
+
 Korean has a letter for each key of the standard two-set keyboard, so 머거 for 먹어 is one edit. A jamo is the same letter whether it starts a syllable, ends one or stands loose. One that takes two keys, such as ㄺ or ㅘ, is two letters, and one that takes Shift, such as ㄲ, is one. A loose jamo differs from one in a syllable as an accent does, so ㅅㅏㄹㅏㅁ for 사람 is an accent slip.
 
 These vowel signs are the same when they're typed in two parts, in any text. Other lookalikes aren't recognized, beyond Unicode's own equivalents.
@@ -178,16 +182,18 @@ Marking a sentence with `check_sentence`:
 - An answer is `:correct` exactly when it's spelled as the expected sentence is (9).
 - Any other is forgiven exactly when it has words, and they can be lined up with the expected ones with no fault (8).
 - A forgiven answer is a typo if it has a typo or a join. If not, it's an accent slip if it has one, and otherwise a punctuation slip.
-- A pair gets `check`'s verdict, except that a typo is a different word if the expected word has a digit.
+- A pair gets `check`'s verdict, except that a typo is a different word if the expected word has a digit, and so is a slip in a listed compound that isn't just in capitals.
 - No pair excuses another listed word (2).
-- A joined word has exactly the letters of its two expected words (10). It's never a listed word, whatever its capitals (2), but may differ from one only in accents.
+- If a compound that was found is listed, whatever its capitals, none of its words joins, and none is forgiven unless it's the expected word, capitals aside (11).
+- A joined word has exactly the letters of its two expected words (10). Capitals and accents aside, it never has a listed word's letters (2).
+- Capitals aside, neither part of a joined word spells a listed word other than its expected one (12).
 - Nothing joins if either word has a digit, or if `max_edits` is 0.
 
 No call on a vocabulary panics, and `new`, `check`, `check_sentence`, `has` and `near` always end. `new` accepts any list of up to 2^26 texts.
 
 Where the proofs stop:
 - Reading a text as letters and accents is only tested. The proofs go by what `spell` in core/letters.stet says, with case ignored for "capitals aside". Edits are the textbook `distance` in core/distance.stet.
-- Dividing a sentence into words is only tested, and the rules for sentences are about the pieces. They don't protect a listed word that has an apostrophe or a hyphen: "wouldn't" for "couldn't" is forgiven in a sentence, as "wouldn" for "couldn".
+- Dividing a sentence into words, finding its compounds, and which part of a join gets each accent are only tested. The rules for sentences are about the pieces that those give.
 - With case significant, the two rules on pairs leave out one case: the first expected word isn't listed, and is typed rightly but for its capitals. That pair's verdict is only tested.
 - `new` has one possible panic, which is checked at run time: that a position in its table fits 32 bits. It would take billions of forms to get near that.
 - The proofs assume that Stet's libraries do what they say, and that memory doesn't run out. They say nothing about speed.
@@ -196,7 +202,10 @@ Where the proofs stop:
 
 ## What's only tested
 - What `spell` makes of a text, including that an accented letter is one letter (3), and that its fast path agrees with its rules. core/letters.tests has examples from several scripts. test/spelling.stet counts the letters in each of Unicode's characters, and tries each letter that comes apart into common accents, each mark in the nuktas' and voicing marks' classes, and each pair of characters on the fast path.
+- That one slipped key in Korean is one edit (13), and that a vowel sign in parts is the sign itself. tests/korean.tests types each syllable and drawn slips on a plain keyboard, and tests/vowel_signs.tests tries each two characters of the four scripts.
 - That repeated words are left out of `word_count` and `near`, that `near` writes a word as it was first given, and that equally close words come in vocabulary order. tests/any_text.tests compares those and the verdicts with a plain version, and test/large.stet compares `near` with a full scan of 100,000 words.
 - Where a sentence divides into words, including that a number keeps its sign, that a blank has no words (9), and that a correct sentence has only correct pairs. core/splitting.tests has examples, and test/spelling.stet tries each of Unicode's characters.
+- Which runs of words are compounds (11), and that the rule on a join's parts refuses just those that `check` would refuse alone (12). tests/any_sentence.tests compares both with a plain version.
 - Which way the words are lined up if the answer is wrong, or if joins give it several ways with no fault, and exactly when a first word's small letter is forgiven. core/lining_up.tests and tests/any_sentence.tests compare those with a plain version that tries every way, and test/large.stet marks texts of up to 100,000 words.
+- That a program which adds the package can be released. Its release proves some of these claims again, which takes a few minutes the first time. slow/release.sh tries each call and the demo. The gate doesn't run it, so run it after changing a claim or a proof.
 - The demo's feedback, the default tolerance, the size of the table of forms, and that words which begin alike share a group.
