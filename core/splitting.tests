@@ -55,6 +55,7 @@ test compounds {
   "'tis dogs' 'can't' -a-" => "can't:2"
   "a''b a--b a' b a -b"    => ""
   "a–b a‐b a_b a.b"        => ""
+  "a--5"                   => "a--5:2"
   "3-5 covid-19"           => "covid-19:2"
   "a\u{ad}'\u{200b}b"      => "a\u{ad}'\u{200b}b:2"
   "a'\u{200b}'b"           => ""

@@ -143,6 +143,9 @@ fn sentence_of(edit rng: Rng, words: [Text]) -> Sentence {
     sign = if sentence.text.ends_with("--") and word.starts_with("1") { "-" } else { "" }
     sentence.words.push((sign + word, sentence.text.size - sign.size))
 
+    // A sign leaves just one hyphen between its word and the one before.
+    if sign == "-" and sentence.runs.pop() is some(run) { first = run.0 }
+
     // One mark between two digits would make one word of two.
     is_in_number = word.ends_with("1") and words.get(at + 1)?.starts_with("1") == true
     is_linked = at + 1 < words.size and not is_in_number and rng.chance(0.4)
