@@ -220,7 +220,7 @@ pub fn Vocabulary.check_sentence(
 
   spec wanted = words_of(expected)
   spec given = words_of(answer)
-  spec looked_up = @look_up_compounds(answer, given)
+  spec looked_up = @typed_words_of(answer)
   spec is_forgiven = result.verdict is :punctuation_slip | :accent_slip | :typo
 
   // Every word of both texts is in exactly one mark, in order.
@@ -252,7 +252,7 @@ pub fn Vocabulary.check_sentence(
   }
 
   // A listed compound is forgiven nothing but capitals and punctuation.
-  claim every compound in compounds_of(answer, given) {
+  claim every compound in compounds_of(answer) {
     if @is_word_in_any_case(compound.text) {
       every mark in result.marks {
         match mark {
@@ -313,8 +313,8 @@ pub fn Vocabulary.check_sentence(
   claim never panics
   claim terminates
 
-  typed = words_of(answer)
-  marks = @mark(words_of(expected), @look_up_compounds(answer, typed), tolerance)
+  typed = @typed_words_of(answer)
+  marks = @mark(words_of(expected), typed, tolerance)
   if @check(expected, answer, tolerance) is :correct { return Marking { verdict: :correct, marks } }
   Marking { verdict: if typed.is_empty() { :wrong } else { worst_of(marks) }, marks }
 }

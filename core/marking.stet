@@ -31,16 +31,15 @@ spec fn Vocabulary.is_in_listed(self, compounds: [splitting.Compound], start: In
   }
 }
 
-fn Vocabulary.look_up_compounds(self, answer: Str, words: [Written]) -> List<Typed> {
-  from words
+fn Vocabulary.typed_words_of(self, answer: Str) -> List<Typed> {
+  from answer
 
-  proved require splitting.are_placed_in(words, answer)
-  claim result.map(one => one.word) == words
+  claim result.map(one => one.word) == words_of(answer)
   claim every one in result {
-    one.is_in_compound == @is_in_listed(compounds_of(answer, words), one.word.start)
+    one.is_in_compound == @is_in_listed(compounds_of(answer), one.word.start)
   }
 
-  compounds = compounds_of(answer, words)
+  compounds = compounds_of(answer)
   var starts = Set<Size>()
   for done, compound in compounds {
     invariant every start: Size { starts.has(start) == @is_in_listed(compounds[..done], start) }
@@ -50,7 +49,7 @@ fn Vocabulary.look_up_compounds(self, answer: Str, words: [Written]) -> List<Typ
     }
   }
 
-  words.map(word => Typed { word, is_in_compound: starts.has(word.start) })
+  words_of(answer).map(word => Typed { word, is_in_compound: starts.has(word.start) })
 }
 
 // Capitals aside, the answer's part for `first`, or the rest, spells a word and not its expected

@@ -14,17 +14,15 @@ pub spec fn Written.is_in(self, sentence: Str) -> Bool {
     and sentence.is_boundary(@end())
 }
 
-// Each word is where it says it is, and they go from left to right.
-pub spec fn are_placed_in(words: [Written], sentence: Str) -> Bool {
-  (every word in words { word.is_in(sentence) }) and every at, word in words {
-    every earlier in words[..at] { earlier.end() < word.start }
-  }
-}
-
 // Whitespace and punctuation divide words, apart from one punctuation mark between two digits, and
 // a hyphen that's a number's sign. Invisible characters divide nothing, and alone aren't a word.
 pub fn words_of(sentence: Str) -> List<Written> {
-  claim are_placed_in(result, sentence)
+  // Each word is where it says it is, and they go from left to right.
+  claim every word in result { word.is_in(sentence) }
+  claim every at, word in result {
+    every earlier in result[..at] { earlier.end() < word.start }
+  }
+
   claim never panics
   claim terminates
 
@@ -51,13 +49,13 @@ pub fn words_of(sentence: Str) -> List<Written> {
 }
 
 // A whole run of two or more words, with just one apostrophe or hyphen between each two.
-pub data Compound { text: Str, words: [Written] }
+pub data Compound { text: Str, words: List<Written> }
 
-pub fn compounds_of(sentence: Str, words: [Written]) -> List<Compound> {
-  proved require are_placed_in(words, sentence)
+pub fn compounds_of(sentence: Str) -> List<Compound> {
   claim never panics
   claim terminates
 
+  words = words_of(sentence)
   var compounds = List<Compound>(), first: Size = 0
   for at, word in words {
     if words.get(at + 1) is some(next) and is_link(sentence[word.end()..next.start]) { continue }

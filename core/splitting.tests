@@ -42,8 +42,7 @@ test "each word is where it says it is, and is one word alone" (sentence: Text) 
 
 // The compounds, with a bar between them, and each with its number of words.
 fn compounds(sentence: Str) -> Text {
-  words = words_of(sentence)
-  compounds_of(sentence, words).map(one => "{one.text}:{one.words.size}").join("|")
+  compounds_of(sentence).map(one => "{one.text}:{one.words.size}").join("|")
 }
 
 test compounds {
