@@ -39,6 +39,8 @@ Two limits can let a wrong word through:
 - An invisible joiner never tells two words apart. So Persian's نامهای is correct for the same letters with a non-joiner (U+200C) among them, even if both are listed.
 - `check` counts punctuation as a letter, so it forgives "parle." for "parles", though it refuses "parle" if that's listed. `check_sentence` refuses both.
 
+Turkish ı and İ are i and I with an accent. Case pairs I with i, so "İyi" for "iyi" is an accent slip.
+
 Korean has a letter for each key of the standard two-set keyboard, so 머거 for 먹어 is one edit. A jamo is the same letter whether it starts a syllable, ends one or stands loose. One that takes two keys, such as ㄺ or ㅘ, is two letters, and one that takes Shift, such as ㄲ, is one. A loose jamo differs from one in a syllable as an accent does, so ㅅㅏㄹㅏㅁ for 사람 is an accent slip.
 
 These vowel signs are the same when they're typed in two parts, in any text. Other lookalikes aren't recognized, beyond Unicode's own equivalents.
@@ -109,10 +111,10 @@ There are some limits:
 ## Calls
 | Call | What it does |
 |-|-|
-| `Vocabulary.new(words, case = :ignored)` | Builds the index, on several cores if it's large. With `:significant`, "Essen" and "essen" are different words, and "haus" for "Haus" is a typo, but "maus" for "Haus" is a different word if "Maus" is listed. It fails with `TooLarge` at 2^30 words or 2^32 shortened forms. |
+| `Vocabulary.new(words, case = :ignored)` | Builds the index, on several cores if it's large, and leaves out blank and repeated words. With `:significant`, "Essen" and "essen" are different words, and "haus" for "Haus" is a typo, but "maus" for "Haus" is a different word if "Maus" is listed. It fails with `TooLarge` at 2^30 words or 2^32 shortened forms. |
 | `check(expected, answer, tolerance)` | Returns the verdict. `expected` needn't be in the vocabulary. The default is `Tolerance { one_edit_from: 3, two_edits_from: 8, max_edits: 2 }`. The first two count the expected word's letters, and have to be at least 2 and 3. A word shorter than `one_edit_from` is allowed no edits, whatever `two_edits_from` is. |
 | `check_sentence(expected, answer, tolerance)` | Returns a `Marking { verdict, marks }`, which borrows both texts. The tolerance has the same default. No text is refused. |
-| `near(typed, limit = 2)` | Returns every word within 0, 1 or 2 edits, closest first. |
+| `near(typed, limit = 2)` | Returns every word within 0, 1 or 2 edits, closest first, each as it was first written. |
 | `has(typed)` | Says whether that is one of the words, accents included. |
 | `word_count()`, `table_bytes()` | Give the index's size. |
 
@@ -179,14 +181,14 @@ Marking a word with `check`:
 
 Marking a sentence with `check_sentence`:
 - Each word that was found in either text is in exactly one mark, in order, and is written at the byte that the mark gives (7).
-- An answer is `:correct` exactly when it's spelled as the expected sentence is (9).
+- An answer is `:correct` exactly when it's spelled as the expected sentence is (4).
 - Any other is forgiven exactly when it has words, and they can be lined up with the expected ones with no fault (8).
 - A forgiven answer is a typo if it has a typo or a join. If not, it's an accent slip if it has one, and otherwise a punctuation slip.
 - A pair gets `check`'s verdict, except that a typo is a different word if the expected word has a digit, and so is a slip in a listed compound that isn't just in capitals.
 - No pair excuses another listed word (2).
-- If a compound that was found is listed, whatever its capitals, none of its words joins, and none is forgiven unless it's the expected word, capitals aside (11).
-- A joined word has exactly the letters of its two expected words (10). Capitals and accents aside, it never has a listed word's letters (2).
-- Capitals aside, neither part of a joined word spells a listed word other than its expected one (12).
+- If a compound that was found is listed, whatever its capitals, none of its words joins, and none is forgiven unless it's the expected word, capitals aside (2).
+- A joined word has exactly the letters of its two expected words (9). Capitals and accents aside, it never has a listed word's letters (2).
+- Capitals aside, neither part of a joined word spells a listed word other than its expected one (2).
 - Nothing joins if either word has a digit, or if `max_edits` is 0.
 
 No call on a vocabulary panics, and `new`, `check`, `check_sentence`, `has` and `near` always end. `new` accepts any list of up to 2^26 texts.
@@ -202,10 +204,10 @@ Where the proofs stop:
 
 ## What's only tested
 - What `spell` makes of a text, including that an accented letter is one letter (3), and that its fast path agrees with its rules. core/letters.tests has examples from several scripts. test/spelling.stet counts the letters in each of Unicode's characters, and tries each letter that comes apart into common accents, each mark in the nuktas' and voicing marks' classes, and each pair of characters on the fast path.
-- That one slipped key in Korean is one edit (13), and that a vowel sign in parts is the sign itself. tests/korean.tests types each syllable and drawn slips on a plain keyboard, and tests/vowel_signs.tests tries each two characters of the four scripts.
+- That one slipped key in Korean is one edit (10), and that a vowel sign in parts is the sign itself. tests/korean.tests types each syllable and drawn slips on a plain keyboard, and tests/vowel_signs.tests tries each two characters of the four scripts.
 - That repeated words are left out of `word_count` and `near`, that `near` writes a word as it was first given, and that equally close words come in vocabulary order. tests/any_text.tests compares those and the verdicts with a plain version, and test/large.stet compares `near` with a full scan of 100,000 words.
-- Where a sentence divides into words, including that a number keeps its sign, that a blank has no words (9), and that a correct sentence has only correct pairs. core/splitting.tests has examples, and test/spelling.stet tries each of Unicode's characters.
-- Which runs of words are compounds (11), and that the rule on a join's parts refuses just those that `check` would refuse alone (12). tests/any_sentence.tests compares both with a plain version.
+- Where a sentence divides into words, including that a number keeps its sign, that a blank has no words (6), and that a correct sentence has only correct pairs. core/splitting.tests has examples, and test/spelling.stet tries each of Unicode's characters.
+- Which runs of words are compounds (2), and that the rule on a join's parts refuses just those that `check` would refuse alone (2). tests/any_sentence.tests compares both with a plain version.
 - Which way the words are lined up if the answer is wrong, or if joins give it several ways with no fault, and exactly when a first word's small letter is forgiven. core/lining_up.tests and tests/any_sentence.tests compare those with a plain version that tries every way, and test/large.stet marks texts of up to 100,000 words.
 - That a program which adds the package can be released. Its release proves some of these claims again, which takes a few minutes the first time. slow/release.sh tries each call and the demo. The gate doesn't run it, so run it after changing a claim or a proof.
 - The demo's feedback, the default tolerance, the size of the table of forms, and that words which begin alike share a group.
