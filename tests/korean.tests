@@ -1,4 +1,4 @@
-import forgiving { Case, Match, Vocabulary }
+import forgiving { Case, Match, Vocabulary, Written }
 import random { Rng }
 import unicode
 import ./plain
@@ -28,6 +28,22 @@ test "loose jamo are an accent slip" {
 
 test "another Korean word is never excused" {
   expect Vocabulary.new(korean_words() + ["하교"]).check("학교", "하교") == :different_word
+}
+
+test "a Korean sentence is forgiven a missed space or a slipped key" {
+  korean = Vocabulary.new(["학교에", "가요"])
+  joined = korean.check_sentence("학교에 가요", "학교에가요")
+  expect joined.verdict == :typo
+  expect joined.marks == [
+    :join(
+      Written { text: "학교에", start: 0 },
+      Written { text: "가요", start: 10 },
+      Written { text: "학교에가요", start: 0 },
+    ),
+  ]
+
+  slipped = korean.check_sentence("학교에 가요", "학교에 갸요")
+  expect slipped.verdict == :typo and slipped.marks is [:pair(_, _, :correct), :pair(_, _, :typo)]
 }
 
 // The two-set keyboard, by the Latin letters on its keys. Each list is in Unicode's order.

@@ -295,3 +295,15 @@ test "a part that's another word doesn't join, however it's written or listed" {
 
   expect not vocabulary.check_sentence(expected, answer).marks.any(mark => mark is :join(_, _, _))
 }
+
+test "another word isn't excused when its apostrophe is left out" {
+  vocabulary = Vocabulary.new(["I", "go", "couldn't", "wouldn't"])
+  marking = vocabulary.check_sentence("I couldn't go.", "I wouldnt go.")
+  expect shown(marking) == "wrong [I couldn/wouldnt:different_word -t go]"
+  expect marking.marks[2] == :missing(Written { text: "t", start: 9 })
+}
+
+test "a cut inside ß leaves the accent with the second part" {
+  vocabulary = Vocabulary.new(["das", "daß", "sind"])
+  expect shown(vocabulary.check_sentence("das sind", "daßind")) == "typo [das&sind/daßind]"
+}
