@@ -14,7 +14,13 @@ import ./core/word_list { Word, WordList }
 import ./core/word_table { Key, WordTable, max_words }
 import ./core/words { Words }
 
-part core/caseless, core/intake, core/lookup, core/many_pairs, core/marking, proofs/forgiving
+part core/attempt
+part core/caseless
+part core/intake
+part core/lookup
+part core/many_pairs
+part core/marking
+part proofs/forgiving
 
 // `:ignored` or `:significant`.
 pub type Case = letters.Case
@@ -219,25 +225,25 @@ pub fn Vocabulary.check_sentence(
   from expected, answer
 
   spec wanted = words_of(expected)
-  spec given = words_of(answer)
-  spec looked_up = @typed_words_of(answer)
+  spec typed = words_of(answer)
+  spec judged = @read_attempt(expected, answer, tolerance)
   spec is_forgiven = result.verdict is :punctuation_slip | :accent_slip | :typo
 
   // Every word of both texts is in exactly one mark, in order.
-  claim expected_words(result.marks) == wanted and typed_words(result.marks) == given
+  claim expected_words(result.marks) == wanted and typed_words(result.marks) == typed
 
   // The right sentence is always marked correct, and nothing else is.
   claim (result.verdict is :correct) == (spell(answer, @case) == spell(expected, @case))
 
   // Any other is forgiven exactly when it has words, and in its place each is right, is forgiven or
   // joins two.
-  claim if result.verdict is not :correct and @can_judge(wanted, looked_up, tolerance) {
-    is_forgiven == (given.size > 0 and @fit_from(wanted, looked_up, 0, 0, tolerance))
+  claim if result.verdict is not :correct and @can_judge(judged) {
+    is_forgiven == (typed.size > 0 and @fit_from(judged, 0, 0))
   }
 
   // So a missing, extra or different word is never excused.
   claim if is_forgiven {
-    given.size + result.marks.count(mark => mark is :join(_, _, _)) == wanted.size
+    typed.size + result.marks.count(mark => mark is :join(_, _, _)) == wanted.size
       and not result.marks.any(mark => mark.is_fault())
   }
 
@@ -269,12 +275,7 @@ pub fn Vocabulary.check_sentence(
   // A pair gets the verdict of its two words alone, but for that capital, a typo in a number and a
   // slip in a listed compound.
   claim every mark in result.marks {
-    if mark is :pair(right, word, verdict) {
-      any one in looked_up {
-        one.word == word
-          and verdict == @judge_pair(right.text, one, right == wanted.first(), tolerance)
-      }
-    }
+    if mark is :pair(right, word, verdict) { verdict == @judge_pair(judged, right, word) }
   }
 
   // A joined word has exactly the letters of its two expected words, and neither has a digit.
@@ -297,8 +298,7 @@ pub fn Vocabulary.check_sentence(
   // Nor does it have a word's letters, or a part that's another word.
   claim every mark in result.marks {
     if mark is :join(first, second, word) {
-      not @is_word_but_for_accents(word.text)
-        and not @hides_another_word(first.text, second.text, word.text)
+      not @is_word_but_for_accents(word.text) and not @hides_another_word(first, second, word)
     }
   }
 
@@ -313,10 +313,10 @@ pub fn Vocabulary.check_sentence(
   claim never panics
   claim terminates
 
-  typed = @typed_words_of(answer)
-  marks = @mark(words_of(expected), typed, tolerance)
+  attempt = @read_attempt(expected, answer, tolerance)
+  marks = @mark(attempt)
   if @check(expected, answer, tolerance) is :correct { return Marking { verdict: :correct, marks } }
-  Marking { verdict: if typed.is_empty() { :wrong } else { worst_of(marks) }, marks }
+  Marking { verdict: if attempt.typed.is_empty() { :wrong } else { worst_of(marks) }, marks }
 }
 
 // Returns true if `typed` spells one of the words, accents included.

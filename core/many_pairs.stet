@@ -3,14 +3,15 @@
 
 part of forgiving
 
-type Spelled { text: Str, spelling: Spelling, caseless: Spelling, has_digit: Bool }
+// A word of either text, read once for all the words that it's compared with.
+type Spelled { written: Written, spelling: Spelling, caseless: Spelling, has_digit: Bool }
 
-fn Spelled.new(text: Str, case: Case) -> Spelled {
-  claim result.text == text and result.is_read_with(case)
+fn Spelled.new(written: Written, case: Case) -> Spelled {
+  claim result.written == written and result.is_read_with(case)
 
-  spelling = spell(text, case)
-  caseless = if case is :ignored { spelling } else { spell(text, :ignored) }
-  Spelled { text, spelling, caseless, has_digit: has_digit(text) }
+  spelling = spell(written.text, case)
+  caseless = if case is :ignored { spelling } else { spell(written.text, :ignored) }
+  Spelled { written, spelling, caseless, has_digit: has_digit(written.text) }
 }
 
 // Whether some word of the vocabulary has a typed word's spelling, and whether one has its letters.
@@ -66,7 +67,7 @@ fn Rivals.verdict(
   self,
   wanted: Spelled,
   typed: Spelled,
-  is_in_compound: Bool,
+  is_in_listed_compound: Bool,
   count: Edits?,
 ) -> Verdict {
   edits = count else return :different_word
@@ -77,46 +78,47 @@ fn Rivals.verdict(
     2 => @has_neighbor
   }
 
-  is_another_word = ((@caseless.spelling or is_in_compound) and typed.caseless != wanted.caseless)
+  is_another_word = ((@caseless.spelling or is_in_listed_compound)
+      and typed.caseless != wanted.caseless)
     or (@caseless.letters and typed.caseless.letters != wanted.caseless.letters)
   if has_closer_word or is_another_word { return :different_word }
   if edits == 0 { return :accent_slip }
   if wanted.has_digit { :different_word } else { :typo }
 }
 
-// Gives `judge_pair`'s verdict for each of a sentence's words. `typed` is `one` as it's spelled.
+// Gives `judge_pair`'s verdict for each of a sentence's words.
 fn Vocabulary.judge_each(
   self,
+  attempt: Attempt,
   wanted: [Spelled],
-  one: Typed,
   typed: Spelled,
-  tolerance: Tolerance,
 ) -> List<Verdict> {
-  proved require typed.text == one.word.text
   proved require typed.is_read_with(@case) and every word in wanted { word.is_read_with(@case) }
+  proved require every at in 1..wanted.size { not attempt.is_first(wanted[at].written) }
   claim result.size == wanted.size
   claim every at, word in wanted {
-    if @judge_pair(word.text, one, at == 0, tolerance) returns alone { result[at] == alone }
+    if @judge_pair(attempt, word.written, typed.written) returns alone { result[at] == alone }
   }
 
   counts = wanted.map(word => {
     letters = word.spelling.letters
-    edits_between(typed.spelling.letters, letters, tolerance.allowed_edits(letters.size))
+    edits_between(typed.spelling.letters, letters, attempt.tolerance.allowed_edits(letters.size))
   })
 
   rivals = @rivals_of(typed, counts.any(edits => edits == 2))
+  is_in_listed_compound = attempt.is_in_listed_compound(typed.written)
   var verdicts = List<Verdict>()
   for at, word in wanted {
     invariant verdicts.size == at and every i, verdict in verdicts {
-      if @judge_pair(wanted[i].text, one, i == 0, tolerance) returns alone { verdict == alone }
+      if @judge_pair(attempt, wanted[i].written, typed.written) returns alone { verdict == alone }
     }
 
-    proof rivals_decide_the_pair(self, rivals, word, one, typed, counts[at], at == 0, tolerance)
+    proof rivals_decide_the_pair(self, attempt, rivals, word, typed, counts[at])
     verdicts.push(
       if at == 0 and word.caseless == typed.caseless {
-        @judge_pair(word.text, one, true, tolerance)  // It may only lack its capital.
+        @judge_pair(attempt, word.written, typed.written)  // It may only lack its capital.
       } else {
-        rivals.verdict(word, typed, one.is_in_compound, counts[at])
+        rivals.verdict(word, typed, is_in_listed_compound, counts[at])
       }
     )
   }
@@ -125,26 +127,21 @@ fn Vocabulary.judge_each(
 }
 
 // Says for each of a sentence's words whether the typed one joins it and the next.
-fn Vocabulary.find_joins(
-  self,
-  wanted: [Spelled],
-  one: Typed,
-  typed: Spelled,
-  tolerance: Tolerance,
-) -> List<Bool> {
-  proved require typed.text == one.word.text
+fn Vocabulary.find_joins(self, attempt: Attempt, wanted: [Spelled], typed: Spelled) -> List<Bool> {
   proved require typed.is_read_with(@case) and every word in wanted { word.is_read_with(@case) }
   claim result.size == wanted.size
   claim every at, is_joined in result {
     is_joined
-      == (at + 1 < wanted.size and @is_join(wanted[at].text, wanted[at + 1].text, one, tolerance))
+      == (at + 1 < wanted.size
+        and @is_join(attempt, wanted[at].written, wanted[at + 1].written, typed.written))
+  }
+
+  if attempt.tolerance.max_edits == 0 or attempt.is_in_listed_compound(typed.written) {
+    return List.filled(wanted.size, false)
   }
 
   var joins = List.filled_by(wanted.size, at => {
-    tolerance.max_edits > 0
-      and not one.is_in_compound
-      and at + 1 < wanted.size
-      and typed.runs_together(wanted[at], wanted[at + 1])
+    at + 1 < wanted.size and typed.runs_together(wanted[at], wanted[at + 1])
   })
 
   if not joins.has(true) { return joins }
@@ -161,7 +158,8 @@ fn Vocabulary.find_joins(
     invariant joins.size == wanted.size and every i in at..wanted.size { joins[i] == before[i] }
     invariant every i in 0..at {
       joins[i]
-        == (before[i] and not @hides_another_word(wanted[i].text, wanted[i + 1].text, typed.text))
+        == (before[i]
+          and not @hides_another_word(wanted[i].written, wanted[i + 1].written, typed.written))
     }
 
     if not joins[at] { continue }

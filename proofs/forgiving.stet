@@ -78,11 +78,11 @@ proof fn close_words_are_the_given_ones(vocabulary: Vocabulary, typed: Reading, 
 }
 
 spec fn Spelled.is_read_with(self, case: Case) -> Bool {
-  spell(@text, case) returns _
-    and spell(@text, :ignored) returns _
-    and @spelling == spell(@text, case)
-    and @caseless == spell(@text, :ignored)
-    and @has_digit == has_digit(@text)
+  spell(@written.text, case) returns _
+    and spell(@written.text, :ignored) returns _
+    and @spelling == spell(@written.text, case)
+    and @caseless == spell(@written.text, :ignored)
+    and @has_digit == has_digit(@written.text)
 }
 
 spec fn Listed.is_of(self, typed: Spelling, texts: [Text], case: Case) -> Bool {
@@ -114,32 +114,30 @@ spec fn Vocabulary.if_listed(self, part: Spelling) -> Spelling? {
 
 proof fn rivals_decide_the_pair(
   vocabulary: Vocabulary,
+  attempt: Attempt,
   rivals: Rivals,
   wanted: Spelled,
-  one: Typed,
   typed: Spelled,
   count: Edits?,
-  is_first: Bool,
-  tolerance: Tolerance,
 ) {
   spec edits = distance(typed.spelling.letters, wanted.spelling.letters)
 
   require wanted.is_read_with(vocabulary.case) and typed.is_read_with(vocabulary.case)
-  require typed.text == one.word.text and rivals.are_of(typed, vocabulary, count == 2)
-  require if tolerance.allows(edits, wanted.spelling.letters.size) {
+  require rivals.are_of(typed, vocabulary, count == 2)
+  require if attempt.tolerance.allows(edits, wanted.spelling.letters.size) {
     count == edits
   } else {
     count is none
   }
 
-  claim if not (is_first and wanted.caseless == typed.caseless) {
-    rivals.verdict(wanted, typed, one.is_in_compound, count)
-      == vocabulary.judge_pair(wanted.text, one, is_first, tolerance)
+  claim if not (attempt.is_first(wanted.written) and wanted.caseless == typed.caseless) {
+    rivals.verdict(wanted, typed, attempt.is_in_listed_compound(typed.written), count)
+      == vocabulary.judge_pair(attempt, wanted.written, typed.written)
   }
 
   only_equals_need_no_edits(typed.spelling.letters, wanted.spelling.letters)
   prove not vocabulary.has_word_within(typed.spelling.letters, -1)
-  prove vocabulary.is_another_word(wanted.text, typed.text)
+  prove vocabulary.is_another_word(wanted.written.text, typed.written.text)
     == ((rivals.caseless.spelling and typed.caseless != wanted.caseless)
       or (rivals.caseless.letters and typed.caseless.letters != wanted.caseless.letters))
 }
@@ -147,111 +145,94 @@ proof fn rivals_decide_the_pair(
 // The step joins only what may be joined, and keeps to a way with no fault if there is one.
 spec fn Vocabulary.is_good_step(
   self,
+  attempt: Attempt,
   step: Step,
-  wanted: [Written],
-  typed: [Typed],
   at: Int,
   typed_at: Int,
-  tolerance: Tolerance,
 ) -> Bool {
+  (wanted, typed) = (attempt.wanted, attempt.typed)
   if not (0 <= at < wanted.size and 0 <= typed_at < typed.size) { return true }
-  answer = typed[typed_at]
-  fits = @can_judge(wanted, typed, tolerance) and @fit_from(wanted, typed, at, typed_at, tolerance)
+  fits = @can_judge(attempt) and @fit_from(attempt, at, typed_at)
   match step {
     :pair => if fits {
-      @judge_pair(wanted[at].text, answer, at == 0, tolerance) is not :different_word
-        and @fit_from(wanted, typed, at + 1, typed_at + 1, tolerance)
+      @judge_pair(attempt, wanted[at], typed[typed_at]) is not :different_word
+        and @fit_from(attempt, at + 1, typed_at + 1)
     }
     :join => at + 1 < wanted.size
-      and @is_join(wanted[at].text, wanted[at + 1].text, answer, tolerance)
-      and if fits { @fit_from(wanted, typed, at + 2, typed_at + 1, tolerance) }
+      and @is_join(attempt, wanted[at], wanted[at + 1], typed[typed_at])
+      and if fits { @fit_from(attempt, at + 2, typed_at + 1) }
     :missing | :extra => not fits
   }
 }
 
 // The lineup has the typed words from `typed_at` on.
-spec fn Vocabulary.is_lined_up(
-  self,
-  lineup: Lineup,
-  wanted: [Written],
-  typed: [Typed],
-  typed_at: Int,
-  tolerance: Tolerance,
-) -> Bool {
-  lineup.expected_count == wanted.size
-    and lineup.first_steps.size == typed.size - typed_at
-    and (every at in 0..=wanted.size {
-      if @can_judge(wanted, typed, tolerance) {
-        lineup.fits_from(at) == @fit_from(wanted, typed, at, typed_at, tolerance)
-      }
+spec fn Vocabulary.is_lined_up(self, attempt: Attempt, lineup: Lineup, typed_at: Int) -> Bool {
+  lineup.expected_count == attempt.wanted.size
+    and lineup.first_steps.size == attempt.typed.size - typed_at
+    and (every at in 0..=attempt.wanted.size {
+      if @can_judge(attempt) { lineup.fits_from(at) == @fit_from(attempt, at, typed_at) }
     })
     and every added, row in lineup.first_steps {
       every at, step in row {
-        @is_good_step(step, wanted, typed, at, typed.size - 1 - added, tolerance)
+        @is_good_step(attempt, step, at, attempt.typed.size - 1 - added)
       }
     }
 }
 
-proof fn words_in_place_fit(
-  vocabulary: Vocabulary,
-  wanted: [Written],
-  typed: [Typed],
-  start: Int,
-  tolerance: Tolerance,
-) {
-  require 0 <= start <= wanted.size and wanted.size == typed.size
-  require every at, word in wanted {
-    vocabulary.judge_pair(word.text, typed[at], at == 0, tolerance) is not :different_word
+proof fn words_in_place_fit(vocabulary: Vocabulary, attempt: Attempt, start: Int) {
+  spec count = attempt.wanted.size
+
+  require 0 <= start <= count and attempt.typed.size == count
+  require every at, word in attempt.wanted {
+    vocabulary.judge_pair(attempt, word, attempt.typed[at]) is not :different_word
   }
 
-  claim every at in start..=wanted.size { vocabulary.fit_from(wanted, typed, at, at, tolerance) }
-  decreases wanted.size - start
+  claim every at in start..=count { vocabulary.fit_from(attempt, at, at) }
 
-  if start < wanted.size {
-    words_in_place_fit(vocabulary, wanted, typed, start + 1, tolerance)
-  }
+  decreases count - start
+
+  if start < count { words_in_place_fit(vocabulary, attempt, start + 1) }
 }
 
 proof fn one_more_word_is_lined_up(
   vocabulary: Vocabulary,
+  attempt: Attempt,
   rest: Lineup,
   lineup: Lineup,
   verdicts: [Verdict],
   joins: [Bool],
-  wanted: [Written],
-  typed: [Typed],
   typed_at: Size,
-  tolerance: Tolerance,
 ) {
+  spec wanted = attempt.wanted
+  spec typed = attempt.typed
+
   require typed_at < typed.size and verdicts.size == wanted.size and joins.size == wanted.size
-  require vocabulary.is_lined_up(rest, wanted, typed, typed_at + 1, tolerance)
+  require vocabulary.is_lined_up(attempt, rest, typed_at + 1)
   require lineup.adds_to(rest, verdicts, joins)
   require every at, word in wanted {
-    if vocabulary.judge_pair(word.text, typed[typed_at], at == 0, tolerance) returns one {
-      verdicts[at] == one
-    }
+    if vocabulary.judge_pair(attempt, word, typed[typed_at]) returns alone { verdicts[at] == alone }
   }
 
   require every at, word in wanted {
     joins[at]
       == (at + 1 < wanted.size
-        and vocabulary.is_join(word.text, wanted[at + 1].text, typed[typed_at], tolerance))
+        and vocabulary.is_join(attempt, word, wanted[at + 1], typed[typed_at]))
   }
 
-  claim vocabulary.is_lined_up(lineup, wanted, typed, typed_at, tolerance)
+  claim vocabulary.is_lined_up(attempt, lineup, typed_at)
 
   // A caller's release has no saved proofs, so this keeps the search short.
-  prove if vocabulary.can_judge(wanted, typed, tolerance) {
+  prove if vocabulary.can_judge(attempt) {
     every at in 0..wanted.size {
-      vocabulary.fit_from(wanted, typed, at, typed_at, tolerance)
+      vocabulary.fit_from(attempt, at, typed_at)
         == ((verdicts[at] is not :different_word and rest.fits_from(at + 1))
           or (joins[at] and rest.fits_from(at + 2)))
     }
   }
 
   prove every at, step in lineup.first_steps[rest.first_steps.size] {
-    (if vocabulary.can_judge(wanted, typed, tolerance) {
-      lineup.fits_from(at) == vocabulary.fit_from(wanted, typed, at, typed_at, tolerance)
-    }) and vocabulary.is_good_step(step, wanted, typed, at, typed_at, tolerance)
+    (if vocabulary.can_judge(attempt) {
+      lineup.fits_from(at) == vocabulary.fit_from(attempt, at, typed_at)
+    }) and vocabulary.is_good_step(attempt, step, at, typed_at)
   }
 }

@@ -1,0 +1,47 @@
+// Divides a sentence and its answer into words, and finds the answer's listed compounds.
+
+part of forgiving
+
+// What the rules for a sentence go by, besides the vocabulary.
+type Attempt {
+  wanted: List<Written>,
+  typed: List<Written>,
+  listed_starts: Set<Size>,  // Where each typed word that's in a listed compound starts.
+  tolerance: Tolerance,
+}
+  claim every at in 1..@wanted.size { @wanted[at] != @wanted[0] }
+
+fn Attempt.is_first(self, expected: Written) -> Bool { expected == @wanted.first() }
+
+fn Attempt.is_in_listed_compound(self, typed: Written) -> Bool { @listed_starts.has(typed.start) }
+
+// One of the compounds is listed, and has a word that starts here.
+spec fn Vocabulary.is_listed_start(self, compounds: [splitting.Compound], start: Int) -> Bool {
+  any compound in compounds {
+    @is_word_in_any_case(compound.text) and any word in compound.words { word.start == start }
+  }
+}
+
+fn Vocabulary.read_attempt(self, expected: Str, answer: Str, tolerance: Tolerance) -> Attempt {
+  from expected, answer
+
+  claim result.wanted == words_of(expected) and result.typed == words_of(answer)
+  claim result.tolerance == tolerance
+  claim every start: Size {
+    result.listed_starts.has(start) == @is_listed_start(compounds_of(answer), start)
+  }
+
+  compounds = compounds_of(answer)
+  var listed_starts = Set<Size>()
+  for done, compound in compounds {
+    invariant every start: Size {
+      listed_starts.has(start) == @is_listed_start(compounds[..done], start)
+    }
+
+    if @listed_in_any_case(spell(compound.text, :ignored)).spelling {
+      listed_starts.extend(compound.words.map(word => word.start))
+    }
+  }
+
+  Attempt { wanted: words_of(expected), typed: words_of(answer), listed_starts, tolerance }
+}
