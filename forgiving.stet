@@ -95,19 +95,14 @@ pub type Vocabulary {
 // What `Vocabulary.new` was given. Only proofs keep it.
 data Given { texts: List<Text> }
 
-// One of the given texts is spelled like this, and isn't blank.
-spec fn Vocabulary.is_word(self, spelling: Spelling) -> Bool {
-  not spelling.letters.is_empty() and any text in @given.texts { spell(text, @case) == spelling }
+// One of the texts isn't blank, and has this spelling when it's read with `case`.
+spec fn Given.lists(self, spelling: Spelling, case: Case) -> Bool {
+  not spelling.letters.is_empty() and any text in @texts { spell(text, case) == spelling }
 }
 
-spec fn Vocabulary.is_word_in_any_case(self, answer: Str) -> Bool {
-  typed = spell(answer, :ignored)
-  not typed.letters.is_empty() and any text in @given.texts { spell(text, :ignored) == typed }
-}
-
-spec fn Vocabulary.is_word_but_for_accents(self, answer: Str) -> Bool {
-  typed = spell(answer, :ignored).letters
-  not typed.is_empty() and any text in @given.texts { spell(text, :ignored).letters == typed }
+// The same, whatever its accents.
+spec fn Given.lists_letters(self, letters: [Char], case: Case) -> Bool {
+  not letters.is_empty() and any text in @texts { spell(text, case).letters == letters }
 }
 
 spec fn Vocabulary.is_within(self, text: Str, typed: [Char], limit: Int) -> Bool {
@@ -124,11 +119,8 @@ spec fn Vocabulary.has_word_within(self, typed: [Char], limit: Int) -> Bool {
 spec fn Vocabulary.is_another_word(self, expected: Str, answer: Str) -> Bool {
   typed = spell(answer, :ignored)
   wanted = spell(expected, :ignored)
-  not typed.letters.is_empty() and any text in @given.texts {
-    word = spell(text, :ignored)
-    (word == typed and typed != wanted)
-      or (word.letters == typed.letters and typed.letters != wanted.letters)
-  }
+  (@given.lists(typed, :ignored) and typed != wanted)
+    or (@given.lists_letters(typed.letters, :ignored) and typed.letters != wanted.letters)
 }
 
 // Blank words are left out, and so is a word that repeats an earlier one.
@@ -177,17 +169,11 @@ pub fn Vocabulary.check(
   claim (result is :correct) == (typed == wanted)
 
   // Neither another real word nor a blank is ever excused.
-  claim if @is_word(typed) { result is :correct | :different_word }
+  claim if @given.lists(typed, @case) { result is :correct | :different_word }
   claim if @has(answer) { result is :correct | :different_word }
   claim if typed.letters.is_empty() { result is :correct | :different_word }
 
   // That holds whatever capitals the word is typed with, and whether or not they count.
-  claim every text in @given.texts {
-    if spell(answer, :ignored) == spell(text, :ignored) and result is :accent_slip | :typo {
-      spell(text, :ignored) == spell(expected, :ignored) or spell(text, :ignored).letters.is_empty()
-    }
-  }
-
   claim if @is_another_word(expected, answer) { result is :correct | :different_word }
 
   // An accent slip has the expected word's letters, and a typo is within the allowed edits.
@@ -202,7 +188,7 @@ pub fn Vocabulary.check(
   // A slip within the allowed edits is forgiven, unless it's another word or is closer to one.
   claim if typed != wanted and tolerance.allows(edits, wanted.letters.size) {
     (result is :accent_slip | :typo)
-      == not (@is_word(typed)
+      == not (@given.lists(typed, @case)
         or @has_word_within(typed.letters, edits - 1)
         or (@case is :significant and @is_another_word(expected, answer)))
   }
@@ -259,7 +245,7 @@ pub fn Vocabulary.check_sentence(
 
   // A listed compound is forgiven nothing but capitals and punctuation.
   claim every compound in compounds_of(answer) {
-    if @is_word_in_any_case(compound.text) {
+    if @given.lists(spell(compound.text, :ignored), :ignored) {
       every mark in result.marks {
         match mark {
           :pair(right, word, :accent_slip | :typo) => if compound.words.has(word) {
@@ -278,27 +264,17 @@ pub fn Vocabulary.check_sentence(
     if mark is :pair(right, word, verdict) { verdict == @judge_pair(judged, right, word) }
   }
 
-  // A joined word has exactly the letters of its two expected words, and neither has a digit.
+  // A joined word has exactly the letters of its two expected words, and neither has a digit. It
+  // hides no other word, whole or in either part, whatever its capitals.
   claim every mark in result.marks {
     if mark is :join(first, second, word) {
-      spell(word.text, @case).letters
-          == spell(first.text, @case).letters + spell(second.text, @case).letters
+      joined = spell(word.text, @case)
+      joined.letters == spell(first.text, @case).letters + spell(second.text, @case).letters
         and not (has_digit(first.text) or has_digit(second.text))
         and tolerance.max_edits > 0
-    }
-  }
-
-  // Nor is it ever another real word, whatever its capitals.
-  claim every mark in result.marks {
-    if mark is :join(_, _, word) {
-      not @is_word(spell(word.text, @case)) and not @is_word_in_any_case(word.text)
-    }
-  }
-
-  // Nor does it have a word's letters, or a part that's another word.
-  claim every mark in result.marks {
-    if mark is :join(first, second, word) {
-      not @is_word_but_for_accents(word.text) and not @hides_another_word(first, second, word)
+        and not @given.lists(joined, @case)
+        and not @given.lists_letters(spell(word.text, :ignored).letters, :ignored)
+        and not @hides_another_word(first, second, word)
     }
   }
 
@@ -322,7 +298,7 @@ pub fn Vocabulary.check_sentence(
 // Returns true if `typed` spells one of the words, accents included.
 pub simd fn Vocabulary.has(self, typed: Str) -> Bool {
   // It knows each word that was given to `new` and isn't blank, and no other.
-  claim result == @is_word(spell(typed, @case))
+  claim result == @given.lists(spell(typed, @case), @case)
   claim never panics
   claim terminates
 
@@ -366,10 +342,10 @@ simd fn Vocabulary.judge(self, expected: Str, answer: Str, tolerance: Tolerance)
   claim if result is :accent_slip { answered.letters == right.letters and right.letters.size > 0 }
   claim if result is :typo { needed >= 1 and tolerance.allows(needed, right.letters.size) }
   claim if tolerance.max_edits == 0 { result is not :typo }
-  claim if @is_word(answered) { result is :correct | :different_word }
+  claim if @given.lists(answered, @case) { result is :correct | :different_word }
   claim if answered != right and tolerance.allows(needed, right.letters.size) {
     (result is :different_word)
-      == (@is_word(answered) or @has_word_within(answered.letters, needed - 1))
+      == (@given.lists(answered, @case) or @has_word_within(answered.letters, needed - 1))
   }
 
   typed = Reading.new(answer, @case)

@@ -18,7 +18,8 @@ fn Attempt.is_in_listed_compound(self, typed: Written) -> Bool { @listed_starts.
 // One of the compounds is listed, and has a word that starts here.
 spec fn Vocabulary.is_listed_start(self, compounds: [splitting.Compound], start: Int) -> Bool {
   any compound in compounds {
-    @is_word_in_any_case(compound.text) and any word in compound.words { word.start == start }
+    @given.lists(spell(compound.text, :ignored), :ignored)
+      and any word in compound.words { word.start == start }
   }
 }
 

@@ -33,7 +33,7 @@ fn listed_in(list: WordList, whole: WordTable, case: Case, typed: Reading) -> Li
 // `typed` is read with case ignored.
 simd fn Vocabulary.listed_in_any_case(self, typed: Spelling) -> Listed {
   proved require typed.is_sound()
-  claim result.is_of(typed, @given.texts, :ignored)
+  claim result.is_of(typed, @given, :ignored)
 
   reading = Reading.of(typed)
   if @caseless is some(kept) {
@@ -154,7 +154,7 @@ fn Vocabulary.find_joins(self, attempt: Attempt, wanted: [Spelled], typed: Spell
   var by_cut = Map<Size, ListedParts>()
   spec before = joins
   for at in 0..wanted.size {
-    invariant every cut, parts in by_cut { parts.are_of(typed.caseless, cut, self) }
+    invariant every cut, parts in by_cut { parts.are_of(typed.caseless, cut, @given) }
     invariant joins.size == wanted.size and every i in at..wanted.size { joins[i] == before[i] }
     invariant every i in 0..at {
       joins[i]
@@ -176,7 +176,7 @@ data ListedParts { head: Spelling?, tail: Spelling? }
 
 fn Vocabulary.listed_parts(self, typed: Spelling, cut: Size) -> ListedParts {
   proved require typed.is_sound()
-  claim result.are_of(typed, cut, self)
+  claim result.are_of(typed, cut, @given)
 
   (head, tail) = typed.cut(cut)
   ListedParts {

@@ -30,13 +30,8 @@ spec fn Vocabulary.hides_another_word(
   typed: Written,
 ) -> Bool {
   (head, tail) = spell(typed.text, :ignored).cut(spell(first.text, :ignored).letters.size)
-  @is_another_spelling(head, first.text) or @is_another_spelling(tail, second.text)
-}
-
-spec fn Vocabulary.is_another_spelling(self, part: Spelling, expected: Str) -> Bool {
-  part != spell(expected, :ignored)
-    and not part.letters.is_empty()
-    and any text in @given.texts { spell(text, :ignored) == part }
+  (@given.lists(head, :ignored) and head != spell(first.text, :ignored))
+    or (@given.lists(tail, :ignored) and tail != spell(second.text, :ignored))
 }
 
 // The answer runs the two words together, and may be forgiven for it.
@@ -52,8 +47,8 @@ spec fn Vocabulary.is_join(
     and not (has_digit(first.text) or has_digit(second.text))
     and attempt.tolerance.max_edits > 0
     and not attempt.is_in_listed_compound(typed)
-    and not @is_word(spell(typed.text, @case))
-    and not @is_word_but_for_accents(typed.text)
+    and not @given.lists(spell(typed.text, @case), @case)
+    and not @given.lists_letters(spell(typed.text, :ignored).letters, :ignored)
     and not @hides_another_word(first, second, typed)
 }
 

@@ -38,15 +38,11 @@ proof fn words_are_the_given_ones(
   typed: Reading,
   spelling: Spelling,
 ) {
-  spec texts = given.texts
-  spec letters = spelling.letters
+  require are_the_words_of(kept, given.texts, case) and typed.is_of(spelling)
 
-  require are_the_words_of(kept, texts, case) and typed.is_of(spelling)
-
-  claim (any word in kept { word.reading == typed })
-    == (not letters.is_empty() and any text in texts { spell(text, case) == spelling })
+  claim (any word in kept { word.reading == typed }) == given.lists(spelling, case)
   claim (any word in kept { word.reading.bare() == typed.bare() })
-    == (not letters.is_empty() and any text in texts { spell(text, case).letters == letters })
+    == given.lists_letters(spelling.letters, case)
 
   prove every word in kept {
     (word.reading == typed) == (spell(word.text, case) == spelling)
@@ -85,31 +81,26 @@ spec fn Spelled.is_read_with(self, case: Case) -> Bool {
     and @has_digit == has_digit(@written.text)
 }
 
-spec fn Listed.is_of(self, typed: Spelling, texts: [Text], case: Case) -> Bool {
-  is_blank = typed.letters.is_empty()
-  @spelling == (not is_blank and any text in texts { spell(text, case) == typed })
-    and @letters
-      == (not is_blank and any text in texts { spell(text, case).letters == typed.letters })
+spec fn Listed.is_of(self, typed: Spelling, given: Given, case: Case) -> Bool {
+  @spelling == given.lists(typed, case) and @letters == given.lists_letters(typed.letters, case)
 }
 
 spec fn Rivals.are_of(self, typed: Spelled, vocabulary: Vocabulary, with_neighbor: Bool) -> Bool {
   letters = typed.spelling.letters
-  @exact.is_of(typed.spelling, vocabulary.given.texts, vocabulary.case)
-    and @caseless.is_of(typed.caseless, vocabulary.given.texts, :ignored)
+  @exact.is_of(typed.spelling, vocabulary.given, vocabulary.case)
+    and @caseless.is_of(typed.caseless, vocabulary.given, :ignored)
     and @exact.letters == vocabulary.has_word_within(letters, 0)
     and if with_neighbor { @has_neighbor == vocabulary.has_word_within(letters, 1) }
 }
 
-spec fn ListedParts.are_of(self, typed: Spelling, cut: Size, vocabulary: Vocabulary) -> Bool {
+spec fn ListedParts.are_of(self, typed: Spelling, cut: Size, given: Given) -> Bool {
   typed.cut(cut) returns _
-    and @head == vocabulary.if_listed(typed.cut(cut).0)
-    and @tail == vocabulary.if_listed(typed.cut(cut).1)
+    and @head == given.if_listed(typed.cut(cut).0)
+    and @tail == given.if_listed(typed.cut(cut).1)
 }
 
-spec fn Vocabulary.if_listed(self, part: Spelling) -> Spelling? {
-  is_listed = not part.letters.is_empty()
-    and any text in @given.texts { spell(text, :ignored) == part }
-  if is_listed { part } else { none }
+spec fn Given.if_listed(self, part: Spelling) -> Spelling? {
+  if @lists(part, :ignored) { part } else { none }
 }
 
 proof fn rivals_decide_the_pair(
