@@ -131,8 +131,10 @@ Words that are within two edits have a form in common, once each loses up to two
 | word_table | Finds a whole word. `check` only needs the forms for an answer with two slips. |
 | word_list, words, matching | Keep each word in a record of 21 bytes, and measure 16 candidates at once. |
 | diagonals, distance | Count edits: with no branch for words of up to 14 common letters, and plainly for the rest. |
-| splitting, attempt, marking | Divide a sentence into words, find its compounds, and mark each word. |
-| lining_up, many_pairs | If an answer has a fault or a join, judge each typed word against each expected one and each two neighbors, and find the best way to line them up. |
+| splitting, attempt | Divide a sentence and its answer into words, and find the answer's listed compounds. |
+| pairs, joins | Hold the rule for a pair, and the rule for a join. |
+| marking | Lines the words up, and gives each a mark. |
+| many_pairs, lining_up | If an answer has a fault or a join, judge each typed word against every expected one, and find the best way to line them up. |
 
 ## Speed
 These times are from a shared Xeon server with four cores, and vary by a quarter from run to run.

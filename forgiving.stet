@@ -14,12 +14,8 @@ import ./core/word_list { Word, WordList }
 import ./core/word_table { Key, WordTable, max_words }
 import ./core/words { Words }
 
-part core/attempt
-part core/caseless
-part core/intake
-part core/lookup
-part core/many_pairs
-part core/marking
+part core/caseless, core/intake, core/lookup
+part core/attempt, core/joins, core/many_pairs, core/marking, core/pairs
 part proofs/forgiving
 
 // `:ignored` or `:significant`.

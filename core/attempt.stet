@@ -1,4 +1,4 @@
-// Divides a sentence and its answer into words, and finds the answer's listed compounds.
+// Reads the words of a sentence and of its answer, as the rules for pairs and joins need them.
 
 part of forgiving
 
@@ -46,3 +46,16 @@ fn Vocabulary.read_attempt(self, expected: Str, answer: Str, tolerance: Toleranc
 
   Attempt { wanted: words_of(expected), typed: words_of(answer), listed_starts, tolerance }
 }
+
+// A word of either text, read once for all the words that it's compared with.
+type Spelled { written: Written, spelling: Spelling, caseless: Spelling, has_digit: Bool }
+
+fn Spelled.new(written: Written, case: Case) -> Spelled {
+  claim result.written == written and result.is_read_with(case)
+
+  spelling = spell(written.text, case)
+  caseless = if case is :ignored { spelling } else { spell(written.text, :ignored) }
+  Spelled { written, spelling, caseless, has_digit: has_digit(written.text) }
+}
+
+fn has_digit(word: Str) -> Bool { word.chars.any(unicode.is_digit) }

@@ -50,6 +50,37 @@ inline fn Vocabulary.groups(self, opening: Opening, limit: Edits) -> List<u32> {
   @forms.candidates(opening, limit, group => @words.prefetch(group))
 }
 
+// Whether some word of the vocabulary has a typed word's spelling, and whether one has its letters.
+data Listed { spelling: Bool, letters: Bool }
+
+fn listed_in(list: WordList, whole: WordTable, case: Case, typed: Reading) -> Listed {
+  proved require are_filed_whole(list.words, whole)
+  proved require every word in list.words { is_word_for(word, case) }
+  claim result.spelling == any word in list.words { word.reading == typed }
+  claim result.letters == any word in list.words { word.reading.bare() == typed.bare() }
+
+  key = typed.key()
+  Listed {
+    spelling: has_spelling(list, whole, case, typed, key),
+    letters: has_letters(list, whole, typed, key),
+  }
+}
+
+// `typed` is read with case ignored.
+simd fn Vocabulary.listed_in_any_case(self, typed: Spelling) -> Listed {
+  proved require typed.is_sound()
+  claim result.is_of(typed, @given, :ignored)
+
+  reading = Reading.of(typed)
+  if @caseless is some(kept) {
+    proof words_are_the_given_ones(kept.list.words, @given, :ignored, reading, typed)
+    return listed_in(kept.list, kept.whole, :ignored, reading)
+  }
+
+  proof words_are_the_given_ones(@words.list.words, @given, :ignored, reading, typed)
+  listed_in(@words.list, @whole, :ignored, reading)
+}
+
 inline fn has_spelling(
   list: WordList,
   whole: WordTable,

@@ -1,4 +1,4 @@
-// Marks each word of a sentence.
+// Lines up an answer's words with the expected ones, and gives each a mark.
 
 part of forgiving
 
@@ -19,37 +19,6 @@ spec fn typed_words(marks: [Mark]) -> [Written] {
 
 spec fn Mark.is_fault(self) -> Bool {
   self is not :pair(_, _, :correct | :accent_slip | :typo) | :join(_, _, _)
-}
-
-// Capitals aside, the typed word's part for `first`, or the rest, spells a word and not its
-// expected one.
-spec fn Vocabulary.hides_another_word(
-  self,
-  first: Written,
-  second: Written,
-  typed: Written,
-) -> Bool {
-  (head, tail) = spell(typed.text, :ignored).cut(spell(first.text, :ignored).letters.size)
-  (@given.lists(head, :ignored) and head != spell(first.text, :ignored))
-    or (@given.lists(tail, :ignored) and tail != spell(second.text, :ignored))
-}
-
-// The answer runs the two words together, and may be forgiven for it.
-spec fn Vocabulary.is_join(
-  self,
-  attempt: Attempt,
-  first: Written,
-  second: Written,
-  typed: Written,
-) -> Bool {
-  spell(typed.text, @case).letters
-      == spell(first.text, @case).letters + spell(second.text, @case).letters
-    and not (has_digit(first.text) or has_digit(second.text))
-    and attempt.tolerance.max_edits > 0
-    and not attempt.is_in_listed_compound(typed)
-    and not @given.lists(spell(typed.text, @case), @case)
-    and not @given.lists_letters(spell(typed.text, :ignored).letters, :ignored)
-    and not @hides_another_word(first, second, typed)
 }
 
 // `judge_pair` never panics and always ends, so this only supposes that memory doesn't run out.
@@ -184,69 +153,6 @@ fn Vocabulary.fit_in_place(self, attempt: Attempt) -> Bool {
 
   true
 }
-
-// Gives `check`'s verdict, but for the first word's capital, a typo in a number and a slip in a
-// listed compound.
-fn Vocabulary.judge_pair(self, attempt: Attempt, wanted: Written, typed: Written) -> Verdict {
-  spec checked = @check(wanted.text, typed.text, attempt.tolerance)
-  spec may_owe_capital =
-    attempt.is_first(wanted) and @case is :significant and not @has(wanted.text)
-  spec is_same_word = spell(typed.text, :ignored) == spell(wanted.text, :ignored)
-
-  claim (result is :correct) == (checked is :correct)
-  claim if has_digit(wanted.text) { result is not :typo }
-  claim if attempt.tolerance.max_edits == 0 { result is not :typo }
-  claim if result is :accent_slip | :typo {
-    not @is_another_word(wanted.text, typed.text)
-      and (may_owe_capital or not @has(typed.text))
-      and (is_same_word or not attempt.is_in_listed_compound(typed))
-  }
-
-  claim if not (may_owe_capital and is_same_word) {
-    is_overruled = (checked is :typo and has_digit(wanted.text))
-      or (checked is not :correct and attempt.is_in_listed_compound(typed) and not is_same_word)
-    result == if is_overruled { :different_word } else { checked }
-  }
-
-  claim never panics
-  claim terminates
-
-  (expected, answer, tolerance) = (wanted.text, typed.text, attempt.tolerance)
-  var verdict = @check(expected, answer, tolerance)
-  if verdict is :accent_slip | :typo and attempt.is_in_listed_compound(typed) {
-    if spell(answer, :ignored) != spell(expected, :ignored) { return :different_word }
-  }
-
-  if attempt.is_first(wanted)
-      and tolerance.max_edits > 0
-      and @lacks_opening_capital(expected, answer) {
-    verdict = :typo
-  }
-
-  if verdict is :typo and has_digit(expected) { :different_word } else { verdict }
-}
-
-// A word that's listed with its capital has that wherever it stands, and doesn't owe it to its
-// place.
-fn Vocabulary.lacks_opening_capital(self, expected: Str, answer: Str) -> Bool {
-  if @case is :ignored or spell(answer, :ignored) != spell(expected, :ignored) { return false }
-  typed = spell(answer, :significant)
-  typed != spell(expected, :significant)
-    and typed == spell(with_small_first_letter(expected), :significant)
-    and not @has(expected)
-}
-
-// The word is decomposed first, so that İ keeps its dot as `spell` has it.
-fn with_small_first_letter(word: Str) -> Text {
-  var chars = unicode.nfd(word).char_list()
-  if edit chars.first_where(c => not unicode.is_default_ignorable(c)) is some(first) {
-    first = unicode.lower_char(first)
-  }
-
-  Text.from_chars(chars)
-}
-
-fn has_digit(word: Str) -> Bool { word.chars.any(unicode.is_digit) }
 
 // The verdict for an answer that has words, and isn't the expected sentence.
 fn worst_of(marks: [Mark]) -> SentenceVerdict {
