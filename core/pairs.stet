@@ -28,29 +28,42 @@ fn Vocabulary.judge_pair(self, attempt: Attempt, wanted: Written, typed: Written
   claim never panics
   claim terminates
 
-  (expected, answer, tolerance) = (wanted.text, typed.text, attempt.tolerance)
-  var verdict = @check(expected, answer, tolerance)
-  if verdict is :accent_slip | :typo and attempt.is_in_listed_compound(typed) {
-    if spell(answer, :ignored) != spell(expected, :ignored) { return :different_word }
-  }
+  alone = @check(wanted.text, typed.text, attempt.tolerance)
 
-  if attempt.is_first(wanted)
-      and tolerance.max_edits > 0
-      and @lacks_opening_capital(expected, answer) {
-    verdict = :typo
-  }
+  // The one exception that forgives comes first, so that the two that refuse have the last word:
+  // "a4" for an opening "A4" is a typo here, and then refused for its digit.
+  verdict = if @lacks_opening_capital(attempt, wanted, typed) { Verdict.typo } else { alone }
 
-  if verdict is :typo and has_digit(expected) { :different_word } else { verdict }
+  // These give the same verdict, so their own order doesn't matter.
+  match verdict {
+    :typo if has_digit(wanted.text) => :different_word
+    :accent_slip | :typo if changes_listed_compound(attempt, wanted, typed) => :different_word
+    else => verdict
+  }
 }
 
-// A word that's listed with its capital has that wherever it stands, and doesn't owe it to its
-// place.
-fn Vocabulary.lacks_opening_capital(self, expected: Str, answer: Str) -> Bool {
-  if @case is :ignored or spell(answer, :ignored) != spell(expected, :ignored) { return false }
-  typed = spell(answer, :significant)
-  typed != spell(expected, :significant)
-    and typed == spell(with_small_first_letter(expected), :significant)
-    and not @has(expected)
+// The first word is typed rightly but for a small first letter, which takes an edit to forgive. A
+// word that's listed with its capital has that wherever it stands, and doesn't owe it to its place.
+fn Vocabulary.lacks_opening_capital(
+  self,
+  attempt: Attempt,
+  wanted: Written,
+  typed: Written,
+) -> Bool {
+  if @case is :ignored or attempt.tolerance.max_edits == 0 { return false }
+  if not (attempt.is_first(wanted) and is_same_but_for_capitals(wanted, typed)) { return false }
+  spelling = spell(typed.text, :significant)
+  spelling != spell(wanted.text, :significant)
+    and spelling == spell(with_small_first_letter(wanted.text), :significant)
+    and not @has(wanted.text)
+}
+
+fn changes_listed_compound(attempt: Attempt, wanted: Written, typed: Written) -> Bool {
+  attempt.is_in_listed_compound(typed) and not is_same_but_for_capitals(wanted, typed)
+}
+
+fn is_same_but_for_capitals(wanted: Written, typed: Written) -> Bool {
+  spell(typed.text, :ignored) == spell(wanted.text, :ignored)
 }
 
 // The word is decomposed first, so that İ keeps its dot as `spell` has it.
