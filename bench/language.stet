@@ -2,9 +2,18 @@
 
 import random { Rng }
 import unicode
+import ./typing
 
 // In these lists, a part is repeated to make it more common.
-data Script { onsets: Str, vowels: Str, codas: Str, paradigms: Str, accented: Str, bare: Str }
+data Script {
+  onsets: Str,
+  vowels: Str,
+  codas: Str,
+  paradigms: Str,
+  accented: Str,
+  bare: Str,
+  keys: Str,
+}
 
 const latin = Script {
   onsets: "b c c ch d d f g h j l l m m n n p p pl pr qu r r s s st t t tr v z br cr gr",
@@ -21,6 +30,7 @@ const latin = Script {
     """,
   accented: "éèâáóíêô",
   bare: "eeaaoieo",
+  keys: typing.latin_keys,
 }
 
 const cyrillic = Script {
@@ -36,6 +46,7 @@ const cyrillic = Script {
     """,
   accented: "ёй",
   bare: "еи",
+  keys: "абвгдежзийклмнопрстуфхцчшщ",
 }
 
 // Each family is one stem with the endings of a paradigm. Seven in ten are in Latin letters.
@@ -106,7 +117,7 @@ pub fn exercise(edit rng: Rng, words: [Str]) -> Exercise {
 
   match rng.below(20) {
     0 => answer.add(" ")
-    1 => answer = capitalized(answer)
+    1 => answer = typing.capitalized(answer)
     else => {}
   }
 
@@ -131,22 +142,5 @@ fn with_wrong_accents(edit rng: Rng, word: Str) -> Text {
 }
 
 fn with_slip(edit rng: Rng, word: Str) -> Text {
-  var chars = word.char_list()
-  at = rng.below(chars.size + 1)
-  keys = if script_of(word) == latin { 'a' } else { 'а' }
-  key = Char.of(u32(Int(keys) + rng.below(26)))
-    else panic("both alphabets have 26 letters in a row")
-  match rng.below(4) {
-    0 if at < chars.size => chars[at] = key
-    1 if at < chars.size => _ = chars.remove(at)
-    2 if at + 1 < chars.size => chars.swap(at, at + 1)
-    else => chars.insert(at, key)
-  }
-
-  Text.from_chars(chars)
-}
-
-fn capitalized(text: Str) -> Text {
-  first = text.first_chars(1)
-  unicode.upper(first) + text[first.size..]
+  typing.mistype(edit rng, word, script_of(word).keys, 1)
 }

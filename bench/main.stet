@@ -4,6 +4,7 @@ import forgiving { Case, Vocabulary }
 import io
 import random
 import ./sample
+import ./typing
 
 const exercise_count = 200_000
 
@@ -34,7 +35,7 @@ fn main() -> u8 {
   for slips in 0..=2 {
     exercises = List.filled_by(exercise_count, _ => {
       expected = words[rng.below(words.size)]
-      Exercise { expected, answer: sample.mistype(edit rng, expected, slips) }
+      Exercise { expected, answer: typing.mistype(edit rng, expected, typing.latin_keys, slips) }
     })
 
     time(

@@ -1,4 +1,4 @@
-// Makes up vocabularies and learners' answers.
+// Makes up a simple vocabulary.
 
 import random { Rng }
 
@@ -20,20 +20,4 @@ pub fn words(edit rng: Rng, count: Size) -> List<Text> {
   }
 
   all
-}
-
-pub fn mistype(edit rng: Rng, word: Str, slips: Size) -> Text {
-  var chars = word.char_list()
-  for _ in 0..slips {
-    at = rng.below(chars.size + 1)
-    letter = Char(u8('a' + rng.below(26)))
-    match rng.below(4) {
-      0 if at < chars.size => chars[at] = letter
-      1 if at < chars.size => _ = chars.remove(at)
-      2 if at + 1 < chars.size => chars.swap(at, at + 1)
-      else => chars.insert(at, letter)
-    }
-  }
-
-  chars.map(c => "{c}").join("")
 }

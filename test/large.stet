@@ -2,9 +2,9 @@
 
 import forgiving { Match, SentenceVerdict, Vocabulary }
 import random { Rng }
-import unicode
 import /bench/language
 import /bench/sample
+import /bench/typing { capitalized, latin_keys, mistype }
 import /core/distance { edits_between }
 import /core/letters { spell }
 
@@ -45,16 +45,17 @@ fn compare_with_full_scan(edit rng: Rng, words: [Str]) {
 
 // Every other word is listed with a capital, and each is typed the other way.
 fn mark_with_wrong_capitals(words: [Text]) {
-  listed = List.filled_by(words.size, at => with_capital(words[at], at % 2 == 0))
+  forms = words.map(word => [capitalized(word), word])
+  listed = List.filled_by(words.size, at => forms[at][at % 2])
   vocabulary = Vocabulary.new(listed.join("\n").lines(), :significant)
   var seen = Map<List<Char>, Int>()
   for word in words { seen.increment(spell(word, :ignored).letters) }
 
   for at in 1..words.size {
-    typed = with_capital(words[at], at % 2 != 0)
+    typed = forms[at][1 - at % 2]
 
     // The word before is usually of the same family, and so only an edit or two away.
-    if vocabulary.check(with_capital(words[at - 1], at % 2 != 0), typed) is not :different_word {
+    if vocabulary.check(listed[at - 1], typed) is not :different_word {
       panic("a real word with the wrong capital was excused")
     }
 
@@ -64,11 +65,6 @@ fn mark_with_wrong_capitals(words: [Text]) {
       panic("the right word with the wrong capital wasn't forgiven")
     }
   }
-}
-
-fn with_capital(word: Str, is_capital: Bool) -> Text {
-  first = word.first_chars(Int(is_capital))
-  unicode.upper(first) + word[first.size..]
 }
 
 fn mark_long_texts(words: [Str]) {
@@ -133,7 +129,7 @@ fn find_mistyped_words() {
 
   for word in words {
     if not vocabulary.has(word) { panic("a word is missing") }
-    typed = sample.mistype(edit rng, word, 1)
+    typed = mistype(edit rng, word, latin_keys, 1)
     if not vocabulary.near(typed, 1).any(found => found.word == word) {
       panic("a word one edit away wasn't found")
     }
@@ -145,7 +141,7 @@ fn find_mistyped_words() {
   }
 
   for word in rng.sample(words, 20_000) {
-    typed = sample.mistype(edit rng, word, 1)
+    typed = mistype(edit rng, word, latin_keys, 1)
     if not vocabulary.near("x{typed}", 2).any(found => found.word == word) {
       panic("a word two edits away wasn't found")
     }

@@ -5,6 +5,7 @@ import forgiving { Case, Tolerance, Verdict, Vocabulary }
 import random { Rng }
 import unicode
 import /bench/language
+import /bench/typing { mistype_keys }
 import /core/letters { Spelling, spell }
 import ./plain
 
@@ -82,29 +83,13 @@ const alphabets: List<Text> = [
   "a|\u{4ef2}|\u{4ff1}|\u{14cf3}",  // These share a code, and the last shares its second byte too.
 ]
 
-fn mistyped(edit rng: Rng, word: [Str], keys: [Str], slips: Size) -> List<Str> {
-  var typed = copy word
-  for _ in 0..slips {
-    at = rng.below(typed.size + 1)
-    key = keys[rng.below(keys.size)]
-    match rng.below(4) {
-      0 if at < typed.size => typed[at] = key
-      1 if at < typed.size => _ = typed.remove(at)
-      2 if at + 1 < typed.size => typed.swap(at, at + 1)
-      else => typed.insert(at, key)
-    }
-  }
-
-  typed
-}
-
 test "variants of a word get the plain answers, in any script and at any length" (seed: u32) {
   var rng = random.new(seed)
   keys = alphabets[rng.below(alphabets.size)].split('|').list()
   size = if rng.chance(0.9) { rng.below(20) } else { rng.between(58, 66) }
   word = List.filled_by(size, _ => keys[rng.below(keys.size)])
   padding = if rng.chance(0.1) { " ".repeat(rng.between(230, 260)) } else { "" }
-  variants = List.filled_by(16, at => mistyped(edit rng, word, keys, at % 3).join("") + padding)
+  variants = List.filled_by(16, at => mistype_keys(edit rng, word, keys, at % 3).join("") + padding)
   exercises =
     variants.map(answer => language.Exercise { expected: variants[rng.below(16)], answer })
   expect_plain_answers(
@@ -133,7 +118,7 @@ test "variants of a word get the plain answers, whatever their capitals" (seed: 
   keys = rng.sample(cased_keys.map(key => key[..]), 3)
   size = if rng.chance(0.9) { rng.below(20) } else { rng.between(58, 66) }
   word = List.filled_by(size, _ => keys[rng.below(keys.size)])
-  variants = List.filled_by(8, at => mistyped(edit rng, word, keys, at % 2))
+  variants = List.filled_by(8, at => mistype_keys(edit rng, word, keys, at % 2))
   texts = variants[3..].map(variant => with_some_capitals(edit rng, variant))
   exercises = variants.map(variant => language.Exercise {
     expected: with_some_capitals(edit rng, word),

@@ -1,6 +1,7 @@
 import forgiving { Case, Match, Tolerance, Verdict, Vocabulary }
 import random
 import unicode
+import /bench/typing { capitalized }
 import ./plain
 
 fn in_french(expected: Str, answer: Str) -> Verdict {
@@ -184,6 +185,5 @@ test "no word is excused as another, whatever capitals it's listed or typed with
 
 fn capitalizations(word: Str) -> List<Text> {
   first = word.first_chars(1)
-  rest = word[first.size..]
-  [word, unicode.upper(first) + rest, "{first}{unicode.upper(rest)}", unicode.upper(word)]
+  [word, capitalized(word), first + unicode.upper(word[first.size..]), unicode.upper(word)]
 }

@@ -1,6 +1,7 @@
 import forgiving { Case, Match, Vocabulary, Written }
-import random { Rng }
+import random
 import unicode
+import /bench/typing { mistype }
 import ./plain
 
 fn korean_words() -> List<Str> { "먹어 사람 학교 일기 사과".words().list() }
@@ -120,22 +121,9 @@ test "every syllable and loose jamo has the letters of its keys" {
   }
 }
 
-fn with_slipped_key(edit rng: Rng, keys: Str, keyboard: [Char]) -> Text {
-  var slipped = keys.char_list()
-  at = rng.below(slipped.size - 1)
-  match rng.below(4) {
-    0 => slipped[at] = rng.choice(keyboard) else panic("a keyboard has keys")
-    1 => slipped.insert(at, rng.choice(keyboard) else panic("a keyboard has keys"))
-    2 => _ = slipped.remove(at)
-    else => slipped.swap(at, at + 1)
-  }
-
-  Text.from_chars(slipped)
-}
-
 test "Korean words are as many edits apart as their keys are" (seed: u32, case: Case) {
   var rng = random.new(seed)
-  keyboard = loose.filter(jamo => jamo.size == 1).join("").char_list()
+  keyboard = loose.filter(jamo => jamo.size == 1).join("")
   keys = List
     .filled_by(rng.between(2, 4), _ => {
       end = if rng.chance(0.5) { ends[rng.below(ends.size)] } else { "" }
@@ -146,8 +134,8 @@ test "Korean words are as many edits apart as their keys are" (seed: u32, case: 
   word = written(keys)
   vocabulary = Vocabulary.new([word], case)
   for _ in 0..10 {
-    once = with_slipped_key(edit rng, keys, keyboard)
-    for slipped in [once, with_slipped_key(edit rng, once, keyboard)] {
+    once = mistype(edit rng, keys, keyboard, 1)
+    for slipped in [once, mistype(edit rng, once, keyboard, 1)] {
       edits = plain.distance(keys.char_list(), slipped.char_list())
       found = vocabulary.near(written(slipped)).map(one => Int(one.edits))
       expect if edits <= 2 { found == [edits] } else { found.is_empty() }
