@@ -5,6 +5,7 @@ import forgiving { Case, Verdict, Vocabulary }
 import io
 import random
 import ./language
+import ./word_source
 
 // Answers are made a batch at a time, to save memory. Making them empties the processor's caches,
 // so a batch is large enough for that not to matter.
@@ -19,12 +20,7 @@ fn main() -> u8 {
 
   answer_count = answers.to_int() else return usage()
   var rng = random.new(1)
-  text = if source.to_int() is some(number) and Size.of(number) is some(count) {
-    language.word_list(edit rng, count).join("\n")
-  } else {
-    io.read_text("{source}")
-  }
-
+  text = word_source.load(source, count => language.word_list(edit rng, count))
   words = text.lines()
   if words.is_empty() { return usage() }
 

@@ -3,12 +3,12 @@
 import forgiving { Case, Vocabulary }
 import io
 import random
+import ./language { Exercise }
 import ./sample
 import ./typing
+import ./word_source
 
 const exercise_count = 200_000
-
-data Exercise { expected: Text, answer: Text }
 
 fn main() -> u8 {
   (source, case) = match Env.args() {
@@ -18,12 +18,7 @@ fn main() -> u8 {
   }
 
   var rng = random.new(1)
-  text = if source.to_int() is some(number) and Size.of(number) is some(count) {
-    sample.words(edit rng, count).join("\n")
-  } else {
-    io.read_text("{source}")
-  }
-
+  text = word_source.load(source, count => sample.words(edit rng, count))
   words = text.lines()
   if words.is_empty() { return io.report(2, "bench: there are no words") }
 

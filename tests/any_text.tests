@@ -1,12 +1,13 @@
 // Compares the package with a plain version that has no index and no shortcut, on every kind of
 // text.
 
-import forgiving { Case, Tolerance, Verdict, Vocabulary }
+import forgiving { Case, Verdict, Vocabulary }
 import random { Rng }
 import unicode
 import /bench/language
 import /bench/typing { mistype_keys }
 import /core/letters { Spelling, spell }
+import ./helpers { lenient }
 import ./plain
 
 data Listed { text: Text, spelling: Spelling }
@@ -42,8 +43,6 @@ fn is_another_word(words: [Listed], expected: Spelling, typed: Spelling) -> Bool
     or (words.any(word => word.spelling.letters == typed.letters)
       and typed.letters != expected.letters)
 }
-
-const lenient = Tolerance { one_edit_from: 2, two_edits_from: 3 }
 
 fn expect_plain_answers(texts: [Text], case: Case, exercises: [language.Exercise]) {
   vocabulary = Vocabulary.new(texts.map(text => text[..]), case)

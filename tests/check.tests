@@ -2,6 +2,7 @@ import forgiving { Case, Match, Tolerance, Verdict, Vocabulary }
 import random
 import unicode
 import /bench/typing { capitalized }
+import ./helpers { lenient }
 import ./plain
 
 fn in_french(expected: Str, answer: Str) -> Verdict {
@@ -126,8 +127,6 @@ test "a blank isn't forgiven when the expected answer is a lone mark" {
   expect Vocabulary.new([mark]).has(mark)
   expect Vocabulary.new([]).check(mark, "") == :different_word
 }
-
-const lenient = Tolerance { one_edit_from: 2, two_edits_from: 3 }
 
 test "no word of a crowded vocabulary is excused as another" {
   texts = plain.all_words("aáb", 4)
