@@ -172,7 +172,7 @@ fn Spelling.add(edit self, c: Char, case: Case) {
     return
   }
 
-  if @letters.last() is some(last) and joined(last, c) is some(whole) {
+  if @letters.last() is some(last) and recomposed(last, c) is some(whole) {
     @letters[@letters.size - 1] = whole
     return
   }
@@ -182,8 +182,7 @@ fn Spelling.add(edit self, c: Char, case: Case) {
     for part in bare.chars { @letters.push(part) }
     @add_accent(letter)  // It has no combining mark, so the letter stands for its own accent.
   } else {
-    // Phones type a curly apostrophe where keyboards type a straight one.
-    @letters.push(if letter is '‘' | '’' | 'ʼ' { '\'' } else { letter })
+    @letters.push(if is_apostrophe(letter) { '\'' } else { letter })
   }
 }
 
@@ -193,10 +192,14 @@ fn Spelling.add_accent(edit self, mark: Char) {
 
 // NFD also takes apart letters that have no accent, such as Bengali's vowel sign o, and those are
 // put back together.
-fn joined(first: Char, second: Char) -> Char? {
-  is_kana_or_han = second is '\u{3040}'..='\u{9fff}'  // These never join, so this saves a search.
+fn recomposed(first: Char, second: Char) -> Char? {
+  // These never compose, so this saves a search.
+  is_kana_or_han = second is '\u{3040}'..='\u{9fff}'
   if is_kana_or_han { none } else { unicode.compose_chars(first, second) }
 }
+
+// These are all read alike, since phones type a curly one where keyboards type a straight one.
+pub fn is_apostrophe(c: Char) -> Bool { c is '\'' | '‘' | '’' | 'ʼ' }
 
 // Not every combining mark is an accent. The vowel signs of Hindi or Thai are letters.
 pub fn is_accent(c: Char) -> Bool {

@@ -258,10 +258,11 @@ fn mark_code(mark: Char) -> u8? {
   claim result != 0
 
   if mark is '\u{300}'..='\u{36f}' { return u8(Int(mark) - 0x300 + 1) }
-  u8(0x71 + try stroked_letters.find(mark))
+  u8(0x71 + try special_letters.find(mark))
 }
 
-const stroked_letters: List<Char> = "đĐħĦıłŁøØŧŦœŒß".char_list()
+// The letters of `bare_letters` in letters.stet that the table of simple characters reaches.
+const special_letters: List<Char> = "đĐħĦıłŁøØŧŦœŒß".char_list()
 
 // What one byte adds to the rows: up to two letters, since ß is two.
 data Step { codes: u16 = 0, marks: u16 = 0, count: u32 = 0 }

@@ -1,6 +1,7 @@
 // Divides a sentence into its words.
 
 import unicode
+import ./letters { is_apostrophe }
 
 // A word as it's written, and the byte where it starts in its sentence.
 pub data Written { text: Str, start: Size }
@@ -70,15 +71,15 @@ pub fn compounds_of(sentence: Str) -> List<Compound> {
   compounds
 }
 
-// These apostrophes are the ones that `spell` reads alike.
-fn is_link(gap: Str) -> Bool { gap is "-" | "'" | "‘" | "’" | "ʼ" }
+fn is_link(gap: Str) -> Bool {
+  gap.decode_char(0) is some((c, size)) and size == gap.size and (c == '-' or is_apostrophe(c))
+}
 
 fn is_punctuation(c: Char) -> Bool {
-  // Unicode classes this apostrophe as a letter, but `spell` reads it as a straight one.
-  if c == 'ʼ' { return true }
   match unicode.category(c) {
     :connector_punctuation | :dash_punctuation | :other_punctuation => true
     :open_punctuation | :close_punctuation | :initial_punctuation | :final_punctuation => true
+    :modifier_letter => is_apostrophe(c)  // Unicode classes one apostrophe as a letter.
     else => false
   }
 }
