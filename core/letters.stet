@@ -131,15 +131,7 @@ fn spell_by_rules(text: Str, case: Case) -> Spelling {
     } else {
       if is_after_space { spelling.letters.push(' ') }
       is_after_space = false
-      if hangul.keys_of(c) is some((first, second)) {
-        spelling.letters.push(first)
-        if second is some(key) { spelling.letters.push(key) }
-
-        // A jamo outside a syllable stands for its own accent, so no two forms are spelled alike.
-        if not hangul.is_in_syllable(c, decomposed, at) { spelling.add_accent(c) }
-      } else {
-        spelling.add(c, case)
-      }
+      spelling.add(c, decomposed, at, case)
     }
   }
 
@@ -156,8 +148,8 @@ fn decompose_visible(text: Str) -> Text {
   unicode.nfd(with_whole_signs(unicode.split_where(text, unicode.is_default_ignorable).join("")))
 }
 
-// Adds one character of decomposed text.
-fn Spelling.add(edit self, c: Char, case: Case) {
+// Adds `c`, which is at byte `at` of decomposed text. Each rule for a single character is here.
+fn Spelling.add(edit self, c: Char, text: Str, at: Size, case: Case) {
   // An accent on a letter is kept, and is never a letter itself.
   claim if is_accent(c) and old @letters.size > 0 {
     @letters == old @letters
@@ -165,6 +157,15 @@ fn Spelling.add(edit self, c: Char, case: Case) {
   }
 
   claim if (old self).is_sound() { @is_sound() }
+
+  // A Korean jamo is its keys. Outside a syllable it stands for its own accent, so no two forms are
+  // spelled alike.
+  if hangul.keys_of(c) is some((first, second)) {
+    @letters.push(first)
+    if second is some(key) { @letters.push(key) }
+    if not hangul.is_in_syllable(c, text, at) { @add_accent(c) }
+    return
+  }
 
   // A mark with no letter before it is a letter, since a lesson may ask for just that mark.
   if is_accent(c) and not @letters.is_empty() {
@@ -179,7 +180,12 @@ fn Spelling.add(edit self, c: Char, case: Case) {
 
   letter = if case is :ignored { unicode.fold_char(c) } else { c }
   if bare_letters(letter) is some(bare) {
-    for part in bare.chars { @letters.push(part) }
+    for part in bare.chars {
+      invariant _rest == bare or @letters.size > 0
+
+      @letters.push(part)
+    }
+
     @add_accent(letter)  // It has no combining mark, so the letter stands for its own accent.
   } else {
     @letters.push(if is_apostrophe(letter) { '\'' } else { letter })
