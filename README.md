@@ -1,26 +1,72 @@
 # forgiving
-A Stet package that tells a language learner's small typo from a different real word. Add it with `stet add DIR lessons/forgiving`, where DIR is this folder.
+This is a Stet package for marking a language learner's typed answers. It forgives a slipped finger or a missing accent, but it doesn't forgive a different real word. In a French lesson, "poissno" is a typo for "poisson" (fish), while "poison" is wrong, because that is another French word.
+
+## Getting started
+You build a `Vocabulary` once, from a list of the language's words. Then you call `check` to mark a word, or `check_sentence` to mark a sentence. Both take the expected text first, and then what the learner typed.
+
+To try it, go to the folder that holds this package, which is called `forgiving` here. These commands make a new program beside it, and add the package to that program.
+
+```sh
+stet new lesson tool empty
+cd lesson
+stet add ../forgiving lessons/forgiving
+```
+
+Replace src/main.stet with this program.
 
 ```stet
-import lessons/forgiving { Tolerance, Vocabulary }
+import lessons/forgiving { Vocabulary }
 
-test "marking French" {
-  french = Vocabulary.new(["poisson", "poison", "élève"])  // Or a word list's `text.lines()`.
+fn main() {
+  french = Vocabulary.new(["le", "chat", "mange", "poisson", "poison", "élève"])
 
-  // The expected word comes first, and then what the learner typed.
-  expect french.check("poisson", "Poisson") == :correct
-  expect french.check("élève", "eleve") == :accent_slip
-  expect french.check("poisson", "poissno") == :typo
-  expect french.check("poisson", "poison") == :different_word
-  expect french.check("poisson", "poissno", Tolerance { max_edits: 0 }) == :different_word
+  // A word gets one of four verdicts.
+  Console.print(french.check("poisson", "Poisson").name)
+  Console.print(french.check("élève", "eleve").name)
+  Console.print(french.check("poisson", "poissno").name)
+  Console.print(french.check("poisson", "poison").name)
 
-  expect french.near("poisn").map(found => found.word) == ["poison", "poisson"]
+  // A sentence gets a verdict, and marks that say what became of each word.
+  marking = french.check_sentence("Le chat mange le poisson.", "Lechat mnage le poison.")
+  Console.print("The sentence is {marking.verdict.name}.")
+  for mark in marking.marks {
+    Console.print(match mark {
+      :pair(expected, typed, verdict) => "{typed.text} for {expected.text}: {verdict.name}"
+      :join(first, second, typed) => "{typed.text} joins {first.text} and {second.text}"
+      :missing(expected) => "{expected.text} is missing"
+      :extra(typed) => "{typed.text} is extra"
+    })
+  }
 }
 ```
 
-The package only knows the real words that you give it, so give it the language's whole word list, and not just the lesson's. demo/main.stet turns verdicts into feedback: `stet run demo/main.stet`.
+Then run it.
 
-## Verdicts
+```sh
+stet run src/main.stet
+```
+
+It prints these lines.
+
+```text
+correct
+accent_slip
+typo
+different_word
+The sentence is wrong.
+Lechat joins Le and chat
+mnage for mange: typo
+le for le: correct
+poison for poisson: different_word
+```
+
+The package only knows the real words that you give it, so give it the language's whole word list, and not just the lesson's. If the list has a word on each line, pass its `text.lines()`. Before you write a lesson, read the [limits](#limits).
+
+demo/main.stet is a longer example, which turns verdicts into feedback. Run it from this folder with `stet run demo/main.stet`.
+
+## Marking a word
+`check` returns one of four verdicts. A word is *listed* if it's in the vocabulary, and the expected word needn't be. Capitals are ignored, unless you build the vocabulary with case significant, as in `Vocabulary.new(words, :significant)`.
+
 The first row that fits decides.
 
 | The answer | Verdict |
@@ -35,49 +81,12 @@ The first row that fits decides.
 
 An edit adds, drops or replaces a letter, or swaps two neighbors, and no letter is edited twice. Accents cost no edits, and an accented letter is one letter, whether it's typed as one character or several.
 
-Two limits can let a wrong word through:
-- An invisible joiner never tells two words apart. So Persian's نامهای is correct for the same letters with a non-joiner (U+200C) among them, even if both are listed.
-- `check` counts punctuation as a letter, so it forgives "parle." for "parles", though it refuses "parle" if that's listed. `check_sentence` refuses both.
+By default, a word of 1 or 2 letters is allowed no edits, one of 3 to 7 is allowed one, and a longer one is allowed two. To change that, pass a `Tolerance`. For example, `french.check("poisson", "poissno", Tolerance { max_edits: 0 })` is `:different_word`.
 
-Turkish ı and İ are i and I with an accent. Case pairs I with i, so "İyi" for "iyi" is an accent slip.
-
-Korean has a letter for each key of the standard two-set keyboard, so 머거 for 먹어 is one edit. A jamo is the same letter whether it starts a syllable, ends one or stands loose. One that takes two keys, such as ㄺ or ㅘ, is two letters, and one that takes Shift, such as ㄲ, is one. A loose jamo differs from one in a syllable as an accent does, so ㅅㅏㄹㅏㅁ for 사람 is an accent slip.
-
-These vowel signs are the same when they're typed in two parts, in any text. Other lookalikes aren't recognized, beyond Unicode's own equivalents.
-
-| Script | Parts | Sign |
-|-|-|-|
-| Thai | U+0E40 twice | U+0E41 |
-| Thai | U+0E4D U+0E32. A tone mark between them counts as typed before them. | U+0E33 |
-| Lao | U+0EC0 twice | U+0EC1 |
-| Lao | U+0ECD U+0EB2, with a tone mark as in Thai | U+0EB3 |
-| Devanagari | U+093E with U+0945, U+0947 or U+0948, in either order | U+0949, U+094B or U+094C |
-| Gujarati | U+0ABE with U+0AC5, U+0AC7 or U+0AC8, in either order | U+0AC9, U+0ACB or U+0ACC |
-
-NOTES.md has the finer points.
-
-## Sentences
+## Marking a sentence
 `check` takes a sentence as one long word. `check_sentence` marks it word by word, and says where each word is, so that a lesson can underline it.
 
-```stet
-import lessons/forgiving { Vocabulary, Written }
-
-test "marking a sentence" {
-  french = Vocabulary.new(["le", "chat", "mange", "poisson", "poison"])
-  expected = "Le chat mange le poisson."
-  expect french.check_sentence(expected, "Le caht mnage le poissno.").verdict == :typo
-  expect french.check_sentence(expected, "le chat mange le poisson").verdict == :punctuation_slip
-  expect french.check_sentence(expected, "Lechat mange le poisson.").marks[0] is :join(_, _, _)
-
-  marking = french.check_sentence(expected, "Le mange le poison.")
-  (fish, poison) = (Written { text: "poisson", start: 17 }, Written { text: "poison", start: 12 })
-  expect marking.verdict == :wrong
-  expect marking.marks[1] == :missing(Written { text: "chat", start: 3 })
-  expect marking.marks[4] == :pair(fish, poison, :different_word)
-}
-```
-
-Whitespace and Unicode's punctuation divide words, so "l'eau" is "l" and "eau", but one punctuation mark between two digits stays in its word, as in "3,5". So does a hyphen (-) right before a digit, unless it comes right after a word, and so "5" for "-5" is wrong. A mark is `:pair(expected, typed, verdict)`, `:join(first, second, typed)`, `:missing(expected)` or `:extra(typed)`. Each word comes as it's written, with the byte where it starts in its text.
+Whitespace and Unicode's punctuation divide words, so "l'eau" is "l" and "eau", but one punctuation mark between two digits stays in its word, as in "3,5". So does a hyphen (-) right before a digit, unless it comes right after a word, and so "5" for "-5" is wrong. A mark is `:pair(expected, typed, verdict)`, `:join(first, second, typed)`, `:missing(expected)` or `:extra(typed)`. Each word in it is a `Written { text, start }`, which has the word as it's written and the byte where it starts in its text.
 
 A pair gets `check`'s verdict for its two words, so the tolerance applies to each word. There are three exceptions:
 - With case significant, if the first expected word isn't in the vocabulary, and is typed rightly but for a small first letter, that's a typo however short it is, unless `max_edits` is 0.
@@ -101,13 +110,6 @@ A *fault* is a different, missing or extra word. The words are lined up to have 
 | Has a pair that's an accent slip | `:accent_slip` |
 | Has the right words, and differs in what's around them | `:punctuation_slip` |
 
-There are some limits:
-- A join is two words with no other typo. Three words run together ("lechatnoir"), a join with a further typo ("lecaht") and one word typed as two ("ch at") get no join, and are marked as any other words are.
-- % is punctuation, so "50" for "50%" is a punctuation slip.
-- Only the whole run of a compound is looked up. So "wouldn't've" for "couldn't've" is a typo if the vocabulary only lists "wouldn't".
-- A listed compound is still forgiven its punctuation, so "peut-être" for "peut être" is a punctuation slip.
-- A script without spaces, such as Chinese or Thai, is marked from one punctuation mark to the next.
-
 ## Calls
 | Call | What it does |
 |-|-|
@@ -117,6 +119,46 @@ There are some limits:
 | `near(typed, limit = 2)` | Returns every word within 0, 1 or 2 edits, closest first, each as it was first written. |
 | `has(typed)` | Says whether that is one of the words, accents included. |
 | `word_count()`, `table_bytes()` | Give the index's size. |
+
+## Limits
+These all follow from the rules, but a lesson may not want them.
+
+A wrong answer can be forgiven:
+- `check` can forgive a wrong word in a phrase, and a wrong number. "die Hund" for "der Hund" and "1985" for "1984" are typos. It also counts punctuation as a letter, so "parle." for "parles" is a typo even if "parle" is listed. `check_sentence` refuses all three.
+- A wrong word can be forgiven inside a Chinese or Japanese clause. A script without spaces, such as those or Thai, is marked from one punctuation mark to the next. So "私は犬が好きです。" (dogs) for "私は猫が好きです。" (cats) is a typo, even if both animals are listed.
+- Some signs in numbers and sums count as punctuation. So "5 mg" for ".5 mg", "3 / 4" for "3 * 4" and "50" for "50%" are punctuation slips.
+- Greek's two small sigmas are one letter when case is ignored, so "λόγοσ" for "λόγος" is correct.
+- An invisible joiner never tells two words apart. So Persian's نامهای is correct for the same letters with a non-joiner (U+200C) among them, even if both are listed.
+- Only the whole run of a compound is looked up. So "wouldn't've" for "couldn't've" is a typo if the vocabulary only lists "wouldn't".
+- A listed compound is still forgiven its punctuation, so "peut-être" for "peut être" is a punctuation slip.
+
+A fair answer can be refused:
+- Turkish I and İ don't pair with ı and i. Case pairs I with i, and ı and İ are those letters with an accent. So if iyi and ışık are listed, "iyi" for "İyi" and "ışık" for "Işık" are different words, while the misspelled "işık" for "Işık" is correct.
+- The usual spelling, if it's listed, is refused for an expected word with stress marks. So "молоко" for "молоко́" is a different word if молоко is listed, and an accent slip if it isn't.
+- A join is two words with no other typo. Three words run together ("lechatnoir"), a join with a further typo ("lecaht") and one word typed as two ("ch at") get no join, and are marked as any other words are.
+- A symbol such as € isn't punctuation, so "5€" for "5 €" is wrong.
+
+Some inputs are slow:
+- `near` is far slower on Chinese words of two characters than the table under [Speed](#speed) says, since all such words are within two edits of each other. In a list of 80,000 words, two thirds of them that short, one call returned 55,000 words and took 6 ms.
+- Phrases that share their first 16 letters are compared one by one, as that table's last row shows.
+- Building is slow if thousands of words differ only in their accents, capitals aside, since its time grows with the square of their number: 1,000 take 4 ms, and 64,000 take 22 s.
+- An answer with a fault or a join takes time, and a byte of memory, for each pair of an expected and a typed word. So 30,000 words against 30,000 take about 35 s and 1 GB.
+
+## Korean and vowel signs
+Korean has a letter for each key of the standard two-set keyboard, so 머거 for 먹어 is one edit. A jamo is the same letter whether it starts a syllable, ends one or stands loose. One that takes two keys, such as ㄺ or ㅘ, is two letters, and one that takes Shift, such as ㄲ, is one. A loose jamo differs from one in a syllable as an accent does, so ㅅㅏㄹㅏㅁ for 사람 is an accent slip.
+
+These vowel signs are the same when they're typed in two parts, in any text. Other lookalikes aren't recognized, beyond Unicode's own equivalents.
+
+| Script | Parts | Sign |
+|-|-|-|
+| Thai | U+0E40 twice | U+0E41 |
+| Thai | U+0E4D U+0E32. A tone mark between them counts as typed before them. | U+0E33 |
+| Lao | U+0EC0 twice | U+0EC1 |
+| Lao | U+0ECD U+0EB2, with a tone mark as in Thai | U+0EB3 |
+| Devanagari | U+093E with U+0945, U+0947 or U+0948, in either order | U+0949, U+094B or U+094C |
+| Gujarati | U+0ABE with U+0AC5, U+0AC7 or U+0AC8, in either order | U+0AC9, U+0ACB or U+0ACC |
+
+NOTES.md has the finer points of how text is read, such as which marks are accents.
 
 ## How it works
 Words that are within two edits have a form in common, once each loses up to two letters. So words are filed under the hashes of their forms, which are never built or stored. A search hashes the answer's forms, and measures the distance to each word that it finds. Most of its time goes in cache misses, so the design is mainly about having few.
@@ -152,9 +194,7 @@ bench/main.stet times single calls, on a number of made-up words or a file of th
 | 80,000 made-up Chinese words | 0.04 s | 5 MB | 0.35 µs | 0.35 µs | 2 µs |
 | 10,000 phrases with the same first 20 letters | 0.003 s | 0.06 MB | 0.2 µs | 260 µs | 490 µs |
 
-The last row is the slow case. Phrases that share their first 16 letters are compared one by one. Scripts other than Latin, Cyrillic and Greek take a slower path too, as the third row does.
-
-Building is slow if thousands of words differ only in their accents, capitals aside, since its time grows with the square of their number: 1,000 take 4 ms, and 64,000 take 22 s.
+Scripts other than Latin, Cyrillic and Greek take a slower path, as the third row shows. [Limits](#limits) lists the inputs that are much slower.
 
 bench/sentences.stet times `check_sentence` on 500,000 words, and takes `significant` too:
 
@@ -164,10 +204,10 @@ bench/sentences.stet times `check_sentence` on 500,000 words, and takes `signifi
 | 20 words | 100,000 words | 0.2 to 0.4 s | 0.3 to 0.5 s |
 | 1,000 words | 1,000 words | 0.02 to 0.1 s | 0.03 to 0.1 s |
 
-An answer with no fault and no join takes time in proportion to its length. Any other takes time, and a byte of memory, for each pair of an expected and a typed word, so 30,000 words against 30,000 take about 35 s and 1 GB.
+An answer with no fault and no join takes time in proportion to its length.
 
 ## What's proved
-These hold for every word list, answer and tolerance. A *listed* word is a text that was given to `Vocabulary.new` and isn't blank. The numbers are the rules in NOTES.md, and the claims are in forgiving.stet and its helpers.
+These hold for every word list, answer and tolerance. The compiler proves them from the claims in forgiving.stet and its helpers. Here a *listed* word is any text that was given to `Vocabulary.new` and isn't blank, and to *excuse* an answer is to call it a typo or an accent slip. A number in brackets only says which rule of NOTES.md a line belongs to.
 
 Looking words up:
 - `near` finds every listed word within the limit and no other, each with its number of edits, closest first (1).
@@ -175,11 +215,11 @@ Looking words up:
 
 Marking a word with `check`:
 - An answer is `:correct` exactly when it's spelled as the expected word is (4).
-- Another listed word is never excused, whatever its capitals (2), and nor is a blank (6).
-- Nor is an answer excused if, capitals and accents aside, it's a listed word and not the expected one.
+- Another listed word is never excused, whatever its capitals (2). Nor is an answer that, capitals and accents aside, is a listed word and not the expected one.
+- A blank is never excused (6).
 - An accent slip has the expected word's letters. A typo is at least one edit away, and within the allowed edits.
 - No typo is forgiven in a word shorter than `one_edit_from`, no two edits in one shorter than `two_edits_from`, and never more than `max_edits`.
-- A slip within the allowed edits is always forgiven, unless the rules above refuse it or it's strictly closer to another listed word. Then it never is (5).
+- A slip within the allowed edits is always forgiven, unless it's another listed word in one of the two ways above, or is strictly closer to one. Then it never is (5).
 
 Marking a sentence with `check_sentence`:
 - Each word that was found in either text is in exactly one mark, in order, and is written at the byte that the mark gives (7).
@@ -198,7 +238,7 @@ No call on a vocabulary panics, and `new`, `check`, `check_sentence`, `has` and 
 Where the proofs stop:
 - Reading a text as letters and accents is only tested. The proofs go by what `spell` in core/letters.stet says, with case ignored for "capitals aside". Edits are the textbook `distance` in core/distance.stet.
 - Dividing a sentence into words, finding its compounds, and which part of a join gets each accent are only tested. The rules for sentences are about the pieces that those give.
-- With case significant, the two rules on pairs leave out one case: the first expected word isn't listed, and is typed rightly but for its capitals. That pair's verdict is only tested.
+- That a pair gets `check`'s verdict, and excuses no other listed word, isn't proved in one case: case is significant, and the first expected word isn't listed and is typed rightly but for its capitals. That pair's verdict is only tested.
 - `new` has one possible panic, which is checked at run time: that a position in its table fits 32 bits. It would take billions of forms to get near that.
 - The proofs assume that Stet's libraries do what they say, and that memory doesn't run out. They say nothing about speed.
 
@@ -209,7 +249,9 @@ Where the proofs stop:
 - That one slipped key in Korean is one edit (10), and that a vowel sign in parts is the sign itself. tests/korean.tests types each syllable and drawn slips on a plain keyboard, and tests/vowel_signs.tests tries each two characters of the four scripts.
 - That repeated words are left out of `word_count` and `near`, that `near` writes a word as it was first given, and that equally close words come in vocabulary order. tests/any_text.tests compares those and the verdicts with a plain version, and test/large.stet compares `near` with a full scan of 100,000 words.
 - Where a sentence divides into words, including that a number keeps its sign, that a blank has no words (6), and that a correct sentence has only correct pairs. core/splitting.tests has examples, and test/spelling.stet tries each of Unicode's characters.
-- Which runs of words are compounds (2), and that the rule on a join's parts refuses just those that `check` would refuse alone (2). tests/any_sentence.tests compares both with a plain version.
+- Which runs of words are compounds, and that a join is refused for one of its parts just when `check` would refuse that part alone (2). tests/any_sentence.tests compares both with a plain version.
 - Which way the words are lined up if the answer is wrong, or if joins give it several ways with no fault, and exactly when a first word's small letter is forgiven. core/lining_up.tests and tests/any_sentence.tests compare those with a plain version that tries every way, and test/large.stet marks texts of up to 100,000 words.
 - That a program which adds the package can be released. Its release proves some of these claims again, which takes a few minutes the first time. slow/release.sh tries each call and the demo. The gate doesn't run it, so run it after changing a claim or a proof.
+- The answers that Limits gives as examples. Most are in tests/limits.tests.
+- That the program under Getting started prints what's shown. test/readme.sh runs it with the commands there.
 - The demo's feedback, the default tolerance, the size of the table of forms, and that words which begin alike share a group.

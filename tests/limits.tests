@@ -46,3 +46,8 @@ test "Greek's two small sigmas are one letter when case is ignored" {
   expect Vocabulary.new([]).check("λόγος", "λόγοσ") == :correct
   expect Vocabulary.new([], :significant).check("λόγος", "λόγοσ") == :typo
 }
+
+test "an invisible joiner never tells two words apart" {
+  (names, letter) = ("نامهای", "نامه\u{200c}ای")
+  expect Vocabulary.new([names, letter]).check(letter, names) == :correct
+}
